@@ -1,0 +1,49 @@
+// Names of species and subspecies, which people spell in more than one way.
+import unicode
+
+// A name in the form that's compared. Make one with `key`.
+pub type Name = Text
+
+// Case, spacing and the kind of apostrophe don't tell two names apart.
+pub fn key(written: Str) -> Name {
+  unicode.name_key(written).replace("’", "'").replace("\u{a0}", " ").words().list().join(" ")
+}
+
+// How each name is spelled in the results.
+pub type Spellings { by_name: Map<Name, Text> = Map() }
+
+pub fn Spellings.new() -> Spellings { Spellings {} }
+
+// Returns the name, and keeps this spelling unless it already has one.
+pub fn Spellings.learn(edit self, written: Str) -> Name {
+  name = key(written)
+  if not @by_name.has(name) { @by_name[name] = unicode.trim(written) }
+  name
+}
+
+// Returns the name, and spells it this way from now on.
+pub fn Spellings.prefer(edit self, written: Str) -> Name {
+  name = key(written)
+  @by_name[name] = unicode.trim(written)
+  name
+}
+
+pub fn Spellings.of(self, name: Str) -> Str {
+  @by_name.get(name) else panic("every species was read through `learn` or `prefer`")
+}
+
+pub fn Spellings.join(self, species: [Name], separator: Str) -> Text {
+  species.map(name => Text(@of(name))).join(separator)
+}
+
+expect key("  Woodhouse’s \u{a0}SCRUB-jay ") == "woodhouse's scrub-jay"
+expect key("Ru\u{308}ppell's Warbler") == key("RÜPPELL'S WARBLER")
+
+test "a preferred spelling replaces a learned one, and not the other way round" {
+  var spellings = Spellings.new()
+  name = spellings.learn(" canada jay")
+  expect spellings.of(name) == "canada jay"
+  _ = spellings.prefer("Canada Jay")
+  _ = spellings.learn("CANADA JAY")
+  expect spellings.of(name) == "Canada Jay"
+}
