@@ -9,6 +9,11 @@ pub fn key(written: Str) -> Name {
   unicode.name_key(written).replace("’", "'").replace("\u{a0}", " ").words().list().join(" ")
 }
 
+pub fn optional_key(written: Str) -> Name? {
+  name = key(written)
+  if name.is_empty() { none } else { name }
+}
+
 // How each name is spelled in the results.
 pub type Spellings { by_name: Map<Name, Text> = Map() }
 

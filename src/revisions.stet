@@ -1,0 +1,112 @@
+// One revision of the species list: which names become which.
+import ./names { Name, Spellings }
+import ./sheet { BadRow, BadSheet, Problem, Row }
+
+// One line of a revision. Birds of the old species, or just of one `subspecies`, may become `to`.
+// In a lump, `new_subspecies` says what they are within `to`, so that a later split can undo it.
+pub data Rule { to: Name, subspecies: Name? = none, new_subspecies: Name? = none, line: Int = 0 }
+
+pub type Rules = List<Rule> where it.size > 0
+
+pub data Revision { by_old_name: Map<Name, Rules> }
+
+// A species that the revision doesn't mention stays as it is.
+pub fn Revision.rules_for(self, species: Name) -> Rules {
+  claim if @by_old_name.get(species) is some(listed) {
+    result == listed
+  } else {
+    result.size == 1 and result[0].to == species
+  }
+
+  @by_old_name.get(species) else [Rule { to: species }]
+}
+
+// Keeps the rules for the first of the bird's subspecies that any rule names. If none is named, the
+// bird could be any successor.
+pub fn for_subspecies(rules: Rules, subspecies: [Name]) -> Rules {
+  claim every rule in result { rules.has(rule) }
+  claim if subspecies.size > 0 and rules.any(rule => rule.subspecies == subspecies[0]) {
+    result == rules.filter(rule => rule.subspecies == subspecies[0])
+  }
+
+  claim if every name in subspecies {
+    every rule in rules { rule.subspecies != name }
+  } {
+    result == rules
+  }
+
+  for name in subspecies {
+    named = rules.filter(rule => rule.subspecies == name)
+    if not named.is_empty() { return named }
+  }
+
+  rules
+}
+
+// Returns the species that the rules lead to, each once.
+pub fn successors(rules: [Rule]) -> List<Name> {
+  claim every name: Name { result.has(name) == rules.any(rule => rule.to == name) }
+  claim every name in result { result.count(other => other == name) == 1 }
+
+  var found = List<Name>()
+  for rule in rules { found.push_unique(rule.to) }
+  found
+}
+
+// Updates the set of names that have gone from the list. A later revision can bring one back.
+pub fn Revision.update_retired(self, edit retired: Set<Name>) {
+  for name, _ in @by_old_name { _ = retired.add(name) }
+  for _, rules in @by_old_name {
+    for rule in rules { _ = retired.swap_remove(rule.to) }
+  }
+}
+
+// `retired` has the names that earlier revisions took off the list.
+pub fn parse(text: Str, retired: Set<Name>, edit spellings: Spellings) -> Revision {
+  sheet.refuse_other_columns(text, ["from", "to", "subspecies", "new_subspecies"])
+  var by_old_name = Map<Name, Rules>()
+  sheet.each_row(text, ["from", "to"], row => {
+    from = spellings.learn(one_species(row, "from"))
+    if retired.has(from) {
+      fail BadRow {
+        message: "an earlier revision took {row.get("from")} off the list. Are they in order?",
+      }
+    }
+
+    rule = Rule {
+      to: spellings.prefer(one_species(row, "to")),
+      subspecies: names.optional_key(row.get("subspecies")),
+      new_subspecies: names.optional_key(row.get("new_subspecies")),
+      line: row.line,
+    }
+
+    if edit by_old_name.get(from) is some(rules) {
+      rules.push(rule)
+    } else {
+      by_old_name[from] = [rule]
+    }
+  })
+
+  problems = by_old_name.filter_map((from, rules) => unfinished_split(spellings.of(from), rules))
+  if not problems.is_empty() { fail BadSheet { problems } }
+  Revision { by_old_name }
+}
+
+// A lone line that moves one subspecies would otherwise take the whole species with it.
+fn unfinished_split(species: Str, rules: Rules) -> Problem? {
+  if successors(rules).size > 1 or rules.any(rule => rule.subspecies is none) { return none }
+  Problem {
+    line: rules[0].line,
+    message: "add a line with no subspecies, to say what the rest of {species} becomes",
+  }
+}
+
+// Reads a cell that names a single species.
+pub fn one_species(row: Row, column: Str) -> Text {
+  written = row.filled(column)
+  if written.has('|') {
+    fail BadRow { message: "{column} has a |. Give each species its own line" }
+  }
+
+  written
+}
