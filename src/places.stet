@@ -1,0 +1,87 @@
+// Where and when a bird was seen, as closely as a range can say.
+import time
+import ./names
+import ./sheet { BadRow }
+
+// A code whose parts go from the widest to the narrowest, such as us-ca-085.
+pub type Region = Text
+
+// A set of months. January is the lowest bit.
+pub type Months = u16
+
+pub const all_year: Months = 0xfff
+
+// `months` are those that the sighting may have been in.
+pub data Place { region: Region?, months: Months }
+
+// The message leaves out the cell, since it may be a hidden location.
+pub fn parse_region(written: Str) -> Region {
+  parts = written.split('-').map(part => names.key(part))
+  if parts.any(part => part.is_empty() or part.has(',') or part.has(';') or part.has('|')) {
+    fail BadRow { message: "region must be one code or name, such as US or US-CA-085" }
+  }
+
+  parts.join("-")
+}
+
+// Returns the region and each one that it's in.
+pub fn with_parents(region: Str) -> List<Str> {
+  var found: List<Str> = [region], rest = region
+  while rest.cut_last('-') is (parent, some(_)) {
+    found.push(parent)
+    rest = parent
+  }
+
+  found
+}
+
+const month_names: [Str] = [
+  "january", "february", "march", "april", "may", "june",
+  "july", "august", "september", "october", "november", "december",
+]
+
+fn only(month: time.Month) -> Months { Months(1) << (month - 1) }
+
+fn parse_month(word: Str) -> time.Month? {
+  if word.parse_digits(10) is some(number) { return time.Month.of(number) }
+  if word.size < 3 { return none }
+  time.Month.of((try month_names.find_where(name => name.starts_with(word))) + 1)
+}
+
+// Reads a month, or a span of them, which may run over the new year.
+fn parse_span(span: Str) -> Months? {
+  (from, to) = span.cut('-')
+  var month = try parse_month(from), months = only(month)
+  last = try parse_month(to else from)
+  while month != last {
+    month = month % 12 + 1
+    months |= only(month)
+  }
+
+  months
+}
+
+const separators = ascii_set(" ,;")
+
+// Reads "all", or a list such as "Nov-Mar, 5".
+pub fn parse_season(written: Str) -> Months {
+  text = names.key(written)
+  if text == "all" { return all_year }
+
+  mistake = BadRow { message: "months must be all, or a list such as Nov-Mar, May or 11-3, 5" }
+  var months: Months = 0
+  for span in text.split_in(separators) {
+    if not span.is_empty() { months |= parse_span(span) else fail mistake }
+  }
+
+  if months == 0 { fail mistake }
+  months
+}
+
+// An old record may give just a month, just a year or no date at all.
+pub fn months_of_date(date: Str) -> Months {
+  if time.Date.parse(date) is some(day) { return only(day.month) }
+  if time.YearMonth.parse(date) is some(whole) { return only(whole.month) }
+  if date.is_empty() or (date.size == 4 and date.parse_digits(10) is not none) { return all_year }
+  fail BadRow { message: "date must be a real date such as 2019-05-31, 2019-05 or 2019, or empty" }
+}

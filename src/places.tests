@@ -1,0 +1,14 @@
+expect parse_region("US - ca-085") == "us-ca-085"
+expect parse_region(each("", "US-", "US--CA", "US-CA, US-OR")) fails BadRow { .. }
+expect with_parents("us-ca-085") == ["us-ca-085", "us-ca", "us"]
+
+expect parse_season("All") == 0b1111_1111_1111
+expect parse_season(each("Apr-Jun", "4-6", "april;5 06")) == 0b0000_0011_1000
+expect parse_season("Nov-Feb, Sept") == 0b1101_0000_0011
+expect parse_season("5-5") == 0b0000_0001_0000
+expect parse_season("2-1") == all_year
+expect parse_season(each("", ",", "0", "13", "ma", "4-", "4 - 6", "1-2-3")) fails BadRow { .. }
+
+expect months_of_date(each("2020-02-29", "1987-02", "9999-02-01")) == 0b10
+expect months_of_date(each("", "1987")) == all_year
+expect months_of_date(each("2019-02-29", "2019-13", "03/04/2019", "87")) fails BadRow { .. }
