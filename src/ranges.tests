@@ -1,0 +1,64 @@
+fn read(rows: Str) -> List<Ranges> {
+  parse("species,region,months,revision\n{rows}", [
+    Version { revision_file: "a/2010.csv", retired: Set() },
+    Version { revision_file: "b/2010.csv", retired: Set() },
+    Version { revision_file: "b/2016.csv", retired: Set.of(["gone"]) },
+  ])
+}
+
+const wrens = """
+  Pacific,US-CA,all,
+  Pacific,CA-BC,Apr-Sep,
+  Winter,CA-BC-PR,May,
+  Winter,CA-BC-PR,Jun,
+  Winter,US-NY,all,
+  """
+
+fn left(region: Region?, date: Str, candidates: [Name] = ["pacific", "winter"]) -> Text {
+  place = Place { region, months: places.months_of_date(date) }
+  read(wrens)[2].narrow(candidates, place).join(" ")
+}
+
+test "a range covers the regions inside it" {
+  expect left("us-ca", "2020-01") == "pacific"
+  expect left("us-ny-061", "2020-01") == "winter"
+  expect left("us-cab", "2020-01") == "pacific winter"
+}
+
+test "the month decides where ranges overlap for part of the year" {
+  expect left("ca-bc-pr", "2020-04-30") == "pacific"
+  expect left("ca-bc-pr", each("2020-05-01", "2020-06-30")) == "pacific winter"
+  expect left("ca-bc-pr", "2020-07-01") == "pacific"
+}
+
+test "a vague place or date fits every range that it might be in" {
+  expect left(each("us", "ca"), "2020-05") == "pacific winter"
+  expect left("ca", "2020-08") == "pacific"
+  expect left("ca-bc-pr", "2020") == "pacific winter"
+  expect left("us-ny", "") == "winter"
+  expect left(none, "2020-08") == "pacific winter"
+}
+
+test "a species with no range is never ruled out, and never wins by default" {
+  expect left("us-ca", "2020", ["pacific", "winter", "other"]) == "pacific other"
+  expect left("us-ca", "2020", ["winter", "other"]) == "winter other"
+}
+
+test "a row describes the last revision unless it names another" {
+  expect read("A,US,all,\nGone,US,all,a/2010.csv\nB,US,all,2016\nC,US,all,2016.csv")
+      .map(ranges => ranges.by_species.keys().join(" "))
+    == ["gone", "", "a b c"]
+}
+
+test "a row that can't be used is refused" {
+  expect read("A,US,all,2011") fails sheet.problem(2, "no revision's file is called 2011")
+  expect read("A,US,all,2010") fails sheet.problem(
+    2,
+    "several revisions are called 2010. Give the folder too",
+  )
+  expect read("Gone,US,all,") fails sheet.problem(
+    2,
+    "Gone is off the list by b/2016.csv. Under revision, name one that has it",
+  )
+  expect read("A,US,,") fails sheet.problem(2, "months is empty")
+}
