@@ -21,18 +21,13 @@ pub fn Revision.rules_for(self, species: Name) -> Rules {
   @by_old_name.get(species) else [Rule { to: species }]
 }
 
-// Keeps the rules for the first of the bird's subspecies that any rule names. If none is named, the
-// bird could be any successor.
-pub fn for_subspecies(rules: Rules, subspecies: [Name]) -> Rules {
-  claim every rule in result { rules.has(rule) }
+// Returns the rules for the first of the bird's subspecies that any rule names.
+pub fn for_subspecies(rules: Rules, subspecies: [Name]) -> Rules? {
+  claim (result is none)
+    == every name in subspecies { every rule in rules { rule.subspecies != name } }
+  claim if result is some(named) { every rule in named { rules.has(rule) } }
   claim if subspecies.size > 0 and rules.any(rule => rule.subspecies == subspecies[0]) {
     result == rules.filter(rule => rule.subspecies == subspecies[0])
-  }
-
-  claim if every name in subspecies {
-    every rule in rules { rule.subspecies != name }
-  } {
-    result == rules
   }
 
   for name in subspecies {
@@ -40,7 +35,7 @@ pub fn for_subspecies(rules: Rules, subspecies: [Name]) -> Rules {
     if not named.is_empty() { return named }
   }
 
-  rules
+  none
 }
 
 // Returns the species that the rules lead to, each once.

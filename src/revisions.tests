@@ -12,7 +12,8 @@ fn read(text: Str, retired: [Name] = []) -> Revision {
 }
 
 fn becomes(species: Str, subspecies: [Name]) -> List<Name> {
-  successors(for_subspecies(read(scrub_jays).rules_for(species), subspecies))
+  rules = read(scrub_jays).rules_for(species)
+  successors(for_subspecies(rules, subspecies) else rules)
 }
 
 expect becomes("mallard", []) == ["mallard"]

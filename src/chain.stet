@@ -1,0 +1,197 @@
+// Follows one bird through the revisions, by subspecies first and by place second.
+import ./names { Name }
+import ./places { Place }
+import ./ranges { Ranges }
+import ./revisions { Revision, Rule, Rules, for_subspecies, successors }
+
+// A revision, and the ranges of the species as it leaves them.
+pub data Step { revision: Revision, ranges: Ranges }
+
+pub type Chain = List<Step> where it.size > 0
+
+// The species that a bird may be. If there are several, it's an either-or record.
+pub type Candidates = List<Name> where it.size > 0
+
+// What's known of a bird between two revisions. `subspecies` has the recorded one first, and then
+// any that lumps have given it.
+data Bird {
+  species: Candidates,
+  subspecies: List<Name>,
+  used_subspecies: Bool = false,
+  used_range: Bool = false,
+}
+
+// Says whether a later revision names one of these subspecies under this species or a successor.
+fn is_named_later(later: [Step], species: Name, subspecies: [Name]) -> Bool {
+  if subspecies.is_empty() { return false }
+  var current: List<Name> = [species]
+  for step in later {
+    rules = current.map(name => step.revision.rules_for(name))
+    if rules.any(each => for_subspecies(each, subspecies) is not none) { return true }
+    current = successors(rules.flat_map(each => each))
+  }
+
+  false
+}
+
+// A split may not name the bird's subspecies, though a later one does. That still shows which way
+// the bird goes, and has to be asked before its place is.
+fn choose_rules(rules: Rules, subspecies: [Name], later: [Step]) -> Rules {
+  claim every rule in result { rules.has(rule) }
+  claim if subspecies.is_empty() { result == rules }
+  claim if for_subspecies(rules, subspecies) is some(named) { result == named }
+
+  if for_subspecies(rules, subspecies) is some(named) { return named }
+  if subspecies.is_empty() { return rules }
+  leading = rules.filter(rule => is_named_later(later, rule.to, subspecies))
+  if leading.is_empty() { rules } else { leading }
+}
+
+fn Step.chosen_rules(self, bird: Bird, later: [Step]) -> List<Rule> {
+  claim every rule in result {
+    any name in bird.species { @revision.rules_for(name).has(rule) }
+  }
+
+  claim if bird.subspecies.is_empty() {
+    every name in bird.species {
+      every rule in @revision.rules_for(name) { result.has(rule) }
+    }
+  }
+
+  claim if bird.species.size == 1 {
+    if for_subspecies(@revision.rules_for(bird.species[0]), bird.subspecies) is some(named) {
+      result == named
+    }
+  }
+
+  var chosen = List<Rule>()
+  for at, name in bird.species {
+    invariant if at == 0 { chosen.is_empty() }
+    invariant if at == 1 {
+      if for_subspecies(@revision.rules_for(bird.species[0]), bird.subspecies) is some(named) {
+        chosen == named
+      }
+    }
+
+    invariant every rule in chosen {
+      any done in bird.species { @revision.rules_for(done).has(rule) }
+    }
+
+    invariant if bird.subspecies.is_empty() {
+      every done in bird.species[..at] {
+        every rule in @revision.rules_for(done) { chosen.has(rule) }
+      }
+    }
+
+    chosen.append(choose_rules(@revision.rules_for(name), bird.subspecies, later))
+  }
+
+  chosen
+}
+
+// A bird gets a new subspecies only if it would by every way that it may have come.
+fn agreed_subspecies(rules: [Rule]) -> Name? {
+  first = try rules.first()
+  if rules.all(rule => rule.new_subspecies == first.new_subspecies) {
+    first.new_subspecies
+  } else {
+    none
+  }
+}
+
+fn Step.apply(self, bird: Bird, place: Place, later: [Step]) -> Bird {
+  // A bird only ever becomes a successor of something that it may have been.
+  claim every name in result.species {
+    any before in bird.species {
+      any rule in @revision.rules_for(before) { rule.to == name }
+    }
+  }
+
+  // Wherever it was seen, it stays among the species that have its recorded subspecies.
+  claim if bird.species.size == 1 and bird.subspecies.size > 0 {
+    spec rules = @revision.rules_for(bird.species[0])
+    if any rule in rules { rule.subspecies == bird.subspecies[0] } {
+      every name in result.species {
+        any rule in rules { rule.subspecies == bird.subspecies[0] and rule.to == name }
+      }
+    }
+  }
+
+  // With no subspecies to go by, every successor that isn't out of range is kept.
+  claim if bird.subspecies.is_empty() {
+    every before in bird.species {
+      every rule in @revision.rules_for(before) {
+        @ranges.fit(rule.to, place) is :outside or result.species.has(rule.to)
+      }
+    }
+  }
+
+  rules = bird.species.flat_map(name => @revision.rules_for(name))
+  chosen = @chosen_rules(bird, later)
+  possible = successors(chosen)
+  species = @ranges.narrow(possible, place)
+  var subspecies = copy bird.subspecies
+  if agreed_subspecies(chosen.filter(rule => species.has(rule.to))) is some(given) {
+    subspecies.push(given)
+  }
+
+  Bird {
+    used_subspecies: bird.used_subspecies or possible.size < successors(rules).size,
+    used_range: bird.used_range or species.size < possible.size,
+    species,
+    subspecies,
+  }
+}
+
+fn follow(chain: Chain, species: Name, subspecies: Name?, place: Place) -> Bird {
+  var bird = Bird { species: [species], subspecies: [] }
+  if subspecies is some(recorded) { bird.subspecies.push(recorded) }
+  for at, step in chain { bird = step.apply(bird, place, chain[at + 1..]) }
+  bird
+}
+
+// How a sighting came to be one species, or why it's still several.
+pub table Reason | label: Str {
+  unchanged      | "unchanged"
+  renamed        | "renamed or lumped"
+  by_subspecies  | "by subspecies"
+  by_range       | "by range"
+  overlap        | "ranges overlap"
+  out_of_range   | "outside every range"
+  no_range       | "range not supplied"
+  no_region      | "no region recorded"
+  as_recorded    | "recorded as either-or"
+}
+
+pub data Verdict { species: Candidates, reason: Reason }
+
+fn reason_for_doubt(final: Ranges, species: Candidates, place: Place) -> Reason {
+  if place.region is none { return :no_region }
+  if species.any(name => final.fit(name, place) is :unknown) { return :no_range }
+  if species.any(name => final.fit(name, place) is :inside) { :overlap } else { :out_of_range }
+}
+
+// Each recorded name is followed separately, so that a range never settles what the observer
+// couldn't.
+pub fn resolve(chain: Chain, recorded: Candidates, subspecies: Name?, place: Place) -> Verdict {
+  birds = recorded.map(name => follow(chain, name, subspecies, place))
+  var species = birds.flat_map(bird => bird.species)
+  species.sort()
+  species.dedup()
+
+  reason: Reason = if species.size > 1 and recorded.size > 1 {
+    :as_recorded
+  } else if species.size > 1 {
+    reason_for_doubt(chain[chain.size - 1].ranges, species, place)
+  } else if birds.any(bird => bird.used_range) {
+    :by_range
+  } else if birds.any(bird => bird.used_subspecies) {
+    :by_subspecies
+  } else if species == recorded {
+    :unchanged
+  } else {
+    :renamed
+  }
+
+  Verdict { species, reason }
+}

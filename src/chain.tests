@@ -1,0 +1,83 @@
+import ./names { Spellings }
+
+// Each revision has the columns from, subspecies, to and new_subspecies. They're called 1, 2 and so
+// on in the ranges.
+pub fn chain_of(revision_rows: [Str], range_rows: Str = "") -> Chain {
+  var spellings = Spellings.new()
+  versions = List.filled_by(revision_rows.size, at => {
+    ranges.Version { revision_file: "{at + 1}", retired: Set() }
+  })
+
+  by_version = ranges.parse("species,region,months,revision\n{range_rows}", versions)
+  var steps = List<Step>()
+  for at, rows in revision_rows {
+    text = "from,subspecies,to,new_subspecies\n{rows}"
+    revision = revisions.parse(text, Set(), edit spellings)
+    steps.push(Step { revision, ranges: by_version[at] })
+  }
+
+  steps
+}
+
+fn seen(chain: Chain, recorded: Candidates, region: Text?, subspecies: Name? = none) -> Text {
+  verdict = resolve(chain, recorded, subspecies, Place { region, months: places.all_year })
+  "{verdict.species.join("|")} {verdict.reason.name}"
+}
+
+const split = "a,x,b,\na,y,c,"
+const west_and_east = "b,west,all,\nb,middle,all,\nc,middle,all,\nc,east,all,"
+
+test "a name is followed through every revision, and swapped names don't run together" {
+  chain = chain_of(["a,,b,\nb,,a,", "b,,c,"])
+  expect seen(chain, ["a"], none) == "c renamed"
+  expect seen(chain, ["b"], none) == "a renamed"
+  expect seen(chain, ["z"], none) == "z unchanged"
+}
+
+test "a subspecies comes before the range" {
+  chain = chain_of([split], west_and_east)
+  expect seen(chain, ["a"], "east") == "c by_range"
+  expect seen(chain, ["a"], "east", "x") == "b by_subspecies"
+  expect seen(chain, ["a"], "east", "unlisted") == "c by_range"
+}
+
+test "the range chooses only among the species that have the subspecies" {
+  chain = chain_of(["a,x,b,\na,x,c,\na,y,d,"], "{west_and_east}\nd,east,all,\nd,north,all,")
+  expect seen(chain, ["a"], "east", "x") == "c by_range"
+  expect seen(chain, ["a"], "north", "x") == "b|c out_of_range"
+}
+
+test "a subspecies that only a later revision names still comes before the range" {
+  chain = chain_of([split, "c,,d,", "d,z,e,\nd,,d,"], "b,west,all,1\nc,east,all,1\nb,west,all,")
+  expect seen(chain, ["a"], "west", "z") == "e by_subspecies"
+}
+
+test "an either-or record says why it's one" {
+  chain = chain_of([split], west_and_east)
+  expect seen(chain, ["a"], "middle") == "b|c overlap"
+  expect seen(chain, ["a"], "north") == "b|c out_of_range"
+  expect seen(chain, ["a"], none) == "b|c no_region"
+  expect seen(chain_of([split], "b,west,all,"), ["a"], "west") == "b|c no_range"
+}
+
+test "a range never settles the observer's own either-or, but a lump does" {
+  expect seen(chain_of([split], west_and_east), ["b", "c"], "east") == "b|c as_recorded"
+  expect seen(chain_of(["c,,b,"]), ["b", "c"], "east") == "b renamed"
+}
+
+test "a split that's lumped again leaves no doubt" {
+  expect seen(chain_of([split, "b,,a,\nc,,a,"]), ["a"], none) == "a unchanged"
+}
+
+test "a vagrant keeps its identity through a lump and a split" {
+  lump = "b,,a,x\nc,,a,y"
+  expect seen(chain_of([lump, split], west_and_east), ["b"], "east") == "b by_subspecies"
+  expect seen(chain_of([split, lump, split], west_and_east), ["a"], "middle") == "b|c overlap"
+}
+
+test "an earlier revision's own ranges settle what the final ones can't" {
+  final = "b,west,all,\nd,west,all,"
+  expect seen(chain_of([split, "c,,d,"], final), ["a"], "west") == "b|d overlap"
+  expect seen(chain_of([split, "c,,d,"], "{final}\nb,west,all,1\nc,east,all,1"), ["a"], "west")
+    == "b by_range"
+}
