@@ -18,7 +18,9 @@ pub fn convert_all(take all: List<Sighting>, steps: Chain) -> List<Converted> {
   claim every at, converted in result { converted.sighting == (old all)[at] }
 
   // What was hidden stays hidden.
-  claim every converted in result { if converted.sighting.is_hidden { converted.is_hidden } }
+  claim every converted in result {
+    if converted.sighting.is_hidden { converted.is_hidden }
+  }
 
   var done = List<Converted>()
   for sighting in take all { done.push(convert(sighting, steps)) }

@@ -23,9 +23,14 @@ pub fn Revision.rules_for(self, species: Name) -> Rules {
 
 // Returns the rules for the first of the bird's subspecies that any rule names.
 pub fn for_subspecies(rules: Rules, subspecies: [Name]) -> Rules? {
-  claim (result is none)
-    == every name in subspecies { every rule in rules { rule.subspecies != name } }
-  claim if result is some(named) { every rule in named { rules.has(rule) } }
+  claim (result is none) == every name in subspecies {
+    every rule in rules { rule.subspecies != name }
+  }
+
+  claim if result is some(named) {
+    every rule in named { rules.has(rule) }
+  }
+
   claim if subspecies.size > 0 and rules.any(rule => rule.subspecies == subspecies[0]) {
     result == rules.filter(rule => rule.subspecies == subspecies[0])
   }

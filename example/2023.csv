@@ -1,0 +1,3 @@
+from,to
+Northern Goshawk,American Goshawk
+Northern Goshawk,Eurasian Goshawk
