@@ -13,10 +13,11 @@ pub type Chain = List<Step> where it.size > 0
 pub type Candidates = List<Name> where it.size > 0
 
 // What's known of a bird between two revisions. `subspecies` has the recorded one first, and then
-// any that lumps have given it.
+// any that lumps have given it. `former_names` are those that revisions have taken from it.
 data Bird {
   species: Candidates,
   subspecies: List<Name>,
+  former_names: List<Name> = [],
   used_subspecies: Bool = false,
   used_range: Bool = false,
 }
@@ -126,7 +127,7 @@ fn Step.apply(self, bird: Bird, place: Place, later: [Step]) -> Bird {
     }
   }
 
-  rules = bird.species.flat_map(name => @revision.rules_for(name))
+  every_successor = successors(bird.species.flat_map(name => @revision.rules_for(name)))
   chosen = @chosen_rules(bird, later)
   possible = successors(chosen)
   species = @ranges.narrow(possible, place)
@@ -135,8 +136,11 @@ fn Step.apply(self, bird: Bird, place: Place, later: [Step]) -> Bird {
     subspecies.push(given)
   }
 
+  var former_names = copy bird.former_names
+  former_names.append(bird.species.filter(name => not every_successor.has(name)))
   Bird {
-    used_subspecies: bird.used_subspecies or possible.size < successors(rules).size,
+    former_names,
+    used_subspecies: bird.used_subspecies or possible.size < every_successor.size,
     used_range: bird.used_range or species.size < possible.size,
     species,
     subspecies,
@@ -163,7 +167,7 @@ pub table Reason | label: Str {
   as_recorded    | "recorded as either-or"
 }
 
-pub data Verdict { species: Candidates, reason: Reason }
+pub data Verdict { species: Candidates, reason: Reason, former_names: List<Name> }
 
 fn reason_for_doubt(final: Ranges, species: Candidates, place: Place) -> Reason {
   if place.region is none { return :no_region }
@@ -193,5 +197,5 @@ pub fn resolve(chain: Chain, recorded: Candidates, subspecies: Name?, place: Pla
     :renamed
   }
 
-  Verdict { species, reason }
+  Verdict { species, reason, former_names: birds.flat_map(bird => bird.former_names) }
 }

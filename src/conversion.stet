@@ -1,28 +1,43 @@
-// Gives each sighting its new species.
+// Gives each sighting its new species, and decides whether its location is hidden.
 import ./chain { Chain, Verdict }
+import ./names { Name }
+import ./sensitive { Sensitive }
 import ./sightings { Sighting }
 
 pub data Converted { sighting: Sighting, verdict: Verdict, is_hidden: Bool }
 
-fn convert(take sighting: Sighting, steps: Chain) -> Converted {
-  claim result.sighting == old sighting
-  claim result.is_hidden == (old sighting).is_hidden
-
-  verdict = chain.resolve(steps, sighting.species, sighting.subspecies, sighting.place)
-  Converted { is_hidden: sighting.is_hidden, sighting, verdict }
+// Returns each name that the sighting has or had, even as one side of an either-or.
+pub fn all_names(sighting: Sighting, verdict: Verdict) -> List<Name> {
+  sighting.species + verdict.former_names + verdict.species
 }
 
-pub fn convert_all(take all: List<Sighting>, steps: Chain) -> List<Converted> {
+spec fn must_be_hidden(sighting: Sighting, verdict: Verdict, listed: Sensitive) -> Bool {
+  sighting.is_hidden
+    or (any name in sighting.species { listed.has(name) })
+    or (any name in verdict.former_names { listed.has(name) })
+    or (any name in verdict.species { listed.has(name) })
+}
+
+fn convert(take sighting: Sighting, steps: Chain, listed: Sensitive) -> Converted {
+  claim result.sighting == old sighting
+  claim result.is_hidden == must_be_hidden(result.sighting, result.verdict, listed)
+
+  verdict = chain.resolve(steps, sighting.species, sighting.subspecies, sighting.place)
+  is_hidden = sighting.is_hidden or all_names(sighting, verdict).any(name => listed.has(name))
+  Converted { sighting, verdict, is_hidden }
+}
+
+pub fn convert_all(take all: List<Sighting>, steps: Chain, listed: Sensitive) -> List<Converted> {
   // No sighting is lost, doubled, moved or altered.
   claim result.size == (old all).size
   claim every at, converted in result { converted.sighting == (old all)[at] }
 
-  // What was hidden stays hidden.
+  // What was hidden stays hidden, and nothing else is hidden without cause.
   claim every converted in result {
-    if converted.sighting.is_hidden { converted.is_hidden }
+    converted.is_hidden == must_be_hidden(converted.sighting, converted.verdict, listed)
   }
 
   var done = List<Converted>()
-  for sighting in take all { done.push(convert(sighting, steps)) }
+  for sighting in take all { done.push(convert(sighting, steps, listed)) }
   done
 }

@@ -7,7 +7,7 @@ test "cells come out as they went in, and a hidden location only in its own file
     2,Bo,a,,,West,X,yes,Nest
     """)
 
-  all = conversion.convert_all(records.sightings, chain_of(["a,x,b,\na,,c,"]))
+  all = conversion.convert_all(records.sightings, chain_of(["a,x,b,\na,,c,"]), Map())
   var spellings = Spellings.new()
   for name in ["B", "C"] { _ = spellings.prefer(name) }
   expect sightings_file(all, records.location_headings, spellings) == """

@@ -9,6 +9,7 @@ import ./export
 import ./names { Name, Spellings }
 import ./ranges { Version }
 import ./revisions { Revision }
+import ./sensitive { Sensitive }
 import ./sheet { BadSheet, Problem }
 import ./sightings
 
@@ -16,10 +17,11 @@ type Files = List<cli.File> where it.size > 0
 
 // Moves sightings onto a revised species list, and tells each member how their life list changes.
 data Options {
-  sightings: cli.File,  // the records: id,member,species,subspecies,date,region,count,hidden
-  ranges: cli.File,     // where species occur: species,region,months[,revision]
-  out: cli.File,        // a new folder for the results
-  revisions: Files,     // the revisions, oldest first: from,to[,subspecies,new_subspecies]
+  sightings: cli.File,   // the records: id,member,species,subspecies,date,region,count,hidden
+  ranges: cli.File,      // where species occur: species,region,months[,revision]
+  sensitive: cli.File?,  // species whose locations are always hidden: species
+  out: cli.File,         // a new folder for the results
+  revisions: Files,      // the revisions, oldest first: from,to[,subspecies,new_subspecies]
 }
 
 Options is cli.Cli { out as "--out FOLDER", revisions as "REVISION" }
@@ -68,8 +70,9 @@ fn save(folder: cli.File, files: [ResultFile]) {
 fn run(options: Options) {
   var spellings = Spellings.new()
   steps = read_chain(options, edit spellings)
+  listed = if options.sensitive is some(file) { read(file, sensitive.parse) } else { Sensitive() }
   records = read(options.sightings, text => sightings.parse(text, edit spellings))
-  all = conversion.convert_all(take records.sightings, steps)
+  all = conversion.convert_all(take records.sightings, steps, listed)
 
   headings = records.location_headings
   files: List<ResultFile> = [

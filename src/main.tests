@@ -35,6 +35,16 @@ test "the example's sightings are converted" with scenarios {
   })
 }
 
+test "a sensitive species' location stays hidden under its new name" with scenarios {
+  with_example(() => {
+    expect run_command("{command} --sensitive sensitive.csv").exit_code == 0
+    public = read_file("out/sightings.csv") else panic("it was saved")
+    expect public.contains("5,Ann,Canada Jay,no,Gray Jay,,2008-07,X,renamed or lumped,yes,,\n")
+    expect read_file("out/hidden-locations.csv")
+      == "id,region,site\n5,CA-BC,Manning Park\n9,US-NY-031,Nest by the old quarry\n"
+  })
+}
+
 test "a mistake in an input is reported by its line, and nothing is written" with scenarios {
   with_example(() => {
     expect run_command("{command} 2023.csv") == failure(

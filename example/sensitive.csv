@@ -1,0 +1,3 @@
+species
+Gray Jay
+Northern Goshawk
