@@ -1,0 +1,104 @@
+// How one member's life list changes. A species is on it if some record is certainly that species.
+import ./chain { Candidates }
+import ./names { Name }
+
+// One sighting, under the old list and the new.
+pub data Record { before: Candidates, after: Candidates }
+
+spec fn was_listed(records: [Record], name: Name) -> Bool {
+  any record in records { record.before.size == 1 and record.before[0] == name }
+}
+
+spec fn is_listed(records: [Record], name: Name) -> Bool {
+  any record in records { record.after.size == 1 and record.after[0] == name }
+}
+
+// An either-or record may be this species, or else all that were this species are either-or now.
+spec fn is_in_doubt(records: [Record], name: Name) -> Bool {
+  (any record in records { record.after.has(name) }) or every record in records {
+    if record.before.size == 1 and record.before[0] == name { record.after.size > 1 }
+  }
+}
+
+pub data Changes {
+  before: Set<Name>,
+  after: Set<Name>,
+  gained: List<Name>,
+  lost: List<Name>,
+  uncertain: List<Name>,
+}
+
+pub fn compare(records: [Record]) -> Changes {
+  claim every name: Name { result.before.has(name) == was_listed(records, name) }
+  claim every name: Name { result.after.has(name) == is_listed(records, name) }
+  claim every name: Name {
+    result.gained.has(name) == (is_listed(records, name) and not was_listed(records, name))
+  }
+
+  // A species never leaves the list without the member being told, in one way and not both.
+  claim every name: Name {
+    (result.lost.has(name) or result.uncertain.has(name))
+      == (was_listed(records, name) and not is_listed(records, name))
+  }
+
+  claim every name in result.uncertain { is_in_doubt(records, name) }
+  claim every name in result.lost { not is_in_doubt(records, name) }
+
+  var before = Set<Name>(), after = Set<Name>()
+  for record in records {
+    if record.before is [name] { _ = before.add(name) }
+    if record.after is [name] { _ = after.add(name) }
+  }
+
+  gained = only_in(after, before)
+  (lost, uncertain) = lost_or_uncertain(only_in(before, after), records)
+  Changes { before, after, gained, lost, uncertain }
+}
+
+// Returns the names in alphabetical order.
+fn only_in(these: Set<Name>, others: Set<Name>) -> List<Name> {
+  claim every name: Name {
+    result.has(name) == (these.has(name) and not others.has(name))
+  }
+
+  these.keys().sorted().filter(name => not others.has(name))
+}
+
+fn lost_or_uncertain(gone: [Name], records: [Record]) -> (List<Name>, List<Name>) {
+  claim every name: Name { (result.0.has(name) or result.1.has(name)) == gone.has(name) }
+  claim every name in result.0 { not is_in_doubt(records, name) }
+  claim every name in result.1 { is_in_doubt(records, name) }
+
+  possible = possible_species(records)
+  settled = settled_species(records)
+  (
+    gone.filter(name => settled.has(name) and not possible.has(name)),
+    gone.filter(name => possible.has(name) or not settled.has(name)),
+  )
+}
+
+fn possible_species(records: [Record]) -> Set<Name> {
+  claim every name: Name {
+    result.has(name) == any record in records { record.after.has(name) }
+  }
+
+  var possible = Set<Name>()
+  for record in records { possible.extend(record.after) }
+  possible
+}
+
+// Returns the old species that have a record which is certainly something now.
+fn settled_species(records: [Record]) -> Set<Name> {
+  claim every name: Name {
+    result.has(name) == any record in records {
+      record.before.size == 1 and record.before[0] == name and record.after.size == 1
+    }
+  }
+
+  var settled = Set<Name>()
+  for record in records {
+    if record.before is [name] and record.after.size == 1 { _ = settled.add(name) }
+  }
+
+  settled
+}
