@@ -1,0 +1,56 @@
+fn entry(before: Candidates, after: Candidates, reason: Reason, id: Str = "1") -> Entry {
+  Entry { id, record: Record { before, after }, reason }
+}
+
+fn report_on(entries: [Entry]) -> Report {
+  var spellings = Spellings.new()
+  for name in "A B C D E F G H".words() { _ = spellings.prefer(name) }
+  write("Ann", entries, spellings)
+}
+
+test "each change says where the species came from or went" {
+  report = report_on([
+    entry(["a"], ["c"], :by_range),
+    entry(["a"], ["b"], :by_subspecies),
+    entry(["d"], ["d", "e"], :overlap, id: "7"),
+    entry(["d"], ["d", "e"], :no_region, id: "8"),
+    entry(["d"], ["d", "e"], :overlap, id: "9"),
+    entry(["f"], ["g"], :renamed),
+  ])
+
+  expect report.gained_count() == 2 and report.lost_count() == 1
+  expect report.text == """
+    Life list of Ann
+    3 species before the revisions, 3 after.
+
+    Gained
+      B, from A
+      C, from A
+
+    Lost
+      A, now B; C
+
+    No longer certain
+      D, now D or E
+
+    Under a new name
+      F, now G
+
+    Either-or records, which don't count
+      D or E (no region recorded): sighting 8
+      D or E (ranges overlap): sightings 7, 9
+
+    """
+}
+
+test "a member with no changes is told so" {
+  expect report_on([entry(["a"], ["a"], :by_range)]).text
+    == "Life list of Ann\n1 species before the revisions, 1 after.\n\nYour list is the same.\n"
+}
+
+test "a split, or a lump of two listed species, is more than a new name" {
+  expect report_on([entry(["a"], ["b"], :by_range)]).renamed.is_empty()
+  expect report_on([entry(["a"], ["c"], :renamed), entry(["b"], ["c"], :renamed)]).lost_count() == 2
+  expect report_on([entry(["a"], ["b"], :renamed), entry(["b"], ["b"], :unchanged)]).lost_count()
+    == 1
+}
