@@ -6,6 +6,7 @@ import system
 import ./chain { Chain, Step }
 import ./conversion
 import ./export
+import ./members
 import ./names { Name, Spellings }
 import ./ranges { Version }
 import ./revisions { Revision }
@@ -73,12 +74,18 @@ fn run(options: Options) {
   listed = if options.sensitive is some(file) { read(file, sensitive.parse) } else { Sensitive() }
   records = read(options.sightings, text => sightings.parse(text, edit spellings))
   all = conversion.convert_all(take records.sightings, steps, listed)
+  reported = members.report_to_each(all, spellings)
 
   headings = records.location_headings
-  files: List<ResultFile> = [
+  var files: List<ResultFile> = [
     ResultFile { name: "sightings.csv", text: export.sightings_file(all, headings, spellings) },
     ResultFile { name: "hidden-locations.csv", text: export.hidden_locations_file(all, headings) },
+    ResultFile { name: "members.csv", text: members.index_file(reported) },
   ]
+
+  for member in reported {
+    files.push(ResultFile { name: member.file, text: member.report.text })
+  }
 
   save(options.out, files)
 }

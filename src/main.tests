@@ -35,6 +35,42 @@ test "the example's sightings are converted" with scenarios {
   })
 }
 
+test "each member is told how their life list changes" with scenarios {
+  with_example(() => {
+    expect run_command(command).exit_code == 0
+    expect read_file("out/members.csv") == """
+      member,before,after,gained,lost,no_longer_certain,renamed,report
+      Ann,5,4,2,2,1,1,members/ann.txt
+      Bo,3,2,2,2,1,0,members/bo.txt
+      Cy,1,1,0,0,0,0,members/cy.txt
+
+      """
+
+    expect read_file("out/members/ann.txt") == """
+      Life list of Ann
+      5 species before the revisions, 4 after.
+
+      Gained
+        Eurasian Wren, from Winter Wren
+        Pacific Wren, from Winter Wren
+
+      Lost
+        Thayer's Gull, now Iceland Gull
+        Winter Wren, now Eurasian Wren; Pacific Wren
+
+      No longer certain
+        Western Scrub-Jay, now California Scrub-Jay or Woodhouse's Scrub-Jay
+
+      Under a new name
+        Gray Jay, now Canada Jay
+
+      Either-or records, which don't count
+        California Scrub-Jay or Woodhouse's Scrub-Jay (ranges overlap): sighting 6
+
+      """
+  })
+}
+
 test "a sensitive species' location stays hidden under its new name" with scenarios {
   with_example(() => {
     expect run_command("{command} --sensitive sensitive.csv").exit_code == 0

@@ -1,0 +1,77 @@
+// Gives each member a report, in a file of their own.
+import unicode
+import ./conversion { Converted }
+import ./export
+import ./life_list { Record }
+import ./names { Spellings }
+import ./report { Entry, Report }
+
+pub data Member { name: Text, file: Text, report: Report }
+
+// Leaves room for a number and an extension, in what any disk allows for a name.
+const max_stem_bytes = 60
+
+// A stem has no _, so a number after one can't make another member's stem.
+fn file_stem(member: Str) -> Text {
+  var spaced = ""
+  for char in unicode.name_key(member).chars {
+    spaced.push_char(if unicode.is_letter(char) or char.is_digit() { char } else { ' ' })
+  }
+
+  stem = spaced.first_bytes(max_stem_bytes).words().list().join("-")
+  if stem.is_empty() { "member" } else { stem }
+}
+
+fn entry_for(converted: Converted) -> Entry {
+  Entry {
+    id: unicode.trim(converted.sighting.written.id),
+    record: Record { before: converted.sighting.species, after: converted.verdict.species },
+    reason: converted.verdict.reason,
+  }
+}
+
+// Returns the members in the order of their first sightings.
+pub fn report_to_each(all: [Converted], spellings: Spellings) -> List<Member> {
+  var positions = Map<Text, List<Int>>()
+  for at, converted in all {
+    edit own = positions.get_or_insert(converted.sighting.member, [])
+
+    // A count of 0 says that the bird was looked for and not found.
+    if converted.sighting.birds != 0 { own.push(at) }
+  }
+
+  var members = List<Member>(), stems = Map<Text, Int>()
+  for name, own in positions {
+    stem = file_stem(name)
+    stems.increment(stem)
+    file = if stems[stem] == 1 { "members/{stem}.txt" } else { "members/{stem}_{stems[stem]}.txt" }
+    entries = own.map(at => entry_for(all[at]))
+    members.push(Member { name, file, report: report.write(name, entries, spellings) })
+  }
+
+  members
+}
+
+const headings: List<Text> = [
+  "member", "before", "after", "gained", "lost", "no_longer_certain", "renamed", "report",
+]
+
+pub fn index_file(members: [Member]) -> Text {
+  var out = ""
+  export.add_row(edit out, headings)
+  for member in members {
+    changes = member.report.changes
+    export.add_row(edit out, [
+      member.name,
+      "{changes.before.size}",
+      "{changes.after.size}",
+      "{member.report.gained_count()}",
+      "{member.report.lost_count()}",
+      "{changes.uncertain.size}",
+      "{member.report.renamed.size}",
+      member.file,
+    ])
+  }
+
+  out
+}
