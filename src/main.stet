@@ -2,6 +2,7 @@
 import cli
 import file_trees
 import io
+import printf
 import system
 import ./chain { Chain, Step }
 import ./conversion
@@ -13,6 +14,7 @@ import ./revisions { Revision }
 import ./sensitive { Sensitive }
 import ./sheet { BadSheet, Problem }
 import ./sightings
+import ./summary
 
 type Files = List<cli.File> where it.size > 0
 
@@ -88,35 +90,43 @@ fn run(options: Options) {
   }
 
   save(options.out, files)
+
+  for warning in summary.warnings(all, steps, listed, spellings) { tell("warning: {warning}") }
+  for line in summary.totals(all, reported.size).lines() { Console.print(line) }
 }
 
 const problems_shown = 20
 
-fn report(exit_code: u8, message: Str) -> u8 {
-  io.report(exit_code, "resight: {system.unquoted_line(message)}")
+fn tell(message: Str) {
+  io.print_error("resight: {printf.replace_control_chars(message)}")
 }
 
-fn report_problems(file: Str, problems: [Problem]) -> u8 {
-  for problem in problems.first_items(problems_shown) {
-    _ = report(1, "{file}:{problem.line}: {problem.message}")
-  }
+fn Failure.report(self) -> u8 {
+  match self {
+    :invalid(file, problems) => {
+      for problem in problems.first_items(problems_shown) {
+        tell("{file}:{problem.line}: {problem.message}")
+      }
 
-  if problems.size > problems_shown {
-    _ = report(1, "{file}: and {problems.size - problems_shown} more")
-  }
+      if problems.size > problems_shown {
+        tell("{file}: and {problems.size - problems_shown} more")
+      }
 
-  1
+      1
+    }
+    :unreadable(message) => {
+      tell(message)
+      2
+    }
+    :unsaved(message) => {
+      tell(message)
+      3
+    }
+  }
 }
 
 fn main() -> u8 {
   options = cli.read<Options>("resight") catch e { return cli.report(e) }
-  run(options) catch failure {
-    return match failure {
-      :invalid(file, problems) => report_problems(file, problems)
-      :unreadable(message) => report(2, message)
-      :unsaved(message) => report(3, message)
-    }
-  }
-
+  run(options) catch failure { return failure.report() }
   0
 }

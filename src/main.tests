@@ -6,6 +6,21 @@ import server/scenarios {
 const example = embed "../example/"
 const command = "--sightings sightings.csv --ranges ranges.csv --out out 2010.csv 2018.csv 2023.csv"
 
+const example_totals = """
+  Members               3
+  Sightings            10
+  Birds counted        27
+  Hidden locations      1
+  Certain               8
+    unchanged           2
+    renamed or lumped   2
+    by subspecies       1
+    by range            3
+  Either-or             2
+    ranges overlap      2
+
+  """
+
 fn with_example(scene: fn()) { scenarios.run(main, autostart: false, files: example, scene) }
 
 fn failure(exit_code: Int, message: Str) -> CommandResult {
@@ -14,7 +29,7 @@ fn failure(exit_code: Int, message: Str) -> CommandResult {
 
 test "the example's sightings are converted" with scenarios {
   with_example(() => {
-    expect run_command(command) == CommandResult {}
+    expect run_command(command) == CommandResult { stdout: example_totals }
     expect read_file("out/sightings.csv") == """
       id,member,species,either_or,original_species,subspecies,date,count,conversion,hidden,region,site
       1,Ann,Pacific Wren,no,Winter Wren,,2008-01-12,2,by range,no,CA-BC,Stanley Park
@@ -78,6 +93,17 @@ test "a sensitive species' location stays hidden under its new name" with scenar
     expect public.contains("5,Ann,Canada Jay,no,Gray Jay,,2008-07,X,renamed or lumped,yes,,\n")
     expect read_file("out/hidden-locations.csv")
       == "id,region,site\n5,CA-BC,Manning Park\n9,US-NY-031,Nest by the old quarry\n"
+  })
+}
+
+test "a sensitive name that hides nothing gets a warning" with scenarios {
+  with_example(() => {
+    write_file("sensitive.csv", "species\nGrey Jay\n")
+    expect run_command("{command} --sensitive sensitive.csv") == CommandResult {
+      stdout: example_totals,
+      stderr: "resight: warning: no sighting has these sensitive names, so they hide nothing: "
+        + "Grey Jay\n",
+    }
   })
 }
 

@@ -1,0 +1,100 @@
+// What the person who runs the conversion is told.
+import unicode
+import ./chain { Chain, Reason }
+import ./conversion { Converted }
+import ./names { Name, Spellings }
+import ./sensitive { Sensitive }
+
+pub fn totals(all: [Converted], member_count: Int) -> Text {
+  // Each count fits in an Int, but their sum may not.
+  var birds: i128 = 0
+  for converted in all {
+    if converted.sighting.birds is some(count) { birds += count }
+  }
+
+  var rows: List<List<Text>> = [
+    ["Members", "{member_count}"],
+    ["Sightings", "{all.size}"],
+    ["Birds counted", "{birds}"],
+    ["Hidden locations", "{all.count(converted => converted.is_hidden)}"],
+  ]
+
+  rows.append(tally("Certain", all, is_certain: true))
+  rows.append(tally("Either-or", all, is_certain: false))
+  unicode.format_table(rows, [:left, :right])
+}
+
+fn tally(title: Str, all: [Converted], is_certain: Bool) -> List<List<Text>> {
+  reasons = all.filter_map(converted => {
+    if (converted.verdict.species.size == 1) == is_certain {
+      converted.verdict.reason
+    } else {
+      none
+    }
+  })
+
+  var rows: List<List<Text>> = [[title, "{reasons.size}"]]
+  for reason in Reason.all {
+    count = reasons.count(each => each == reason)
+    if count > 0 { rows.push(["  {reason.label}", "{count}"]) }
+  }
+
+  rows
+}
+
+// Each of these may be meant, or may be a name that's spelled two ways.
+pub fn warnings(
+  all: [Converted],
+  steps: Chain,
+  listed: Sensitive,
+  spellings: Spellings,
+) -> List<Text> {
+  warning("no sighting has these sensitive names, so they hide nothing", unused(listed, all))
+    + warning("no range was supplied for these successors", without_range(all, steps, spellings))
+    + warning("no revision names these subspecies, so they decided no split", unnamed(all, steps))
+}
+
+fn warning(message: Str, subjects: [Text]) -> List<Text> {
+  if subjects.is_empty() { [] } else { ["{message}: {subjects.sorted().join(", ")}"] }
+}
+
+fn unused(listed: Sensitive, all: [Converted]) -> List<Text> {
+  var used = Set<Name>()
+  for converted in all {
+    if converted.is_hidden {
+      used.extend(conversion.all_names(converted.sighting, converted.verdict))
+    }
+  }
+
+  listed.filter_map((name, written) => if used.has(name) { none } else { written })
+}
+
+fn without_range(all: [Converted], steps: Chain, spellings: Spellings) -> List<Text> {
+  final = steps[steps.size - 1].ranges
+  var found = Set<Text>()
+  for converted in all {
+    if converted.verdict.reason is not :no_range { continue }
+    for name in converted.verdict.species {
+      if final.fit(name, converted.sighting.place) is :unknown { _ = found.add(spellings.of(name)) }
+    }
+  }
+
+  found.keys()
+}
+
+fn unnamed(all: [Converted], steps: Chain) -> List<Text> {
+  var named = Set<Name>()
+  for step in steps {
+    for _, rules in step.revision.by_old_name {
+      named.extend(rules.filter_map(rule => rule.subspecies))
+    }
+  }
+
+  var found = Set<Name>()
+  for converted in all {
+    if converted.verdict.reason is :unchanged | :renamed | :as_recorded { continue }
+    if converted.sighting.subspecies is some(name) and not named.has(name) { _ = found.add(name) }
+  }
+
+  found.keys()
+}

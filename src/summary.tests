@@ -1,0 +1,25 @@
+import ./chain { chain_of }
+import ./sightings { read_rows }
+
+fn steps() -> Chain { chain_of(["a,x,b,\na,y,c,"], "b,west,all,") }
+
+fn convert(rows: Str, listed: Sensitive = Sensitive()) -> List<Converted> {
+  conversion.convert_all(read_rows(rows).sightings, steps(), listed)
+}
+
+test "the largest counts add up" {
+  all = convert("1,Ann,z,,,,{Int.max_value()},,\n2,Ann,z,,,,{Int.max_value()},,\n3,Ann,z,,,,X,,")
+  expect totals(all, 1).contains(" 18446744073709551614\n")
+}
+
+test "names that may be misspelled are pointed out" {
+  var spellings = Spellings.new()
+  _ = spellings.prefer("C")
+  listed = sensitive.parse("species\nA\nZed")
+  all = convert("1,Ann,a,xx,,west,,,\n2,Ann,a,x,,west,,,\n3,Ann,z,never split,,,,,", listed)
+  expect warnings(all, steps(), listed, spellings) == [
+    "no sighting has these sensitive names, so they hide nothing: Zed",
+    "no range was supplied for these successors: C",
+    "no revision names these subspecies, so they decided no split: xx",
+  ]
+}
