@@ -2,6 +2,7 @@
 import server/scenarios {
   CommandResult, check_all_or_nothing, check_concurrent, read_file, run_command, write_file,
 }
+import ./model { Forum }
 
 const example = embed "../example/"
 const command = "--sightings sightings.csv --ranges ranges.csv --out out 2010.csv 2018.csv 2023.csv"
@@ -138,4 +139,71 @@ test "whatever fails, all of the results are there or none" with scenarios {
 
 test "two runs into one folder act as if one ran after the other" with scenarios {
   with_example(() => check_concurrent(command, command.replace(" 2023.csv", ""), busy: ["busy"]))
+}
+
+fn saved(name: Str) -> Text { read_file("out/{name}") else panic("{name} wasn't saved") }
+
+// Returns the list that a member has after doing what their report says.
+fn follow_report(before: [Text], report: Str) -> List<Text> {
+  var removed = List<Text>(), added = List<Text>()
+  for section in report.split_text("\n\n") {
+    lines = section.lines()
+    for line in lines[1..] {
+      subject = line.trim().cut(',').0
+      match lines[0] {
+        "Gained" => added.push(subject)
+        "Lost" | "No longer certain" => removed.push(subject)
+        "Under a new name" => {
+          removed.push(subject)
+          added.push(line.last_bytes(1))
+        }
+        else => {}
+      }
+    }
+  }
+
+  expect removed.all(name => before.has(name))
+  (before.filter(name => not removed.has(name)) + added).sorted()
+}
+
+test "the results match a plain model's" (seed: u64) with scenarios {
+  forum = Forum.new(seed)
+  scenarios.run(main, autostart: false, () => {
+    for (name, text) in forum.files() { write_file(name, text) }
+    expect run_command(forum.arguments()).exit_code == 0
+    rows = saved("sightings.csv").lines()[1..].map(line => {
+      cells = line.split(',').list()
+      [0, 2, 4, 7, 9, 10, 11].map(at => cells[at]).join(",")
+    })
+
+    expect rows == forum.converted()
+    expect saved("hidden-locations.csv") == forum.hidden_locations()
+    for member in forum.members() {
+      (before, after) = forum.life_lists(member)
+      report = saved("members/{member}.txt")
+      expect follow_report(before, report) == after and not report.contains("site")
+    }
+  })
+}
+
+test "a damaged input is converted or refused, and never crashes the program" (
+  which: u8,
+  position: u16,
+  new_byte: u8?,
+) with scenarios {
+  (name, whole) = example[which % example.size]
+  var damaged = copy whole
+  at = position % damaged.size
+  if new_byte is some(byte) { damaged[at] = byte } else { damaged.truncate(at) }
+  with_example(() => {
+    write_file(name, damaged)
+    result = run_command("{command} --sensitive sensitive.csv")
+    if damaged.utf8() is none {
+      expect result.exit_code == 2
+    } else if read_file("out/sightings.csv") is none {
+      expect result.exit_code == 1 and result.stderr.starts_with("resight: ")
+    } else {
+      expect result.exit_code == 0
+    }
+  })
 }

@@ -1,0 +1,196 @@
+// A slow, plain version of the rules in README.md, which uses none of the program's code. It makes
+// up small forums in which splits, lumps and ranges often meet.
+import random { Rng }
+
+const species: List<Text> = ["A", "B", "C", "D", "E"]
+const subspecies: List<Text> = ["", "", "x", "y"]
+const regions: List<Text> = ["N", "N-1", "N-1-1", "N-11", "S"]
+
+data Move { from: Text, subspecies: Text, to: Text, new_subspecies: Text }
+data Area { species: Text, region: Text, first: Int, last: Int }
+data Year { moves: List<Move>, areas: List<Area> }
+
+// A month of 0 isn't known.
+data Seen {
+  member: Text,
+  species: List<Text>,
+  subspecies: Text,
+  region: Text,
+  month: Int,
+  count: Int,
+  is_hidden: Bool,
+}
+
+pub type Forum { years: List<Year>, seen: List<Seen>, sensitive: Text }
+
+fn pick(edit rng: Rng, choices: [Text]) -> Text { choices[rng.below(choices.size)] }
+
+pub fn Forum.new(seed: u64) -> Forum {
+  var rng = random.new(seed), years = List<Year>(), current = species
+  for _ in 0..=rng.below(3) {
+    var moves = List<Move>(), areas = List<Area>()
+    for from in current {
+      // The program refuses a species whose every line has a subspecies and the same successor.
+      for line in 0..rng.below(4) {
+        moves.push(Move {
+          from,
+          subspecies: if line == 0 { "" } else { pick(edit rng, subspecies) },
+          to: pick(edit rng, species),
+          new_subspecies: pick(edit rng, subspecies),
+        })
+      }
+    }
+
+    current = species.filter(name => current.any(from => leads_to(moves, from, name)))
+    for _ in 0..rng.below(12) {
+      areas.push(Area {
+        species: pick(edit rng, current),
+        region: pick(edit rng, regions),
+        first: rng.below(12) + 1,
+        last: rng.below(12) + 1,
+      })
+    }
+
+    years.push(Year { moves, areas })
+  }
+
+  var seen = List<Seen>()
+  for _ in 0..rng.below(20) {
+    var recorded: List<Text> = [pick(edit rng, species)]
+    if rng.below(6) == 0 { recorded.push_unique(pick(edit rng, species)) }
+    seen.push(Seen {
+      member: pick(edit rng, ["ann", "bo"]),
+      species: recorded,
+      subspecies: pick(edit rng, subspecies),
+      region: pick(edit rng, regions + [Text("")]),
+      month: rng.below(13),
+      count: rng.below(9),
+      is_hidden: rng.below(6) == 0,
+    })
+  }
+
+  Forum { years, seen, sensitive: pick(edit rng, species) }
+}
+
+fn moves_of(moves: [Move], from: Text) -> List<Move> {
+  own = moves.filter(move => move.from == from)
+  if own.is_empty() {
+    [Move { from, subspecies: "", to: from, new_subspecies: "" }]
+  } else {
+    own
+  }
+}
+
+fn leads_to(moves: [Move], from: Text, to: Text) -> Bool {
+  moves_of(moves, from).any(move => move.to == to)
+}
+
+fn comes_up(years: [Year], name: Text, known: [Text]) -> Bool {
+  year = years.first() else return false
+  moves_of(year.moves, name)
+    .any(move => known.has(move.subspecies) or comes_up(years[1..], move.to, known))
+}
+
+fn ways_on(years: [Year], name: Text, known: [Text]) -> List<Move> {
+  own = moves_of(years[0].moves, name)
+  if known.first_where(one => own.any(move => move.subspecies == one)) is some(best) {
+    return own.filter(move => move.subspecies == best)
+  }
+
+  later = own.filter(move => comes_up(years[1..], move.to, known))
+  if later.is_empty() { own } else { later }
+}
+
+fn is_in_range(year: Year, name: Text, seen: Seen) -> Bool {
+  year.areas.any(area => {
+    (listed, here) = ("{area.region}-", "{seen.region}-")
+    area.species == name
+      and (listed.starts_with(here) or here.starts_with(listed))
+      and (seen.month == 0
+        or (seen.month - area.first + 12) % 12 <= (area.last - area.first + 12) % 12)
+  })
+}
+
+// Returns the species that the sighting may be, and whether it's hidden.
+fn Forum.outcome(self, seen: Seen) -> (List<Text>, Bool) {
+  var ends = List<Text>(), had = seen.species
+  for recorded in seen.species {
+    var now: List<Text> = [recorded], known = [seen.subspecies].filter(one => one != "")
+    for at, year in @years {
+      had.append(now.filter(name => not now.any(from => leads_to(year.moves, from, name))))
+      var ways = now.flat_map(name => ways_on(@years[at..], name, known))
+      if ways.any(way => is_in_range(year, way.to, seen)) {
+        ways.retain(
+          way => is_in_range(year, way.to, seen) or year.areas.all(area => area.species != way.to)
+        )
+      }
+
+      now = species.filter(name => ways.any(way => way.to == name))
+      given = ways[0].new_subspecies
+      if given != "" and ways.all(way => way.new_subspecies == given) { known.push(given) }
+    }
+
+    ends.append(now)
+  }
+
+  (species.filter(name => ends.has(name)), seen.is_hidden or (had + ends).has(@sensitive))
+}
+
+pub fn Forum.arguments(self) -> Text {
+  "--sightings s --ranges r --sensitive h --out out "
+    + List.filled_by(@years.size, at => "{at}.csv").join(" ")
+}
+
+fn Seen.date(self) -> Text {
+  if @month == 0 { "2020" } else { "2020-{@month.zero_pad(2)}-15" }
+}
+
+pub fn Forum.files(self) -> List<(Text, Text)> {
+  var files: List<(Text, Text)> = [("h", "species\n{@sensitive}")]
+  var ranges = "revision,species,region,months\n"
+  for at, year in @years {
+    lines = year.moves.map(move => "{move.from},{move.subspecies},{move.to},{move.new_subspecies}")
+    files.push(("{at}.csv", "from,subspecies,to,new_subspecies\n{lines.join("\n")}"))
+    for area in year.areas {
+      ranges.add("{at},{area.species},{area.region},{area.first}-{area.last}\n")
+    }
+  }
+
+  var records = "id,member,species,subspecies,date,count,hidden,region,site\n"
+  for id, seen in @seen {
+    records.add("{id},{seen.member},{seen.species.join("|")},{seen.subspecies},{seen.date()},")
+    records.add("{seen.count},{seen.is_hidden},{seen.region},site {id}\n")
+  }
+
+  files + [(Text("r"), ranges), (Text("s"), records)]
+}
+
+// Returns each row's id, species, original species, count, hidden, region and site.
+pub fn Forum.converted(self) -> List<Text> {
+  List.filled_by(@seen.size, id => {
+    seen = @seen[id]
+    (now, is_hidden) = @outcome(seen)
+    place = if is_hidden { "yes,," } else { "no,{seen.region},site {id}" }
+    "{id},{now.join(" | ")},{seen.species.join("|")},{seen.count},{place}"
+  })
+}
+
+pub fn Forum.hidden_locations(self) -> Text {
+  var text = "id,region,site\n"
+  for id, seen in @seen {
+    if @outcome(seen).1 { text.add("{id},{seen.region},site {id}\n") }
+  }
+
+  text
+}
+
+pub fn Forum.members(self) -> List<Text> { Set.of(@seen.map(seen => seen.member)).keys() }
+
+// Returns the species on the member's life list, before and after.
+pub fn Forum.life_lists(self, member: Str) -> (List<Text>, List<Text>) {
+  own = @seen.filter(seen => seen.member == member and seen.count > 0)
+  (
+    species.filter(name => own.any(seen => seen.species == [name])),
+    species.filter(name => own.any(seen => @outcome(seen).0 == [name])),
+  )
+}
