@@ -1,0 +1,43 @@
+#!/bin/sh
+# Converts a large forum: 300,000 sightings by 500 members, with ranges given county by county.
+# SIGHTINGS sets another size.
+set -eu
+sightings=${SIGHTINGS:-300000}
+
+# Each of five revisions splits 100 of the 1,000 species in two, by even and odd counties.
+echo species,region,months > ranges.csv
+for year in 0 1 2 3 4; do
+  awk -v year=$year 'BEGIN {
+    print "from,to"
+    for (n = year * 100; n < year * 100 + 100; n++) {
+      print "Bird " n ",Western " n "\nBird " n ",Eastern " n
+      for (county = 0; county < 300; county++) {
+        print (county % 2 ? "Western " : "Eastern ") n ",US-XX-" county ",all" >> "ranges.csv"
+      }
+    }
+  }' > $year.csv
+done
+
+awk -v sightings="$sightings" 'BEGIN {
+  print "id,member,species,subspecies,date,region,count,hidden,site"
+  for (id = 0; id < sightings; id++) {
+    is_hidden = id % 10 == 0
+    printf "%d,Member %d,Bird %d,,2020-%02d-15,US-XX-%d,3,%s,%s\n", id, id % 500, id % 997,
+      id % 12 + 1, id % 331, is_hidden ? "yes" : "no", is_hidden ? "Secret nest" : "Town park"
+  }
+}' > sightings.csv
+
+"$PROGRAM" --sightings sightings.csv --ranges ranges.csv --out results [0-4].csv
+
+awk -F, -v sightings="$sightings" 'NR > 1 {
+  n = $1 % 997; county = $1 % 331
+  if (n >= 500) expected = "Bird " n
+  else if (county >= 300) expected = "Eastern " n " | Western " n
+  else expected = (county % 2 ? "Western " : "Eastern ") n
+  if ($1 != NR - 2 || $3 != expected || $5 != "Bird " n) { print "wrong: " $0; exit 1 }
+  birds += $8
+} END { if (NR - 1 != sightings || birds != 3 * sightings) exit 1 }' results/sightings.csv
+
+test "$(ls results/members | wc -l)" = 500
+test "$(grep -rl Secret results)" = results/hidden-locations.csv
+test "$(grep -c Secret results/hidden-locations.csv)" = $(((sightings + 9) / 10))
