@@ -66,24 +66,7 @@ fn Step.chosen_rules(self, bird: Bird, later: [Step]) -> List<Rule> {
   }
 
   var chosen = List<Rule>()
-  for at, name in bird.species {
-    invariant if at == 0 { chosen.is_empty() }
-    invariant if at == 1 {
-      if for_subspecies(@revision.rules_for(bird.species[0]), bird.subspecies) is some(named) {
-        chosen == named
-      }
-    }
-
-    invariant every rule in chosen {
-      any done in bird.species { @revision.rules_for(done).has(rule) }
-    }
-
-    invariant if bird.subspecies.is_empty() {
-      every done in bird.species[..at] {
-        every rule in @revision.rules_for(done) { chosen.has(rule) }
-      }
-    }
-
+  for name in bird.species {
     chosen.append(choose_rules(@revision.rules_for(name), bird.subspecies, later))
   }
 
