@@ -19,3 +19,30 @@
 6. My report says truly what I gained, lost or can no longer be sure of, and an either-or record
    never puts a species on my life list.
 7. A run writes all of its results or none, and overwrites nothing.
+
+## Other rules
+- Names, regions and headings match whatever their case. Names also ignore extra spaces and the kind
+  of apostrophe. Members' names and ids have to match exactly, apart from spaces around them.
+- A species is spelled as the last revision that has it under `to` spells it, or else as it first
+  appears. There's no checklist, so a misspelled name or a "gull sp." passes through as a species.
+- A sighting with a vague region or date fits every range that it might be in. One with no region is
+  never settled by range.
+- A range never chooses between names that the observer recorded as either-or.
+- A lump's `new_subspecies` is given only if every way that the bird may have come agrees on it. The
+  recorded subspecies is asked first, and is the only one that's written out.
+- A sighting with a count of 0 is converted, but is on no life list and in no report.
+- A species that has left a life list is "no longer certain" if an either-or record may be it, or if
+  all of its records are either-or now. Otherwise it's "lost".
+- If one species takes another's place on a member's list with no split, it's "under a new name", and
+  counts as neither gained nor lost.
+- Lumping a sensitive species into a common one doesn't hide the common one's sightings.
+- These are refused:
+  - a revision of a name that an earlier one removed, or a range for a name that's gone by then
+  - a species whose lines all have a subspecies and the same successor, since the rest has nowhere
+    to go
+  - an unknown column, other than `note`, in any file but the sightings
+  - a sightings column called `original_species`, `either_or` or `conversion`
+- The first file with mistakes stops the run, and up to 20 of them are shown.
+- There's a warning for a sensitive name that hides nothing, a successor with no range, and a
+  subspecies that no revision names on a sighting that was split. Warnings don't change the exit code.
+- Only the user who ran the command can read the results, until they change the permissions.
