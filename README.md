@@ -7,10 +7,12 @@ each member which species they gained, lost or can no longer claim with certaint
     stet release -o out/resight
     cd example
     ../out/resight --sightings sightings.csv --ranges ranges.csv --sensitive sensitive.csv \
-      --out ../tmp/results 2010.csv 2018.csv 2023.csv
-    cat ../tmp/results/members/ann.txt
+      --out ../out/results 2010.csv 2018.csv 2023.csv
+    cat ../out/results/members/ann.txt
 
-Give the revisions oldest first. `--out` is a new or empty folder, and `--sensitive` is optional.
+Give the revisions oldest first. `--sensitive` is optional, and `--out` is a new or empty folder
+inside one that exists.
+
 The exit code is 1 for a mistake in a file, which is reported by its line, 2 for a wrong option or
 an unreadable file, and 3 if the results couldn't be saved. Two million sightings take about 16
 seconds and 2 GB of memory.
