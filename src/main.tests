@@ -207,3 +207,193 @@ test "a damaged input is converted or refused, and never crashes the program" (
     }
   })
 }
+
+// Two revisions, and a name that's on the list between them. `ranges` describe the final list.
+data History { first: Text, second: Text, ranges: Text, sensitive: Text }
+
+fn History.convert(self, sightings: Str) -> CommandResult {
+  write_file("1.csv", @first)
+  write_file("2.csv", @second)
+  write_file("r.csv", "species,region,months\n{@ranges}")
+  write_file("h.csv", "species\n{@sensitive}")
+  write_file("s.csv", "id,member,species,subspecies,date,region,count,hidden,site\n{sightings}")
+  run_command("--sightings s.csv --ranges r.csv --sensitive h.csv --out out 1.csv 2.csv")
+}
+
+fn rows_of(name: Str) -> List<Text> { saved(name).lines()[1..].map(line => Text(line)) }
+
+const jays = History {
+  first: "from,to\nGray Jay,Canada Jay",
+  second: "from,to\nCanada Jay,Canada Jay\nCanada Jay,Oregon Jay",
+  ranges: "Canada Jay,CA,all\nOregon Jay,US-OR,all",
+  sensitive: "Canada Jay",
+}
+
+const jays_by_subspecies = """
+  from,to,subspecies
+  Canada Jay,Canada Jay,canadensis
+  Canada Jay,Oregon Jay,obscurus
+  """
+
+const wrens = History {
+  first: "from,to\nWinter Wren,Winter Wren\nWinter Wren,Pacific Wren",
+  second: "from,to\nPacific Wren,Pacific Wren\nPacific Wren,Aleutian Wren",
+  ranges: "Winter Wren,US-NY,all\nPacific Wren,US-CA,all\nAleutian Wren,US-AK,all",
+  sensitive: "Pacific Wren",
+}
+
+const gulls = History {
+  first: "from,to\nThayer's Gull,Iceland Gull",
+  second: "from,to\nIceland Gull,Iceland Gull\nIceland Gull,Kumlien's Gull",
+  ranges: "Iceland Gull,GB,all\nKumlien's Gull,US,all",
+  sensitive: "Iceland Gull",
+}
+
+const gull_sightings = """
+  1,Ann,Thayer's Gull,,2007-12-30,US-CA,3,no,Beach
+  2,Bo,Iceland Gull,,2009-02-14,US-NY,1,no,Falls
+  """
+
+test "a location stays hidden when a range splits it off from a sensitive name" with scenarios {
+  with_example(() => {
+    expect jays.convert("1,Ann,Gray Jay,,2009-04-01,US-OR,1,no,Nest tree") == CommandResult {
+      stdout: """
+        Members           1
+        Sightings         1
+        Birds counted     1
+        Hidden locations  1
+        Certain           1
+          by range        1
+        Either-or         0
+
+        """,
+    }
+
+    expect rows_of("sightings.csv") == ["1,Ann,Oregon Jay,no,Gray Jay,,2009-04-01,1,by range,yes,,"]
+    expect rows_of("hidden-locations.csv") == ["1,US-OR,Nest tree"]
+  })
+}
+
+test "a location stays hidden when its subspecies splits it off" with scenarios {
+  with_example(() => {
+    result = History { ..jays, second: jays_by_subspecies }.convert("""
+      1,Ann,Gray Jay,obscurus,2009-04-01,CA-BC,2,no,Nest tree
+      2,Bo,Mallard,,2009-04-01,CA-BC,5,no,Pond
+      """)
+
+    expect result == CommandResult {
+      stdout: """
+        Members           2
+        Sightings         2
+        Birds counted     7
+        Hidden locations  1
+        Certain           2
+          unchanged       1
+          by subspecies   1
+        Either-or         0
+
+        """,
+    }
+
+    expect rows_of("hidden-locations.csv") == ["1,CA-BC,Nest tree"]
+  })
+}
+
+test "a location stays hidden when a split leaves it either-or" with scenarios {
+  history = History {
+    ..jays,
+    second: "{jays_by_subspecies}\nCanada Jay,Rocky Mountain Jay,capitalis",
+    ranges: "{jays.ranges}\nRocky Mountain Jay,US-OR,Nov-Mar",
+  }
+
+  with_example(() => {
+    expect history.convert("1,Ann,Gray Jay,,2009-01-10,US-OR,3,no,Roost") == CommandResult {
+      stdout: """
+        Members           1
+        Sightings         1
+        Birds counted     3
+        Hidden locations  1
+        Certain           0
+        Either-or         1
+          ranges overlap  1
+
+        """,
+    }
+
+    expect rows_of("hidden-locations.csv") == ["1,US-OR,Roost"]
+  })
+}
+
+test "a location stays hidden when only the final ranges show its way" with scenarios {
+  with_example(() => {
+    result = wrens.convert("""
+      1,Ann,Winter Wren,,2008-06-01,US-AK,1,no,Cliff
+      2,Ann,Winter Wren,,2008-07-01,US-CA,2,no,Creek
+      """)
+
+    expect result == CommandResult {
+      stdout: """
+        Members           1
+        Sightings         2
+        Birds counted     3
+        Hidden locations  2
+        Certain           2
+          by range        2
+        Either-or         0
+
+        """,
+    }
+
+    expect rows_of("hidden-locations.csv") == ["1,US-AK,Cliff", "2,US-CA,Creek"]
+  })
+}
+
+test "a location stays public when a range rules out the sensitive name" with scenarios {
+  with_example(() => {
+    expect wrens.convert("1,Ann,Winter Wren,,2008-06-01,US-NY,1,no,Central Park") == CommandResult {
+      stdout: """
+        Members           1
+        Sightings         1
+        Birds counted     1
+        Hidden locations  0
+        Certain           1
+          by range        1
+        Either-or         0
+
+        """,
+      stderr: "resight: warning: no sighting has these sensitive names, so they hide nothing: "
+        + "Pacific Wren\n",
+    }
+
+    expect rows_of("sightings.csv")
+      == ["1,Ann,Winter Wren,no,Winter Wren,,2008-06-01,1,by range,no,US-NY,Central Park"]
+  })
+}
+
+fn gull_totals(hidden: Int) -> Text {
+  """
+    Members           2
+    Sightings         2
+    Birds counted     4
+    Hidden locations  {hidden}
+    Certain           2
+      by range        2
+    Either-or         0
+
+    """
+}
+
+test "a location stays hidden after a lump into a sensitive species and a split" with scenarios {
+  with_example(() => {
+    expect gulls.convert(gull_sightings) == CommandResult { stdout: gull_totals(2) }
+    expect rows_of("hidden-locations.csv") == ["1,US-CA,Beach", "2,US-NY,Falls"]
+  })
+}
+
+test "a location stays public when a sensitive species is lumped into its own" with scenarios {
+  with_example(() => {
+    expect History { ..gulls, sensitive: "Thayer's Gull" }.convert(gull_sightings)
+      == CommandResult { stdout: gull_totals(1) }
+    expect rows_of("hidden-locations.csv") == ["1,US-CA,Beach"]
+  })
+}
