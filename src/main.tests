@@ -167,10 +167,11 @@ fn follow_report(before: [Text], report: Str) -> List<Text> {
 }
 
 test "the results match a plain model's" (seed: u64) with scenarios {
-  forum = Forum.new(seed)
+  forum = Forum.new(seed, sensitive: each(model.species))
   scenarios.run(main, autostart: false, () => {
     for (name, text) in forum.files() { write_file(name, text) }
-    expect run_command(forum.arguments()).exit_code == 0
+    result = run_command(forum.arguments())
+    expect result.exit_code == 0
     rows = saved("sightings.csv").lines()[1..].map(line => {
       cells = line.split(',').list()
       [0, 2, 4, 7, 9, 10, 11].map(at => cells[at]).join(",")
@@ -178,10 +179,32 @@ test "the results match a plain model's" (seed: u64) with scenarios {
 
     expect rows == forum.converted()
     expect saved("hidden-locations.csv") == forum.hidden_locations()
+    expect result.stderr.contains("hide nothing") == not forum.uses_sensitive_name()
     for member in forum.members() {
       (before, after) = forum.life_lists(member)
       report = saved("members/{member}.txt")
       expect follow_report(before, report) == after and not report.contains("site")
+    }
+  })
+}
+
+// This doesn't ask the model. It leaves out subspecies and either-or records, since there a later
+// revision can show that the bird never had the name.
+test "no later revision publishes a place that was hidden" (seed: u64) with scenarios {
+  var forum = Forum.new(seed, sensitive: each(model.species))
+  forum.forget_subspecies()
+  scenarios.run(main, autostart: false, () => {
+    var hidden_ids = Set<Text>()
+    for at, so_far in forum.history() {
+      for (name, text) in so_far.files() { write_file(name, text) }
+      expect run_command(so_far.arguments("out{at}")).exit_code == 0
+      public = read_file("out{at}/sightings.csv") else panic("it was saved")
+      for line in public.lines()[1..] {
+        cells = line.split(',').list()
+        (id, either_or, hidden) = (cells[0], cells[3], cells[9])
+        if hidden_ids.has(id) { expect line.ends_with(",yes,,") }
+        if hidden == "yes" and either_or == "no" { _ = hidden_ids.add(id) }
+      }
     }
   })
 }

@@ -2,7 +2,7 @@
 // up small forums in which splits, lumps and ranges often meet.
 import random { Rng }
 
-const species: List<Text> = ["A", "B", "C", "D", "E"]
+pub const species: List<Text> = ["A", "B", "C", "D", "E"]
 const subspecies: List<Text> = ["", "", "x", "y"]
 const regions: List<Text> = ["N", "N-1", "N-1-1", "N-11", "S"]
 
@@ -25,7 +25,7 @@ pub type Forum { years: List<Year>, seen: List<Seen>, sensitive: Text }
 
 fn pick(edit rng: Rng, choices: [Text]) -> Text { choices[rng.below(choices.size)] }
 
-pub fn Forum.new(seed: u64) -> Forum {
+pub fn Forum.new(seed: u64, sensitive: Str) -> Forum {
   var rng = random.new(seed), years = List<Year>(), current = species
   for _ in 0..=rng.below(3) {
     var moves = List<Move>(), areas = List<Area>()
@@ -69,7 +69,24 @@ pub fn Forum.new(seed: u64) -> Forum {
     })
   }
 
-  Forum { years, seen, sensitive: pick(edit rng, species) }
+  // Many forums have ranges for the final list only, so a way may be ruled out long after it began.
+  if rng.below(2) == 0 {
+    for at in 0..years.size - 1 { years[at].areas.clear() }
+  }
+
+  Forum { years, seen, sensitive }
+}
+
+pub fn Forum.forget_subspecies(edit self) {
+  for edit seen in @seen { seen.subspecies = "" }
+  for edit year in @years {
+    for edit move in year.moves { move.new_subspecies = "" }
+  }
+}
+
+// Returns the forum as it was after each revision.
+pub fn Forum.history(self) -> List<Forum> {
+  List.filled_by(@years.size, last => Forum { ..self, years: @years[..last + 1] })
 }
 
 fn moves_of(moves: [Move], from: Text) -> List<Move> {
@@ -111,13 +128,17 @@ fn is_in_range(year: Year, name: Text, seen: Seen) -> Bool {
   })
 }
 
-// Returns the species that the sighting may be, and whether it's hidden.
-fn Forum.outcome(self, seen: Seen) -> (List<Text>, Bool) {
-  var ends = List<Text>(), had = seen.species
+// Returns the species that the sighting may be, and every name that would hide it.
+fn Forum.outcome(self, seen: Seen) -> (List<Text>, List<Text>) {
+  var ends = List<Text>(), hiding = List<Text>()
   for recorded in seen.species {
-    var now: List<Text> = [recorded], known = [seen.subspecies].filter(one => one != "")
+    // Each path is a whole way from the recorded name, with nothing on it that's been ruled out.
+    var paths: List<List<Text>> = [[recorded]], known = [seen.subspecies].filter(one => one != "")
     for at, year in @years {
-      had.append(now.filter(name => not now.any(from => leads_to(year.moves, from, name))))
+      now = species.filter(name => paths.any(path => path[at] == name))
+
+      // A name that's taken from it here hides it, even if that way is ruled out later.
+      hiding.append(now.filter(name => not now.any(from => leads_to(year.moves, from, name))))
       var ways = now.flat_map(name => ways_on(@years[at..], name, known))
       if ways.any(way => is_in_range(year, way.to, seen)) {
         ways.retain(
@@ -125,19 +146,31 @@ fn Forum.outcome(self, seen: Seen) -> (List<Text>, Bool) {
         )
       }
 
-      now = species.filter(name => ways.any(way => way.to == name))
+      paths = paths.flat_map(path => {
+        ways.filter(way => way.from == path[at]).map(way => path + [way.to])
+      })
+
       given = ways[0].new_subspecies
       if given != "" and ways.all(way => way.new_subspecies == given) { known.push(given) }
     }
 
-    ends.append(now)
+    for path in paths {
+      ends.push(path[@years.size])
+      hiding.extend(path)
+    }
   }
 
-  (species.filter(name => ends.has(name)), seen.is_hidden or (had + ends).has(@sensitive))
+  (species.filter(name => ends.has(name)), hiding)
 }
 
-pub fn Forum.arguments(self) -> Text {
-  "--sightings s --ranges r --sensitive h --out out "
+fn Forum.has_sensitive_name(self, seen: Seen) -> Bool { @outcome(seen).1.has(@sensitive) }
+
+fn Forum.hides(self, seen: Seen) -> Bool { seen.is_hidden or @has_sensitive_name(seen) }
+
+pub fn Forum.uses_sensitive_name(self) -> Bool { @seen.any(seen => @has_sensitive_name(seen)) }
+
+pub fn Forum.arguments(self, out: Str = "out") -> Text {
+  "--sightings s --ranges r --sensitive h --out {out} "
     + List.filled_by(@years.size, at => "{at}.csv").join(" ")
 }
 
@@ -169,8 +202,8 @@ pub fn Forum.files(self) -> List<(Text, Text)> {
 pub fn Forum.converted(self) -> List<Text> {
   List.filled_by(@seen.size, id => {
     seen = @seen[id]
-    (now, is_hidden) = @outcome(seen)
-    place = if is_hidden { "yes,," } else { "no,{seen.region},site {id}" }
+    now = @outcome(seen).0
+    place = if @hides(seen) { "yes,," } else { "no,{seen.region},site {id}" }
     "{id},{now.join(" | ")},{seen.species.join("|")},{seen.count},{place}"
   })
 }
@@ -178,7 +211,7 @@ pub fn Forum.converted(self) -> List<Text> {
 pub fn Forum.hidden_locations(self) -> Text {
   var text = "id,region,site\n"
   for id, seen in @seen {
-    if @outcome(seen).1 { text.add("{id},{seen.region},site {id}\n") }
+    if @hides(seen) { text.add("{id},{seen.region},site {id}\n") }
   }
 
   text
