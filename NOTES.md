@@ -13,12 +13,14 @@
 ## Rules that must always hold
 1. No sighting is lost or doubled, and its count of birds doesn't change.
 2. The name that I recorded is kept with my sighting.
-3. A location that was hidden stays hidden.
+3. A location that was hidden stays hidden. One that's hidden under any name my sighting had on the
+   way stays hidden under its new one.
 4. The subspecies that I recorded comes before where I was.
 5. A sighting that fits several species stays an either-or record. Nothing is guessed.
 6. My report says truly what I gained, lost or can no longer be sure of, and an either-or record
    never puts a species on my life list.
 7. A run writes all of its results or none, and overwrites nothing.
+8. Hiding a location never changes my sighting's species or count.
 
 ## Other rules
 - Names, regions and headings match whatever their case. Names also ignore extra spaces and the kind

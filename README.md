@@ -44,7 +44,11 @@ lines with one `from`, including one for the old name if that lives on. A lump h
 as an earlier revision left it, name that revision's file in a `revision` column, as in `2010`.
 
 **Sensitive species** are listed under `species`, by old or new names. A sighting is hidden if it's
-marked so, or if it has or had one of these names, even as one side of an either-or.
+marked so, or if it has or had one of these names, even as one side of an either-or. It had every
+name on any way through the revisions from its recorded name to a species that it ends as, whether
+or not that name lives on. Ways that its subspecies or a range ruled out don't count. But if a
+revision takes a sensitive name away while the sighting may still be that species, it's hidden even
+if that way is ruled out afterward.
 
 ## How a split is settled
 1. If the split names the sighting's subspecies, only those lines count. If not, but a later

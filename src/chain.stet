@@ -13,11 +13,12 @@ pub type Chain = List<Step> where it.size > 0
 pub type Candidates = List<Name> where it.size > 0
 
 // What's known of a bird between two revisions. `subspecies` has the recorded one first, and then
-// any that lumps have given it. `former_names` are those that revisions have taken from it.
+// any that lumps have given it. `taken_names` are those that revisions have taken from it, even on
+// a way that's ruled out later.
 data Bird {
   species: Candidates,
   subspecies: List<Name>,
-  former_names: List<Name> = [],
+  taken_names: List<Name> = [],
   used_subspecies: Bool = false,
   used_range: Bool = false,
 }
@@ -119,10 +120,10 @@ fn Step.apply(self, bird: Bird, place: Place, later: [Step]) -> Bird {
     subspecies.push(given)
   }
 
-  var former_names = copy bird.former_names
-  former_names.append(bird.species.filter(name => not every_successor.has(name)))
+  var taken_names = copy bird.taken_names
+  taken_names.append(bird.species.filter(name => not every_successor.has(name)))
   Bird {
-    former_names,
+    taken_names,
     used_subspecies: bird.used_subspecies or possible.size < every_successor.size,
     used_range: bird.used_range or species.size < possible.size,
     species,
@@ -130,11 +131,40 @@ fn Step.apply(self, bird: Bird, place: Place, later: [Step]) -> Bird {
   }
 }
 
-fn follow(chain: Chain, species: Name, subspecies: Name?, place: Place) -> Bird {
-  var bird = Bird { species: [species], subspecies: [] }
+// `before` has what was known of the bird as it came to each revision.
+data Journey { before: List<Bird>, end: Bird }
+
+fn follow(chain: Chain, species: Name, subspecies: Name?, place: Place) -> Journey {
+  var bird = Bird { species: [species], subspecies: [] }, before = List<Bird>()
   if subspecies is some(recorded) { bird.subspecies.push(recorded) }
-  for at, step in chain { bird = step.apply(bird, place, chain[at + 1..]) }
-  bird
+  for at, step in chain {
+    next = step.apply(bird, place, chain[at + 1..])
+    before.push(replace(edit bird, next))
+  }
+
+  Journey { before, end: bird }
+}
+
+// Returns the names on every way to a species that the bird ends as. This works backward, since a
+// way that one revision leaves open may be ruled out by a later one.
+fn Journey.names_on_the_way(self, chain: Chain) -> List<Name> {
+  var found = copy @end.species, open = copy @end.species
+  for at, bird in reverse @before {
+    if bird.species.size > 1 {
+      open = bird.species.filter(name => {
+        choose_rules(chain[at].revision.rules_for(name), bird.subspecies, chain[at + 1..])
+          .any(rule => open.has(rule.to))
+      })
+    } else if open == bird.species {
+      continue  // Most revisions leave most birds alone.
+    } else {
+      open = bird.species
+    }
+
+    found.extend(open)
+  }
+
+  found
 }
 
 // How a sighting came to be one species, or why it's still several.
@@ -150,6 +180,8 @@ pub table Reason | label: Str {
   as_recorded    | "recorded as either-or"
 }
 
+// `former_names` are the other names that the sighting had on the way, and any that were taken from
+// it.
 pub data Verdict { species: Candidates, reason: Reason, former_names: List<Name> }
 
 fn reason_for_doubt(final: Ranges, species: Candidates, place: Place) -> Reason {
@@ -161,8 +193,8 @@ fn reason_for_doubt(final: Ranges, species: Candidates, place: Place) -> Reason 
 // Each recorded name is followed separately, so that a range never settles what the observer
 // couldn't.
 pub fn resolve(chain: Chain, recorded: Candidates, subspecies: Name?, place: Place) -> Verdict {
-  birds = recorded.map(name => follow(chain, name, subspecies, place))
-  var species = birds.flat_map(bird => bird.species)
+  journeys = recorded.map(name => follow(chain, name, subspecies, place))
+  var species = journeys.flat_map(journey => journey.end.species)
   species.sort()
   species.dedup()
 
@@ -170,9 +202,9 @@ pub fn resolve(chain: Chain, recorded: Candidates, subspecies: Name?, place: Pla
     :as_recorded
   } else if species.size > 1 {
     reason_for_doubt(chain[chain.size - 1].ranges, species, place)
-  } else if birds.any(bird => bird.used_range) {
+  } else if journeys.any(journey => journey.end.used_range) {
     :by_range
-  } else if birds.any(bird => bird.used_subspecies) {
+  } else if journeys.any(journey => journey.end.used_subspecies) {
     :by_subspecies
   } else if species == recorded {
     :unchanged
@@ -180,5 +212,12 @@ pub fn resolve(chain: Chain, recorded: Candidates, subspecies: Name?, place: Pla
     :renamed
   }
 
-  Verdict { species, reason, former_names: birds.flat_map(bird => bird.former_names) }
+  var former_names = List<Name>()
+  for journey in journeys {
+    for name in journey.names_on_the_way(chain) + journey.end.taken_names {
+      if not species.has(name) { former_names.push_unique(name) }
+    }
+  }
+
+  Verdict { species, reason, former_names }
 }

@@ -26,3 +26,42 @@ test "a sensitive name hides every sighting that has or had it, and no other" {
   expect hidden_ids("d") == "2 3 4"
   expect hidden_ids("z") == "5"
 }
+
+// Returns the names, from a to f, that would hide a sighting in the west.
+fn hiding_names(steps: Chain, recorded: Str, subspecies: Str = "") -> Text {
+  all = read_rows("1,Ann,{recorded},{subspecies},,west,,,").sightings
+  every_name: List<Text> = ["a", "b", "c", "d", "e", "f"]
+  every_name
+    .filter(name => convert_all(all, steps, sensitive.parse("species\n{name}"))[0].is_hidden)
+    .join(" ")
+}
+
+test "a name hides a sighting only if a way through it reaches the end" {
+  // b and c both live on, and the ranges don't choose until two revisions later.
+  steps = chain_of(["a,,b,\na,,c,", "b,,b,\nb,,d,", "d,,d,\nd,,e,"], """
+    b,east,all,
+    c,east,all,
+    d,east,all,
+    e,west,all,
+    """)
+
+  expect hiding_names(steps, "a") == "a b d e"
+}
+
+test "a way that's ruled out doesn't count, though another way reaches the same species" {
+  revisions: [Str] = ["a,,b,\na,,c,", "b,x,b,\nb,y,d,\nc,x,d,\nc,y,c,"]
+  steps = chain_of(revisions, "b,east,all,\nc,east,all,\nd,west,all,")
+  expect hiding_names(steps, "a") == "a b c d"
+  expect hiding_names(steps, "a", "x") == "a c d"
+  expect hiding_names(steps, "a", "y") == "a b d"
+}
+
+test "each side of a recorded either-or has its own ways" {
+  steps = chain_of(["a,,b,\na,,c,", "c,,c,\nc,,d,"], "b,west,all,\nc,east,all,\nd,east,all,")
+  expect hiding_names(steps, "a|d") == "a b d"
+}
+
+test "a name that's taken from a sighting hides it, even if that way is then ruled out" {
+  steps = chain_of(["a,,b,\na,,c,", "c,,d,"], "b,west,all,\nd,east,all,")
+  expect hiding_names(steps, "a") == "a b c"
+}
