@@ -72,8 +72,10 @@ run as formulas.
 Proved, for any input once it has been read:
 - Converting loses, doubles and alters no sighting. The row that's made for each has its id, member,
   original name and count as they were written.
-- A sighting that was marked hidden, or whose recorded or new name is sensitive, is hidden. A hidden
-  sighting's row says so, and its location's cells are empty.
+- A sighting is hidden if it was marked so, or if a sensitive name is its recorded one, its new one
+  or on any way between them that wasn't found to be ruled out. A hidden sighting's row says so, and
+  its location's cells are empty.
+- The species and the count in a sighting's row don't depend on whether it's hidden.
 - In each revision, a bird only becomes a successor of something it may have been. A bird of one
   species, whose recorded subspecies that revision names, goes where those lines say, wherever it was
   seen. A bird with no subspecies keeps every successor that wasn't found to be out of range.
@@ -82,7 +84,8 @@ Proved, for any input once it has been read:
 
 Only tested, by examples and against a plain model on generated forums:
 - Reading and writing the CSV, including which cells count as a location.
-- Looking up a range, joining the revisions into a chain, and the names a sighting had on the way.
+- Looking up a range, and the ways that are ruled out by a later revision's subspecies or a lump's.
+- That a name which was taken away on a ruled-out way hides a sighting, and that no other name does.
 - Gathering each member's records, telling a new name from a loss and a gain, and the report's words.
 
 It's also tested, with simulated kills, power cuts and disk failures, that the results appear whole

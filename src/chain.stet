@@ -135,9 +135,22 @@ fn Step.apply(self, bird: Bird, place: Place, later: [Step]) -> Bird {
 data Journey { before: List<Bird>, end: Bird }
 
 fn follow(chain: Chain, species: Name, subspecies: Name?, place: Place) -> Journey {
+  // It starts at the recorded name, and leaves out no revision.
+  claim result.before.size == chain.size and result.before[0].species == [species]
+  claim every at, step in chain {
+    step.apply(result.before[at], place, chain[at + 1..])
+      == if at + 1 < chain.size { result.before[at + 1] } else { result.end }
+  }
+
   var bird = Bird { species: [species], subspecies: [] }, before = List<Bird>()
   if subspecies is some(recorded) { bird.subspecies.push(recorded) }
   for at, step in chain {
+    invariant before.size == at
+    invariant every done in 0..at {
+      chain[done].apply(before[done], place, chain[done + 1..])
+        == if done + 1 < at { before[done + 1] } else { bird }
+    }
+
     next = step.apply(bird, place, chain[at + 1..])
     before.push(replace(edit bird, next))
   }
@@ -145,11 +158,37 @@ fn follow(chain: Chain, species: Name, subspecies: Name?, place: Place) -> Journ
   Journey { before, end: bird }
 }
 
+// A way has a name for each version of the list. Each is one that the bird may still have been
+// there, and follows from the one before by a line that its subspecies allows.
+spec fn Journey.has_way(self, chain: Chain, way: [Name]) -> Bool {
+  @before.size == chain.size
+    and way.size == chain.size + 1
+    and @end.species.has(way[chain.size])
+    and every at, bird in @before {
+      bird.species.has(way[at])
+        and choose_rules(chain[at].revision.rules_for(way[at]), bird.subspecies, chain[at + 1..])
+          .any(rule => rule.to == way[at + 1])
+    }
+}
+
 // Returns the names on every way to a species that the bird ends as. This works backward, since a
 // way that one revision leaves open may be ruled out by a later one.
 fn Journey.names_on_the_way(self, chain: Chain) -> List<Name> {
+  claim every way: [Name] {
+    if @has_way(chain, way) {
+      every name in way { result.has(name) }
+    }
+  }
+
   var found = copy @end.species, open = copy @end.species
   for at, bird in reverse @before {
+    invariant every name in open { found.has(name) }
+    invariant every way: [Name] {
+      if @has_way(chain, way) {
+        open.has(way[at]) and every later in at..way.size { found.has(way[later]) }
+      }
+    }
+
     if bird.species.size > 1 {
       open = bird.species.filter(name => {
         choose_rules(chain[at].revision.rules_for(name), bird.subspecies, chain[at + 1..])
@@ -193,6 +232,15 @@ fn reason_for_doubt(final: Ranges, species: Candidates, place: Place) -> Reason 
 // Each recorded name is followed separately, so that a range never settles what the observer
 // couldn't.
 pub fn resolve(chain: Chain, recorded: Candidates, subspecies: Name?, place: Place) -> Verdict {
+  // No name on any way is forgotten.
+  claim every start in recorded {
+    every way: [Name] {
+      if follow(chain, start, subspecies, place).has_way(chain, way) {
+        every name in way { result.species.has(name) or result.former_names.has(name) }
+      }
+    }
+  }
+
   journeys = recorded.map(name => follow(chain, name, subspecies, place))
   var species = journeys.flat_map(journey => journey.end.species)
   species.sort()

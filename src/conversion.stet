@@ -32,6 +32,12 @@ pub fn convert_all(take all: List<Sighting>, steps: Chain, listed: Sensitive) ->
   claim result.size == (old all).size
   claim every at, converted in result { converted.sighting == (old all)[at] }
 
+  // What a sighting becomes doesn't depend on its mark or on the sensitive names.
+  claim every converted in result {
+    spec seen = converted.sighting
+    converted.verdict == chain.resolve(steps, seen.species, seen.subspecies, seen.place)
+  }
+
   // What was hidden stays hidden, and nothing else is hidden without cause.
   claim every converted in result {
     converted.is_hidden == must_be_hidden(converted.sighting, converted.verdict, listed)

@@ -19,6 +19,9 @@ fn public_row(converted: Converted, spellings: Spellings) -> List<Text> {
     and result[4] == converted.sighting.written.species
     and result[7] == converted.sighting.written.count
 
+  // The new name is written whether or not the location is hidden.
+  claim result[2] == spellings.join(converted.verdict.species, " | ")
+
   // A hidden sighting is marked, and has nothing in its location's cells. Any other keeps them.
   claim result.size == 10 + converted.sighting.location.size
   claim if converted.is_hidden {
