@@ -1,14 +1,7 @@
 # Notes
 
 ## Open questions
-- **May a hidden location decide a split?** Here it does, like any other. The new name then says
-  which species' range the bird was in, though never the place.
-- **Is a location hidden by its record or by its species?** The spec allows both readings, so either
-  one hides it.
-- **What if a sighting fits none of the successors?** It may be a vagrant, so it stays an either-or
-  record of them all.
-- **Which list do the records use?** All are taken to use the list from before the first revision,
-  whatever their dates. If the forum changed lists partway, convert each part with its own chain.
+None.
 
 ## Rules that must always hold
 1. No sighting is lost or doubled, and its count of birds doesn't change.
@@ -23,6 +16,10 @@
 8. Hiding a location never changes my sighting's species or count.
 
 ## Other rules
+- A hidden location may decide a split, like any other.
+- A location is hidden by its record's mark or by a sensitive name. Either is enough.
+- A sighting outside every successor's range may be a vagrant, so it stays an either-or record.
+- All records use the list from before the first revision, whatever their dates.
 - Names, regions and headings match whatever their case. Names also ignore extra spaces and the kind
   of apostrophe. Members' names and ids have to match exactly, apart from spaces around them.
 - A species is spelled as the last revision that has it under `to` spells it, or else as it first

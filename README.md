@@ -13,6 +13,9 @@ each member which species they gained, lost or can no longer claim with certaint
 Give the revisions oldest first. `--sensitive` is optional, and `--out` is a new or empty folder
 inside one that exists.
 
+All records have to use the list from before the first revision, whatever their dates. If the forum
+changed lists partway, convert each part with its own chain.
+
 The exit code is 1 for a mistake in a file, which is reported by its line, 2 for a wrong option or
 an unreadable file, and 3 if the results couldn't be saved. Two million sightings take about 16
 seconds and 2 GB of memory.
@@ -56,6 +59,9 @@ if that way is ruled out afterward.
 2. If any successor that's left is in range for that region and month, those that are out of range
    are dropped. One that has no range in the file is never dropped.
 3. If several remain after the last revision, the sighting is an either-or record of them.
+
+**A hidden location settles a split like any other.** The place stays private, but the new name is
+public, and shows whose range the bird was in.
 
 ## What comes out
 | File | What it holds |
