@@ -144,6 +144,7 @@ fn follow(chain: Chain, species: Name, subspecies: Name?, place: Place) -> Journ
 
   var bird = Bird { species: [species], subspecies: [] }, before = List<Bird>()
   if subspecies is some(recorded) { bird.subspecies.push(recorded) }
+  before.reserve(chain.size)
   for at, step in chain {
     invariant before.size == at
     invariant every done in 0..at {
@@ -171,21 +172,22 @@ spec fn Journey.has_way(self, chain: Chain, way: [Name]) -> Bool {
     }
 }
 
-// Returns the names on every way to a species that the bird ends as. This works backward, since a
-// way that one revision leaves open may be ruled out by a later one.
-fn Journey.names_on_the_way(self, chain: Chain) -> List<Name> {
+// Returns the names that were taken from the bird, and the others on every way to a species that it
+// ends as. This works backward, since a later revision may rule out a way that one leaves open.
+fn Journey.former_names(self, chain: Chain) -> List<Name> {
   claim every way: [Name] {
     if @has_way(chain, way) {
-      every name in way { result.has(name) }
+      every name in way { result.has(name) or @end.species.has(name) }
     }
   }
 
-  var found = copy @end.species, open = copy @end.species
+  var found = copy @end.taken_names, open = copy @end.species
   for at, bird in reverse @before {
-    invariant every name in open { found.has(name) }
+    invariant every name in open { found.has(name) or @end.species.has(name) }
     invariant every way: [Name] {
       if @has_way(chain, way) {
-        open.has(way[at]) and every later in at..way.size { found.has(way[later]) }
+        open.has(way[at])
+          and every later in at..way.size { found.has(way[later]) or @end.species.has(way[later]) }
       }
     }
 
@@ -200,7 +202,7 @@ fn Journey.names_on_the_way(self, chain: Chain) -> List<Name> {
       open = bird.species
     }
 
-    found.extend(open)
+    found.append(open.filter(name => not @end.species.has(name) and not found.has(name)))
   }
 
   found
@@ -219,8 +221,7 @@ pub table Reason | label: Str {
   as_recorded    | "recorded as either-or"
 }
 
-// `former_names` are the other names that the sighting had on the way, and any that were taken from
-// it.
+// `former_names` are those that the sighting had on the way, and any that were taken from it.
 pub data Verdict { species: Candidates, reason: Reason, former_names: List<Name> }
 
 fn reason_for_doubt(final: Ranges, species: Candidates, place: Place) -> Reason {
@@ -260,10 +261,20 @@ pub fn resolve(chain: Chain, recorded: Candidates, subspecies: Name?, place: Pla
     :renamed
   }
 
-  var former_names = List<Name>()
-  for journey in journeys {
-    for name in journey.names_on_the_way(chain) + journey.end.taken_names {
-      if not species.has(name) { former_names.push_unique(name) }
+  former_names = journeys.flat_map(journey => journey.former_names(chain))
+  prove every journey in journeys {
+    every name in journey.end.species { species.has(name) }
+  }
+
+  prove every journey in journeys {
+    every name in journey.former_names(chain) { former_names.has(name) }
+  }
+
+  prove every journey in journeys {
+    every way: [Name] {
+      if journey.has_way(chain, way) {
+        every name in way { species.has(name) or former_names.has(name) }
+      }
     }
   }
 
