@@ -90,8 +90,10 @@ Proved, for any input once it has been read:
 
 Only tested, by examples and against a plain model on generated forums:
 - Reading and writing the CSV, including which cells count as a location.
-- Looking up a range, and the ways that are ruled out by a later revision's subspecies or a lump's.
-- That a name which was taken away on a ruled-out way hides a sighting, and that no other name does.
+- Looking up a range, joining the revisions into a chain, and which ways a subspecies rules out when
+  a lump gave it or only a later revision names it.
+- That a name on a ruled-out way hides a sighting just when a revision took it away first, and that
+  nothing else is hidden.
 - Gathering each member's records, telling a new name from a loss and a gain, and the report's words.
 
 It's also tested, with simulated kills, power cuts and disk failures, that the results appear whole
