@@ -33,7 +33,8 @@ None.
 - A species that has left a life list is "no longer certain" if an either-or record may be it, or if
   all of its records are either-or now. Otherwise it's "lost".
 - If one species takes another's place on a member's list with no split, it's "under a new name", and
-  counts as neither gained nor lost.
+  counts as neither gained nor lost. If their records under any other name became it too, that's a
+  lump, and counts as a gain and a loss.
 - Lumping a sensitive species into a common one doesn't hide the common one's sightings.
 - These are refused:
   - a revision of a name that an earlier one removed, or a range for a name that's gone by then

@@ -34,9 +34,10 @@ fn links_of(entries: [Entry]) -> Links {
 
 // Finds where one species simply takes another's place on the list, with no split between them.
 fn find_renamed(entries: [Entry], changes: Changes, links: Links) -> Map<Name, Name> {
-  were_split = Set.of(
-    entries.filter(entry => entry.reason is not :renamed).flat_map(entry => entry.record.before)
-  )
+  var were_split = Set<Name>()
+  for entry in entries {
+    if entry.record.before is [name] and entry.reason is not :renamed { _ = were_split.add(name) }
+  }
 
   var renamed = Map<Name, Name>()
   for old_name in changes.lost {

@@ -54,3 +54,9 @@ test "a split, or a lump of two listed species, is more than a new name" {
   expect report_on([entry(["a"], ["b"], :renamed), entry(["b"], ["b"], :unchanged)]).lost_count()
     == 1
 }
+
+test "a new name is no loss, though an either-or record has the old one too" {
+  report = report_on([entry(["a"], ["b"], :renamed), entry(["a", "c"], ["b", "c"], :as_recorded)])
+  expect report.gained_count() == 0 and report.lost_count() == 0
+  expect report.text.contains("Under a new name\n  A, now B\n")
+}
