@@ -38,7 +38,7 @@ fn is_named_later(later: [Step], species: Name, subspecies: [Name]) -> Bool {
 
 // A split may not name the bird's subspecies, though a later one does. That still shows which way
 // the bird goes, and has to be asked before its place is.
-fn choose_rules(rules: Rules, subspecies: [Name], later: [Step]) -> Rules {
+fn rules_toward(rules: Rules, subspecies: [Name], later: [Step]) -> Rules {
   claim every rule in result { rules.has(rule) }
   claim if subspecies.is_empty() { result == rules }
   claim if for_subspecies(rules, subspecies) is some(named) { result == named }
@@ -47,6 +47,12 @@ fn choose_rules(rules: Rules, subspecies: [Name], later: [Step]) -> Rules {
   if subspecies.is_empty() { return rules }
   leading = rules.filter(rule => is_named_later(later, rule.to, subspecies))
   if leading.is_empty() { rules } else { leading }
+}
+
+// The first subspecies is asked alone, so that one from a lump can't open a way that it rules out.
+fn choose_rules(rules: Rules, subspecies: [Name], later: [Step]) -> Rules {
+  if subspecies.size <= 1 { return rules_toward(rules, subspecies, later) }
+  rules_toward(rules_toward(rules, subspecies[..1], later), subspecies, later)
 }
 
 fn Step.chosen_rules(self, bird: Bird, later: [Step]) -> List<Rule> {
@@ -61,9 +67,7 @@ fn Step.chosen_rules(self, bird: Bird, later: [Step]) -> List<Rule> {
   }
 
   claim if bird.species.size == 1 {
-    if for_subspecies(@revision.rules_for(bird.species[0]), bird.subspecies) is some(named) {
-      result == named
-    }
+    result == choose_rules(@revision.rules_for(bird.species[0]), bird.subspecies, later)
   }
 
   var chosen = List<Rule>()

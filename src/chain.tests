@@ -52,6 +52,19 @@ test "a subspecies that only a later revision names still comes before the range
   expect seen(chain, ["a"], "west", "z") == "e by_subspecies"
 }
 
+test "a recorded subspecies that's named later comes before a lump's, and before the range" {
+  lump = "l,,a,x"
+  last = "b,,b,\nb,x,d,\nc,,c,\nc,z,e,"
+  chain = chain_of([lump, each("a,,b,\na,,c,", split), last], "d,west,all,\ne,east,all,")
+  expect seen(chain, ["l"], each("west", "east"), "z") == "e by_subspecies"
+  expect seen(chain, ["l"], "east", "unlisted") == "d by_subspecies"
+}
+
+test "a lump's subspecies chooses among the ways that the recorded one leaves" {
+  chain = chain_of(["l,,a,x", split, "b,,b,\nb,z,d,\nc,,c,\nc,z,e,"], "d,west,all,\ne,east,all,")
+  expect seen(chain, ["l"], "east", "z") == "d by_subspecies"
+}
+
 test "an either-or record says why it's one" {
   chain = chain_of([split], west_and_east)
   expect seen(chain, ["a"], "middle") == "b|c overlap"

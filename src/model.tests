@@ -109,7 +109,11 @@ fn comes_up(years: [Year], name: Text, known: [Text]) -> Bool {
 }
 
 fn ways_on(years: [Year], name: Text, known: [Text]) -> List<Move> {
-  own = moves_of(years[0].moves, name)
+  open = narrow_ways(years, moves_of(years[0].moves, name), known.first_items(1))
+  narrow_ways(years, open, known)
+}
+
+fn narrow_ways(years: [Year], own: [Move], known: [Text]) -> List<Move> {
   if known.first_where(one => own.any(move => move.subspecies == one)) is some(best) {
     return own.filter(move => move.subspecies == best)
   }
