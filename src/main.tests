@@ -172,14 +172,10 @@ test "the results match a plain model's" (seed: u64) with scenarios {
     for (name, text) in forum.files() { write_file(name, text) }
     result = run_command(forum.arguments())
     expect result.exit_code == 0
-    rows = saved("sightings.csv").lines()[1..].map(line => {
-      cells = line.split(',').list()
-      [0, 2, 4, 7, 9, 10, 11].map(at => cells[at]).join(",")
-    })
-
-    expect rows == forum.converted()
+    expect rows_of("sightings.csv") == forum.converted()
     expect saved("hidden-locations.csv") == forum.hidden_locations()
-    expect result.stderr.contains("hide nothing") == not forum.uses_sensitive_name()
+    expect result.stdout.lines().map(line => line.words().list().join(" ")) == forum.totals()
+    expect result.stderr == forum.warnings()
     for member in forum.members() {
       (before, after) = forum.life_lists(member)
       report = saved("members/{member}.txt")

@@ -10,14 +10,14 @@ data Move { from: Text, subspecies: Text, to: Text, new_subspecies: Text }
 data Area { species: Text, region: Text, first: Int, last: Int }
 data Year { moves: List<Move>, areas: List<Area> }
 
-// A month of 0 isn't known.
+// A month of 0 isn't known, and nor is a count of none.
 data Seen {
   member: Text,
   species: List<Text>,
   subspecies: Text,
   region: Text,
   month: Int,
-  count: Int,
+  count: Int?,
   is_hidden: Bool,
 }
 
@@ -64,7 +64,7 @@ pub fn Forum.new(seed: u64, sensitive: Str) -> Forum {
       subspecies: pick(edit rng, subspecies),
       region: pick(edit rng, regions + [Text("")]),
       month: rng.below(13),
-      count: rng.below(9),
+      count: if rng.below(9) == 0 { none } else { rng.below(9) },
       is_hidden: rng.below(6) == 0,
     })
   }
@@ -122,6 +122,8 @@ fn narrow_ways(years: [Year], own: [Move], known: [Text]) -> List<Move> {
   if later.is_empty() { own } else { later }
 }
 
+fn has_range(year: Year, name: Text) -> Bool { year.areas.any(area => area.species == name) }
+
 fn is_in_range(year: Year, name: Text, seen: Seen) -> Bool {
   year.areas.any(area => {
     (listed, here) = ("{area.region}-", "{seen.region}-")
@@ -132,9 +134,11 @@ fn is_in_range(year: Year, name: Text, seen: Seen) -> Bool {
   })
 }
 
-// Returns the species that the sighting may be, and every name that would hide it.
-fn Forum.outcome(self, seen: Seen) -> (List<Text>, List<Text>) {
-  var ends = List<Text>(), hiding = List<Text>()
+// The species that a sighting may be, why, and every name that would hide it.
+data Outcome { species: List<Text>, conversion: Text, hiding: List<Text> }
+
+fn Forum.outcome(self, seen: Seen) -> Outcome {
+  var ends = List<Text>(), hiding = List<Text>(), by_subspecies = false, by_range = false
   for recorded in seen.species {
     // Each path is a whole way from the recorded name, with nothing on it that's been ruled out.
     var paths: List<List<Text>> = [[recorded]], known = [seen.subspecies].filter(one => one != "")
@@ -144,10 +148,14 @@ fn Forum.outcome(self, seen: Seen) -> (List<Text>, List<Text>) {
       // A name that's taken from it here hides it, even if that way is ruled out later.
       hiding.append(now.filter(name => not now.any(from => leads_to(year.moves, from, name))))
       var ways = now.flat_map(name => ways_on(@years[at..], name, known))
+      by_subspecies = by_subspecies or now.any(from => {
+        moves_of(year.moves, from).any(move => ways.all(way => way.to != move.to))
+      })
+
       if ways.any(way => is_in_range(year, way.to, seen)) {
-        ways.retain(
-          way => is_in_range(year, way.to, seen) or year.areas.all(area => area.species != way.to)
-        )
+        fitting = ways.filter(way => is_in_range(year, way.to, seen) or not has_range(year, way.to))
+        by_range = by_range or fitting != ways
+        ways = fitting
       }
 
       paths = paths.flat_map(path => {
@@ -164,14 +172,40 @@ fn Forum.outcome(self, seen: Seen) -> (List<Text>, List<Text>) {
     }
   }
 
-  (species.filter(name => ends.has(name)), hiding)
+  final = species.filter(name => ends.has(name))
+  year = @years[@years.size - 1]
+  conversion = if final.size == 1 {
+    why_certain(by_range, by_subspecies, final == seen.species)
+  } else {
+    why_either_or(
+      seen.species.size > 1,
+      seen.region != "",
+      final.all(name => has_range(year, name)),
+      final.any(name => is_in_range(year, name, seen)),
+    )
+  }
+
+  Outcome { species: final, conversion, hiding }
 }
 
-fn Forum.has_sensitive_name(self, seen: Seen) -> Bool { @outcome(seen).1.has(@sensitive) }
+table why_certain(by_range: Bool, by_subspecies: Bool, is_same: Bool) -> Str {
+  true | _    | _    => "by range"
+  _    | true | _    => "by subspecies"
+  _    | _    | true => "unchanged"
+  _    | _    | _    => "renamed or lumped"
+}
+
+table why_either_or(was_one: Bool, has_region: Bool, has_ranges: Bool, is_in_one: Bool) -> Str {
+  true | _     | _     | _     => "recorded as either-or"
+  _    | false | _     | _     => "no region recorded"
+  _    | _     | false | _     => "range not supplied"
+  _    | _     | _     | false => "outside every range"
+  _    | _     | _     | _     => "ranges overlap"
+}
+
+fn Forum.has_sensitive_name(self, seen: Seen) -> Bool { @outcome(seen).hiding.has(@sensitive) }
 
 fn Forum.hides(self, seen: Seen) -> Bool { seen.is_hidden or @has_sensitive_name(seen) }
-
-pub fn Forum.uses_sensitive_name(self) -> Bool { @seen.any(seen => @has_sensitive_name(seen)) }
 
 pub fn Forum.arguments(self, out: Str = "out") -> Text {
   "--sightings s --ranges r --sensitive h --out {out} "
@@ -181,6 +215,8 @@ pub fn Forum.arguments(self, out: Str = "out") -> Text {
 fn Seen.date(self) -> Text {
   if @month == 0 { "2020" } else { "2020-{@month.zero_pad(2)}-15" }
 }
+
+fn Seen.count_cell(self) -> Text { @count.map(count => "{count}") else "X" }
 
 pub fn Forum.files(self) -> List<(Text, Text)> {
   var files: List<(Text, Text)> = [("h", "species\n{@sensitive}")]
@@ -196,19 +232,21 @@ pub fn Forum.files(self) -> List<(Text, Text)> {
   var records = "id,member,species,subspecies,date,count,hidden,region,site\n"
   for id, seen in @seen {
     records.add("{id},{seen.member},{seen.species.join("|")},{seen.subspecies},{seen.date()},")
-    records.add("{seen.count},{seen.is_hidden},{seen.region},site {id}\n")
+    records.add("{seen.count_cell()},{seen.is_hidden},{seen.region},site {id}\n")
   }
 
   files + [(Text("r"), ranges), (Text("s"), records)]
 }
 
-// Returns each row's id, species, original species, count, hidden, region and site.
+// Returns the rows of sightings.csv.
 pub fn Forum.converted(self) -> List<Text> {
   List.filled_by(@seen.size, id => {
     seen = @seen[id]
-    now = @outcome(seen).0
+    outcome = @outcome(seen)
+    either_or = if outcome.species.size > 1 { "yes" } else { "no" }
     place = if @hides(seen) { "yes,," } else { "no,{seen.region},site {id}" }
-    "{id},{now.join(" | ")},{seen.species.join("|")},{seen.count},{place}"
+    "{id},{seen.member},{outcome.species.join(" | ")},{either_or},{seen.species.join("|")},"
+      + "{seen.subspecies},{seen.date()},{seen.count_cell()},{outcome.conversion},{place}"
   })
 }
 
@@ -221,13 +259,70 @@ pub fn Forum.hidden_locations(self) -> Text {
   text
 }
 
+// Returns the printed lines, with one space between words.
+pub fn Forum.totals(self) -> List<Text> {
+  outcomes = @seen.map(seen => @outcome(seen))
+  overall: List<Text> = [
+    "Members {@members().size}",
+    "Sightings {@seen.size}",
+    "Birds counted {@seen.sum(seen => seen.count else 0)}",
+    "Hidden locations {@seen.count(seen => @hides(seen))}",
+  ]
+
+  overall
+    + tally("Certain", outcomes.filter(outcome => outcome.species.size == 1))
+    + tally("Either-or", outcomes.filter(outcome => outcome.species.size > 1))
+}
+
+const conversions: List<Text> = [
+  "unchanged",
+  "renamed or lumped",
+  "by subspecies",
+  "by range",
+  "ranges overlap",
+  "outside every range",
+  "range not supplied",
+  "no region recorded",
+  "recorded as either-or",
+]
+
+fn tally(title: Str, outcomes: [Outcome]) -> List<Text> {
+  lines = conversions.map(why => "{why} {outcomes.count(outcome => outcome.conversion == why)}")
+  ["{title} {outcomes.size}"] + lines.filter(line => not line.ends_with(" 0"))
+}
+
+pub fn Forum.warnings(self) -> Text {
+  var unused: List<Text> = [@sensitive], unranged = List<Text>(), unnamed = List<Text>()
+  for seen in @seen {
+    outcome = @outcome(seen)
+    if outcome.hiding.has(@sensitive) { unused.clear() }
+    if outcome.conversion == "range not supplied" {
+      unranged.append(outcome.species.filter(name => not has_range(@years[@years.size - 1], name)))
+    }
+
+    was_split =
+      outcome.conversion is not "unchanged" | "renamed or lumped" | "recorded as either-or"
+    is_named = @years.any(year => year.moves.any(move => move.subspecies == seen.subspecies))
+    if was_split and seen.subspecies != "" and not is_named { unnamed.push(seen.subspecies) }
+  }
+
+  warning("no sighting has these sensitive names, so they hide nothing", unused)
+    + warning("no range was supplied for these successors", unranged)
+    + warning("no revision names these subspecies, so they decided no split", unnamed)
+}
+
+fn warning(message: Str, names: [Text]) -> Text {
+  if names.is_empty() { return "" }
+  "resight: warning: {message}: {Set.of(names).keys().sorted().join(", ")}\n"
+}
+
 pub fn Forum.members(self) -> List<Text> { Set.of(@seen.map(seen => seen.member)).keys() }
 
 // Returns the species on the member's life list, before and after.
 pub fn Forum.life_lists(self, member: Str) -> (List<Text>, List<Text>) {
-  own = @seen.filter(seen => seen.member == member and seen.count > 0)
+  own = @seen.filter(seen => seen.member == member and seen.count != 0)
   (
     species.filter(name => own.any(seen => seen.species == [name])),
-    species.filter(name => own.any(seen => @outcome(seen).0 == [name])),
+    species.filter(name => own.any(seen => @outcome(seen).species == [name])),
   )
 }
