@@ -176,10 +176,12 @@ test "the results match a plain model's" (seed: u64) with scenarios {
     expect saved("hidden-locations.csv") == forum.hidden_locations()
     expect result.stdout.lines().map(line => line.words().list().join(" ")) == forum.totals()
     expect result.stderr == forum.warnings()
+    expect rows_of("members.csv") == forum.members().map(member => forum.life_list(member).row())
     for member in forum.members() {
-      (before, after) = forum.life_lists(member)
+      list = forum.life_list(member)
       report = saved("members/{member}.txt")
-      expect follow_report(before, report) == after and not report.contains("site")
+      expect report == list.report()
+      expect follow_report(list.before(), report) == list.after() and not report.contains("site")
     }
   })
 }

@@ -318,11 +318,94 @@ fn warning(message: Str, names: [Text]) -> Text {
 
 pub fn Forum.members(self) -> List<Text> { Set.of(@seen.map(seen => seen.member)).keys() }
 
-// Returns the species on the member's life list, before and after.
-pub fn Forum.life_lists(self, member: Str) -> (List<Text>, List<Text>) {
-  own = @seen.filter(seen => seen.member == member and seen.count != 0)
-  (
-    species.filter(name => own.any(seen => seen.species == [name])),
-    species.filter(name => own.any(seen => @outcome(seen).species == [name])),
-  )
+// One sighting, as its member's report sees it.
+data Tick { id: Int, was: List<Text>, now: List<Text>, conversion: Text }
+
+pub type LifeList { member: Text, ticks: List<Tick> }
+
+pub fn Forum.life_list(self, member: Str) -> LifeList {
+  var ticks = List<Tick>()
+  for id, seen in @seen {
+    if seen.member != member or seen.count == 0 { continue }
+    outcome = @outcome(seen)
+    ticks.push(Tick { id, was: seen.species, now: outcome.species, conversion: outcome.conversion })
+  }
+
+  LifeList { member, ticks }
+}
+
+pub fn LifeList.before(self) -> List<Text> {
+  species.filter(name => @ticks.any(tick => tick.was == [name]))
+}
+
+pub fn LifeList.after(self) -> List<Text> {
+  species.filter(name => @ticks.any(tick => tick.now == [name]))
+}
+
+// The records that were the one are just those that are now the other, and none was split.
+fn LifeList.is_renamed(self, from: Text, to: Text) -> Bool {
+  @before().has(from) and not @before().has(to) and @ticks.all(tick => {
+    if tick.was == [from] {
+      tick.now == [to] and tick.conversion == "renamed or lumped"
+    } else {
+      tick.now != [to] and not tick.now.has(from)
+    }
+  })
+}
+
+type Fate = same | gained | lost | uncertain | old_name | new_name
+
+fn LifeList.fate(self, name: Text) -> Fate {
+  if @before().has(name) == @after().has(name) { return :same }
+  if species.any(other => @is_renamed(name, other)) { return :old_name }
+  if species.any(other => @is_renamed(other, name)) { return :new_name }
+  if @after().has(name) { return :gained }
+  may_be_it = @ticks.any(tick => tick.now.has(name))
+  all_are_either_or = @ticks.all(tick => tick.was != [name] or tick.now.size > 1)
+  if may_be_it or all_are_either_or { :uncertain } else { :lost }
+}
+
+fn LifeList.those(self, fate: Fate) -> List<Text> { species.filter(name => @fate(name) == fate) }
+
+// Returns the member's row of members.csv.
+pub fn LifeList.row(self) -> Text {
+  counts = [Fate.gained, :lost, :uncertain, :old_name].map(fate => "{@those(fate).size}")
+  "{@member},{@before().size},{@after().size},{counts.join(",")},members/{@member}.txt"
+}
+
+fn alternatives(groups: [List<Text>]) -> Text {
+  Set.of(groups).keys().sorted().map(group => group.join(" or ")).join("; ")
+}
+
+fn LifeList.where_from(self, name: Text) -> Text {
+  "{name}, from {alternatives(@ticks.filter(tick => tick.now == [name]).map(tick => tick.was))}"
+}
+
+fn LifeList.where_to(self, name: Text) -> Text {
+  "{name}, now {alternatives(@ticks.filter(tick => tick.was == [name]).map(tick => tick.now))}"
+}
+
+fn LifeList.either_or_lines(self) -> List<Text> {
+  @ticks
+    .filter(tick => tick.now.size > 1)
+    .group_by(tick => "{tick.now.join(" or ")} ({tick.conversion})")
+    .map((what, group) => {
+      ids = group.map(tick => "{tick.id}").join(", ")
+      if group.size == 1 { "{what}: sighting {ids}" } else { "{what}: sightings {ids}" }
+    })
+    .sorted()
+}
+
+fn section(title: Str, lines: [Text]) -> Text {
+  if lines.is_empty() { "" } else { "\n{title}\n  {lines.join("\n  ")}\n" }
+}
+
+pub fn LifeList.report(self) -> Text {
+  "Life list of {@member}\n{@before().size} species before the revisions, {@after().size} after.\n"
+    + (if @before() == @after() { "\nYour list is the same.\n" } else { "" })
+    + section("Gained", @those(:gained).map(name => @where_from(name)))
+    + section("Lost", @those(:lost).map(name => @where_to(name)))
+    + section("No longer certain", @those(:uncertain).map(name => @where_to(name)))
+    + section("Under a new name", @those(:old_name).map(name => @where_to(name)))
+    + section("Either-or records, which don't count", @either_or_lines())
 }
