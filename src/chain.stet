@@ -23,14 +23,60 @@ data Bird {
   used_range: Bool = false,
 }
 
-// Says whether a later revision names one of these subspecies under this species or a successor.
+// A later revision names this subspecies, under this species or a successor.
+spec fn comes_up(later: [Step], species: Name, subspecies: Name) -> Bool {
+  later.size > 0 and any rule in later[0].revision.rules_for(species) {
+    rule.subspecies == subspecies or comes_up(later[1..], rule.to, subspecies)
+  }
+}
+
+// Of a species' rules, this is one that a bird of this subspecies may follow.
+spec fn allows(subspecies: Name, rule: Rule, rules: [Rule], later: [Step]) -> Bool {
+  if any other in rules { other.subspecies == subspecies } { return rule.subspecies == subspecies }
+  comes_up(later, rule.to, subspecies)
+    or every other in rules { not comes_up(later, other.to, subspecies) }
+}
+
+proof fn comes_up_next(later: [Step], at: Int, current: [Name], next: [Name], subspecies: Name) {
+  require 0 <= at < later.size
+  require every name in current {
+    every rule in later[at].revision.rules_for(name) {
+      rule.subspecies != subspecies and next.has(rule.to)
+    }
+  }
+
+  require every after in next {
+    any name in current {
+      any rule in later[at].revision.rules_for(name) { rule.to == after }
+    }
+  }
+
+  claim (any name in current { comes_up(later[at..], name, subspecies) })
+    == any name in next { comes_up(later[at + 1..], name, subspecies) }
+}
+
 fn is_named_later(later: [Step], species: Name, subspecies: [Name]) -> Bool {
+  claim result == any one in subspecies { comes_up(later, species, one) }
+
   if subspecies.is_empty() { return false }
   var current: List<Name> = [species]
-  for step in later {
+  for at, step in later {
+    invariant every one in subspecies {
+      comes_up(later, species, one) == any name in current { comes_up(later[at..], name, one) }
+    }
+
     rules = current.map(name => step.revision.rules_for(name))
     if rules.any(each => for_subspecies(each, subspecies) is not none) { return true }
-    current = successors(rules.flat_map(each => each))
+    next = successors(rules.flat_map(each => each))
+    prove every name in current { rules.has(step.revision.rules_for(name)) }
+    prove every one in subspecies {
+      (any name in current { comes_up(later[at..], name, one) })
+        == any name in next { comes_up(later[at + 1..], name, one) }
+    } by {
+      comes_up_next(later, at, current, next, one)
+    }
+
+    current = next
   }
 
   false
@@ -42,6 +88,13 @@ fn rules_toward(rules: Rules, subspecies: [Name], later: [Step]) -> Rules {
   claim every rule in result { rules.has(rule) }
   claim if subspecies.is_empty() { result == rules }
   claim if for_subspecies(rules, subspecies) is some(named) { result == named }
+  claim if subspecies.size == 1 {
+    every rule in result { allows(subspecies[0], rule, rules, later) }
+  }
+
+  claim every rule in rules {
+    if every one in subspecies { allows(one, rule, rules, later) } { result.has(rule) }
+  }
 
   if for_subspecies(rules, subspecies) is some(named) { return named }
   if subspecies.is_empty() { return rules }
@@ -51,23 +104,37 @@ fn rules_toward(rules: Rules, subspecies: [Name], later: [Step]) -> Rules {
 
 // The first subspecies is asked alone, so that one from a lump can't open a way that it rules out.
 fn choose_rules(rules: Rules, subspecies: [Name], later: [Step]) -> Rules {
+  claim every rule in result { rules.has(rule) }
+  claim if subspecies.size > 0 {
+    every rule in result { allows(subspecies[0], rule, rules, later) }
+  }
+
+  claim every rule in rules {
+    if every one in subspecies { allows(one, rule, rules, later) } { result.has(rule) }
+  }
+
   if subspecies.size <= 1 { return rules_toward(rules, subspecies, later) }
   rules_toward(rules_toward(rules, subspecies[..1], later), subspecies, later)
 }
 
 fn Step.chosen_rules(self, bird: Bird, later: [Step]) -> List<Rule> {
   claim every rule in result {
-    any name in bird.species { @revision.rules_for(name).has(rule) }
-  }
-
-  claim if bird.subspecies.is_empty() {
-    every name in bird.species {
-      every rule in @revision.rules_for(name) { result.has(rule) }
+    any name in bird.species {
+      choose_rules(@revision.rules_for(name), bird.subspecies, later).has(rule)
     }
   }
 
-  claim if bird.species.size == 1 {
-    result == choose_rules(@revision.rules_for(bird.species[0]), bird.subspecies, later)
+  claim every name in bird.species {
+    every rule in choose_rules(@revision.rules_for(name), bird.subspecies, later) {
+      result.has(rule)
+    }
+  }
+
+  claim every name in bird.species {
+    spec rules = @revision.rules_for(name)
+    every rule in rules {
+      if every one in bird.subspecies { allows(one, rule, rules, later) } { result.has(rule) }
+    }
   }
 
   var chosen = List<Rule>()
@@ -80,6 +147,10 @@ fn Step.chosen_rules(self, bird: Bird, later: [Step]) -> List<Rule> {
 
 // A bird gets a new subspecies only if it would by every way that it may have come.
 fn agreed_subspecies(rules: [Rule]) -> Name? {
+  claim every given: Name {
+    (result == given) == (rules.size > 0 and every rule in rules { rule.new_subspecies == given })
+  }
+
   first = try rules.first()
   if rules.all(rule => rule.new_subspecies == first.new_subspecies) {
     first.new_subspecies
@@ -89,10 +160,15 @@ fn agreed_subspecies(rules: [Rule]) -> Name? {
 }
 
 fn Step.apply(self, bird: Bird, place: Place, later: [Step]) -> Bird {
-  // A bird only ever becomes a successor of something that it may have been.
+  // A bird only ever becomes a successor of something that it may have been, by a line that its
+  // first subspecies allows.
   claim every name in result.species {
     any before in bird.species {
-      any rule in @revision.rules_for(before) { rule.to == name }
+      spec rules = @revision.rules_for(before)
+      any rule in rules {
+        rule.to == name
+          and (bird.subspecies.is_empty() or allows(bird.subspecies[0], rule, rules, later))
+      }
     }
   }
 
@@ -106,12 +182,29 @@ fn Step.apply(self, bird: Bird, place: Place, later: [Step]) -> Bird {
     }
   }
 
-  // With no subspecies to go by, every successor that isn't out of range is kept.
-  claim if bird.subspecies.is_empty() {
-    every before in bird.species {
-      every rule in @revision.rules_for(before) {
+  // Every successor is kept, unless it's out of range or one of the bird's subspecies rules it out.
+  claim every before in bird.species {
+    spec rules = @revision.rules_for(before)
+    every rule in rules {
+      if every one in bird.subspecies { allows(one, rule, rules, later) } {
         @ranges.fit(rule.to, place) is :outside or result.species.has(rule.to)
       }
+    }
+  }
+
+  // Of those that its subspecies leave, one that's out of range goes just if another is in range.
+  claim every rule in @chosen_rules(bird, later) {
+    result.species.has(rule.to)
+      == (@ranges.fit(rule.to, place) is not :outside or every other in @chosen_rules(bird, later) {
+        @ranges.fit(other.to, place) is not :inside
+      })
+  }
+
+  // It keeps its subspecies, and gains one only if every line that it may have followed gives it.
+  claim bird.subspecies.is_prefix_of(result.subspecies)
+  claim every given in result.subspecies {
+    bird.subspecies.has(given) or every rule in @chosen_rules(bird, later) {
+      if result.species.has(rule.to) { rule.new_subspecies == given }
     }
   }
 
@@ -119,8 +212,17 @@ fn Step.apply(self, bird: Bird, place: Place, later: [Step]) -> Bird {
   chosen = @chosen_rules(bird, later)
   possible = successors(chosen)
   species = @ranges.narrow(possible, place)
+  prove every rule in chosen { possible.has(rule.to) }
+  prove every name in possible {
+    any rule in chosen { rule.to == name }
+  }
+
   var subspecies = copy bird.subspecies
   if agreed_subspecies(chosen.filter(rule => species.has(rule.to))) is some(given) {
+    prove every rule in chosen {
+      if species.has(rule.to) { rule.new_subspecies == given }
+    }
+
     subspecies.push(given)
   }
 

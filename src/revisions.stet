@@ -15,7 +15,7 @@ pub fn Revision.rules_for(self, species: Name) -> Rules {
   claim if @by_old_name.get(species) is some(listed) {
     result == listed
   } else {
-    result.size == 1 and result[0].to == species
+    result == [Rule { to: species }]
   }
 
   @by_old_name.get(species) else [Rule { to: species }]
@@ -29,6 +29,10 @@ pub fn for_subspecies(rules: Rules, subspecies: [Name]) -> Rules? {
 
   claim if result is some(named) {
     every rule in named { rules.has(rule) }
+  }
+
+  claim if result is some(named) {
+    any name in subspecies { named == rules.filter(rule => rule.subspecies == name) }
   }
 
   claim if subspecies.size > 0 and rules.any(rule => rule.subspecies == subspecies[0]) {
