@@ -183,11 +183,15 @@ fn Step.apply(self, bird: Bird, place: Place, later: [Step]) -> Bird {
   }
 
   // Every successor is kept, unless it's out of range or one of the bird's subspecies rules it out.
+  // The bird gains no subspecies that such a line doesn't give it.
   claim every before in bird.species {
     spec rules = @revision.rules_for(before)
     every rule in rules {
       if every one in bird.subspecies { allows(one, rule, rules, later) } {
-        @ranges.fit(rule.to, place) is :outside or result.species.has(rule.to)
+        @ranges.fit(rule.to, place) is :outside
+          or (result.species.has(rule.to) and every given in result.subspecies {
+            bird.subspecies.has(given) or rule.new_subspecies == given
+          })
       }
     }
   }
@@ -237,25 +241,76 @@ fn Step.apply(self, bird: Bird, place: Place, later: [Step]) -> Bird {
   }
 }
 
+// The first `count` revisions lead from `start` to `name`, by lines that the recorded subspecies
+// allows. No place or range comes into it.
+spec fn may_become(chain: [Step], count: Int, start: Name, subspecies: Name?, name: Name) -> Bool {
+  if not 0 < count <= chain.size { return name == start }
+  any before: Name {
+    spec rules = chain[count - 1].revision.rules_for(before)
+    may_become(chain, count - 1, start, subspecies, before) and any rule in rules {
+      rule.to == name and if subspecies is some(one) { allows(one, rule, rules, chain[count..]) }
+    }
+  }
+}
+
+// A recorded name, and a line of each revision that the bird may have followed from it.
+spec data Route { start: Name, lines: List<Rule> }
+
+spec fn Route.name_after(self, count: Int) -> Name {
+  if 0 < count <= @lines.size { @lines[count - 1].to } else { @start }
+}
+
+spec fn Route.gives(self, count: Int, subspecies: Name) -> Bool {
+  any at, line in @lines { at < count and line.new_subspecies == subspecies }
+}
+
+// Nothing speaks against it: no range, nor the recorded subspecies, nor one from a lump on the way.
+spec fn Route.fits(self, chain: [Step], subspecies: Name?, place: Place) -> Bool {
+  @lines.size == chain.size and every at, line in @lines {
+    spec rules = chain[at].revision.rules_for(@name_after(at))
+    rules.has(line) and chain[at].ranges.fit(line.to, place) is not :outside and every one: Name {
+      if subspecies == one or @gives(at, one) { allows(one, line, rules, chain[at + 1..]) }
+    }
+  }
+}
+
 // `before` has what was known of the bird as it came to each revision.
 data Journey { before: List<Bird>, end: Bird }
 
 fn follow(chain: Chain, species: Name, subspecies: Name?, place: Place) -> Journey {
-  // It starts at the recorded name, and leaves out no revision.
+  // It starts as what was recorded, and leaves out no revision.
   claim result.before.size == chain.size and result.before[0].species == [species]
+  claim result.before[0].subspecies.size <= 1 and result.before[0].subspecies.first() == subspecies
   claim every at, step in chain {
     step.apply(result.before[at], place, chain[at + 1..])
       == if at + 1 < chain.size { result.before[at + 1] } else { result.end }
+  }
+
+  claim every name in result.end.species {
+    may_become(chain, chain.size, species, subspecies, name)
+  }
+
+  claim every route: Route {
+    if route.start == species and route.fits(chain, subspecies, place) {
+      result.end.species.has(route.name_after(chain.size))
+    }
   }
 
   var bird = Bird { species: [species], subspecies: [] }, before = List<Bird>()
   if subspecies is some(recorded) { bird.subspecies.push(recorded) }
   before.reserve(chain.size)
   for at, step in chain {
-    invariant before.size == at
     invariant every done in 0..at {
       chain[done].apply(before[done], place, chain[done + 1..])
         == if done + 1 < at { before[done + 1] } else { bird }
+    }
+
+    invariant if subspecies is some(one) { bird.subspecies.size > 0 and bird.subspecies[0] == one }
+    invariant every route: Route {
+      if route.start == species and route.fits(chain, subspecies, place) {
+        bird.species.has(route.name_after(at))
+          and every one in bird.subspecies { subspecies == one or route.gives(at, one) }
+      }
     }
 
     next = step.apply(bird, place, chain[at + 1..])
@@ -336,24 +391,14 @@ fn reason_for_doubt(final: Ranges, species: Candidates, place: Place) -> Reason 
   if species.any(name => final.fit(name, place) is :inside) { :overlap } else { :out_of_range }
 }
 
-// Each recorded name is followed separately, so that a range never settles what the observer
-// couldn't.
-pub fn resolve(chain: Chain, recorded: Candidates, subspecies: Name?, place: Place) -> Verdict {
-  // No name on any way is forgotten.
-  claim every start in recorded {
-    every way: [Name] {
-      if follow(chain, start, subspecies, place).has_way(chain, way) {
-        every name in way { result.species.has(name) or result.former_names.has(name) }
-      }
-    }
-  }
-
-  journeys = recorded.map(name => follow(chain, name, subspecies, place))
-  var species = journeys.flat_map(journey => journey.end.species)
-  species.sort()
-  species.dedup()
-
-  reason: Reason = if species.size > 1 and recorded.size > 1 {
+fn reason_for(
+  chain: Chain,
+  recorded: Candidates,
+  journeys: [Journey],
+  species: Candidates,
+  place: Place,
+) -> Reason {
+  if species.size > 1 and recorded.size > 1 {
     :as_recorded
   } else if species.size > 1 {
     reason_for_doubt(chain[chain.size - 1].ranges, species, place)
@@ -366,11 +411,61 @@ pub fn resolve(chain: Chain, recorded: Candidates, subspecies: Name?, place: Pla
   } else {
     :renamed
   }
+}
 
-  former_names = journeys.flat_map(journey => journey.former_names(chain))
-  prove every journey in journeys {
-    every name in journey.end.species { species.has(name) }
+fn final_species(journeys: [Journey]) -> List<Name> {
+  claim every name: Name {
+    result.has(name) == any journey in journeys { journey.end.species.has(name) }
   }
+
+  claim every at in 1..result.size { result[at - 1] < result[at] }
+
+  var species = journeys.flat_map(journey => journey.end.species)
+  species.sort()
+  species.dedup()
+  species
+}
+
+// Each recorded name is followed separately, so that a range never settles what the observer
+// couldn't.
+pub fn resolve(chain: Chain, recorded: Candidates, subspecies: Name?, place: Place) -> Verdict {
+  // No species is added, and wherever the bird was seen, none goes against its recorded subspecies.
+  claim every name in result.species {
+    any start in recorded { may_become(chain, chain.size, start, subspecies, name) }
+  }
+
+  // Nothing is guessed. Every species that fits stays, as one side of an either-or if need be.
+  claim every route: Route {
+    if recorded.has(route.start) and route.fits(chain, subspecies, place) {
+      result.species.has(route.name_after(chain.size))
+    }
+  }
+
+  // It's just what the revisions leave of each recorded name, with no species twice.
+  claim every name: Name {
+    result.species.has(name) == any start in recorded {
+      follow(chain, start, subspecies, place).end.species.has(name)
+    }
+  }
+
+  claim every at in 1..result.species.size { result.species[at - 1] < result.species[at] }
+
+  // No name on any way is forgotten.
+  claim every start in recorded {
+    every way: [Name] {
+      if follow(chain, start, subspecies, place).has_way(chain, way) {
+        every name in way { result.species.has(name) or result.former_names.has(name) }
+      }
+    }
+  }
+
+  var journeys = List<Journey>()
+  journeys.reserve(recorded.size)
+  for name in recorded { journeys.push(follow(chain, name, subspecies, place)) }
+  species = final_species(journeys)
+
+  reason = reason_for(chain, recorded, journeys, species, place)
+  former_names = journeys.flat_map(journey => journey.former_names(chain))
 
   prove every journey in journeys {
     every name in journey.former_names(chain) { former_names.has(name) }
