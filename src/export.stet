@@ -1,6 +1,6 @@
 // Writes the converted sightings. Hidden locations go in a file of their own.
-import csv
 import ./conversion { Converted }
+import ./csv_file { CsvFile, reads_as, rows_in }
 import ./names { Spellings }
 
 const headings: List<Text> = [
@@ -13,14 +13,18 @@ fn yes_or_no(is_so: Bool) -> Text {
 }
 
 fn public_row(converted: Converted, spellings: Spellings) -> List<Text> {
-  // The id, the member, the original name and the count are just as they were written.
+  // The original name, the count and the other copied cells are just as they were written.
   claim result[0] == converted.sighting.written.id
     and result[1] == converted.sighting.written.member
     and result[4] == converted.sighting.written.species
+    and result[5] == converted.sighting.written.subspecies
+    and result[6] == converted.sighting.written.date
     and result[7] == converted.sighting.written.count
 
   // The new name is written whether or not the location is hidden.
   claim result[2] == spellings.join(converted.verdict.species, " | ")
+  claim result[3] == if converted.verdict.species.size > 1 { "yes" } else { "no" }
+  claim result[8] == converted.verdict.reason.label
 
   // A hidden sighting is marked, and has nothing in its location's cells. Any other keeps them.
   claim result.size == 10 + converted.sighting.location.size
@@ -50,22 +54,31 @@ fn public_row(converted: Converted, spellings: Spellings) -> List<Text> {
   row
 }
 
-pub fn add_row(edit out: Text, row: [Text]) { csv.add_exact_row(edit out, row, ',', :lf) }
-
 pub fn sightings_file(all: [Converted], location_headings: [Text], spellings: Spellings) -> Text {
-  var out = ""
-  add_row(edit out, headings + location_headings)
-  for converted in all { add_row(edit out, public_row(converted, spellings)) }
-  out
+  // Whatever is in their cells, the file reads back as the headings and a row for each sighting.
+  spec rows = rows_in(result)
+  claim rows.size == 1 + all.size and reads_as(rows[0], headings + location_headings)
+  claim every at, converted in all { reads_as(rows[at + 1], public_row(converted, spellings)) }
+
+  var file = CsvFile(headings + location_headings)
+  for converted in all { file.add(public_row(converted, spellings)) }
+  file.into_text()
 }
 
 pub fn hidden_locations_file(all: [Converted], location_headings: [Text]) -> Text {
-  var out = ""
-  add_row(edit out, [Text("id")] + location_headings)
-  for converted in all {
-    sighting = converted.sighting
-    if converted.is_hidden { add_row(edit out, [sighting.written.id] + sighting.location) }
+  // It has the id and every blanked cell of each hidden sighting, and no other rows.
+  spec rows = rows_in(result)
+  spec hidden = all.filter(converted => converted.is_hidden)
+  claim rows.size == 1 + hidden.size and reads_as(rows[0], [Text("id")] + location_headings)
+  claim every at, converted in hidden {
+    reads_as(rows[at + 1], [converted.sighting.written.id] + converted.sighting.location)
   }
 
-  out
+  var file = CsvFile([Text("id")] + location_headings)
+  for converted in all {
+    sighting = converted.sighting
+    if converted.is_hidden { file.add([sighting.written.id] + sighting.location) }
+  }
+
+  file.into_text()
 }

@@ -1,7 +1,7 @@
 // Gives each member a report, in a file of their own.
 import unicode
 import ./conversion { Converted }
-import ./export
+import ./csv_file { CsvFile }
 import ./life_list { Record }
 import ./names { Spellings }
 import ./report { Entry, Report }
@@ -57,11 +57,10 @@ const headings: List<Text> = [
 ]
 
 pub fn index_file(members: [Member]) -> Text {
-  var out = ""
-  export.add_row(edit out, headings)
+  var file = CsvFile(headings)
   for member in members {
     changes = member.report.changes
-    export.add_row(edit out, [
+    file.add([
       member.name,
       "{changes.before.size}",
       "{changes.after.size}",
@@ -73,5 +72,5 @@ pub fn index_file(members: [Member]) -> Text {
     ])
   }
 
-  out
+  file.into_text()
 }
