@@ -28,21 +28,22 @@ pub data Changes {
   uncertain: List<Name>,
 }
 
+// The lists and the gains are exact. A species never leaves the list without the member being told,
+// in one way and not both.
+pub spec fn Changes.are_true_of(self, records: [Record]) -> Bool {
+  every name: Name {
+    spec was = was_listed(records, name)
+    spec now = is_listed(records, name)
+    @before.has(name) == was
+      and @after.has(name) == now
+      and @gained.has(name) == (now and not was)
+      and @lost.has(name) == (was and not now and not is_in_doubt(records, name))
+      and @uncertain.has(name) == (was and not now and is_in_doubt(records, name))
+  }
+}
+
 pub fn compare(records: [Record]) -> Changes {
-  claim every name: Name { result.before.has(name) == was_listed(records, name) }
-  claim every name: Name { result.after.has(name) == is_listed(records, name) }
-  claim every name: Name {
-    result.gained.has(name) == (is_listed(records, name) and not was_listed(records, name))
-  }
-
-  // A species never leaves the list without the member being told, in one way and not both.
-  claim every name: Name {
-    (result.lost.has(name) or result.uncertain.has(name))
-      == (was_listed(records, name) and not is_listed(records, name))
-  }
-
-  claim every name in result.uncertain { is_in_doubt(records, name) }
-  claim every name in result.lost { not is_in_doubt(records, name) }
+  claim result.are_true_of(records)
 
   var before = Set<Name>(), after = Set<Name>()
   for record in records {

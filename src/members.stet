@@ -30,22 +30,61 @@ fn entry_for(converted: Converted) -> Entry {
   }
 }
 
-// Returns the members in the order of their first sightings.
-pub fn report_to_each(all: [Converted], spellings: Spellings) -> List<Member> {
+spec fn record_of(converted: Converted) -> Record {
+  Record { before: converted.sighting.species, after: converted.verdict.species }
+}
+
+// The records that count toward this member's life list.
+spec fn records_of(all: [Converted], member: Text) -> List<Record> {
+  all
+    .filter(converted => converted.sighting.member == member and converted.sighting.birds != 0)
+    .map(converted => record_of(converted))
+}
+
+spec fn are_records_at(records: [Record], all: [Converted], positions: [Int]) -> Bool {
+  records.size == positions.size
+    and every index, at in positions { 0 <= at < all.size and records[index] == record_of(all[at]) }
+}
+
+fn positions_by_member(all: [Converted]) -> Map<Text, List<Int>> {
+  claim every converted in all { result.has(converted.sighting.member) }
+  claim every member, own in result { are_records_at(records_of(all, member), all, own) }
+
   var positions = Map<Text, List<Int>>()
   for at, converted in all {
+    invariant every done in all[..at] { positions.has(done.sighting.member) }
+    invariant every member, own in positions {
+      are_records_at(records_of(all[..at], member), all, own)
+    }
+
     edit own = positions.get_or_insert(converted.sighting.member, [])
 
     // A count of 0 says that the bird was looked for and not found.
     if converted.sighting.birds != 0 { own.push(at) }
   }
 
+  positions
+}
+
+// Returns the members in the order of their first sightings.
+pub fn report_to_each(all: [Converted], spellings: Spellings) -> List<Member> {
+  // Every member has a report, whose changes are those of all their own sightings and no others.
+  claim every converted in all {
+    any member in result { member.name == converted.sighting.member }
+  }
+
+  claim every member in result {
+    member.report.changes.are_true_of(records_of(all, member.name))
+  }
+
+  positions = positions_by_member(all)
   var members = List<Member>(), stems = Map<Text, Int>()
   for name, own in positions {
     stem = file_stem(name)
     stems.increment(stem)
     file = if stems[stem] == 1 { "members/{stem}.txt" } else { "members/{stem}_{stems[stem]}.txt" }
     entries = own.map(at => entry_for(all[at]))
+    prove entries.map(entry => entry.record) == records_of(all, name)
     members.push(Member { name, file, report: report.write(name, entries, spellings) })
   }
 

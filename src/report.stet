@@ -76,6 +76,8 @@ fn section(title: Str, lines: [Text]) -> Text {
 }
 
 pub fn write(member: Str, entries: [Entry], spellings: Spellings) -> Report {
+  claim result.changes.are_true_of(entries.map(entry => entry.record))
+
   changes = life_list.compare(entries.map(entry => entry.record))
   links = links_of(entries)
   renamed = find_renamed(entries, changes, links)
