@@ -16,7 +16,18 @@ pub fn Report.lost_count(self) -> Int { @changes.lost.size - @renamed.size }
 // What the records of each old species are now, and what those of each new one were.
 data Links { became: Map<Name, List<Candidates>>, came_from: Map<Name, List<Candidates>> }
 
+spec fn Links.has(self, record: Record) -> Bool {
+  (if record.before is [name] {
+    @became.get(name) is some(groups) and groups.has(record.after)
+  })
+    and (if record.after is [name] {
+      @came_from.get(name) is some(groups) and groups.has(record.before)
+    })
+}
+
 fn links_of(entries: [Entry]) -> Links {
+  claim every entry in entries { result.has(entry.record) }
+
   var links = Links { became: Map(), came_from: Map() }
   for entry in entries {
     record = entry.record
@@ -32,8 +43,23 @@ fn links_of(entries: [Entry]) -> Links {
   links
 }
 
+// The records that were certainly the one species are just those that are certainly the other.
+spec fn takes_place_of(entries: [Entry], old_name: Name, new_name: Name) -> Bool {
+  every entry in entries {
+    (entry.record.before == [old_name]) == (entry.record.after == [new_name])
+  }
+}
+
 // Finds where one species simply takes another's place on the list, with no split between them.
 fn find_renamed(entries: [Entry], changes: Changes, links: Links) -> Map<Name, Name> {
+  proved require changes.are_true_of(entries.map(entry => entry.record))
+  proved require every entry in entries { links.has(entry.record) }
+  claim every old_name, new_name in result {
+    changes.lost.has(old_name)
+      and changes.gained.has(new_name)
+      and takes_place_of(entries, old_name, new_name)
+  }
+
   var were_split = Set<Name>()
   for entry in entries {
     if entry.record.before is [name] and entry.reason is not :renamed { _ = were_split.add(name) }
@@ -44,6 +70,14 @@ fn find_renamed(entries: [Entry], changes: Changes, links: Links) -> Map<Name, N
     [[new_name]] = links.became[old_name] else continue
     is_only_source = links.came_from[new_name].size == 1
     if is_only_source and not changes.before.has(new_name) and not were_split.has(old_name) {
+      prove any entry in entries { entry.record.before == [old_name] }
+      prove any entry in entries {
+        entry.record.before == [old_name] and entry.record.after == [new_name]
+      }
+
+      prove links.came_from[new_name][0] == [old_name]
+      prove takes_place_of(entries, old_name, new_name)
+      prove changes.gained.has(new_name)
       renamed[old_name] = new_name
     }
   }
@@ -77,6 +111,13 @@ fn section(title: Str, lines: [Text]) -> Text {
 
 pub fn write(member: Str, entries: [Entry], spellings: Spellings) -> Report {
   claim result.changes.are_true_of(entries.map(entry => entry.record))
+
+  // No real loss or gain is passed off as a new name.
+  claim every old_name, new_name in result.renamed {
+    result.changes.lost.has(old_name)
+      and result.changes.gained.has(new_name)
+      and takes_place_of(entries, old_name, new_name)
+  }
 
   changes = life_list.compare(entries.map(entry => entry.record))
   links = links_of(entries)
