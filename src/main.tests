@@ -1,4 +1,6 @@
 // These tests run the real main on a simulated machine, which has the files in example/.
+import csv
+import random
 import server/scenarios {
   CommandResult, check_all_or_nothing, check_concurrent, read_file, run_command, write_file,
 }
@@ -204,6 +206,104 @@ test "no later revision publishes a place that was hidden" (seed: u64) with scen
         if hidden == "yes" and either_or == "no" { _ = hidden_ids.add(id) }
       }
     }
+  })
+}
+
+// The text is what a member might type where the forum doesn't check it.
+data FreeText { id: Text, member: Text, subspecies: Text, site: Text, notes: Text, is_hidden: Bool }
+
+fn FreeText.cell(self, row: Int, heading: Str) -> Text {
+  match heading {
+    "id" => " {row}:{@id}"
+    "member" => "m{@member}"
+    "species" | "original_species" => " gray  JAY"
+    "subspecies" => @subspecies
+    "date" => "9999-12 "
+    "count" => "00{row}"
+    "hidden" => if @is_hidden { "yes" } else { "no" }
+    "Region" => "us - Ca-{row}"
+    "site" => @site
+    "" => @notes
+    else => panic("the test has no such column")
+  }
+}
+
+fn quoted_line(cells: [Text]) -> Text {
+  cells.map(cell => "\"{cell.replace("\"", "\"\"")}\"").join(",") + "\r\n"
+}
+
+test "any cells, in any order of columns, come out as they went in" (
+  records: List<FreeText>,
+  seed: u64,
+) with scenarios {
+  var rng = random.new(seed)
+  var headings: List<Text> = [
+    "id", "member", "species", "subspecies", "date", "count", "hidden", "Region", "site", "",
+  ]
+
+  rng.shuffle(edit headings)
+  located = headings.filter(heading => heading is "Region" | "site" | "")
+  var input = quoted_line(headings), private: List<List<Text>> = [[Text("id")] + located]
+  for row, record in records {
+    input.add(quoted_line(headings.map(heading => record.cell(row, heading))))
+    if rng.below(3) == 0 { input.add("\n,,,,,,,,,\n") }
+    if record.is_hidden {
+      private.push(private[0].map(heading => record.cell(row, heading)))
+    }
+  }
+
+  with_example(() => {
+    write_file("sightings.csv", input)
+    expect run_command(command).exit_code == 0
+    expect csv.rows(saved("hidden-locations.csv"), ',') == private
+    public = csv.rows(saved("sightings.csv"), ',')
+    expect public.size == 1 + records.size and public[0][10..] == located
+    for row, record in records {
+      expect public[row + 1] == public[0].map(heading => match heading {
+        "species" => Text("Canada Jay")
+        "either_or" => "no"
+        "conversion" => "renamed or lumped"
+        else => if record.is_hidden and located.has(heading) {
+          ""
+        } else {
+          record.cell(row, heading)
+        }
+      })
+    }
+  })
+}
+
+// Returns all that a run shows outside the private file, for a sighting in the given county.
+fn shown_for(row: Str, county: Str, out: Str) -> (CommandResult, List<Text?>) {
+  header = "id,member,species,subspecies,date,region,count,hidden,site"
+  write_file("sightings.csv", "{header}\n{row.replace("#", county)}")
+  result = run_command(command.replace("--out out", "--sensitive sensitive.csv --out {out}"))
+  files: List<Text> = ["sightings.csv", "members.csv", "members/ann.txt"]
+  (result, files.map(name => read_file("{out}/{name}")))
+}
+
+// No range tells the two counties apart, so they settle a split in the same way.
+test "nothing public tells two hidden places apart, not even a refusal" with scenarios {
+  (exit_code, row) = each(
+    (0, "1,Ann,Winter Wren,,2009,US-NY-#,1,yes,Nest #"),
+    (0, "1,Ann,Winter Wren,unlisted,2009,CA-BC-#,1,yes,Nest #"),
+    (0, "1,Ann,Winter Wren,,2009,MX-#,1,yes,Nest #"),
+    (0, "1,Ann,Northern Goshawk,,2009,US-NY-#,1,no,Nest #"),
+    (1, "1,Ann,Winter Wren,,2009,US--#,1,yes,Nest #"),
+    (1, "1,Ann,Winter Wren,,2009,US-NY-#,1,yes,Nest,#"),
+    (1, "1,Ann,Winter Wren,,2009,US-NY-#,1,yes,\"Nest #"),
+    (1, "1,Ann,Winter Wren,,US-NY-#,2009,1,yes,Nest #"),
+    (1, "1,Ann,Winter Wren,,2009,1,US-NY-#,yes,Nest #"),
+    (1, "1,Ann,Winter Wren,,2009,US-NY-#,1,Nest #,yes"),
+    (1, "1,,Winter Wren,,2009,US-NY-#,1,yes,Nest #"),
+    (1, "1,Ann,Mallard,,,,,,\n1,Ann,Winter Wren,,2009,US-NY-#,1,yes,Nest #"),
+  )
+
+  with_example(() => {
+    shown = shown_for(row, "031", "here")
+    expect shown.0.exit_code == exit_code
+    expect shown.1.all(file => (file is none) == (exit_code != 0))
+    expect shown == shown_for(row, "Saint Lawrence", "there")
   })
 }
 
