@@ -16,6 +16,13 @@ import ./sheet { BadSheet, Problem }
 import ./sightings
 import ./summary
 
+// The results' folder is the only thing that's ever written.
+claim never uses files except [
+  files.read,
+  file_trees.save_tree_with,
+  file_trees.TreeWriter.add_file,
+]
+
 type Files = List<cli.File> where it.size > 0
 
 // Moves sightings onto a revised species list, and tells each member how their life list changes.
@@ -71,6 +78,11 @@ fn save(folder: cli.File, files: [ResultFile]) {
 }
 
 fn run(options: Options) {
+  // The results are saved in one go, and a run neither succeeds nor prints its totals without that.
+  claim file_trees.save_tree_with.calls.size <= 1
+  claim if succeeds { file_trees.save_tree_with returned _ }
+  claim before Console.print(_) { file_trees.save_tree_with returned _ }
+
   var spellings = Spellings.new()
   steps = read_chain(options, edit spellings)
   listed = if options.sensitive is some(file) { read(file, sensitive.parse) } else { Sensitive() }

@@ -127,6 +127,24 @@ test "a mistake in an input is reported by its line, and nothing is written" wit
   })
 }
 
+test "a wrong command line is refused, and nothing is written" with scenarios {
+  with_example(() => {
+    wrong = each("{command} --sensitiv sensitive.csv", Text(command.cut_text(" 2010.csv").0))
+    expect run_command(wrong).exit_code == 2 and read_file("out/sightings.csv") is none
+  })
+}
+
+test "nothing is published if the sensitive names can't be read" with scenarios {
+  with_example(() => {
+    expect run_command("{command} --sensitive gone.csv")
+      == failure(2, "gone.csv: no such file or folder")
+    write_file("sensitive.csv", "")
+    expect run_command("{command} --sensitive sensitive.csv")
+      == failure(1, "sensitive.csv:1: these columns are missing: species")
+    expect read_file("out/sightings.csv") is none
+  })
+}
+
 test "a folder that has something in it is left alone" with scenarios {
   with_example(() => {
     write_file("out/sightings.csv", "precious")
