@@ -37,6 +37,7 @@ spec fn allows(subspecies: Name, rule: Rule, rules: [Rule], later: [Step]) -> Bo
     or every other in rules { not comes_up(later, other.to, subspecies) }
 }
 
+// If a revision doesn't name the subspecies under these species, only their successors matter.
 proof fn comes_up_next(later: [Step], at: Int, current: [Name], next: [Name], subspecies: Name) {
   require 0 <= at < later.size
   require every name in current {

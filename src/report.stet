@@ -17,12 +17,15 @@ pub fn Report.lost_count(self) -> Int { @changes.lost.size - @renamed.size }
 data Links { became: Map<Name, List<Candidates>>, came_from: Map<Name, List<Candidates>> }
 
 spec fn Links.has(self, record: Record) -> Bool {
-  (if record.before is [name] {
+  forward = if record.before is [name] {
     @became.get(name) is some(groups) and groups.has(record.after)
-  })
-    and (if record.after is [name] {
-      @came_from.get(name) is some(groups) and groups.has(record.before)
-    })
+  }
+
+  backward = if record.after is [name] {
+    @came_from.get(name) is some(groups) and groups.has(record.before)
+  }
+
+  forward and backward
 }
 
 fn links_of(entries: [Entry]) -> Links {
@@ -70,14 +73,10 @@ fn find_renamed(entries: [Entry], changes: Changes, links: Links) -> Map<Name, N
     [[new_name]] = links.became[old_name] else continue
     is_only_source = links.came_from[new_name].size == 1
     if is_only_source and not changes.before.has(new_name) and not were_split.has(old_name) {
-      prove any entry in entries { entry.record.before == [old_name] }
       prove any entry in entries {
         entry.record.before == [old_name] and entry.record.after == [new_name]
       }
 
-      prove links.came_from[new_name][0] == [old_name]
-      prove takes_place_of(entries, old_name, new_name)
-      prove changes.gained.has(new_name)
       renamed[old_name] = new_name
     }
   }
