@@ -75,26 +75,43 @@ The CSV files are for a database, so cells are copied exactly, even those that a
 run as formulas.
 
 ## What's proved, and what's tested
-Proved, for any input once it has been read:
-- Converting loses, doubles and alters no sighting. The row that's made for each has its id, member,
-  original name and count as they were written.
+Proved, for any input once it has been read, in a run that doesn't crash:
+- Converting loses, doubles and alters no sighting. Whatever is in the cells, the text of
+  sightings.csv reads back as one row for each, in order, with its id, member, original name,
+  subspecies, date and count as they were written.
 - A sighting is hidden if it was marked so, or if a sensitive name is its recorded one, its new one
   or on any way between them that wasn't found to be ruled out. A hidden sighting's row says so, and
-  its location's cells are empty.
+  its location's cells are empty. The text of hidden-locations.csv has every one of those cells, by
+  id, and no other sighting's.
 - The species and the count in a sighting's row don't depend on whether it's hidden.
-- In each revision, a bird only becomes a successor of something it may have been. A bird of one
-  species, whose recorded subspecies that revision names, goes where those lines say, wherever it was
-  seen. A bird with no subspecies keeps every successor that wasn't found to be out of range.
-- Given a member's records, the species that are found to be gained, lost and no longer certain are
-  exactly right, and an either-or record puts no species on a life list.
+- Through the whole chain, a sighting only ends as a species that the revisions lead to, by lines
+  that its recorded subspecies allows under step 1 above, wherever it was seen.
+- Nothing is guessed. A sighting keeps the species at the end of every way that's never found to be
+  out of range, unless its recorded subspecies, or one from a lump on that way, rules the way out.
+  Its row says that it's either-or just when several species are left.
+- In each revision, of the successors that a bird's subspecies leave, one that's found to be out of
+  range is dropped just when another is found to be in range.
+- Every member gets a report. The species that are found to be gained, lost and no longer certain
+  are exactly right for that member's own sightings, and an either-or record puts no species on a
+  life list. A loss and a gain only count as a new name if the records that were certainly the one
+  species are just those that are certainly the other.
+- A run writes no files but by saving one folder, and doesn't print its totals unless that worked.
 
-Only tested, by examples and against a plain model on generated forums:
-- Reading and writing the CSV, including which cells count as a location.
-- Looking up a range, joining the revisions into a chain, and which ways a subspecies rules out when
-  a lump gave it or only a later revision names it.
+Only tested, against a plain model on generated forums, which gives every row, report, total and
+warning, and by examples:
+- Looking up a range, and how a species is spelled in the results.
+- That a lump's subspecies is given to the bird, and then settles a later split.
 - That a name on a ruled-out way hides a sighting just when a revision took it away first, and that
   nothing else is hidden.
-- Gathering each member's records, telling a new name from a loss and a gain, and the report's words.
+- The reason in the `conversion` cell, the totals and the warnings.
+- That every mere new name is reported as one, and turning a member's changes into their report's
+  words and the numbers in members.csv.
+- That the command passes each step's results to the next, and saves each text under the right name.
 
-It's also tested, with simulated kills, power cuts and disk failures, that the results appear whole
-or not at all.
+Also only tested:
+- Reading the files, including which cells count as a location. The sightings are tried with
+  generated text in their cells and their columns in any order.
+- That a hidden place is in no report or message. Two that settle a split alike give the same public
+  files, messages and refusals.
+- That the results appear whole or not at all, with simulated kills, power cuts and disk failures,
+  that they overwrite nothing, and that other users can't read the hidden locations.
