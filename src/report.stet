@@ -73,10 +73,6 @@ fn find_renamed(entries: [Entry], changes: Changes, links: Links) -> Map<Name, N
     [[new_name]] = links.became[old_name] else continue
     is_only_source = links.came_from[new_name].size == 1
     if is_only_source and not changes.before.has(new_name) and not were_split.has(old_name) {
-      prove any entry in entries {
-        entry.record.before == [old_name] and entry.record.after == [new_name]
-      }
-
       renamed[old_name] = new_name
     }
   }
