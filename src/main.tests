@@ -134,6 +134,18 @@ test "a wrong command line is refused, and nothing is written" with scenarios {
   })
 }
 
+test "an option that's given twice is refused, so that no file is left out" with scenarios {
+  with_example(() => {
+    again =
+      each("--sensitive owls.csv", "--sightings sightings.csv", "--ranges ranges.csv", "--out out")
+
+    write_file("owls.csv", "species\nSpotted Owl\n")
+    expect run_command("{command} --sensitive sensitive.csv {again}")
+      == failure(2, "{again.cut(' ').0} was given twice (see --help)")
+    expect read_file("out/sightings.csv") is none
+  })
+}
+
 test "nothing is published if the sensitive names can't be read" with scenarios {
   with_example(() => {
     expect run_command("{command} --sensitive gone.csv")
