@@ -39,6 +39,7 @@ None.
   lump, and counts as a gain and a loss.
 - Lumping a sensitive species into a common one doesn't hide the common one's sightings.
 - These are refused:
+  - an option that's given twice
   - a revision of a name that an earlier one removed, or a range for a name that's gone by then
   - a species whose lines all have a subspecies and the same successor, since the rest has nowhere
     to go

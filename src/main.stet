@@ -138,7 +138,7 @@ fn Failure.report(self) -> u8 {
 }
 
 fn main() -> u8 {
-  options = cli.read<Options>("resight") catch e { return cli.report(e) }
+  options = cli.read<Options>("resight", reject_repeats: true) catch e { return cli.report(e) }
   run(options) catch failure { return failure.report() }
   0
 }
