@@ -99,6 +99,23 @@ test "a sensitive species' location stays hidden under its new name" with scenar
   })
 }
 
+test "a sensitive species is hidden, whatever its name was typed on" with scenarios {
+  typed = each(
+    "Bell´s Vireo",
+    "Bell‘s Vireo",
+    "Bell's\u{202f}Vireo",
+    "Bell's Vireo\u{200b}",
+    "ʻIʻiwi",
+    "Florida Scrub\u{2011}Jay",
+  )
+
+  with_example(() => {
+    history = History { ..jays, sensitive: "Bell's Vireo\n'I'iwi\nFlorida Scrub-Jay" }
+    expect history.convert("1,Ann,{typed},,2009,US,1,no,Nest").exit_code == 0
+    expect rows_of("hidden-locations.csv") == ["1,US,Nest"]
+  })
+}
+
 test "a sensitive name that hides nothing gets a warning" with scenarios {
   with_example(() => {
     write_file("sensitive.csv", "species\nGrey Jay\n")
