@@ -20,8 +20,9 @@ None.
 - A location is hidden by its record's mark or by a sensitive name. Either is enough.
 - A sighting outside every successor's range may be a vagrant, so it stays an either-or record.
 - All records use the list from before the first revision, whatever their dates.
-- Names, regions and headings match whatever their case. Names also ignore extra spaces and the kind
-  of apostrophe. Members' names and ids have to match exactly, apart from spaces around them.
+- Names, regions and headings match whatever their case. Names and regions also ignore extra spaces,
+  invisible characters and the kind of apostrophe or hyphen. Members' names and ids have to match
+  exactly, apart from spaces around them.
 - A species is spelled as the last revision that has it under `to` spells it, or else as it first
   appears. There's no checklist, so a misspelled name or a "gull sp." passes through as a species.
 - A sighting with a vague region or date fits every range that it might be in. One with no region is

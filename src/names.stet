@@ -4,9 +4,20 @@ import unicode
 // A name in the form that's compared. Make one with `key`.
 pub type Name = Text
 
-// Case, spacing and the kind of apostrophe don't tell two names apart.
+// Case, spacing, invisible characters and the kind of apostrophe or hyphen don't tell two names
+// apart.
 pub fn key(written: Str) -> Name {
-  unicode.name_key(written).replace("’", "'").replace("\u{a0}", " ").words().list().join(" ")
+  var plain = ""
+  for char in written.chars {
+    if not unicode.is_default_ignorable(char) { plain.push_char(plain_form(char)) }
+  }
+
+  unicode.words(unicode.name_key(plain)).join(" ")
+}
+
+fn plain_form(char: Char) -> Char {
+  if char is '’' | '‘' | '‛' | 'ʼ' | 'ʻ' | '`' | '´' | '′' | '＇' { return '\'' }
+  if unicode.category(char) is :dash_punctuation { '-' } else { char }
 }
 
 pub fn optional_key(written: Str) -> Name? {

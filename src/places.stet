@@ -16,7 +16,8 @@ pub data Place { region: Region?, months: Months }
 
 // The message leaves out the cell, since it may be a hidden location.
 pub fn parse_region(written: Str) -> Region {
-  parts = written.split('-').map(part => names.key(part))
+  code = names.key(written)
+  parts = code.split('-').map(part => Text(part.trim()))
   if parts.any(part => part.is_empty() or part.has(',') or part.has(';') or part.has('|')) {
     fail BadRow { message: "region must be one code or name, such as US or US-CA-085" }
   }

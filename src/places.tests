@@ -1,5 +1,5 @@
-expect parse_region("US - ca-085") == "us-ca-085"
-expect parse_region(each("", "US-", "US--CA", "US-CA, US-OR")) fails BadRow { .. }
+expect parse_region(each("US - ca-085", "US – CA\u{2011}085")) == "us-ca-085"
+expect parse_region(each("", "US-", "US–", "US--CA", "US-CA, US-OR")) fails BadRow { .. }
 expect with_parents("us-ca-085") == ["us-ca-085", "us-ca", "us"]
 
 expect parse_season("All") == 0b1111_1111_1111

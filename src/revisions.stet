@@ -108,6 +108,7 @@ fn unfinished_split(species: Str, rules: Rules) -> Problem? {
 // Reads a cell that names a single species.
 pub fn one_species(row: Row, column: Str) -> Text {
   written = row.filled(column)
+  if names.key(written).is_empty() { fail BadRow { message: "{column} is empty" } }
   if written.has('|') {
     fail BadRow { message: "{column} has a |. Give each species its own line" }
   }

@@ -36,7 +36,7 @@ test "a name is retired unless it's a successor too, and can come back" {
 }
 
 test "a revision that can't be meant is refused" {
-  expect read("from,to\nA,") fails sheet.problem(2, "to is empty")
+  expect read(each("from,to\nA,", "from,to\nA,\u{200b}")) fails sheet.problem(2, "to is empty")
   expect read("from,to\nA,B | C") fails sheet.problem(
     2,
     "to has a |. Give each species its own line",
