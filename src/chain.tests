@@ -65,6 +65,20 @@ test "a lump's subspecies chooses among the ways that the recorded one leaves" {
   expect seen(chain, ["l"], "east", "z") == "d by_subspecies"
 }
 
+test "a lump's subspecies comes before the range, where the recorded one leaves both ways open" {
+  ranges = "b,west,all,\nc,east,all,"
+  named_now = chain_of(["l,,a,x", "a,z,b,\na,z,c,\na,x,b,"], ranges)
+  named_later = chain_of(["l,,a,x", "a,,b,\na,,c,", "b,,b,\nb,z,b,\nb,x,b,\nc,,c,\nc,z,c,"], ranges)
+  expect seen(each(named_now, named_later), ["l"], "east", "z") == "b by_subspecies"
+}
+
+test "a subspecies that no revision names doesn't change which lump is asked first" {
+  revisions: [Str] = ["l,,m,x", "m,,a,y", "a,,b,\na,,c,", "b,,b,\nb,x,d,\nc,,c,\nc,y,e,"]
+  chain = chain_of(revisions, "d,west,all,\ne,east,all,")
+  expect seen(chain, ["l"], "east") == "d by_subspecies"
+  expect seen(chain, ["l"], "east", "unlisted") == "d by_subspecies"
+}
+
 test "an either-or record says why it's one" {
   chain = chain_of([split], west_and_east)
   expect seen(chain, ["a"], "middle") == "b|c overlap"
