@@ -37,6 +37,22 @@ spec fn allows(subspecies: Name, rule: Rule, rules: [Rule], later: [Step]) -> Bo
     or every other in rules { not comes_up(later, other.to, subspecies) }
 }
 
+// Each of these subspecies allows some line to this successor.
+spec fn all_allow(subspecies: [Name], successor: Name, rules: [Rule], later: [Step]) -> Bool {
+  every one in subspecies {
+    any rule in rules { rule.to == successor and allows(one, rule, rules, later) }
+  }
+}
+
+// This successor only goes against a subspecies if none suits both it and those before it.
+spec fn heeds(subspecies: [Name], successor: Name, rules: [Rule], later: [Step]) -> Bool {
+  every count in 0..=subspecies.size {
+    if any rule in rules { all_allow(subspecies[..count], rule.to, rules, later) } {
+      all_allow(subspecies[..count], successor, rules, later)
+    }
+  }
+}
+
 // If a revision doesn't name the subspecies under these species, only their successors matter.
 proof fn comes_up_next(later: [Step], at: Int, current: [Name], next: [Name], subspecies: Name) {
   require 0 <= at < later.size
@@ -106,6 +122,7 @@ fn rules_toward(rules: Rules, subspecies: [Name], later: [Step]) -> Rules {
 // The first subspecies is asked alone, so that one from a lump can't open a way that it rules out.
 fn choose_rules(rules: Rules, subspecies: [Name], later: [Step]) -> Rules {
   claim every rule in result { rules.has(rule) }
+  claim every rule in result { heeds(subspecies, rule.to, rules, later) }
   claim if subspecies.size > 0 {
     every rule in result { allows(subspecies[0], rule, rules, later) }
   }
