@@ -30,8 +30,8 @@ None.
 - A range never chooses between names that the observer recorded as either-or.
 - A lump's `new_subspecies` is given only if every way that the bird may have come agrees on it. The
   recorded subspecies is asked first, even if only a later revision names it, and a lump's only
-  chooses among the ways that it leaves. With none recorded, the earliest lump's is asked first. Only
-  the recorded one is written out.
+  chooses among the successors that it leaves. Lumps are asked in turn, from the earliest. Only the
+  recorded subspecies is written out.
 - A sighting with a count of 0 is converted, but is on no life list and in no report.
 - A species that has left a life list is "no longer certain" if an either-or record may be it, or if
   all of its records are either-or now. Otherwise it's "lost".

@@ -32,6 +32,7 @@ spec fn comes_up(later: [Step], species: Name, subspecies: Name) -> Bool {
 
 // Of a species' rules, this is one that a bird of this subspecies may follow.
 spec fn allows(subspecies: Name, rule: Rule, rules: [Rule], later: [Step]) -> Bool {
+  opaque
   if any other in rules { other.subspecies == subspecies } { return rule.subspecies == subspecies }
   comes_up(later, rule.to, subspecies)
     or every other in rules { not comes_up(later, other.to, subspecies) }
@@ -46,11 +47,11 @@ spec fn all_allow(subspecies: [Name], successor: Name, rules: [Rule], later: [St
 
 // This successor only goes against a subspecies if none suits both it and those before it.
 spec fn heeds(subspecies: [Name], successor: Name, rules: [Rule], later: [Step]) -> Bool {
-  every count in 0..=subspecies.size {
-    if any rule in rules { all_allow(subspecies[..count], rule.to, rules, later) } {
-      all_allow(subspecies[..count], successor, rules, later)
+  if subspecies.is_empty() { return true }
+  heeds(subspecies[..subspecies.size - 1], successor, rules, later)
+    and if any rule in rules { all_allow(subspecies, rule.to, rules, later) } {
+      all_allow(subspecies, successor, rules, later)
     }
-  }
 }
 
 // If a revision doesn't name the subspecies under these species, only their successors matter.
@@ -72,27 +73,19 @@ proof fn comes_up_next(later: [Step], at: Int, current: [Name], next: [Name], su
     == any name in next { comes_up(later[at + 1..], name, subspecies) }
 }
 
-fn is_named_later(later: [Step], species: Name, subspecies: [Name]) -> Bool {
-  claim result == any one in subspecies { comes_up(later, species, one) }
+fn is_named_later(later: [Step], species: Name, subspecies: Name) -> Bool {
+  claim result == comes_up(later, species, subspecies)
 
-  if subspecies.is_empty() { return false }
   var current: List<Name> = [species]
   for at, step in later {
-    invariant every one in subspecies {
-      comes_up(later, species, one) == any name in current { comes_up(later[at..], name, one) }
-    }
+    invariant comes_up(later, species, subspecies)
+      == any name in current { comes_up(later[at..], name, subspecies) }
 
     rules = current.map(name => step.revision.rules_for(name))
-    if rules.any(each => for_subspecies(each, subspecies) is not none) { return true }
+    if rules.any(each => each.any(rule => rule.subspecies == subspecies)) { return true }
     next = successors(rules.flat_map(each => each))
     prove every name in current { rules.has(step.revision.rules_for(name)) }
-    prove every one in subspecies {
-      (any name in current { comes_up(later[at..], name, one) })
-        == any name in next { comes_up(later[at + 1..], name, one) }
-    } by {
-      comes_up_next(later, at, current, next, one)
-    }
-
+    proof comes_up_next(later, at, current, next, subspecies)
     current = next
   }
 
@@ -101,25 +94,77 @@ fn is_named_later(later: [Step], species: Name, subspecies: [Name]) -> Bool {
 
 // A split may not name the bird's subspecies, though a later one does. That still shows which way
 // the bird goes, and has to be asked before its place is.
-fn rules_toward(rules: Rules, subspecies: [Name], later: [Step]) -> Rules {
-  claim every rule in result { rules.has(rule) }
-  claim if subspecies.is_empty() { result == rules }
-  claim if for_subspecies(rules, subspecies) is some(named) { result == named }
-  claim if subspecies.size == 1 {
-    every rule in result { allows(subspecies[0], rule, rules, later) }
+fn rules_toward(rules: Rules, subspecies: Name, later: [Step]) -> Rules {
+  claim every rule: Rule {
+    result.has(rule) == (rules.has(rule) and allows(subspecies, rule, rules, later))
   }
 
-  claim every rule in rules {
-    if every one in subspecies { allows(one, rule, rules, later) } { result.has(rule) }
-  }
-
-  if for_subspecies(rules, subspecies) is some(named) { return named }
-  if subspecies.is_empty() { return rules }
+  named = rules.filter(rule => rule.subspecies == subspecies)
+  if not named.is_empty() { return named }
   leading = rules.filter(rule => is_named_later(later, rule.to, subspecies))
   if leading.is_empty() { rules } else { leading }
 }
 
-// The first subspecies is asked alone, so that one from a lump can't open a way that it rules out.
+// Each subspecies in turn chooses among the successors that those before it leave.
+fn choose_successors(rules: Rules, subspecies: [Name], later: [Step]) -> Candidates {
+  claim every name in result {
+    any rule in rules { rule.to == name }
+  }
+
+  claim every name in result { heeds(subspecies, name, rules, later) }
+  claim if subspecies.size > 0 {
+    every name in result {
+      any rule in rules {
+        rule.to == name and allows(subspecies[0], rule, rules, later)
+      }
+    }
+  }
+
+  claim every rule in rules {
+    if all_allow(subspecies, rule.to, rules, later) { result.has(rule.to) }
+  }
+
+  var open = successors(rules)
+  for at, one in subspecies {
+    invariant every name in open { heeds(subspecies[..at], name, rules, later) }
+    invariant every rule in rules {
+      if all_allow(subspecies[..at], rule.to, rules, later) { open.has(rule.to) }
+    }
+
+    invariant if at > 0 {
+      every name in open {
+        any rule in rules {
+          rule.to == name and allows(subspecies[0], rule, rules, later)
+        }
+      }
+    }
+
+    toward = rules_toward(rules, one, later)
+    left = open.filter(name => toward.any(rule => rule.to == name))
+    spec asked = subspecies[..at + 1]
+    prove if at == 0 { left.has(toward[0].to) }
+    prove asked[..asked.size - 1] == subspecies[..at]
+    prove every name: Name {
+      all_allow(asked, name, rules, later)
+        == (all_allow(subspecies[..at], name, rules, later) and toward.any(rule => rule.to == name))
+    }
+
+    prove every rule in rules {
+      if all_allow(asked, rule.to, rules, later) { left.has(rule.to) }
+    }
+
+    if not left.is_empty() { open = left }
+    prove every name in open { heeds(asked, name, rules, later) } by {
+      prove heeds(subspecies[..at], name, rules, later)
+      prove if any rule in rules { all_allow(asked, rule.to, rules, later) } {
+        all_allow(asked, name, rules, later)
+      }
+    }
+  }
+
+  open
+}
+
 fn choose_rules(rules: Rules, subspecies: [Name], later: [Step]) -> Rules {
   claim every rule in result { rules.has(rule) }
   claim every rule in result { heeds(subspecies, rule.to, rules, later) }
@@ -131,8 +176,23 @@ fn choose_rules(rules: Rules, subspecies: [Name], later: [Step]) -> Rules {
     if every one in subspecies { allows(one, rule, rules, later) } { result.has(rule) }
   }
 
-  if subspecies.size <= 1 { return rules_toward(rules, subspecies, later) }
-  rules_toward(rules_toward(rules, subspecies[..1], later), subspecies, later)
+  chosen = choose_successors(rules, subspecies, later)
+  open = rules.filter(rule => chosen.has(rule.to))
+  prove every rule in rules {
+    if every one in subspecies { allows(one, rule, rules, later) } { open.has(rule) }
+  }
+
+  prove if subspecies.size > 0 and any rule in rules { rule.subspecies == subspecies[0] } {
+    any rule in open { rule.to == chosen[0] and rule.subspecies == subspecies[0] }
+  }
+
+  named = for_subspecies(open, subspecies) else return open
+  prove rules.has(named[0]) and any one in subspecies { named[0].subspecies == one }
+  prove every rule in open {
+    if rule.subspecies == named[0].subspecies { named.has(rule) }
+  }
+
+  named
 }
 
 fn Step.chosen_rules(self, bird: Bird, later: [Step]) -> List<Rule> {
@@ -351,6 +411,19 @@ spec fn Journey.has_way(self, chain: Chain, way: [Name]) -> Bool {
     }
 }
 
+// Returns those of the bird's species that this revision may turn into one of `ends`.
+fn Step.leading_to(self, ends: [Name], bird: Bird, later: [Step]) -> List<Name> {
+  claim every name in bird.species {
+    every rule in choose_rules(@revision.rules_for(name), bird.subspecies, later) {
+      if ends.has(rule.to) { result.has(name) }
+    }
+  }
+
+  bird.species.filter(name => {
+    choose_rules(@revision.rules_for(name), bird.subspecies, later).any(rule => ends.has(rule.to))
+  })
+}
+
 // Returns the names that were taken from the bird, and the others on every way to a species that it
 // ends as. This works backward, since a later revision may rule out a way that one leaves open.
 fn Journey.former_names(self, chain: Chain) -> List<Name> {
@@ -371,10 +444,7 @@ fn Journey.former_names(self, chain: Chain) -> List<Name> {
     }
 
     if bird.species.size > 1 {
-      open = bird.species.filter(name => {
-        choose_rules(chain[at].revision.rules_for(name), bird.subspecies, chain[at + 1..])
-          .any(rule => open.has(rule.to))
-      })
+      open = chain[at].leading_to(open, bird, chain[at + 1..])
     } else if open == bird.species {
       continue  // Most revisions leave most birds alone.
     } else {

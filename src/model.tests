@@ -102,24 +102,33 @@ fn leads_to(moves: [Move], from: Text, to: Text) -> Bool {
   moves_of(moves, from).any(move => move.to == to)
 }
 
-fn comes_up(years: [Year], name: Text, known: [Text]) -> Bool {
+fn comes_up(years: [Year], name: Text, one: Text) -> Bool {
   year = years.first() else return false
   moves_of(year.moves, name)
-    .any(move => known.has(move.subspecies) or comes_up(years[1..], move.to, known))
+    .any(move => move.subspecies == one or comes_up(years[1..], move.to, one))
 }
 
+// The best successors go against the first subspecies least, then the second, and so on.
 fn ways_on(years: [Year], name: Text, known: [Text]) -> List<Move> {
-  open = narrow_ways(years, moves_of(years[0].moves, name), known.first_items(1))
-  narrow_ways(years, open, known)
+  own = moves_of(years[0].moves, name)
+  best = own.filter(move => {
+    own.all(other => support(years, move, known) >= support(years, other, known))
+  })
+
+  named = known.first_where(one => best.any(move => move.subspecies == one)) else return best
+  best.filter(move => move.subspecies == named)
 }
 
-fn narrow_ways(years: [Year], own: [Move], known: [Text]) -> List<Move> {
-  if known.first_where(one => own.any(move => move.subspecies == one)) is some(best) {
-    return own.filter(move => move.subspecies == best)
-  }
-
-  later = own.filter(move => comes_up(years[1..], move.to, known))
-  if later.is_empty() { own } else { later }
+// Says for each subspecies whether it points to this move's successor.
+fn support(years: [Year], move: Move, known: [Text]) -> List<Bool> {
+  known.map(one => {
+    naming = moves_of(years[0].moves, move.from).filter(line => line.subspecies == one)
+    if naming.is_empty() {
+      comes_up(years[1..], move.to, one)
+    } else {
+      naming.any(line => line.to == move.to)
+    }
+  })
 }
 
 fn has_range(year: Year, name: Text) -> Bool { year.areas.any(area => area.species == name) }
