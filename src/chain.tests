@@ -102,6 +102,25 @@ test "a vagrant keeps its identity through a lump and a split" {
   expect seen(chain_of([split, lump, split], west_and_east), ["a"], "middle") == "b|c overlap"
 }
 
+test "a bird that's still either-or at a lump doesn't become what it was lumped with" {
+  revisions: [Str] = [
+    "herring,,herring,\nherring,,thayer,",
+    "thayer,,iceland,thayeri",
+    "iceland,thayeri,thayer,\niceland,glaucoides,iceland,",
+  ]
+
+  chain = chain_of(revisions, "herring,gb,all,\niceland,gb,all,\niceland,gl,all,\nthayer,us,all,")
+  expect seen(chain, ["herring"], "gl") == "herring|thayer out_of_range"
+  expect seen(chain, ["herring"], "gb") == "herring by_range"
+}
+
+test "each side of an either-or keeps its own subspecies when they're lumped" {
+  revisions: [Str] = ["a,,b,\na,,c,", "b,,d,x\nc,,d,y", "d,x,b,\nd,y,c,\nd,z,d,"]
+  chain = chain_of(revisions, "{west_and_east}\nd,west,all,")
+  expect seen(chain, ["a"], "west") == "b by_range"
+  expect seen(chain, ["a"], none) == "b|c no_region"
+}
+
 test "an earlier revision's own ranges settle what the final ones can't" {
   final = "b,west,all,\nd,west,all,"
   expect seen(chain_of([split, "c,,d,"], final), ["a"], "west") == "b|d overlap"
