@@ -12,6 +12,23 @@ pub type Chain = List<Step> where it.size > 0
 // The species that a bird may be. If there are several, it's an either-or record.
 pub type Candidates = List<Name> where it.size > 0
 
+// One thing that a bird may be. `subspecies` has the recorded one first, and then any that lumps
+// gave it on its way to this species.
+data Form { species: Name, subspecies: List<Name> }
+
+spec fn Form.is_recorded_as(self, species: Name, subspecies: Name?) -> Bool {
+  @species == species and @subspecies.size <= 1 and @subspecies.first() == subspecies
+}
+
+spec fn Form.follows(self, before: Form, rule: Rule) -> Bool {
+  @species == rule.to
+    and if rule.new_subspecies is some(given) {
+      @subspecies == before.subspecies + [given]
+    } else {
+      @subspecies == before.subspecies
+    }
+}
+
 // What's known of a bird between two revisions. `subspecies` has the recorded one first, and then
 // any that lumps have given it. `taken_names` are those that revisions have taken from it, even on
 // a way that's ruled out later.
@@ -319,15 +336,23 @@ fn Step.apply(self, bird: Bird, place: Place, later: [Step]) -> Bird {
   }
 }
 
-// The first `count` revisions lead from `start` to `name`, by lines that the recorded subspecies
-// allows. No place or range comes into it.
-spec fn may_become(chain: [Step], count: Int, start: Name, subspecies: Name?, name: Name) -> Bool {
-  if not 0 < count <= chain.size { return name == start }
-  any before: Name {
-    spec rules = chain[count - 1].revision.rules_for(before)
+// The first `count` revisions lead from `start` to this form, by lines that the recorded subspecies
+// allows and that heed each one from a lump on the way. No place or range comes into it.
+spec fn may_become(chain: [Step], count: Int, start: Name, subspecies: Name?, form: Form) -> Bool {
+  if not 0 < count <= chain.size { return form.is_recorded_as(start, subspecies) }
+  any before: Form {
+    spec rules = chain[count - 1].revision.rules_for(before.species)
     may_become(chain, count - 1, start, subspecies, before) and any rule in rules {
-      rule.to == name and if subspecies is some(one) { allows(one, rule, rules, chain[count..]) }
+      form.follows(before, rule)
+        and heeds(before.subspecies, rule.to, rules, chain[count..])
+        and if subspecies is some(one) { allows(one, rule, rules, chain[count..]) }
     }
+  }
+}
+
+spec fn may_end_as(chain: [Step], start: Name, subspecies: Name?, name: Name) -> Bool {
+  any form: Form {
+    form.species == name and may_become(chain, chain.size, start, subspecies, form)
   }
 }
 
@@ -364,9 +389,7 @@ fn follow(chain: Chain, species: Name, subspecies: Name?, place: Place) -> Journ
       == if at + 1 < chain.size { result.before[at + 1] } else { result.end }
   }
 
-  claim every name in result.end.species {
-    may_become(chain, chain.size, species, subspecies, name)
-  }
+  claim every name in result.end.species { may_end_as(chain, species, subspecies, name) }
 
   claim every route: Route {
     if route.start == species and route.fits(chain, subspecies, place) {
@@ -519,7 +542,7 @@ fn final_species(journeys: [Journey]) -> List<Name> {
 pub fn resolve(chain: Chain, recorded: Candidates, subspecies: Name?, place: Place) -> Verdict {
   // No species is added, and wherever the bird was seen, none goes against its recorded subspecies.
   claim every name in result.species {
-    any start in recorded { may_become(chain, chain.size, start, subspecies, name) }
+    any start in recorded { may_end_as(chain, start, subspecies, name) }
   }
 
   // Nothing is guessed. Every species that fits stays, as one side of an either-or if need be.
