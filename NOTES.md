@@ -28,10 +28,10 @@ None.
 - A sighting with a vague region or date fits every range that it might be in. One with no region is
   never settled by range.
 - A range never chooses between names that the observer recorded as either-or.
-- A lump's `new_subspecies` is given only if every way that the bird may have come agrees on it. The
-  recorded subspecies is asked first, even if only a later revision names it, and a lump's only
-  chooses among the successors that it leaves. Lumps are asked in turn, from the earliest. Only the
-  recorded subspecies is written out.
+- Each way that a bird may have come keeps the `new_subspecies` of the lumps on it, even while the
+  sighting is either-or. The recorded subspecies is asked first, even if only a later revision names
+  it. Then each lump's, from the earliest, chooses among the successors that are left, and is passed
+  over if it suits none of them. Only the recorded subspecies is written out.
 - A sighting with a count of 0 is converted, but is on no life list and in no report.
 - A species that has left a life list is "no longer certain" if an either-or record may be it, or if
   all of its records are either-or now. Otherwise it's "lost".

@@ -29,12 +29,31 @@ spec fn Form.follows(self, before: Form, rule: Rule) -> Bool {
     }
 }
 
-// What's known of a bird between two revisions. `subspecies` has the recorded one first, and then
-// any that lumps have given it. `taken_names` are those that revisions have taken from it, even on
-// a way that's ruled out later.
+fn Form.along(self, rule: Rule) -> Form {
+  claim result.follows(self, rule)
+
+  var subspecies = copy @subspecies
+  if rule.new_subspecies is some(given) { subspecies.push(given) }
+  Form { species: rule.to, subspecies }
+}
+
+// Returns each species once.
+fn species_of(forms: [Form]) -> List<Name> {
+  claim every name: Name {
+    result.has(name) == any form in forms { form.species == name }
+  }
+
+  var found = List<Name>()
+  for form in forms { found.push_unique(form.species) }
+  found
+}
+
+type Forms = List<Form> where it.size > 0
+
+// What's known of a bird between two revisions. `taken_names` are those that revisions have taken
+// from it, even on a way that's ruled out later.
 data Bird {
-  species: Candidates,
-  subspecies: List<Name>,
+  forms: Forms,
   taken_names: List<Name> = [],
   used_subspecies: Bool = false,
   used_range: Bool = false,
@@ -212,127 +231,99 @@ fn choose_rules(rules: Rules, subspecies: [Name], later: [Step]) -> Rules {
   named
 }
 
-fn Step.chosen_rules(self, bird: Bird, later: [Step]) -> List<Rule> {
-  claim every rule in result {
-    any name in bird.species {
-      choose_rules(@revision.rules_for(name), bird.subspecies, later).has(rule)
+// `found` has what the form becomes by every line that none of its subspecies rules out.
+spec fn Step.all_successors_in(self, found: [Form], form: Form, later: [Step]) -> Bool {
+  spec rules = @revision.rules_for(form.species)
+  every rule in rules {
+    if every one in form.subspecies { allows(one, rule, rules, later) } {
+      any next in found { next.follows(form, rule) }
     }
   }
-
-  claim every name in bird.species {
-    every rule in choose_rules(@revision.rules_for(name), bird.subspecies, later) {
-      result.has(rule)
-    }
-  }
-
-  claim every name in bird.species {
-    spec rules = @revision.rules_for(name)
-    every rule in rules {
-      if every one in bird.subspecies { allows(one, rule, rules, later) } { result.has(rule) }
-    }
-  }
-
-  var chosen = List<Rule>()
-  for name in bird.species {
-    chosen.append(choose_rules(@revision.rules_for(name), bird.subspecies, later))
-  }
-
-  chosen
 }
 
-// A bird gets a new subspecies only if it would by every way that it may have come.
-fn agreed_subspecies(rules: [Rule]) -> Name? {
-  claim every given: Name {
-    (result == given) == (rules.size > 0 and every rule in rules { rule.new_subspecies == given })
+// Returns what one form may become, wherever the bird was seen.
+fn Step.next_forms(self, form: Form, later: [Step]) -> List<Form> {
+  // It only follows lines that heed its subspecies.
+  spec rules = @revision.rules_for(form.species)
+  claim every next in result {
+    any rule in rules {
+      next.follows(form, rule)
+        and heeds(form.subspecies, rule.to, rules, later)
+        and (form.subspecies.is_empty() or allows(form.subspecies[0], rule, rules, later))
+    }
   }
 
-  first = try rules.first()
-  if rules.all(rule => rule.new_subspecies == first.new_subspecies) {
-    first.new_subspecies
-  } else {
-    none
+  claim @all_successors_in(result, form, later)
+
+  choose_rules(@revision.rules_for(form.species), form.subspecies, later)
+    .map(rule => form.along(rule))
+}
+
+fn Step.possible_forms(self, bird: Bird, later: [Step]) -> List<Form> {
+  claim every next: Form {
+    result.has(next) == any form in bird.forms { @next_forms(form, later).has(next) }
   }
+
+  claim every form in bird.forms { @all_successors_in(result, form, later) }
+
+  var possible = List<Form>()
+  for at, form in bird.forms {
+    invariant every done in bird.forms[..at] { @all_successors_in(possible, done, later) }
+
+    own = @next_forms(form, later)
+    for next in own { possible.push_unique(next) }
+    prove every next in own { possible.has(next) }
+  }
+
+  possible
 }
 
 fn Step.apply(self, bird: Bird, place: Place, later: [Step]) -> Bird {
-  // A bird only ever becomes a successor of something that it may have been, by a line that its
-  // first subspecies allows.
-  claim every name in result.species {
-    any before in bird.species {
-      spec rules = @revision.rules_for(before)
-      any rule in rules {
-        rule.to == name
-          and (bird.subspecies.is_empty() or allows(bird.subspecies[0], rule, rules, later))
-      }
-    }
-  }
+  // A bird only becomes what its subspecies leave, wherever it was seen.
+  claim every form in result.forms { @possible_forms(bird, later).has(form) }
 
-  // Wherever it was seen, it stays among the species that have its recorded subspecies.
-  claim if bird.species.size == 1 and bird.subspecies.size > 0 {
-    spec rules = @revision.rules_for(bird.species[0])
-    if any rule in rules { rule.subspecies == bird.subspecies[0] } {
-      every name in result.species {
-        any rule in rules { rule.subspecies == bird.subspecies[0] and rule.to == name }
-      }
-    }
-  }
-
-  // Every successor is kept, unless it's out of range or one of the bird's subspecies rules it out.
-  // The bird gains no subspecies that such a line doesn't give it.
-  claim every before in bird.species {
-    spec rules = @revision.rules_for(before)
+  // It keeps every successor that's neither out of range nor ruled out by a subspecies.
+  claim every form in bird.forms {
+    spec rules = @revision.rules_for(form.species)
     every rule in rules {
-      if every one in bird.subspecies { allows(one, rule, rules, later) } {
+      if every one in form.subspecies { allows(one, rule, rules, later) } {
         @ranges.fit(rule.to, place) is :outside
-          or (result.species.has(rule.to) and every given in result.subspecies {
-            bird.subspecies.has(given) or rule.new_subspecies == given
-          })
+          or any next in result.forms { next.follows(form, rule) }
       }
     }
   }
 
-  // Of those that its subspecies leave, one that's out of range goes just if another is in range.
-  claim every rule in @chosen_rules(bird, later) {
-    result.species.has(rule.to)
-      == (@ranges.fit(rule.to, place) is not :outside or every other in @chosen_rules(bird, later) {
-        @ranges.fit(other.to, place) is not :inside
-      })
+  // One that's out of range goes just if another is in range.
+  claim every form in @possible_forms(bird, later) {
+    result.forms.has(form)
+      == (@ranges.fit(form.species, place) is not :outside
+        or every other in @possible_forms(bird, later) {
+          @ranges.fit(other.species, place) is not :inside
+        })
   }
 
-  // It keeps its subspecies, and gains one only if every line that it may have followed gives it.
-  claim bird.subspecies.is_prefix_of(result.subspecies)
-  claim every given in result.subspecies {
-    bird.subspecies.has(given) or every rule in @chosen_rules(bird, later) {
-      if result.species.has(rule.to) { rule.new_subspecies == given }
-    }
-  }
-
-  every_successor = successors(bird.species.flat_map(name => @revision.rules_for(name)))
-  chosen = @chosen_rules(bird, later)
-  possible = successors(chosen)
+  every_successor = successors(bird.forms.flat_map(form => @revision.rules_for(form.species)))
+  forms = @possible_forms(bird, later)
+  possible = species_of(forms)
   species = @ranges.narrow(possible, place)
-  prove every rule in chosen { possible.has(rule.to) }
-  prove every name in possible {
-    any rule in chosen { rule.to == name }
-  }
-
-  var subspecies = copy bird.subspecies
-  if agreed_subspecies(chosen.filter(rule => species.has(rule.to))) is some(given) {
-    prove every rule in chosen {
-      if species.has(rule.to) { rule.new_subspecies == given }
+  kept = forms.filter(form => species.has(form.species))
+  prove every form in forms { possible.has(form.species) }
+  prove every form in bird.forms {
+    every next in @next_forms(form, later) {
+      @ranges.fit(next.species, place) is :outside or kept.has(next)
     }
-
-    subspecies.push(given)
   }
 
   var taken_names = copy bird.taken_names
-  taken_names.append(bird.species.filter(name => not every_successor.has(name)))
+  for form in bird.forms {
+    if not every_successor.has(form.species) { taken_names.push_unique(form.species) }
+  }
+
   Bird {
+    forms: kept,
     taken_names,
     used_subspecies: bird.used_subspecies or possible.size < every_successor.size,
     used_range: bird.used_range or species.size < possible.size,
-    species,
-    subspecies,
   }
 }
 
@@ -367,6 +358,12 @@ spec fn Route.gives(self, count: Int, subspecies: Name) -> Bool {
   any at, line in @lines { at < count and line.new_subspecies == subspecies }
 }
 
+// The form has the route's name after `count` revisions, and no subspecies from any other way.
+spec fn Route.reaches(self, count: Int, subspecies: Name?, form: Form) -> Bool {
+  form.species == @name_after(count)
+    and every one in form.subspecies { subspecies == one or @gives(count, one) }
+}
+
 // Nothing speaks against it: no range, nor the recorded subspecies, nor one from a lump on the way.
 spec fn Route.fits(self, chain: [Step], subspecies: Name?, place: Place) -> Bool {
   @lines.size == chain.size and every at, line in @lines {
@@ -382,23 +379,24 @@ data Journey { before: List<Bird>, end: Bird }
 
 fn follow(chain: Chain, species: Name, subspecies: Name?, place: Place) -> Journey {
   // It starts as what was recorded, and leaves out no revision.
-  claim result.before.size == chain.size and result.before[0].species == [species]
-  claim result.before[0].subspecies.size <= 1 and result.before[0].subspecies.first() == subspecies
+  claim result.before.size == chain.size and result.before[0].forms.size == 1
+  claim result.before[0].forms[0].is_recorded_as(species, subspecies)
   claim every at, step in chain {
     step.apply(result.before[at], place, chain[at + 1..])
       == if at + 1 < chain.size { result.before[at + 1] } else { result.end }
   }
 
-  claim every name in result.end.species { may_end_as(chain, species, subspecies, name) }
+  claim every form in result.end.forms { may_become(chain, chain.size, species, subspecies, form) }
 
   claim every route: Route {
     if route.start == species and route.fits(chain, subspecies, place) {
-      result.end.species.has(route.name_after(chain.size))
+      any form in result.end.forms { form.species == route.name_after(chain.size) }
     }
   }
 
-  var bird = Bird { species: [species], subspecies: [] }, before = List<Bird>()
-  if subspecies is some(recorded) { bird.subspecies.push(recorded) }
+  var start = Form { species, subspecies: [] }
+  if subspecies is some(recorded) { start.subspecies.push(recorded) }
+  var bird = Bird { forms: [start] }, before = List<Bird>()
   before.reserve(chain.size)
   for at, step in chain {
     invariant every done in 0..at {
@@ -406,75 +404,91 @@ fn follow(chain: Chain, species: Name, subspecies: Name?, place: Place) -> Journ
         == if done + 1 < at { before[done + 1] } else { bird }
     }
 
-    invariant if subspecies is some(one) { bird.subspecies.size > 0 and bird.subspecies[0] == one }
+    invariant every form in bird.forms {
+      if subspecies is some(one) { form.subspecies.size > 0 and form.subspecies[0] == one }
+    }
+
+    invariant every form in bird.forms { may_become(chain, at, species, subspecies, form) }
     invariant every route: Route {
       if route.start == species and route.fits(chain, subspecies, place) {
-        bird.species.has(route.name_after(at))
-          and every one in bird.subspecies { subspecies == one or route.gives(at, one) }
+        any form in bird.forms { route.reaches(at, subspecies, form) }
       }
     }
 
     next = step.apply(bird, place, chain[at + 1..])
+    prove every route: Route {
+      if route.start == species and route.fits(chain, subspecies, place) {
+        any form in next.forms { route.reaches(at + 1, subspecies, form) }
+      }
+    } by {
+      prove every form in bird.forms {
+        if route.reaches(at, subspecies, form) {
+          any after in next.forms { after.follows(form, route.lines[at]) }
+        }
+      }
+
+      prove every form in bird.forms {
+        every after in next.forms {
+          if route.reaches(at, subspecies, form) and after.follows(form, route.lines[at]) {
+            route.reaches(at + 1, subspecies, after)
+          }
+        }
+      }
+    }
+
     before.push(replace(edit bird, next))
   }
 
   Journey { before, end: bird }
 }
 
-// A way has a name for each version of the list. Each is one that the bird may still have been
-// there, and follows from the one before by a line that its subspecies allows.
-spec fn Journey.has_way(self, chain: Chain, way: [Name]) -> Bool {
+// A way has a form for each version of the list. Each is one that the bird may still have been
+// there, and follows from the one before by a line that its subspecies allow.
+spec fn Journey.has_way(self, chain: Chain, way: [Form]) -> Bool {
   @before.size == chain.size
     and way.size == chain.size + 1
-    and @end.species.has(way[chain.size])
+    and @end.forms.has(way[chain.size])
     and every at, bird in @before {
-      bird.species.has(way[at])
-        and choose_rules(chain[at].revision.rules_for(way[at]), bird.subspecies, chain[at + 1..])
-          .any(rule => rule.to == way[at + 1])
+      bird.forms.has(way[at]) and chain[at].next_forms(way[at], chain[at + 1..]).has(way[at + 1])
     }
 }
 
-// Returns those of the bird's species that this revision may turn into one of `ends`.
-fn Step.leading_to(self, ends: [Name], bird: Bird, later: [Step]) -> List<Name> {
-  claim every name in bird.species {
-    every rule in choose_rules(@revision.rules_for(name), bird.subspecies, later) {
-      if ends.has(rule.to) { result.has(name) }
+// Returns those of the bird's forms that this revision may turn into one of `ends`.
+fn Step.leading_to(self, ends: [Form], bird: Bird, later: [Step]) -> List<Form> {
+  claim every form in bird.forms {
+    every next in @next_forms(form, later) {
+      if ends.has(next) { result.has(form) }
     }
   }
 
-  bird.species.filter(name => {
-    choose_rules(@revision.rules_for(name), bird.subspecies, later).any(rule => ends.has(rule.to))
-  })
+  if bird.forms.size == 1 { return bird.forms }  // Every way goes through it.
+  bird.forms.filter(form => @next_forms(form, later).any(next => ends.has(next)))
 }
 
 // Returns the names that were taken from the bird, and the others on every way to a species that it
 // ends as. This works backward, since a later revision may rule out a way that one leaves open.
 fn Journey.former_names(self, chain: Chain) -> List<Name> {
-  claim every way: [Name] {
+  claim every way: [Form] {
     if @has_way(chain, way) {
-      every name in way { result.has(name) or @end.species.has(name) }
+      every form in way {
+        result.has(form.species) or species_of(@end.forms).has(form.species)
+      }
     }
   }
 
-  var found = copy @end.taken_names, open = copy @end.species
+  final = species_of(@end.forms)
+  var found = copy @end.taken_names, open: List<Form> = copy @end.forms
   for at, bird in reverse @before {
-    invariant every name in open { found.has(name) or @end.species.has(name) }
-    invariant every way: [Name] {
+    invariant every way: [Form] {
       if @has_way(chain, way) {
-        open.has(way[at])
-          and every later in at..way.size { found.has(way[later]) or @end.species.has(way[later]) }
+        open.has(way[at]) and every later in at..way.size {
+          found.has(way[later].species) or final.has(way[later].species)
+        }
       }
     }
 
-    if bird.species.size > 1 {
-      open = chain[at].leading_to(open, bird, chain[at + 1..])
-    } else if open == bird.species {
-      continue  // Most revisions leave most birds alone.
-    } else {
-      open = bird.species
-    }
-
-    found.append(open.filter(name => not @end.species.has(name) and not found.has(name)))
+    open = chain[at].leading_to(open, bird, chain[at + 1..])
+    found.append(species_of(open).filter(name => not final.has(name) and not found.has(name)))
   }
 
   found
@@ -526,12 +540,12 @@ fn reason_for(
 
 fn final_species(journeys: [Journey]) -> List<Name> {
   claim every name: Name {
-    result.has(name) == any journey in journeys { journey.end.species.has(name) }
+    result.has(name) == any journey in journeys { species_of(journey.end.forms).has(name) }
   }
 
   claim every at in 1..result.size { result[at - 1] < result[at] }
 
-  var species = journeys.flat_map(journey => journey.end.species)
+  var species = journeys.flat_map(journey => species_of(journey.end.forms))
   species.sort()
   species.dedup()
   species
@@ -555,7 +569,7 @@ pub fn resolve(chain: Chain, recorded: Candidates, subspecies: Name?, place: Pla
   // It's just what the revisions leave of each recorded name, with no species twice.
   claim every name: Name {
     result.species.has(name) == any start in recorded {
-      follow(chain, start, subspecies, place).end.species.has(name)
+      species_of(follow(chain, start, subspecies, place).end.forms).has(name)
     }
   }
 
@@ -563,9 +577,11 @@ pub fn resolve(chain: Chain, recorded: Candidates, subspecies: Name?, place: Pla
 
   // No name on any way is forgotten.
   claim every start in recorded {
-    every way: [Name] {
+    every way: [Form] {
       if follow(chain, start, subspecies, place).has_way(chain, way) {
-        every name in way { result.species.has(name) or result.former_names.has(name) }
+        every form in way {
+          result.species.has(form.species) or result.former_names.has(form.species)
+        }
       }
     }
   }
@@ -583,9 +599,9 @@ pub fn resolve(chain: Chain, recorded: Candidates, subspecies: Name?, place: Pla
   }
 
   prove every journey in journeys {
-    every way: [Name] {
+    every way: [Form] {
       if journey.has_way(chain, way) {
-        every name in way { species.has(name) or former_names.has(name) }
+        every form in way { species.has(form.species) or former_names.has(form.species) }
       }
     }
   }

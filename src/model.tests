@@ -143,41 +143,49 @@ fn is_in_range(year: Year, name: Text, seen: Seen) -> Bool {
   })
 }
 
+// A whole way from the recorded name, and the subspecies that the bird has by that way.
+data Trail { names: List<Text>, known: List<Text> }
+
+fn Trail.name(self) -> Text { @names[@names.size - 1] }
+
+fn Trail.then(self, name: Text, given: Text) -> Trail {
+  Trail { names: @names + [name], known: @known + [given].filter(one => one != "") }
+}
+
 // The species that a sighting may be, why, and every name that would hide it.
 data Outcome { species: List<Text>, conversion: Text, hiding: List<Text> }
 
 fn Forum.outcome(self, seen: Seen) -> Outcome {
   var ends = List<Text>(), hiding = List<Text>(), by_subspecies = false, by_range = false
   for recorded in seen.species {
-    // Each path is a whole way from the recorded name, with nothing on it that's been ruled out.
-    var paths: List<List<Text>> = [[recorded]], known = [seen.subspecies].filter(one => one != "")
+    var trails: List<Trail> = [Trail { names: [], known: [] }.then(recorded, seen.subspecies)]
     for at, year in @years {
-      now = species.filter(name => paths.any(path => path[at] == name))
+      now = trails.map(trail => trail.name())
 
       // A name that's taken from it here hides it, even if that way is ruled out later.
       hiding.append(now.filter(name => not now.any(from => leads_to(year.moves, from, name))))
-      var ways = now.flat_map(name => ways_on(@years[at..], name, known))
+      trails = trails.flat_map(trail => {
+        ways_on(@years[at..], trail.name(), trail.known)
+          .map(way => trail.then(way.to, way.new_subspecies))
+      })
+
       by_subspecies = by_subspecies or now.any(from => {
-        moves_of(year.moves, from).any(move => ways.all(way => way.to != move.to))
+        moves_of(year.moves, from).any(move => trails.all(trail => trail.name() != move.to))
       })
 
-      if ways.any(way => is_in_range(year, way.to, seen)) {
-        fitting = ways.filter(way => is_in_range(year, way.to, seen) or not has_range(year, way.to))
-        by_range = by_range or fitting != ways
-        ways = fitting
+      if trails.any(trail => is_in_range(year, trail.name(), seen)) {
+        fitting = trails.filter(trail => {
+          is_in_range(year, trail.name(), seen) or not has_range(year, trail.name())
+        })
+
+        by_range = by_range or fitting != trails
+        trails = fitting
       }
-
-      paths = paths.flat_map(path => {
-        ways.filter(way => way.from == path[at]).map(way => path + [way.to])
-      })
-
-      given = ways[0].new_subspecies
-      if given != "" and ways.all(way => way.new_subspecies == given) { known.push(given) }
     }
 
-    for path in paths {
-      ends.push(path[@years.size])
-      hiding.extend(path)
+    for trail in trails {
+      ends.push(trail.name())
+      hiding.extend(trail.names)
     }
   }
 
