@@ -137,6 +137,9 @@ fn rules_toward(rules: Rules, subspecies: Name, later: [Step]) -> Rules {
 
   named = rules.filter(rule => rule.subspecies == subspecies)
   if not named.is_empty() { return named }
+
+  // Most revisions don't split most birds, and looking ahead at each would take quadratic time.
+  if rules.all(rule => rule.to == rules[0].to) { return rules }
   leading = rules.filter(rule => is_named_later(later, rule.to, subspecies))
   if leading.is_empty() { rules } else { leading }
 }

@@ -1,6 +1,6 @@
 #!/bin/sh
 # A sighting's time has to grow with the number of revisions, and not with its square, even if it
-# has a subspecies. This takes about a second, and would take minutes if it grew that fast.
+# has a subspecies. This takes a few seconds, and would take minutes if it grew that fast.
 set -eu
 
 echo species,region,months > ranges.csv
