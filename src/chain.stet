@@ -22,7 +22,7 @@ spec fn Form.is_recorded_as(self, species: Name, subspecies: Name?) -> Bool {
 
 spec fn Form.follows(self, before: Form, rule: Rule) -> Bool {
   @species == rule.to
-    and if rule.new_subspecies is some(given) {
+    and if rule.new_subspecies is some(given) and not before.subspecies.has(given) {
       @subspecies == before.subspecies + [given]
     } else {
       @subspecies == before.subspecies
@@ -33,7 +33,7 @@ fn Form.along(self, rule: Rule) -> Form {
   claim result.follows(self, rule)
 
   var subspecies = copy @subspecies
-  if rule.new_subspecies is some(given) { subspecies.push(given) }
+  if rule.new_subspecies is some(given) { subspecies.push_unique(given) }
   Form { species: rule.to, subspecies }
 }
 

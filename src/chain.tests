@@ -121,6 +121,11 @@ test "each side of an either-or keeps its own subspecies when they're lumped" {
   expect seen(chain, ["a"], none) == "b|c no_region"
 }
 
+test "a pair that's split and lumped again and again doesn't double the work each time" {
+  revisions = List.filled_by(60, at => if at % 2 == 0 { "a,,b,\na,,c," } else { "b,,a,x\nc,,a,y" })
+  expect seen(chain_of(revisions), ["a"], none) == "a unchanged"
+}
+
 test "an earlier revision's own ranges settle what the final ones can't" {
   final = "b,west,all,\nd,west,all,"
   expect seen(chain_of([split, "c,,d,"], final), ["a"], "west") == "b|d overlap"
