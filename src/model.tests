@@ -27,7 +27,7 @@ fn pick(edit rng: Rng, choices: [Text]) -> Text { choices[rng.below(choices.size
 
 pub fn Forum.new(seed: u64, sensitive: Str) -> Forum {
   var rng = random.new(seed), years = List<Year>(), current = species
-  for _ in 0..=rng.below(3) {
+  for _ in 0..=rng.below(5) {
     var moves = List<Move>(), areas = List<Area>()
     for from in current {
       // The program refuses a species whose every line has a subspecies and the same successor.
