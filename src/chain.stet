@@ -181,29 +181,19 @@ fn choose_successors(rules: Rules, subspecies: [Name], later: [Step]) -> Candida
     toward = rules_toward(rules, one, later)
     left = open.filter(name => toward.any(rule => rule.to == name))
     spec asked = subspecies[..at + 1]
-    prove if at == 0 { left.has(toward[0].to) }
-    prove asked[..asked.size - 1] == subspecies[..at]
     prove every name: Name {
       all_allow(asked, name, rules, later)
         == (all_allow(subspecies[..at], name, rules, later) and toward.any(rule => rule.to == name))
     }
 
-    prove every rule in rules {
-      if all_allow(asked, rule.to, rules, later) { left.has(rule.to) }
-    }
-
     if not left.is_empty() { open = left }
-    prove every name in open { heeds(asked, name, rules, later) } by {
-      prove heeds(subspecies[..at], name, rules, later)
-      prove if any rule in rules { all_allow(asked, rule.to, rules, later) } {
-        all_allow(asked, name, rules, later)
-      }
-    }
+    prove every name in open { heeds(asked, name, rules, later) }
   }
 
   open
 }
 
+// Several lines may lead to one successor, and give different subspecies, so the line matters too.
 fn choose_rules(rules: Rules, subspecies: [Name], later: [Step]) -> Rules {
   claim every rule in result { rules.has(rule) }
   claim every rule in result { heeds(subspecies, rule.to, rules, later) }
@@ -270,9 +260,7 @@ fn Step.possible_forms(self, bird: Bird, later: [Step]) -> List<Form> {
   claim every form in bird.forms { @all_successors_in(result, form, later) }
 
   var possible = List<Form>()
-  for at, form in bird.forms {
-    invariant every done in bird.forms[..at] { @all_successors_in(possible, done, later) }
-
+  for form in bird.forms {
     own = @next_forms(form, later)
     for next in own { possible.push_unique(next) }
     prove every next in own { possible.has(next) }
@@ -311,11 +299,6 @@ fn Step.apply(self, bird: Bird, place: Place, later: [Step]) -> Bird {
   species = @ranges.narrow(possible, place)
   kept = forms.filter(form => species.has(form.species))
   prove every form in forms { possible.has(form.species) }
-  prove every form in bird.forms {
-    every next in @next_forms(form, later) {
-      @ranges.fit(next.species, place) is :outside or kept.has(next)
-    }
-  }
 
   var taken_names = copy bird.taken_names
   for form in bird.forms {
@@ -491,7 +474,9 @@ fn Journey.former_names(self, chain: Chain) -> List<Name> {
     }
 
     open = chain[at].leading_to(open, bird, chain[at + 1..])
-    found.append(species_of(open).filter(name => not final.has(name) and not found.has(name)))
+    for form in open {
+      if not final.has(form.species) { found.push_unique(form.species) }
+    }
   }
 
   found
