@@ -1,7 +1,25 @@
 # Notes
 
 ## Open questions
-None.
+- **Should a sensitive old name hide a record that already has the new one?** With Gray Jay
+  sensitive and renamed, a stray record of "Canada Jay" is published, with no warning, since all
+  records should use the old list. It could be hidden or refused. For now, list both names.
+- **Is "Scrub Jay" the same name as "Scrub-Jay"?** Here it isn't, so it's neither converted nor
+  hidden with it. A hyphen could count as a space.
+- **Does a line with no subspecies stand for all the others?** If `kumlieni` goes to Kumlien's Gull
+  and a line with no subspecies to Iceland Gull, a `glaucoides` can become Kumlien's Gull by range.
+  It could follow the plain line, but then so would a misspelled `kumlieni`.
+- **Should a later lump's `new_subspecies` show which way a recorded one goes?** Here only the
+  `subspecies` column does. So a Herring Gull recorded as `thayeri` is settled by range, with a
+  warning, if just the later lump of Thayer's Gull mentions `thayeri`.
+- **Is a name that's reused for another bird the same species on a life list?** Here it is. If A is
+  renamed B and C is renamed A, a member with both has "gained B" and "lost C". If C is split into A
+  or D, they read "No longer certain: A, now B". These could be reported as new names.
+- **Should a hidden sighting say why it's either-or?** Here it does, and "ranges overlap" can narrow
+  the place to a small area. That cell could be left blank.
+- **Should a range for a name that's in no revision get a warning?** Here it's ignored, so that the
+  file may cover every species. But one misspelled row then shrinks a range, and can settle a split
+  wrongly.
 
 ## Rules that must always hold
 1. No sighting is lost or doubled, and its count of birds doesn't change.
@@ -27,6 +45,7 @@ None.
   appears. There's no checklist, so a misspelled name or a "gull sp." passes through as a species.
 - A sighting with a vague region or date fits every range that it might be in. One with no region is
   never settled by range.
+- A hyphen in a region always means "inside", so Guinea-Bissau would be in Guinea. Use codes.
 - A range never chooses between names that the observer recorded as either-or.
 - Each way that a bird may have come keeps the `new_subspecies` of the lumps on it, even while the
   sighting is either-or. The recorded subspecies is asked first, even if only a later revision names
@@ -41,6 +60,7 @@ None.
 - Lumping a sensitive species into a common one doesn't hide the common one's sightings.
 - These are refused:
   - an option that's given twice
+  - an `--out` that's `.` or a link, even if the folder is empty
   - a revision of a name that an earlier one removed, or a range for a name that's gone by then
   - a species whose lines all have a subspecies and the same successor, since the rest has nowhere
     to go
@@ -48,5 +68,8 @@ None.
   - a sightings column called `original_species`, `either_or` or `conversion`
 - The first file with mistakes stops the run, and up to 20 of them are shown.
 - There's a warning for a sensitive name that hides nothing, a successor with no range, and a
-  subspecies that no revision names on a sighting that was split. Warnings don't change the exit code.
+  subspecies that no revision names on a sighting that was split. The last two leave out sightings
+  that were recorded as either-or and still are. Warnings don't change the exit code.
 - Only the user who ran the command can read the results, until they change the permissions.
+- A run that's killed may leave a private folder, .partial-tree-of-NAME, beside `--out`. The next run
+  with that `--out` removes it.

@@ -17,8 +17,9 @@ All records have to use the list from before the first revision, whatever their 
 changed lists partway, convert each part with its own chain.
 
 The exit code is 1 for a mistake in a file, which is reported by its line, 2 for a wrong option or
-an unreadable file, and 3 if the results couldn't be saved. Two million sightings take about 16
-seconds and 2 GB of memory.
+an unreadable file, and 3 if the results couldn't be saved. If they were saved but the totals
+couldn't be printed, it's 101, or 141 for a closed pipe. With five revisions, two million sightings
+take about 16 seconds and 2 GB of memory.
 
 ## What goes in
 Every file is CSV in UTF-8, with a header row. example/ has one of each.
@@ -55,7 +56,7 @@ if that way is ruled out afterward.
 
 ## How a split is settled
 1. If the split names the sighting's subspecies, only those lines count. If not, but a later
-   revision names it, only the successors that lead there count.
+   revision names it under `subspecies`, only the successors that lead there count.
 2. If any successor that's left is in range for that region and month, those that are out of range
    are dropped. One that has no range in the file is never dropped.
 3. If several remain after the last revision, the sighting is an either-or record of them.
@@ -85,7 +86,9 @@ Proved, for any input once it has been read, in a run that doesn't crash:
   id, and no other sighting's.
 - The species and the count in a sighting's row don't depend on whether it's hidden.
 - Through the whole chain, a sighting only ends as a species that the revisions lead to, by lines
-  that its recorded subspecies allows under step 1 above, wherever it was seen.
+  that its recorded subspecies allows under step 1 above, wherever it was seen. It doesn't go
+  against a subspecies from a lump on its way either, except at a split where no successor suits
+  both that one and all that it had before.
 - Nothing is guessed. A sighting keeps the species at the end of every way that's never found to be
   out of range, unless its recorded subspecies, or one from a lump on that way, rules the way out.
   Its row says that it's either-or just when several species are left.
@@ -100,17 +103,19 @@ Proved, for any input once it has been read, in a run that doesn't crash:
 Only tested, against a plain model on generated forums, which gives every row, report, total and
 warning, and by examples:
 - Looking up a range, and how a species is spelled in the results.
-- That a lump's subspecies is given to the bird, and then settles a later split.
+- Which of the successors that the first subspecies allows are kept, if a bird's subspecies
+  contradict each other.
 - That a name on a ruled-out way hides a sighting just when a revision took it away first, and that
   nothing else is hidden.
 - The reason in the `conversion` cell, the totals and the warnings.
-- That every mere new name is reported as one, and turning a member's changes into their report's
-  words and the numbers in members.csv.
+- That a mere new name is reported as one, unless a revision reuses the name (see NOTES.md), and
+  turning a member's changes into their report's words and the numbers in members.csv.
 - That the command passes each step's results to the next, and saves each text under the right name.
 
 Also only tested:
-- Reading the files, including which cells count as a location. The sightings are tried with
-  generated text in their cells and their columns in any order.
+- Reading the options and the files, including which cells count as a location. The sightings are
+  tried with generated text in their cells and their columns in any order.
+- That two ways of typing a name match, which hiding by a sensitive name depends on.
 - That a hidden place is in no report or message. Two that settle a split alike give the same public
   files, messages and refusals.
 - That the results appear whole or not at all, with simulated kills, power cuts and disk failures,
