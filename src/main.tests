@@ -390,6 +390,12 @@ fn History.convert(self, sightings: Str) -> CommandResult {
 
 fn rows_of(name: Str) -> List<Text> { saved(name).lines()[1..].map(line => Text(line)) }
 
+fn column_of(name: Str, heading: Str) -> List<Text> {
+  rows = csv.rows(saved(name), ',')
+  at = rows[0].find(heading) else panic("{name} has no column called {heading}")
+  rows[1..].map(row => row[at])
+}
+
 const jays = History {
   first: "from,to\nGray Jay,Canada Jay",
   second: "from,to\nCanada Jay,Canada Jay\nCanada Jay,Oregon Jay",
@@ -563,5 +569,114 @@ test "a location stays public when a sensitive species is lumped into its own" w
     expect History { ..gulls, sensitive: "Thayer's Gull" }.convert(gull_sightings)
       == CommandResult { stdout: gull_totals(1) }
     expect rows_of("hidden-locations.csv") == ["1,US-CA,Beach"]
+  })
+}
+
+const no_revision = "from,to"
+
+const scrub_jays = History {
+  first: "from,to\nWestern Scrub-Jay,California Scrub-Jay\nWestern Scrub-Jay,Woodhouse's Scrub-Jay",
+  second: no_revision,
+  ranges: "California Scrub-Jay,US-CA,all\nWoodhouse's Scrub-Jay,US-NV,all",
+  sensitive: "Florida Scrub-Jay",
+}
+
+test "a record with a space for a hyphen is hidden and split like any other" with scenarios {
+  with_example(() => {
+    result = scrub_jays.convert("""
+      1,Ann,Florida Scrub-Jay,,2009-04-01,US-FL,1,no,Nest
+      2,Ann,Florida Scrub Jay,,2009-04-02,US-FL,2,no,Nest
+      3,Ann,Western Scrub Jay,,2009-06-01,US-CA,1,no,Yard
+      """)
+
+    expect result.exit_code == 0 and result.stderr == ""
+    expect rows_of("sightings.csv") == [
+      "1,Ann,Florida Scrub-Jay,no,Florida Scrub-Jay,,2009-04-01,1,unchanged,yes,,",
+      "2,Ann,Florida Scrub-Jay,no,Florida Scrub Jay,,2009-04-02,2,unchanged,yes,,",
+      "3,Ann,California Scrub-Jay,no,Western Scrub Jay,,2009-06-01,1,by range,no,US-CA,Yard",
+    ]
+  })
+}
+
+test "a hyphen is a space in any file's species, but in no region, id or member" with scenarios {
+  history = History {
+    ..scrub_jays,
+    ranges: "California Scrub Jay,US-CA,all\nWoodhouse's Scrub – Jay,US-NV,Nov-Mar",
+    sensitive: "Woodhouse's Scrub Jay",
+  }
+
+  with_example(() => {
+    result = history.convert("""
+      1-a,Mary-Ann,Western Scrub-Jay,,2009-06-01,US-CA-085,1,no,Yard
+      1 a,Mary Ann,Western Scrub-Jay,,2009-01-05,US-NV,1,no,Pines
+      2,Mary Ann,Western Scrub-Jay,,2009-06-01,US CA,1,no,Park
+      """)
+
+    expect result.exit_code == 0 and result.stderr == ""
+    expect column_of("sightings.csv", "conversion")
+      == ["by range", "by range", "outside every range"]
+    expect rows_of("hidden-locations.csv") == ["1 a,US-NV,Pines", "2,US CA,Park"]
+    expect column_of("members.csv", "member") == ["Mary-Ann", "Mary Ann"]
+  })
+}
+
+test "a revision that changes only a hyphen sets the spelling" with scenarios {
+  herons = History {
+    first: "from,to\nBlack-crowned Night-Heron,Black-crowned Night Heron",
+    second: no_revision,
+    ranges: "",
+    sensitive: "",
+  }
+
+  with_example(() => {
+    result = herons.convert("""
+      1,Ann,Black-crowned Night-Heron,,2009-06-01,US-NY,2,no,Marsh
+      2,Bo,Black crowned Night Heron,,2009-06-01,US-NY,1,no,Marsh
+      """)
+
+    expect result.exit_code == 0 and result.stderr == ""
+    expect column_of("sightings.csv", "species")
+      == ["Black-crowned Night Heron", "Black-crowned Night Heron"]
+    expect column_of("sightings.csv", "conversion") == ["unchanged", "unchanged"]
+    expect saved("members/ann.txt").ends_with("Your list is the same.\n")
+  })
+}
+
+test "a hyphen is a space in a subspecies too" with scenarios {
+  juncos = History {
+    first: """
+      from,to,subspecies
+      Dark-eyed Junco,Slate-colored Junco,slate-colored
+      Dark-eyed Junco,Oregon Junco,oregon
+      """,
+    second: no_revision,
+    ranges: "Slate-colored Junco,US-NY,all\nOregon Junco,US-CA,all",
+    sensitive: "",
+  }
+
+  with_example(() => {
+    result = juncos.convert("""
+      1,Ann,Dark-eyed Junco,Slate colored,2009-01-05,US-CA,1,no,Feeder
+      2,Ann,Dark-eyed Junco,-,2009-01-05,US-CA,6,no,Feeder
+      """)
+
+    expect result.exit_code == 0 and result.stderr == ""
+    expect column_of("sightings.csv", "species") == ["Slate-colored Junco", "Oregon Junco"]
+    expect column_of("sightings.csv", "conversion") == ["by subspecies", "by range"]
+    expect column_of("sightings.csv", "subspecies") == ["Slate colored", "-"]
+  })
+}
+
+test "a species of only hyphens is refused as empty" with scenarios {
+  (history, recorded, message) = each(
+    (scrub_jays, "--", "s.csv:2: species is empty"),
+    (scrub_jays, "Wren | -", "s.csv:2: species needs a name on each side of a |"),
+    (History { ..scrub_jays, second: "from,to\nWren,–" }, "Wren", "2.csv:2: to is empty"),
+    (History { ..scrub_jays, ranges: "- -,US,all" }, "Wren", "r.csv:2: species is empty"),
+    (History { ..scrub_jays, sensitive: "-" }, "Wren", "h.csv:2: species is empty"),
+  )
+
+  with_example(() => {
+    expect history.convert("1,Ann,{recorded},,2009-06-01,US-CA,1,no,Yard") == failure(1, message)
   })
 }
