@@ -235,6 +235,28 @@ test "the results match a plain model's" (seed: u64) with scenarios {
   })
 }
 
+test "no choice of hyphens or spaces changes a species or what's hidden" (seed: u64)
+    with scenarios {
+  plain = Forum.new(seed, sensitive: each(model.species))
+  var varied = copy plain, rng = random.new(seed)
+  varied.vary_hyphens(edit rng)
+  scenarios.run(main, autostart: false, () => {
+    for (name, text) in varied.files() { write_file(name, text) }
+    expect run_command(varied.arguments()).exit_code == 0
+    expect saved("hidden-locations.csv") == plain.hidden_locations()
+    expect rows_of("members.csv") == plain.members().map(member => plain.life_list(member).row())
+
+    // A name's first letter is the model's name for it.
+    initials = column_of("sightings.csv", "species")
+      .map(cell => cell.split_text(" | ").map(name => Text(name[..1])).join(" | "))
+    expect initials == csv.rows(plain.converted().join("\n"), ',').map(row => row[2])
+
+    recorded = csv.rows(read_file("s") else panic("it was written"), ',')
+    expect column_of("sightings.csv", "original_species") == recorded[1..].map(row => row[2])
+    expect column_of("sightings.csv", "subspecies") == recorded[1..].map(row => row[3])
+  })
+}
+
 // This doesn't ask the model. It leaves out subspecies and either-or records, since there a later
 // revision can show that the bird never had the name.
 test "no later revision publishes a place that was hidden" (seed: u64) with scenarios {

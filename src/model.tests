@@ -84,6 +84,34 @@ pub fn Forum.forget_subspecies(edit self) {
   }
 }
 
+const gaps: List<Text> = [" ", "-", "\u{2011}", " – ", "--"]
+
+// Makes three words of a name, with a space or a hyphen in each gap. An empty name is just the
+// gaps.
+fn spell_out(edit name: Text, edit rng: Rng) {
+  name = "{name}{pick(edit rng, gaps)}{name}{pick(edit rng, gaps)}{name}"
+}
+
+// Spells out each mention of a species or subspecies in its own way. The model compares names
+// exactly, so ask it for results before this, and only for files afterward.
+pub fn Forum.vary_hyphens(edit self, edit rng: Rng) {
+  spell_out(edit @sensitive, edit rng)
+  for edit year in @years {
+    for edit area in year.areas { spell_out(edit area.species, edit rng) }
+    for edit move in year.moves {
+      spell_out(edit move.from, edit rng)
+      spell_out(edit move.subspecies, edit rng)
+      spell_out(edit move.to, edit rng)
+      spell_out(edit move.new_subspecies, edit rng)
+    }
+  }
+
+  for edit seen in @seen {
+    for edit name in seen.species { spell_out(edit name, edit rng) }
+    spell_out(edit seen.subspecies, edit rng)
+  }
+}
+
 // Returns the forum as it was after each revision.
 pub fn Forum.history(self) -> List<Forum> {
   List.filled_by(@years.size, last => Forum { ..self, years: @years[..last + 1] })

@@ -19,14 +19,14 @@ const apostrophes = "'’‘‛ʼʻ`´′＇".char_list()
 
 fn pick(edit rng: Rng, choices: [Char]) -> Char { choices[rng.below(choices.size)] }
 
-// Returns the name as another keyboard, or a paste from a web page, might have left it.
+// Returns the name as another checklist or keyboard, or a paste from a web page, might have left
+// it.
 fn retyped(name: Str, edit rng: Rng) -> Text {
   var typed = ""
   for char in " {name} ".chars {
     if rng.below(9) == 0 { typed.push_char(pick(edit rng, invisible)) }
     match char {
-      ' ' => for _ in 0..=rng.below(2) { typed.push_char(pick(edit rng, spaces)) }
-      '-' => typed.push_char(pick(edit rng, hyphens))
+      ' ' => for _ in 0..=rng.below(3) { typed.push_char(pick(edit rng, spaces + hyphens)) }
       '\'' => typed.push_char(pick(edit rng, apostrophes))
       else => typed.push_char(pick(edit rng, [char, unicode.upper_char(char)]))
     }
@@ -37,6 +37,6 @@ fn retyped(name: Str, edit rng: Rng) -> Text {
 
 test "a name has one key, which keeps its letters and words, however it's typed" (seed: u64) {
   var rng = random.new(seed)
-  name = each("woodhouse's scrub-jay", "rüppell's warbler", "'akiapōlā'au", "wren")
+  name = each("woodhouse's scrub jay", "rüppell's warbler", "'akiapōlā'au", "wren")
   expect key(retyped(each(unicode.nfc(name), unicode.nfd(name)), edit rng)) == name
 }
