@@ -4,8 +4,6 @@
 - **Should a sensitive old name hide a record that already has the new one?** With Gray Jay
   sensitive and renamed, a stray record of "Canada Jay" is published, with no warning, since all
   records should use the old list. It could be hidden or refused. For now, list both names.
-- **Is "Scrub Jay" the same name as "Scrub-Jay"?** Here it isn't, so it's neither converted nor
-  hidden with it. A hyphen could count as a space.
 - **Does a line with no subspecies stand for all the others?** If `kumlieni` goes to Kumlien's Gull
   and a line with no subspecies to Iceland Gull, a `glaucoides` can become Kumlien's Gull by range.
   It could follow the plain line, but then so would a misspelled `kumlieni`.
@@ -23,7 +21,7 @@
 
 ## Rules that must always hold
 1. No sighting is lost or doubled, and its count of birds doesn't change.
-2. The name that I recorded is kept with my sighting.
+2. The name that I recorded is kept with my sighting, just as I wrote it.
 3. A location that was hidden stays hidden. One that's hidden under any name my sighting had on the
    way stays hidden under its new one.
 4. The subspecies that I recorded comes before where I was.
@@ -32,6 +30,8 @@
    never puts a species on my life list.
 7. A run writes all of its results or none, and overwrites nothing.
 8. Hiding a location never changes my sighting's species or count.
+9. Writing a space for a hyphen in a bird's name, or the reverse, never changes which species my
+   sighting becomes or whether its location is hidden.
 
 ## Other rules
 - A hidden location may decide a split, like any other.
@@ -41,6 +41,8 @@
 - Names, regions and headings match whatever their case. Names and regions also ignore extra spaces,
   invisible characters and the kind of apostrophe or hyphen. Members' names and ids have to match
   exactly, apart from spaces around them.
+- A hyphen is any of Unicode's dash punctuation. A soft hyphen is an invisible character, and a minus
+  sign (U+2212) is neither.
 - A species is spelled as the last revision that has it under `to` spells it, or else as it first
   appears. There's no checklist, so a misspelled name or a "gull sp." passes through as a species.
 - A sighting with a vague region or date fits every range that it might be in. One with no region is

@@ -24,6 +24,10 @@ take about 16 seconds and 2 GB of memory.
 ## What goes in
 Every file is CSV in UTF-8, with a header row. example/ has one of each.
 
+In a species' or subspecies' name, a hyphen of any kind counts as a space. So "Scrub Jay" is
+"Scrub-Jay", but "Scrubjay" is another name, and a name of only hyphens is empty. A revision that
+changes only hyphens or case sets the spelling, and its sightings are "unchanged".
+
 **Sightings** need all eight of these columns. Any others are carried along.
 
 | Column | What it holds |
@@ -115,7 +119,8 @@ warning, and by examples:
 Also only tested:
 - Reading the options and the files, including which cells count as a location. The sightings are
   tried with generated text in their cells and their columns in any order.
-- That two ways of typing a name match, which hiding by a sensitive name depends on.
+- That two ways of typing a name match, which hiding by a sensitive name depends on. Generated forums
+  give the same species and hide the same places with a hyphen or a space in any gap of any name.
 - That a hidden place is in no report or message. Two that settle a split alike give the same public
   files, messages and refusals.
 - That the results appear whole or not at all, with simulated kills, power cuts and disk failures,

@@ -4,20 +4,26 @@ import unicode
 // A name in the form that's compared. Make one with `key`.
 pub type Name = Text
 
-// Case, spacing, invisible characters and the kind of apostrophe or hyphen don't tell two names
-// apart.
-pub fn key(written: Str) -> Name {
+// Checklists disagree on the hyphens in birds' names, so there a hyphen counts as a space.
+pub fn key(written: Str) -> Name { simplify(written, hyphen: ' ') }
+
+// This is for text whose hyphens mean something, such as a region or a span of months.
+pub fn key_with_hyphens(written: Str) -> Text { simplify(written, hyphen: '-') }
+
+// Evens out case, spacing and apostrophes, drops invisible characters, and writes `hyphen` for a
+// hyphen of any kind.
+fn simplify(written: Str, hyphen: Char) -> Text {
   var plain = ""
   for char in written.chars {
-    if not unicode.is_default_ignorable(char) { plain.push_char(plain_form(char)) }
+    if not unicode.is_default_ignorable(char) { plain.push_char(plain_form(char, hyphen)) }
   }
 
   unicode.words(unicode.name_key(plain)).join(" ")
 }
 
-fn plain_form(char: Char) -> Char {
+fn plain_form(char: Char, hyphen: Char) -> Char {
   if char is '’' | '‘' | '‛' | 'ʼ' | 'ʻ' | '`' | '´' | '′' | '＇' { return '\'' }
-  if unicode.category(char) is :dash_punctuation { '-' } else { char }
+  if unicode.category(char) is :dash_punctuation { hyphen } else { char }
 }
 
 pub fn optional_key(written: Str) -> Name? {
@@ -52,7 +58,8 @@ pub fn Spellings.join(self, species: [Name], separator: Str) -> Text {
   species.map(name => Text(@of(name))).join(separator)
 }
 
-expect key("  Woodhouse’s \u{a0}SCRUB-jay ") == "woodhouse's scrub-jay"
+expect key("  Woodhouse’s \u{a0}SCRUB-jay ") == "woodhouse's scrub jay"
+expect key("Scrubjay") != key("Scrub-Jay")
 expect key("Ru\u{308}ppell's Warbler") == key("RÜPPELL'S WARBLER")
 
 test "a preferred spelling replaces a learned one, and not the other way round" {

@@ -16,7 +16,7 @@ pub data Place { region: Region?, months: Months }
 
 // The message leaves out the cell, since it may be a hidden location.
 pub fn parse_region(written: Str) -> Region {
-  code = names.key(written)
+  code = names.key_with_hyphens(written)
   parts = code.split('-').map(part => Text(part.trim()))
   if parts.any(part => part.is_empty() or part.has(',') or part.has(';') or part.has('|')) {
     fail BadRow { message: "region must be one code or name, such as US or US-CA-085" }
@@ -66,7 +66,7 @@ const separators = ascii_set(" ,;")
 
 // Reads "all", or a list such as "Nov-Mar, 5".
 pub fn parse_season(written: Str) -> Months {
-  text = names.key(written)
+  text = names.key_with_hyphens(written)
   if text == "all" { return all_year }
 
   mistake = BadRow { message: "months must be all, or a list such as Nov-Mar, May or 11-3, 5" }

@@ -20,11 +20,11 @@ expect becomes("mallard", []) == ["mallard"]
 expect becomes("gray jay", ["obscura"]) == ["canada jay"]
 
 test "a subspecies that the split names picks its successor, and any other leaves them all" {
-  both: List<Name> = ["california scrub-jay", "woodhouse's scrub-jay"]
-  expect becomes("western scrub-jay", ["obscura"]) == ["california scrub-jay"]
-  expect becomes("western scrub-jay", ["texana", "woodhouseii", "obscura"]) == [both[1]]
-  expect becomes("western scrub-jay", ["texana"]) == both
-  expect becomes("western scrub-jay", []) == both
+  both: List<Name> = ["california scrub jay", "woodhouse's scrub jay"]
+  expect becomes("western scrub jay", ["obscura"]) == ["california scrub jay"]
+  expect becomes("western scrub jay", ["texana", "woodhouseii", "obscura"]) == [both[1]]
+  expect becomes("western scrub jay", ["texana"]) == both
+  expect becomes("western scrub jay", []) == both
 }
 
 test "a name is retired unless it's a successor too, and can come back" {

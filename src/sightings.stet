@@ -93,6 +93,7 @@ fn parse_species(cell: Str, edit spellings: Spellings) -> Candidates {
   for written in cell.split('|') {
     name = spellings.learn(written)
     if name.is_empty() {
+      if not cell.has('|') { fail BadRow { message: "species is empty" } }
       fail BadRow { message: "species needs a name on each side of a |" }
     }
 

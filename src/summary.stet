@@ -90,11 +90,15 @@ fn unnamed(all: [Converted], steps: Chain) -> List<Text> {
     }
   }
 
-  var found = Set<Name>()
+  // Each keeps its hyphens, so that a search of the sightings finds it.
+  var found = Map<Name, Text>()
   for converted in all {
     if converted.verdict.reason is :unchanged | :renamed | :as_recorded { continue }
-    if converted.sighting.subspecies is some(name) and not named.has(name) { _ = found.add(name) }
+    name = converted.sighting.subspecies else continue
+    if not named.has(name) and not found.has(name) {
+      found[name] = names.key_with_hyphens(converted.sighting.written.subspecies)
+    }
   }
 
-  found.keys()
+  found.values()
 }

@@ -23,3 +23,8 @@ test "names that may be misspelled are pointed out" {
     "no revision names these subspecies, so they decided no split: xx",
   ]
 }
+
+test "an unnamed subspecies is listed once, with the hyphens that it first had" {
+  all = convert("1,Ann,a,Pink-sided,,,,,\n2,Ann,a,pink sided,,,,,\n3,Ann,a,-,,,,,")
+  expect unnamed(all, steps()) == ["pink-sided"]
+}
