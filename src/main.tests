@@ -589,7 +589,7 @@ test "a location stays hidden after a lump into a sensitive species and a split"
 test "a location stays public when a sensitive species is lumped into its own" with scenarios {
   with_example(() => {
     expect History { ..gulls, sensitive: "Thayer's Gull" }.convert(gull_sightings)
-      == CommandResult { stdout: gull_totals(1) }
+      == CommandResult { stdout: gull_totals(1), stderr: public_names_warning("Iceland Gull") }
     expect rows_of("hidden-locations.csv") == ["1,US-CA,Beach"]
   })
 }
@@ -700,5 +700,39 @@ test "a species of only hyphens is refused as empty" with scenarios {
 
   with_example(() => {
     expect history.convert("1,Ann,{recorded},,2009-06-01,US-CA,1,no,Yard") == failure(1, message)
+  })
+}
+
+fn public_names_warning(subjects: Str) -> Text {
+  "resight: warning: these names follow from a sensitive one, but sightings recorded under them "
+    + "are public: {subjects}\n"
+}
+
+test "a record under a sensitive bird's new name is public, with a warning" with scenarios {
+  renamed = History { ..jays, second: no_revision, ranges: "", sensitive: "Gray Jay" }
+  (history, row, new_name) = each(
+    (renamed, "2,Bo,Canada Jay,,2019-04-01,CA-BC,1,no,Nest", "Canada Jay"),
+    (renamed, "2,Bo,canada-jay,,2019-04-01,CA-BC,0,no,Nest", "Canada Jay"),
+    (
+      History { ..jays, sensitive: "Gray Jay" },
+      "2,Bo,Oregon Jay | Steller's Jay,,2024-04-01,US-OR,1,no,Camp",
+      "Oregon Jay",
+    ),
+  )
+
+  with_example(() => {
+    result = history.convert("1,Ann,Gray Jay,,2009-04-01,CA-BC,1,no,Nest\n{row}")
+    expect result.exit_code == 0 and result.stderr == public_names_warning(new_name)
+    expect rows_of("hidden-locations.csv") == ["1,CA-BC,Nest"]
+  })
+}
+
+test "a record under a sensitive bird's new name needs no warning if it's hidden" with scenarios {
+  (listed, mark) = each(("Gray Jay", "yes"), ("Gray Jay\nCanada Jay", "no"))
+  with_example(() => {
+    result = History { ..jays, sensitive: listed }.convert(
+      "1,Ann,Gray Jay,,2009,CA-BC,1,no,Nest\n2,Bo,Canada Jay,,2019,CA-BC,1,{mark},Nest"
+    )
+    expect result.stderr == "" and column_of("sightings.csv", "hidden") == ["yes", "yes"]
   })
 }
