@@ -336,6 +336,22 @@ fn tally(title: Str, outcomes: [Outcome]) -> List<Text> {
   ["{title} {outcomes.size}"] + lines.filter(line => not line.ends_with(" 0"))
 }
 
+// A line of each of these revisions, one after another, goes from the one name to the other.
+fn is_way(years: [Year], from: Text, to: Text) -> Bool {
+  year = years.first() else return from == to
+  moves_of(year.moves, from).any(move => is_way(years[1..], move.to, to))
+}
+
+fn Forum.follows_from_sensitive(self, name: Text) -> Bool {
+  for end in 0..=@years.size {
+    for start in 0..end {
+      if is_way(@years[start..end], @sensitive, name) { return true }
+    }
+  }
+
+  false
+}
+
 pub fn Forum.warnings(self) -> Text {
   var unused: List<Text> = [@sensitive], unranged = List<Text>(), unnamed = List<Text>()
   for seen in @seen {
@@ -351,9 +367,17 @@ pub fn Forum.warnings(self) -> Text {
     if was_split and seen.subspecies != "" and not is_named { unnamed.push(seen.subspecies) }
   }
 
+  exposed = @seen
+    .filter(seen => not @hides(seen))
+    .flat_map(seen => seen.species.filter(name => @follows_from_sensitive(name)))
+
   warning("no sighting has these sensitive names, so they hide nothing", unused)
     + warning("no range was supplied for these successors", unranged)
     + warning("no revision names these subspecies, so they decided no split", unnamed)
+    + warning(
+      "these names follow from a sensitive one, but sightings recorded under them are public",
+      exposed,
+    )
 }
 
 fn warning(message: Str, names: [Text]) -> Text {
