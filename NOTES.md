@@ -1,9 +1,6 @@
 # Notes
 
 ## Open questions
-- **Should a sensitive old name hide a record that already has the new one?** With Gray Jay
-  sensitive and renamed, a stray record of "Canada Jay" is published, with no warning, since all
-  records should use the old list. It could be hidden or refused. For now, list both names.
 - **Does a line with no subspecies stand for all the others?** If `kumlieni` goes to Kumlien's Gull
   and a line with no subspecies to Iceland Gull, a `glaucoides` can become Kumlien's Gull by range.
   It could follow the plain line, but then so would a misspelled `kumlieni`.
@@ -32,6 +29,9 @@
 8. Hiding a location never changes my sighting's species or count.
 9. Writing a space for a hyphen in a bird's name, or the reverse, never changes which species my
    sighting becomes or whether its location is hidden.
+10. If a sighting's location is published under a recorded name that follows from a sensitive one,
+    I'm warned.
+11. No warning shows a place.
 
 ## Other rules
 - A hidden location may decide a split, like any other.
@@ -60,6 +60,8 @@
   counts as neither gained nor lost. If their records under any other name became it too, that's a
   lump, and counts as a gain and a loss.
 - Lumping a sensitive species into a common one doesn't hide the common one's sightings.
+- A name follows from a sensitive one if an unbroken run of revisions leads there, beginning at any
+  of them. If a name on that way later passes to another bird, what that bird becomes doesn't follow.
 - These are refused:
   - an option that's given twice
   - an `--out` that's `.` or a link, even if the folder is empty

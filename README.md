@@ -58,6 +58,12 @@ or not that name lives on. Ways that its subspecies or a range ruled out don't c
 revision takes a sensitive name away while the sighting may still be that species, it's hidden even
 if that way is ruled out afterward.
 
+**List a sensitive bird's new name as sensitive too.** If Gray Jay is listed and renamed Canada Jay,
+a sighting that was recorded as "Canada Jay" stays public, since the files can't tell that from a
+lump into a common species. A warning lists each name that a public sighting was recorded under,
+even as one side of an either-or, and that the revisions lead to from a sensitive one. That may take
+several steps, by any lines, whatever the subspecies or ranges.
+
 ## How a split is settled
 1. If the split names the sighting's subspecies, only those lines count. If not, but a later
    revision names it under `subspecies`, only the successors that lead there count.
@@ -88,6 +94,9 @@ Proved, for any input once it has been read, in a run that doesn't crash:
   or on any way between them that wasn't found to be ruled out. A hidden sighting's row says so, and
   its location's cells are empty. The text of hidden-locations.csv has every one of those cells, by
   id, and no other sighting's.
+- The names that are found for the warning about a sensitive bird's new names are just those that a
+  public sighting was recorded under and that the revisions lead to from a sensitive one. Spelling
+  and printing them is only tested.
 - The species and the count in a sighting's row don't depend on whether it's hidden.
 - Through the whole chain, a sighting only ends as a species that the revisions lead to, by lines
   that its recorded subspecies allows under step 1 above, wherever it was seen. It doesn't go

@@ -132,3 +132,18 @@ test "an earlier revision's own ranges settle what the final ones can't" {
   expect seen(chain_of([split, "c,,d,"], "{final}\nb,west,all,1\nc,east,all,1"), ["a"], "west")
     == "b by_range"
 }
+
+fn following_a(revision_rows: [Str]) -> Text {
+  names_following(chain_of(revision_rows), ["a"]).keys().sorted().join(" ")
+}
+
+test "names follow by any lines and over several steps, but only in the revisions' order" {
+  expect following_a([split, "y,,z,", "c,,d,\ne,,d,"]) == "a b c d"
+  expect following_a(["b,,c,\na,,b,"]) == "b"
+  expect following_a(["b,,c,", "a,,b,"]) == "a b"
+}
+
+test "a starting name is followed when it comes back, but not a successor that's reused" {
+  expect following_a(["a,,b,", "c,,a,", "a,,d,"]) == "a b d"
+  expect following_a(["a,,b,", "b,,c,\nd,,b,", "b,,e,"]) == "a b c"
+}

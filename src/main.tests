@@ -358,6 +358,7 @@ test "nothing public tells two hidden places apart, not even a refusal" with sce
     (0, "1,Ann,Winter Wren,unlisted,2009,CA-BC-#,1,yes,Nest #"),
     (0, "1,Ann,Winter Wren,,2009,MX-#,1,yes,Nest #"),
     (0, "1,Ann,Northern Goshawk,,2009,US-NY-#,1,no,Nest #"),
+    (0, "1,Ann,Canada Jay,,2009,CA-BC-#,1,yes,Nest #\n2,Ann,Canada Jay,,2009,CA,1,no,Park"),
     (1, "1,Ann,Winter Wren,,2009,US--#,1,yes,Nest #"),
     (1, "1,Ann,Winter Wren,,2009,US-NY-#,1,yes,Nest,#"),
     (1, "1,Ann,Winter Wren,,2009,US-NY-#,1,yes,\"Nest #"),

@@ -57,6 +57,19 @@ pub fn successors(rules: [Rule]) -> List<Name> {
   found
 }
 
+// Returns all that these species may become.
+pub fn Revision.successors_of(self, species: Set<Name>) -> Set<Name> {
+  claim every name: Name {
+    result.has(name) == any before in species {
+      any rule in @rules_for(before) { rule.to == name }
+    }
+  }
+
+  var found = Set<Name>()
+  for before in species { found.extend(successors(@rules_for(before))) }
+  found
+}
+
 // Updates the set of names that have gone from the list. A later revision can bring one back.
 pub fn Revision.update_retired(self, edit retired: Set<Name>) {
   for name, _ in @by_old_name { _ = retired.add(name) }

@@ -42,7 +42,7 @@ fn tally(title: Str, all: [Converted], is_certain: Bool) -> List<List<Text>> {
   rows
 }
 
-// Each of these may be meant, or may be a name that's spelled two ways.
+// Each of these may be meant, or may be a name that's misspelled or left out.
 pub fn warnings(
   all: [Converted],
   steps: Chain,
@@ -52,6 +52,10 @@ pub fn warnings(
   warning("no sighting has these sensitive names, so they hide nothing", unused(listed, all))
     + warning("no range was supplied for these successors", without_range(all, steps, spellings))
     + warning("no revision names these subspecies, so they decided no split", unnamed(all, steps))
+    + warning(
+      "these names follow from a sensitive one, but sightings recorded under them are public",
+      exposed(all, steps, listed).map(name => Text(spellings.of(name))),
+    )
 }
 
 fn warning(message: Str, subjects: [Text]) -> List<Text> {
@@ -101,4 +105,28 @@ fn unnamed(all: [Converted], steps: Chain) -> List<Text> {
   }
 
   found.values()
+}
+
+// The files can't tell a sensitive bird's new name from a common species that it was lumped into.
+fn exposed(all: [Converted], steps: Chain, listed: Sensitive) -> Set<Name> {
+  // No place is published unnoticed under a name that follows from a sensitive one.
+  claim every converted in all {
+    every name in converted.sighting.species {
+      if chain.follows_from(steps, listed.keys(), name) { converted.is_hidden or result.has(name) }
+    }
+  }
+
+  // There are no false alarms.
+  claim every name in result {
+    chain.follows_from(steps, listed.keys(), name) and any converted in all {
+      not converted.is_hidden and converted.sighting.species.has(name)
+    }
+  }
+
+  var public = Set<Name>()
+  for converted in all {
+    if not converted.is_hidden { public.extend(converted.sighting.species) }
+  }
+
+  public.intersection(chain.names_following(steps, listed.keys()))
 }
