@@ -737,3 +737,42 @@ test "a record under a sensitive bird's new name needs no warning if it's hidden
     expect result.stderr == "" and column_of("sightings.csv", "hidden") == ["yes", "yes"]
   })
 }
+
+fn unused_ranges_warning(subjects: Str) -> Text {
+  "resight: warning: no revision or sighting has these names, so their ranges decide nothing: "
+    + "{subjects}\n"
+}
+
+const misspelled_wrens = History {
+  ..wrens,
+  second: no_revision,
+  ranges: "Winter Wren,CA-BC,all\nPacific Wren,US-CA,all\nPacfic Wren,CA-BC,all",
+  sensitive: "",
+}
+
+test "a misspelled range is ignored, with a warning" with scenarios {
+  with_example(() => {
+    result = misspelled_wrens.convert("1,Ann,Winter Wren,,2008-06-20,CA-BC,1,no,Ridge")
+    expect result.exit_code == 0 and result.stderr == unused_ranges_warning("Pacfic Wren")
+    expect rows_of("sightings.csv")
+      == ["1,Ann,Winter Wren,no,Winter Wren,,2008-06-20,1,by range,no,CA-BC,Ridge"]
+  })
+}
+
+test "a range for a name that's only recorded gets no warning, and sets no spelling"
+    with scenarios {
+  with_example(() => {
+    expect misspelled_wrens.convert("1,Ann,Dipper | pacfic-wren,,,,1,yes,").stderr == ""
+    expect column_of("sightings.csv", "species") == ["Dipper | pacfic-wren"]
+  })
+}
+
+test "the warning about ranges gives the first 20 names, and counts the rest" with scenarios {
+  (count, rest) = each((20, ""), (21, ", and 1 more"), (27, ", and 7 more"))
+  birds = List.filled_by(count, at => "Bird {at.zero_pad(2)}")
+  rows = birds.reversed().map(bird => "{bird},US,all\n{bird.upper_ascii()},CA,all")
+  with_example(() => {
+    expect History { ..misspelled_wrens, ranges: rows.join("\n") }.convert("").stderr
+      == unused_ranges_warning(birds[..20].join(", ") + rest)
+  })
+}
