@@ -3,6 +3,7 @@
 import random { Rng }
 
 pub const species: List<Text> = ["A", "B", "C", "D", "E"]
+const misspellings: List<Text> = ["Aa", "AA", "b b", "Cc"]
 const subspecies: List<Text> = ["", "", "x", "y"]
 const regions: List<Text> = ["N", "N-1", "N-1-1", "N-11", "S"]
 
@@ -43,8 +44,9 @@ pub fn Forum.new(seed: u64, sensitive: Str) -> Forum {
 
     current = species.filter(name => current.any(from => leads_to(moves, from, name)))
     for _ in 0..rng.below(12) {
+      is_misspelled = rng.below(9) == 0
       areas.push(Area {
-        species: pick(edit rng, current),
+        species: pick(edit rng, if is_misspelled { misspellings } else { current }),
         region: pick(edit rng, regions),
         first: rng.below(12) + 1,
         last: rng.below(12) + 1,
@@ -352,6 +354,18 @@ fn Forum.follows_from_sensitive(self, name: Text) -> Bool {
   false
 }
 
+fn Forum.only_in_ranges(self) -> List<Text> {
+  var found = List<Text>()
+  for area in @years.flat_map(year => year.areas) {
+    name = area.species
+    if @years.any(year => year.moves.any(move => move.from == name or move.to == name)) { continue }
+    if @seen.any(seen => seen.species.has(name)) { continue }
+    if not found.any(earlier => earlier.equals_no_case_ascii(name)) { found.push(name) }
+  }
+
+  found
+}
+
 pub fn Forum.warnings(self) -> Text {
   var unused: List<Text> = [@sensitive], unranged = List<Text>(), unnamed = List<Text>()
   for seen in @seen {
@@ -377,6 +391,10 @@ pub fn Forum.warnings(self) -> Text {
     + warning(
       "these names follow from a sensitive one, but sightings recorded under them are public",
       exposed,
+    )
+    + warning(
+      "no revision or sighting has these names, so their ranges decide nothing",
+      @only_in_ranges(),
     )
 }
 
