@@ -12,9 +12,6 @@
   or D, they read "No longer certain: A, now B". These could be reported as new names.
 - **Should a hidden sighting say why it's either-or?** Here it does, and "ranges overlap" can narrow
   the place to a small area. That cell could be left blank.
-- **Should a range for a name that's in no revision get a warning?** Here it's ignored, so that the
-  file may cover every species. But one misspelled row then shrinks a range, and can settle a split
-  wrongly.
 
 ## Rules that must always hold
 1. No sighting is lost or doubled, and its count of birds doesn't change.
@@ -73,7 +70,10 @@
 - The first file with mistakes stops the run, and up to 20 of them are shown.
 - There's a warning for a sensitive name that hides nothing, a successor with no range, and a
   subspecies that no revision names on a sighting that was split. The last two leave out sightings
-  that were recorded as either-or and still are. Warnings don't change the exit code.
+  that were recorded as either-or and still are.
+- After those three come the warnings about a sensitive bird's new names, and then about names that
+  only the ranges have, which are spelled as the ranges first do. Each warning lists a name once,
+  sorted by its spelling, is left out if it has none, and changes no result or exit code.
 - Only the user who ran the command can read the results, until they change the permissions.
 - A run that's killed may leave a private folder, .partial-tree-of-NAME, beside `--out`. The next run
   with that `--out` removes it.

@@ -51,6 +51,11 @@ lines with one `from`, including one for the old name if that lives on. A lump h
 `11-3 5`. A region covers those inside it. Ranges describe the final list. To give one for a species
 as an earlier revision left it, name that revision's file in a `revision` column, as in `2010`.
 
+The file may cover every species, so a row is ignored if its name is in no revision and no sighting
+was recorded under it. But a misspelled row shrinks a range, and can settle a split wrongly. So a
+warning lists the first 20 such names in sorted order, and counts the rest. **A misspelling is
+easiest to spot when the file has only the revised species.**
+
 **Sensitive species** are listed under `species`, by old or new names. A sighting is hidden if it's
 marked so, or if it has or had one of these names, even as one side of an either-or. It had every
 name on any way through the revisions from its recorded name to a species that it ends as, whether
@@ -95,8 +100,9 @@ Proved, for any input once it has been read, in a run that doesn't crash:
   its location's cells are empty. The text of hidden-locations.csv has every one of those cells, by
   id, and no other sighting's.
 - The names that are found for the warning about a sensitive bird's new names are just those that a
-  public sighting was recorded under and that the revisions lead to from a sensitive one. Spelling
-  and printing them is only tested.
+  public sighting was recorded under and that the revisions lead to from a sensitive one. Those for
+  the warning about ranges are just the ones, of the names read from that file, that no revision or
+  sighting has. Spelling and printing both lists is only tested.
 - The species and the count in a sighting's row don't depend on whether it's hidden.
 - Through the whole chain, a sighting only ends as a species that the revisions lead to, by lines
   that its recorded subspecies allows under step 1 above, wherever it was seen. It doesn't go

@@ -8,7 +8,8 @@ pub fn chain_of(revision_rows: [Str], range_rows: Str = "") -> Chain {
     ranges.Version { revision_file: "{at + 1}", retired: Set() }
   })
 
-  by_version = ranges.parse("species,region,months,revision\n{range_rows}", versions)
+  by_version =
+    ranges.parse("species,region,months,revision\n{range_rows}", versions, edit spellings)
   var steps = List<Step>()
   for at, rows in revision_rows {
     text = "from,subspecies,to,new_subspecies\n{rows}"

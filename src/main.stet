@@ -45,7 +45,8 @@ fn read<T: Owned>(file: cli.File, parse: fn(Str) -> T fails BadSheet) -> T {
   parse(text) catch e { fail Failure.invalid(file.text(), e.problems) }
 }
 
-fn read_chain(options: Options, edit spellings: Spellings) -> Chain {
+// The ranges' names are kept apart, since they have no say in how the results spell a species.
+fn read_chain(options: Options, edit spellings: Spellings, edit in_ranges: Spellings) -> Chain {
   var in_order = List<Revision>(), versions = List<Version>(), retired = Set<Name>()
   for file in options.revisions {
     revision = read(file, text => revisions.parse(text, retired, edit spellings))
@@ -54,7 +55,7 @@ fn read_chain(options: Options, edit spellings: Spellings) -> Chain {
     in_order.push(revision)
   }
 
-  by_version = read(options.ranges, text => ranges.parse(text, versions))
+  by_version = read(options.ranges, text => ranges.parse(text, versions, edit in_ranges))
   List.filled_by(in_order.size, at => Step { revision: in_order[at], ranges: by_version[at] })
 }
 
@@ -83,8 +84,8 @@ fn run(options: Options) {
   claim if succeeds { file_trees.save_tree_with returned _ }
   claim before Console.print(_) { file_trees.save_tree_with returned _ }
 
-  var spellings = Spellings.new()
-  steps = read_chain(options, edit spellings)
+  var spellings = Spellings.new(), in_ranges = Spellings.new()
+  steps = read_chain(options, edit spellings, edit in_ranges)
   listed = if options.sensitive is some(file) { read(file, sensitive.parse) } else { Sensitive() }
   records = read(options.sightings, text => sightings.parse(text, edit spellings))
   all = conversion.convert_all(take records.sightings, steps, listed)
@@ -103,7 +104,10 @@ fn run(options: Options) {
 
   save(options.out, files)
 
-  for warning in summary.warnings(all, steps, listed, spellings) { tell("warning: {warning}") }
+  for warning in summary.warnings(all, steps, listed, spellings, in_ranges) {
+    tell("warning: {warning}")
+  }
+
   for line in summary.totals(all, reported.size).lines() { Console.print(line) }
 }
 

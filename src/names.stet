@@ -31,7 +31,7 @@ pub fn optional_key(written: Str) -> Name? {
   if name.is_empty() { none } else { name }
 }
 
-// How each name is spelled in the results.
+// How each name is spelled when it's shown.
 pub type Spellings { by_name: Map<Name, Text> = Map() }
 
 pub fn Spellings.new() -> Spellings { Spellings {} }
@@ -49,6 +49,8 @@ pub fn Spellings.prefer(edit self, written: Str) -> Name {
   @by_name[name] = unicode.trim(written)
   name
 }
+
+pub fn Spellings.names(self) -> List<Name> { @by_name.keys() }
 
 pub fn Spellings.of(self, name: Str) -> Str {
   @by_name.get(name) else panic("every species was read through `learn` or `prefer`")

@@ -1,5 +1,5 @@
 // Where and when each species occurs, and which successors that rules out.
-import ./names { Name }
+import ./names { Name, Spellings }
 import ./places { Months, Place, Region }
 import ./revisions
 import ./sheet { BadRow }
@@ -70,14 +70,14 @@ fn find_version(versions: [Version], label: Str) -> Int {
 }
 
 // Returns the ranges for each version. A row that names no revision describes the last.
-pub fn parse(text: Str, versions: [Version]) -> List<Ranges> {
+pub fn parse(text: Str, versions: [Version], edit spellings: Spellings) -> List<Ranges> {
   require versions.size > 0
 
   sheet.refuse_other_columns(text, ["species", "region", "months", "revision"])
   var by_version = List.filled(versions.size, Ranges.new())
   sheet.each_row(text, ["species", "region", "months"], row => {
     written = revisions.one_species(row, "species")
-    species = names.key(written)
+    species = spellings.learn(written)
     region = places.parse_region(row.filled("region"))
     months = places.parse_season(row.filled("months"))
     at = find_version(versions, row.get("revision"))

@@ -1,9 +1,14 @@
+const header = "species,region,months,revision"
+
+const three_versions: List<Version> = [
+  Version { revision_file: "a/2010.csv", retired: Set() },
+  Version { revision_file: "b/2010.csv", retired: Set() },
+  Version { revision_file: "b/2016.csv", retired: Set.of(["gone"]) },
+]
+
 fn read(rows: Str) -> List<Ranges> {
-  parse("species,region,months,revision\n{rows}", [
-    Version { revision_file: "a/2010.csv", retired: Set() },
-    Version { revision_file: "b/2010.csv", retired: Set() },
-    Version { revision_file: "b/2016.csv", retired: Set.of(["gone"]) },
-  ])
+  var spellings = Spellings.new()
+  parse("{header}\n{rows}", three_versions, edit spellings)
 }
 
 const wrens = """
@@ -61,4 +66,10 @@ test "a row that can't be used is refused" {
     "Gone is off the list by b/2016.csv. Under revision, name one that has it",
   )
   expect read("A,US,,") fails sheet.problem(2, "months is empty")
+}
+
+test "a name is spelled as its first row has it, whichever revision that describes" {
+  var spellings = Spellings.new()
+  _ = parse("{header}\nA-b,US,all,\na B,US,all,a/2010.csv", three_versions, edit spellings)
+  expect spellings.join(spellings.names(), ", ") == "A-b"
 }

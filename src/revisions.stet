@@ -70,6 +70,25 @@ pub fn Revision.successors_of(self, species: Set<Name>) -> Set<Name> {
   found
 }
 
+pub spec fn Revision.mentions(self, name: Name) -> Bool {
+  any from, rules in @by_old_name {
+    from == name or any rule in rules { rule.to == name }
+  }
+}
+
+// Returns the species on either side.
+pub fn Revision.species(self) -> Set<Name> {
+  claim every name: Name { result.has(name) == @mentions(name) }
+
+  var found = Set<Name>()
+  for from, rules in @by_old_name {
+    _ = found.add(from)
+    found.extend(successors(rules))
+  }
+
+  found
+}
+
 // Updates the set of names that have gone from the list. A later revision can bring one back.
 pub fn Revision.update_retired(self, edit retired: Set<Name>) {
   for name, _ in @by_old_name { _ = retired.add(name) }

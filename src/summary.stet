@@ -42,12 +42,16 @@ fn tally(title: Str, all: [Converted], is_certain: Bool) -> List<List<Text>> {
   rows
 }
 
+// The ranges may cover every species there is.
+const range_names_shown = 20
+
 // Each of these may be meant, or may be a name that's misspelled or left out.
 pub fn warnings(
   all: [Converted],
   steps: Chain,
   listed: Sensitive,
   spellings: Spellings,
+  in_ranges: Spellings,
 ) -> List<Text> {
   warning("no sighting has these sensitive names, so they hide nothing", unused(listed, all))
     + warning("no range was supplied for these successors", without_range(all, steps, spellings))
@@ -56,10 +60,18 @@ pub fn warnings(
       "these names follow from a sensitive one, but sightings recorded under them are public",
       exposed(all, steps, listed).map(name => Text(spellings.of(name))),
     )
+    + warning(
+      "no revision or sighting has these names, so their ranges decide nothing",
+      unmatched(in_ranges.names(), all, steps).map(name => Text(in_ranges.of(name))),
+      limit: range_names_shown,
+    )
 }
 
-fn warning(message: Str, subjects: [Text]) -> List<Text> {
-  if subjects.is_empty() { [] } else { ["{message}: {subjects.sorted().join(", ")}"] }
+fn warning(message: Str, subjects: [Text], limit: Size = Size.largest()) -> List<Text> {
+  if subjects.is_empty() { return [] }
+  var line = "{message}: {subjects.sorted().first_items(limit).join(", ")}"
+  if subjects.size > limit { line.add(", and {subjects.size - limit} more") }
+  [line]
 }
 
 fn unused(listed: Sensitive, all: [Converted]) -> List<Text> {
@@ -129,4 +141,33 @@ fn exposed(all: [Converted], steps: Chain, listed: Sensitive) -> Set<Name> {
   }
 
   public.intersection(chain.names_following(steps, listed.keys()))
+}
+
+// Returns those of the species that are in no revision, and that no sighting was recorded under.
+fn unmatched(species: [Name], all: [Converted], steps: Chain) -> List<Name> {
+  claim every name: Name {
+    result.has(name)
+      == (species.has(name)
+        and (every step in steps { not step.revision.mentions(name) })
+        and every converted in all { not converted.sighting.species.has(name) })
+  }
+
+  var revised = Set<Name>(), recorded = Set<Name>()
+  for at, step in steps {
+    invariant every name: Name {
+      revised.has(name) == any done in steps[..at] { done.revision.mentions(name) }
+    }
+
+    revised.add_all(step.revision.species())
+  }
+
+  for at, converted in all {
+    invariant every name: Name {
+      recorded.has(name) == any done in all[..at] { done.sighting.species.has(name) }
+    }
+
+    recorded.extend(converted.sighting.species)
+  }
+
+  species.filter(name => not revised.has(name) and not recorded.has(name))
 }

@@ -13,14 +13,20 @@ test "the largest counts add up" {
 }
 
 test "names that may be misspelled are pointed out" {
-  var spellings = Spellings.new()
+  var spellings = Spellings.new(), in_ranges = Spellings.new()
   _ = spellings.prefer("C")
+  _ = in_ranges.learn("Bee")
   listed = sensitive.parse("species\nA\nZed")
-  all = convert("1,Ann,a,xx,,west,,,\n2,Ann,a,x,,west,,,\n3,Ann,z,never split,,,,,", listed)
-  expect warnings(all, steps(), listed, spellings) == [
+  all = convert(
+    "1,Ann,a,xx,,west,,,\n2,Ann,a,x,,west,,,\n3,Ann,z,never split,,,,,\n4,Ann,c,,,,,,",
+    listed,
+  )
+  expect warnings(all, steps(), listed, spellings, in_ranges) == [
     "no sighting has these sensitive names, so they hide nothing: Zed",
     "no range was supplied for these successors: C",
     "no revision names these subspecies, so they decided no split: xx",
+    "these names follow from a sensitive one, but sightings recorded under them are public: C",
+    "no revision or sighting has these names, so their ranges decide nothing: Bee",
   ]
 }
 
