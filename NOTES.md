@@ -1,18 +1,5 @@
 # Notes
 
-## Open questions
-- **Does a line with no subspecies stand for all the others?** If `kumlieni` goes to Kumlien's Gull
-  and a line with no subspecies to Iceland Gull, a `glaucoides` can become Kumlien's Gull by range.
-  It could follow the plain line, but then so would a misspelled `kumlieni`.
-- **Should a later lump's `new_subspecies` show which way a recorded one goes?** Here only the
-  `subspecies` column does. So a Herring Gull recorded as `thayeri` is settled by range, with a
-  warning, if just the later lump of Thayer's Gull mentions `thayeri`.
-- **Is a name that's reused for another bird the same species on a life list?** Here it is. If A is
-  renamed B and C is renamed A, a member with both has "gained B" and "lost C". If C is split into A
-  or D, they read "No longer certain: A, now B". These could be reported as new names.
-- **Should a hidden sighting say why it's either-or?** Here it does, and "ranges overlap" can narrow
-  the place to a small area. That cell could be left blank.
-
 ## Rules that must always hold
 1. No sighting is lost or doubled, and its count of birds doesn't change.
 2. The name that I recorded is kept with my sighting, just as I wrote it.
@@ -32,14 +19,16 @@
 
 ## Other rules
 - A hidden location may decide a split, like any other.
+- A hidden sighting still says why it's either-or. Like its new names, that can narrow down its
+  place.
 - A location is hidden by its record's mark or by a sensitive name. Either is enough.
 - A sighting outside every successor's range may be a vagrant, so it stays an either-or record.
 - All records use the list from before the first revision, whatever their dates.
 - Names, regions and headings match whatever their case. Names and regions also ignore extra spaces,
   invisible characters and the kind of apostrophe or hyphen. Members' names and ids have to match
   exactly, apart from spaces around them.
-- A hyphen is any of Unicode's dash punctuation. A soft hyphen is an invisible character, and a minus
-  sign (U+2212) is neither.
+- A hyphen is any of Unicode's dash punctuation. A soft hyphen is an invisible character, and a
+  minus sign (U+2212) is neither.
 - A species is spelled as the last revision that has it under `to` spells it, or else as it first
   appears. There's no checklist, so a misspelled name or a "gull sp." passes through as a species.
 - A sighting with a vague region or date fits every range that it might be in. One with no region is
@@ -50,6 +39,11 @@
   sighting is either-or. The recorded subspecies is asked first, even if only a later revision names
   it. Then each lump's, from the earliest, chooses among the successors that are left, and is passed
   over if it suits none of them. Only the recorded subspecies is written out.
+- A line with no subspecies doesn't stand for all the others. A subspecies that no revision names
+  decides nothing, and gets its warning.
+- Only the `subspecies` column shows which way a recorded subspecies goes. A later lump's
+  `new_subspecies` doesn't.
+- A life list goes by names, so a name that's reused for another bird counts as the same species.
 - A sighting with a count of 0 is converted, but is on no life list and in no report.
 - A species that has left a life list is "no longer certain" if an either-or record may be it, or if
   all of its records are either-or now. Otherwise it's "lost".
@@ -58,7 +52,8 @@
   lump, and counts as a gain and a loss.
 - Lumping a sensitive species into a common one doesn't hide the common one's sightings.
 - A name follows from a sensitive one if an unbroken run of revisions leads there, beginning at any
-  of them. If a name on that way later passes to another bird, what that bird becomes doesn't follow.
+  of them. If a name on that way later passes to another bird, what that bird becomes doesn't
+  follow.
 - These are refused:
   - an option that's given twice
   - an `--out` that's `.` or a link, even if the folder is empty

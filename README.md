@@ -90,6 +90,18 @@ public, and shows whose range the bird was in.
 The CSV files are for a database, so cells are copied exactly, even those that a spreadsheet would
 run as formulas.
 
+## Limits
+- **A line with no subspecies doesn't stand for all the others.** If `kumlieni` goes to Kumlien's
+  Gull and a plain line to Iceland Gull, a `glaucoides` can become either by range. A subspecies
+  that no revision names decides nothing, and gets its warning. To make it decide, give it a line.
+- **Only the `subspecies` column shows which way a recorded subspecies goes.** A later lump's
+  `new_subspecies` doesn't. So a Herring Gull that's recorded as `thayeri` is settled by range if
+  just the later lump of Thayer's Gull mentions `thayeri`.
+- **A life list goes by names,** so a name that's reused for another bird counts as the same
+  species. If A is renamed B and C is renamed A, a member with both has gained B and lost C.
+- **A hidden sighting still says why it's either-or.** Like its new names, that reason can narrow
+  down its place, since "ranges overlap" may be true of only a small area.
+
 ## What's proved, and what's tested
 Proved, for any input once it has been read, in a run that doesn't crash:
 - Converting loses, doubles and alters no sighting. Whatever is in the cells, the text of
@@ -127,7 +139,7 @@ warning, and by examples:
 - That a name on a ruled-out way hides a sighting just when a revision took it away first, and that
   nothing else is hidden.
 - The reason in the `conversion` cell, the totals and the warnings.
-- That a mere new name is reported as one, unless a revision reuses the name (see NOTES.md), and
+- That a mere new name is reported as one, unless a revision reuses the name (see Limits), and
   turning a member's changes into their report's words and the numbers in members.csv.
 - That the command passes each step's results to the next, and saves each text under the right name.
 

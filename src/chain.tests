@@ -42,6 +42,15 @@ test "a subspecies comes before the range" {
   expect seen(chain, ["a"], "east", "unlisted") == "c by_range"
 }
 
+test "a line with no subspecies doesn't stand for all the others" {
+  expect seen(chain_of(["a,x,b,\na,,c,"], west_and_east), ["a"], "west", "y") == "b by_range"
+}
+
+test "a later lump's subspecies doesn't show which way a recorded one goes" {
+  chain = chain_of(["a,,b,\na,,c,", "c,,d,x"], "b,west,all,\nd,east,all,")
+  expect seen(chain, ["a"], "west", "x") == "b by_range"
+}
+
 test "the range chooses only among the species that have the subspecies" {
   chain = chain_of(["a,x,b,\na,x,c,\na,y,d,"], "{west_and_east}\nd,east,all,\nd,north,all,")
   expect seen(chain, ["a"], "east", "x") == "c by_range"

@@ -518,6 +518,7 @@ test "a location stays hidden when a split leaves it either-or" with scenarios {
     }
 
     expect rows_of("hidden-locations.csv") == ["1,US-OR,Roost"]
+    expect column_of("sightings.csv", "conversion") == ["ranges overlap"]
   })
 }
 

@@ -60,3 +60,8 @@ test "a new name is no loss, though an either-or record has the old one too" {
   expect report.gained_count() == 0 and report.lost_count() == 0
   expect report.text.contains("Under a new name\n  A, now B\n")
 }
+
+test "a name that's reused for another bird counts as the same species" {
+  report = report_on([entry(["a"], ["b"], :renamed), entry(["c"], ["a"], :renamed)])
+  expect report.text.ends_with("Gained\n  B, from A\n\nLost\n  C, now A\n")
+}
