@@ -138,7 +138,7 @@ warning, and by examples:
   contradict each other.
 - That a name on a ruled-out way hides a sighting just when a revision took it away first, and that
   nothing else is hidden.
-- The reason in the `conversion` cell, the totals and the warnings.
+- The reason in the `conversion` cell, the totals, and all of the warnings but those two lists.
 - That a mere new name is reported as one, unless a revision reuses the name (see Limits), and
   turning a member's changes into their report's words and the numbers in members.csv.
 - That the command passes each step's results to the next, and saves each text under the right name.
@@ -146,8 +146,8 @@ warning, and by examples:
 Also only tested:
 - Reading the options and the files, including which cells count as a location. The sightings are
   tried with generated text in their cells and their columns in any order.
-- That two ways of typing a name match, which hiding by a sensitive name depends on. Generated forums
-  give the same species and hide the same places with a hyphen or a space in any gap of any name.
+- That two ways of typing a name match, which hiding by a sensitive name depends on. Generated
+  forums give the same species and hide the same places with a hyphen or a space in any gap.
 - That a hidden place is in no report or message. Two that settle a split alike give the same public
   files, messages and refusals.
 - That the results appear whole or not at all, with simulated kills, power cuts and disk failures,
