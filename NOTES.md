@@ -1,5 +1,14 @@
 # Notes
 
+## Open questions
+- A member has Gray Jay, and a Canada Jay from after Canada Jay was itself split. Is Canada Jay left
+  off their list before? For now it is, since the record skips the renaming, which had no split. If
+  their Gray Jay then goes the other way, they're told that they gained "Canada Jay, from Canada
+  Jay".
+- An old record with a vague date takes the new name with no split from only some of its lists. Does
+  that leave the new name off the list before? For now it has to do so from all of them, since
+  nothing is guessed.
+
 ## Rules that must always hold
 1. No sighting is lost or doubled, and its count of birds doesn't change.
 2. The name that I recorded is kept with my sighting, just as I wrote it.
@@ -16,6 +25,12 @@
 10. If a sighting's location is published under a recorded name that follows from a sensitive one,
     I'm warned.
 11. No warning shows a place.
+12. A revision that my record already uses never changes its species, unless its name or subspecies
+    shows an old habit.
+13. If my record may be on several lists, it keeps every species that any of them gives, and is
+    hidden if any of them hides it.
+14. Without `--adopted` or `recorded_under`, every record uses the list from before the first
+    revision, whatever its date.
 
 ## Other rules
 - A hidden location may decide a split, like any other.
@@ -23,7 +38,17 @@
   place.
 - A location is hidden by its record's mark or by a sensitive name. Either is enough.
 - A sighting outside every successor's range may be a vagrant, so it stays an either-or record.
-- All records use the list from before the first revision, whatever their dates.
+- A record uses the revisions up to the one in its `recorded_under`, or else those that the forum
+  had adopted by its date. It skips them and their ranges, and they hide nothing.
+- An old habit is judged by the last revision that the record uses with its name under `from` or
+  `to`. It's one if the name isn't under `to` there, or if lines from that name give the record's
+  subspecies and none of them keeps the name. The record then goes through that revision and all
+  later ones. Each side of an either-or is judged separately.
+- A vague date allows each list that was in use on any of its days, and so none between two
+  revisions that share a day. If they give different species, the reason is "list unknown", unless
+  it was recorded as either-or. Otherwise it's the earliest list's.
+- In `recorded_under`, `none` is in lower case, and never means a revision's file. A mistake there
+  is reported without the cell, which could hold a place.
 - Names, regions and headings match whatever their case. Names and regions also ignore extra spaces,
   invisible characters and the kind of apostrophe or hyphen. Members' names and ids have to match
   exactly, apart from spaces around them.
@@ -45,11 +70,15 @@
   `new_subspecies` doesn't.
 - A life list goes by names, so a name that's reused for another bird counts as the same species.
 - A sighting with a count of 0 is converted, but is on no life list and in no report.
+- A name is left off a member's list before if each of their records of it certainly skips revisions
+  that, with no split, turned their record of another name into it. Either-or recordings play no
+  part. A split counts even if a subspecies settles it or a later lump undoes it.
 - A species that has left a life list is "no longer certain" if an either-or record may be it, or if
   all of its records are either-or now. Otherwise it's "lost".
 - If one species takes another's place on a member's list with no split, it's "under a new name", and
   counts as neither gained nor lost. If their records under any other name became it too, that's a
-  lump, and counts as a gain and a loss.
+  lump, and counts as a gain and a loss. A name that's left off because of that same species doesn't
+  make it one.
 - Lumping a sensitive species into a common one doesn't hide the common one's sightings.
 - A name follows from a sensitive one if an unbroken run of revisions leads there, beginning at any
   of them. If a name on that way later passes to another bird, what that bird becomes doesn't
@@ -62,10 +91,12 @@
     to go
   - an unknown column, other than `note`, in any file but the sightings
   - a sightings column called `original_species`, `either_or` or `conversion`
-- The first file with mistakes stops the run, and up to 20 of them are shown.
+- The first file with mistakes stops the run, and up to 20 of them are shown. The order of the
+  adopted revisions is checked once each row of that file can be read.
 - There's a warning for a sensitive name that hides nothing, a successor with no range, and a
   subspecies that no revision names on a sighting that was split. The last two leave out sightings
-  that were recorded as either-or and still are.
+  that were recorded as either-or and still are. A "list unknown" sighting gets those that any of
+  its lists would give it.
 - After those three come the warnings about a sensitive bird's new names, and then about names that
   only the ranges have, which are spelled as the ranges first do. Each warning lists a name once,
   sorted by its spelling, is left out if it has none, and changes no result or exit code.
