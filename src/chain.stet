@@ -363,10 +363,11 @@ spec fn Route.fits(self, chain: [Step], subspecies: Name?, place: Place) -> Bool
 // `before` has what was known of the bird as it came to each revision.
 data Journey { before: List<Bird>, end: Bird }
 
-fn follow(chain: Chain, species: Name, subspecies: Name?, place: Place) -> Journey {
+fn follow(chain: [Step], species: Name, subspecies: Name?, place: Place) -> Journey {
   // It starts as what was recorded, and leaves out no revision.
-  claim result.before.size == chain.size and result.before[0].forms.size == 1
-  claim result.before[0].forms[0].is_recorded_as(species, subspecies)
+  spec first = result.before.first() else result.end
+  claim result.before.size == chain.size and first.forms.size == 1
+  claim first.forms[0].is_recorded_as(species, subspecies)
   claim every at, step in chain {
     step.apply(result.before[at], place, chain[at + 1..])
       == if at + 1 < chain.size { result.before[at + 1] } else { result.end }
@@ -430,7 +431,7 @@ fn follow(chain: Chain, species: Name, subspecies: Name?, place: Place) -> Journ
 
 // A way has a form for each version of the list. Each is one that the bird may still have been
 // there, and follows from the one before by a line that its subspecies allow.
-spec fn Journey.has_way(self, chain: Chain, way: [Form]) -> Bool {
+spec fn Journey.has_way(self, chain: [Step], way: [Form]) -> Bool {
   @before.size == chain.size
     and way.size == chain.size + 1
     and @end.forms.has(way[chain.size])
@@ -453,7 +454,7 @@ fn Step.leading_to(self, ends: [Form], bird: Bird, later: [Step]) -> List<Form> 
 
 // Returns the names that were taken from the bird, and the others on every way to a species that it
 // ends as. This works backward, since a later revision may rule out a way that one leaves open.
-fn Journey.former_names(self, chain: Chain) -> List<Name> {
+fn Journey.former_names(self, chain: [Step]) -> List<Name> {
   claim every way: [Form] {
     if @has_way(chain, way) {
       every form in way {
@@ -539,25 +540,35 @@ fn final_species(journeys: [Journey]) -> List<Name> {
   species
 }
 
-// Each recorded name is followed separately, so that a range never settles what the observer
-// couldn't.
-pub fn resolve(chain: Chain, recorded: Candidates, subspecies: Name?, place: Place) -> Verdict {
+// Converts a record that already uses the first `used` revisions. Each recorded name is followed
+// separately, so that a range never settles what the observer couldn't.
+pub fn resolve(
+  chain: Chain,
+  used: Size,
+  recorded: Candidates,
+  subspecies: Name?,
+  place: Place,
+) -> Verdict {
+  require used <= chain.size
+
   // No species is added, and wherever the bird was seen, none goes against its recorded subspecies.
   claim every name in result.species {
-    any start in recorded { may_end_as(chain, start, subspecies, name) }
+    any start in recorded { may_end_as(chain[used..], start, subspecies, name) }
   }
 
   // Nothing is guessed. Every species that fits stays, as one side of an either-or if need be.
   claim every route: Route {
-    if recorded.has(route.start) and route.fits(chain, subspecies, place) {
-      result.species.has(route.name_after(chain.size))
+    spec steps = chain[used..]
+    if recorded.has(route.start) and route.fits(steps, subspecies, place) {
+      result.species.has(route.name_after(steps.size))
     }
   }
 
   // It's just what the revisions leave of each recorded name, with no species twice.
   claim every name: Name {
     result.species.has(name) == any start in recorded {
-      species_of(follow(chain, start, subspecies, place).end.forms).has(name)
+      spec steps = chain[used..]
+      species_of(follow(steps, start, subspecies, place).end.forms).has(name)
     }
   }
 
@@ -565,8 +576,9 @@ pub fn resolve(chain: Chain, recorded: Candidates, subspecies: Name?, place: Pla
 
   // No name on any way is forgotten.
   claim every start in recorded {
+    spec steps = chain[used..]
     every way: [Form] {
-      if follow(chain, start, subspecies, place).has_way(chain, way) {
+      if follow(steps, start, subspecies, place).has_way(steps, way) {
         every form in way {
           result.species.has(form.species) or result.former_names.has(form.species)
         }
@@ -574,27 +586,17 @@ pub fn resolve(chain: Chain, recorded: Candidates, subspecies: Name?, place: Pla
     }
   }
 
-  var journeys = List<Journey>()
+  var journeys = List<Journey>(), former_names = List<Name>()
   journeys.reserve(recorded.size)
-  for name in recorded { journeys.push(follow(chain, name, subspecies, place)) }
+  for name in recorded {
+    steps = chain[used..]
+    journey = follow(steps, name, subspecies, place)
+    former_names.append(journey.former_names(steps))
+    journeys.push(journey)
+  }
+
   species = final_species(journeys)
-
-  reason = reason_for(chain, recorded, journeys, species, place)
-  former_names = journeys.flat_map(journey => journey.former_names(chain))
-
-  prove every journey in journeys {
-    every name in journey.former_names(chain) { former_names.has(name) }
-  }
-
-  prove every journey in journeys {
-    every way: [Form] {
-      if journey.has_way(chain, way) {
-        every form in way { species.has(form.species) or former_names.has(form.species) }
-      }
-    }
-  }
-
-  Verdict { species, reason, former_names }
+  Verdict { species, reason: reason_for(chain, recorded, journeys, species, place), former_names }
 }
 
 // The first `count` revisions end at this name, by any lines, from one of `starts`. A way may begin

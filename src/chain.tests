@@ -20,8 +20,14 @@ pub fn chain_of(revision_rows: [Str], range_rows: Str = "") -> Chain {
   steps
 }
 
-fn seen(chain: Chain, recorded: Candidates, region: Text?, subspecies: Name? = none) -> Text {
-  verdict = resolve(chain, recorded, subspecies, Place { region, months: places.all_year })
+fn seen(
+  chain: Chain,
+  recorded: Candidates,
+  region: Text?,
+  subspecies: Name? = none,
+  used: Size = 0,
+) -> Text {
+  verdict = resolve(chain, used, recorded, subspecies, Place { region, months: places.all_year })
   "{verdict.species.join("|")} {verdict.reason.name}"
 }
 
@@ -141,6 +147,13 @@ test "an earlier revision's own ranges settle what the final ones can't" {
   expect seen(chain_of([split, "c,,d,"], final), ["a"], "west") == "b|d overlap"
   expect seen(chain_of([split, "c,,d,"], "{final}\nb,west,all,1\nc,east,all,1"), ["a"], "west")
     == "b by_range"
+}
+
+test "a record skips the revisions that it uses, and their ranges" {
+  chain = chain_of(["a,,a,\na,,b,", "a,,a,\na,,c,"], "a,east,all,1\nb,west,all,1\nc,west,all,")
+  expect seen(chain, ["a"], "west") == "b by_range"
+  expect seen(chain, ["a"], "west", used: 1) == "a|c no_range"
+  expect seen(chain, ["a"], "west", used: 2) == "a unchanged"
 }
 
 fn following_a(revision_rows: [Str]) -> Text {

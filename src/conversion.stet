@@ -22,7 +22,8 @@ fn convert(take sighting: Sighting, steps: Chain, listed: Sensitive) -> Converte
   claim result.sighting == old sighting
   claim result.is_hidden == must_be_hidden(result.sighting, result.verdict, listed)
 
-  verdict = chain.resolve(steps, sighting.species, sighting.subspecies, sighting.place)
+  verdict =
+    chain.resolve(steps, sighting.used, sighting.species, sighting.subspecies, sighting.place)
   is_hidden = sighting.is_hidden or all_names(sighting, verdict).any(name => listed.has(name))
   Converted { sighting, verdict, is_hidden }
 }
@@ -35,7 +36,7 @@ pub fn convert_all(take all: List<Sighting>, steps: Chain, listed: Sensitive) ->
   // What a sighting becomes doesn't depend on its mark or on the sensitive names.
   claim every converted in result {
     spec seen = converted.sighting
-    converted.verdict == chain.resolve(steps, seen.species, seen.subspecies, seen.place)
+    converted.verdict == chain.resolve(steps, seen.used, seen.species, seen.subspecies, seen.place)
   }
 
   // What was hidden stays hidden, and nothing else is hidden without cause.

@@ -7,6 +7,7 @@ import system
 import ./chain { Chain, Step }
 import ./conversion
 import ./export
+import ./lists { Adoption }
 import ./members
 import ./names { Name, Spellings }
 import ./ranges { Version }
@@ -87,7 +88,8 @@ fn run(options: Options) {
   var spellings = Spellings.new(), in_ranges = Spellings.new()
   steps = read_chain(options, edit spellings, edit in_ranges)
   listed = if options.sensitive is some(file) { read(file, sensitive.parse) } else { Sensitive() }
-  records = read(options.sightings, text => sightings.parse(text, edit spellings))
+  adoption = Adoption { files: options.revisions.map(file => Text(file.text())) }
+  records = read(options.sightings, text => sightings.parse(text, adoption, edit spellings))
   all = conversion.convert_all(take records.sightings, steps, listed)
   reported = members.report_to_each(all, spellings)
 

@@ -777,3 +777,69 @@ test "the warning about ranges gives the first 20 names, and counts the rest" wi
       == unused_ranges_warning(birds[..20].join(", ") + rest)
   })
 }
+
+const forum_ranges = """
+  species,region,months
+  Pacific Wren,US-CA,all
+  Pacific Wren,CA-BC,all
+  Winter Wren,CA-BC,5-8
+  Winter Wren,US-NY,all
+  California Scrub-Jay,US-CA,all
+  Woodhouse's Scrub-Jay,US-NV,all
+  American Goshawk,US,all
+  Eurasian Goshawk,GB,all
+  """
+
+// Converts the sightings of a forum whose members kept posting while it changed its names.
+fn convert_forum(rows: Str, options: Str = "", more_headings: Str = "") -> CommandResult {
+  write_file(
+    "2010.csv",
+    """
+      from,to,subspecies
+      Winter Wren,Winter Wren,hiemalis
+      Winter Wren,Pacific Wren,pacificus
+      """,
+  )
+
+  write_file("ranges.csv", forum_ranges)
+  write_file(
+    "2018.csv",
+    """
+      from,to
+      Western Scrub-Jay,California Scrub-Jay
+      Western Scrub-Jay,Woodhouse's Scrub-Jay
+      Thayer's Gull,Iceland Gull
+      Gray Jay,Canada Jay
+      """,
+  )
+
+  write_file("sensitive.csv", "species\nPacific Wren")
+  headings = "id,member,species,subspecies,date,region,count,hidden{more_headings}"
+  write_file("sightings.csv", "{headings}\n{rows}")
+  run_command("{command} {options}")
+}
+
+test "a record skips the revisions that recorded_under names, whatever its date" with scenarios {
+  with_example(() => {
+    rows = """
+      1,Ann,Winter Wren,,2005-06-01,CA-BC,1,no,2018.csv
+      2,Ann,Winter Wren,,2021-06-01,CA-BC,1,no,
+      """
+
+    expect convert_forum(rows, more_headings: ",recorded_under").exit_code == 0
+    expect column_of("sightings.csv", "conversion") == ["unchanged", "ranges overlap"]
+    expect column_of("sightings.csv", "recorded_under") == ["2018.csv", ""]
+  })
+}
+
+test "recorded_under is kept private like any extra column, even in a refusal" with scenarios {
+  with_example(() => {
+    row = "1,Ann,Winter Wren,,2021-06-01,CA-BC,1,yes"
+    expect convert_forum("{row},Nest tree", more_headings: ",recorded_under")
+      == failure(1, "sightings.csv:2: recorded_under must be a revision's file, none or empty")
+    expect convert_forum("{row}, 2010", more_headings: ", Recorded_Under").exit_code == 0
+    expect rows_of("sightings.csv")
+      == ["1,Ann,Winter Wren,no,Winter Wren,,2021-06-01,1,unchanged,yes,,"]
+    expect rows_of("hidden-locations.csv") == ["1,CA-BC, 2010"]
+  })
+}

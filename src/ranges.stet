@@ -52,35 +52,20 @@ pub fn Ranges.narrow(self, candidates: [Name], place: Place) -> List<Name> {
 // The species list as one revision leaves it.
 pub data Version { revision_file: Text, retired: Set<Name> }
 
-// The ranges file calls a revision by its file, with or without the folder and the extension.
-fn Version.is_called(self, label: Str) -> Bool {
-  file_name = @revision_file.split('/').last() else @revision_file
-  label == @revision_file or label == file_name or label == file_name.cut_last('.').0
-}
-
-fn find_version(versions: [Version], label: Str) -> Int {
-  if label.is_empty() { return versions.size - 1 }
-  at = versions.find_where(version => version.is_called(label))
-    else fail BadRow { message: "no revision's file is called {label}" }
-  if versions.count(version => version.is_called(label)) > 1 {
-    fail BadRow { message: "several revisions are called {label}. Give the folder too" }
-  }
-
-  at
-}
-
 // Returns the ranges for each version. A row that names no revision describes the last.
 pub fn parse(text: Str, versions: [Version], edit spellings: Spellings) -> List<Ranges> {
   require versions.size > 0
 
   sheet.refuse_other_columns(text, ["species", "region", "months", "revision"])
+  files = versions.map(version => version.revision_file)
   var by_version = List.filled(versions.size, Ranges.new())
   sheet.each_row(text, ["species", "region", "months"], row => {
     written = revisions.one_species(row, "species")
     species = spellings.learn(written)
     region = places.parse_region(row.filled("region"))
     months = places.parse_season(row.filled("months"))
-    at = find_version(versions, row.get("revision"))
+    label = row.get("revision")
+    at = if label.is_empty() { versions.size - 1 } else { revisions.find(files, label) }
     if versions[at].retired.has(species) {
       file = versions[at].revision_file
       fail BadRow {

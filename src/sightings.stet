@@ -1,5 +1,6 @@
 // The forum's records, as they come in.
 import ./chain { Candidates }
+import ./lists { Adoption }
 import ./names { Name, Spellings }
 import ./places { Place }
 import ./sheet { BadRow, Row }
@@ -16,14 +17,14 @@ pub data Written {
 
 pub data Sighting {
   written: Written,
-  // The region's cell, and those of every column that this program doesn't know. Any of them could
-  // give the place away.
+  // The region's cell, and those of every extra column. Any of them could give the place away.
   location: List<Text>,
   is_hidden: Bool,
   member: Text,
   species: Candidates,
   subspecies: Name?,
   place: Place,
+  used: Size,   // This is how many revisions the record already uses.
   birds: Int?,  // This is none if they weren't counted.
 }
 
@@ -36,7 +37,7 @@ const columns: [Str] = [
 
 const added_columns: [Str] = ["original_species", "either_or", "conversion"]
 
-pub fn parse(text: Str, edit spellings: Spellings) -> Records {
+pub fn parse(text: Str, adoption: Adoption, edit spellings: Spellings) -> Records {
   headings = sheet.headings(text)
   var location_columns = List<Int>()
   for at, heading in headings {
@@ -53,14 +54,20 @@ pub fn parse(text: Str, edit spellings: Spellings) -> Records {
     id = row.filled("id")
     if line_of_id.get(id) is some(line) { fail BadRow { message: "line {line} has the same id" } }
     line_of_id[id] = row.line
-    sightings.push(parse_row(row, location_columns, edit spellings))
+    sightings.push(parse_row(row, location_columns, adoption, edit spellings))
   })
 
   Records { location_headings: location_columns.map(at => headings[at]), sightings }
 }
 
-fn parse_row(row: Row, location_columns: [Int], edit spellings: Spellings) -> Sighting {
+fn parse_row(
+  row: Row,
+  location_columns: [Int],
+  adoption: Adoption,
+  edit spellings: Spellings,
+) -> Sighting {
   region = row.get("region")
+  recorded_under = row.get("recorded_under")
   Sighting {
     written: Written {
       id: row.exact("id"),
@@ -79,6 +86,7 @@ fn parse_row(row: Row, location_columns: [Int], edit spellings: Spellings) -> Si
       region: if region.is_empty() { none } else { places.parse_region(region) },
       months: places.months_of_date(row.get("date")),
     },
+    used: if recorded_under.is_empty() { 0 } else { adoption.list_called(recorded_under) },
     birds: parse_count(row.get("count")),
   }
 }

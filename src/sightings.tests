@@ -1,8 +1,10 @@
 pub const header = "id,member,species,subspecies,date,region,count,hidden,site"
 
+const no_revisions = Adoption { files: [] }
+
 pub fn read_rows(rows: Str) -> Records {
   var spellings = Spellings.new()
-  parse("{header}\n{rows}", edit spellings)
+  parse("{header}\n{rows}", no_revisions, edit spellings)
 }
 
 test "a sighting has its cells as written, and what they mean" {
@@ -43,11 +45,12 @@ test "a doubtful row is refused" {
 
 test "a header that would lose or expose something is refused" {
   var spellings = Spellings.new()
-  expect parse(header.replace("hidden", "private"), edit spellings) fails sheet.problem(
-    1,
-    "these columns are missing: hidden",
-  )
-  expect parse("{header},Original_Species", edit spellings) fails sheet.problem(
+  expect parse(
+    header.replace("hidden", "private"),
+    no_revisions,
+    edit spellings,
+  ) fails sheet.problem(1, "these columns are missing: hidden")
+  expect parse("{header},Original_Species", no_revisions, edit spellings) fails sheet.problem(
     1,
     "the results have their own column called original_species. Rename this one",
   )
