@@ -540,6 +540,34 @@ fn final_species(journeys: [Journey]) -> List<Name> {
   species
 }
 
+// Of the first `used` revisions, the one at `at` is the last with this name, and the record goes
+// against it.
+pub spec fn shows_old_habit(
+  chain: [Step],
+  used: Int,
+  at: Int,
+  name: Name,
+  subspecies: Name?,
+) -> Bool {
+  0 <= at < used <= chain.size
+    and chain[at].revision.outdates(name, subspecies)
+    and every later in at + 1..used { not chain[later].revision.mentions(name) }
+}
+
+// Returns how many revisions one recorded name skips, if its record uses the first `used`.
+pub fn skipped(chain: Chain, used: Size, name: Name, subspecies: Name?) -> Size {
+  require used <= chain.size
+
+  // It goes through none that it uses, unless it shows an old habit.
+  claim result == used or shows_old_habit(chain, used, result, name, subspecies)
+  claim every at in 0..used {
+    if shows_old_habit(chain, used, at, name, subspecies) { result == at }
+  }
+
+  last = chain[..used].find_last_where(step => step.revision.has(name)) else return used
+  if chain[last].revision.is_outdated(name, subspecies) { last } else { used }
+}
+
 // Converts a record that already uses the first `used` revisions. Each recorded name is followed
 // separately, so that a range never settles what the observer couldn't.
 pub fn resolve(
@@ -553,12 +581,14 @@ pub fn resolve(
 
   // No species is added, and wherever the bird was seen, none goes against its recorded subspecies.
   claim every name in result.species {
-    any start in recorded { may_end_as(chain[used..], start, subspecies, name) }
+    any start in recorded {
+      may_end_as(chain[skipped(chain, used, start, subspecies)..], start, subspecies, name)
+    }
   }
 
   // Nothing is guessed. Every species that fits stays, as one side of an either-or if need be.
   claim every route: Route {
-    spec steps = chain[used..]
+    spec steps = chain[skipped(chain, used, route.start, subspecies)..]
     if recorded.has(route.start) and route.fits(steps, subspecies, place) {
       result.species.has(route.name_after(steps.size))
     }
@@ -567,7 +597,7 @@ pub fn resolve(
   // It's just what the revisions leave of each recorded name, with no species twice.
   claim every name: Name {
     result.species.has(name) == any start in recorded {
-      spec steps = chain[used..]
+      spec steps = chain[skipped(chain, used, start, subspecies)..]
       species_of(follow(steps, start, subspecies, place).end.forms).has(name)
     }
   }
@@ -576,7 +606,7 @@ pub fn resolve(
 
   // No name on any way is forgotten.
   claim every start in recorded {
-    spec steps = chain[used..]
+    spec steps = chain[skipped(chain, used, start, subspecies)..]
     every way: [Form] {
       if follow(steps, start, subspecies, place).has_way(steps, way) {
         every form in way {
@@ -589,7 +619,7 @@ pub fn resolve(
   var journeys = List<Journey>(), former_names = List<Name>()
   journeys.reserve(recorded.size)
   for name in recorded {
-    steps = chain[used..]
+    steps = chain[skipped(chain, used, name, subspecies)..]
     journey = follow(steps, name, subspecies, place)
     former_names.append(journey.former_names(steps))
     journeys.push(journey)

@@ -156,6 +156,23 @@ test "a record skips the revisions that it uses, and their ranges" {
   expect seen(chain, ["a"], "west", used: 2) == "a unchanged"
 }
 
+test "a name that the last revision to have it took away is an old habit" {
+  chain = chain_of(["a,,b,", "z,,y,", "b,,c,", "d,,a,"])
+  expect seen(chain, ["a"], none, used: each(0..4)) == "c renamed"
+  expect seen(chain, ["a"], none, used: 4) == "a unchanged"
+  expect seen(chain, ["a", "d"], none, used: 3) == "a|c as_recorded"
+  expect seen(chain, ["b", "a"], none, used: 4) == "a|c as_recorded"
+}
+
+test "a subspecies shows an old habit if all of its lines leave the name" {
+  revisions: [Str] = ["a,x,a,\na,y,b,\na,z,a,\na,z,b,\na,,c,", "d,,a,"]
+  chain = chain_of(revisions)
+  expect seen(chain, ["a"], none, "y", used: 1) == "b by_subspecies"
+  expect seen(chain, ["a"], none, each("x", "z", "unlisted"), used: 1) == "a unchanged"
+  expect seen(chain, ["a"], none, used: 1) == "a unchanged"
+  expect seen(chain, ["a"], none, "y", used: 2) == "a unchanged"
+}
+
 fn following_a(revision_rows: [Str]) -> Text {
   names_following(chain_of(revision_rows), ["a"]).keys().sorted().join(" ")
 }

@@ -824,11 +824,27 @@ test "a record skips the revisions that recorded_under names, whatever its date"
     rows = """
       1,Ann,Winter Wren,,2005-06-01,CA-BC,1,no,2018.csv
       2,Ann,Winter Wren,,2021-06-01,CA-BC,1,no,
+      3,Ann,Northern Goshawk,,2005-06-01,GB,1,no,2023
       """
 
-    expect convert_forum(rows, more_headings: ",recorded_under").exit_code == 0
-    expect column_of("sightings.csv", "conversion") == ["unchanged", "ranges overlap"]
-    expect column_of("sightings.csv", "recorded_under") == ["2018.csv", ""]
+    expect convert_forum(rows, more_headings: ",recorded_under") == CommandResult {
+      stdout: """
+        Members           1
+        Sightings         3
+        Birds counted     3
+        Hidden locations  0
+        Certain           2
+          unchanged       1
+          by range        1
+        Either-or         1
+          ranges overlap  1
+
+        """,
+    }
+
+    expect column_of("sightings.csv", "species")
+      == ["Winter Wren", "Pacific Wren | Winter Wren", "Eurasian Goshawk"]
+    expect column_of("sightings.csv", "recorded_under") == ["2018.csv", "", "2023"]
   })
 }
 

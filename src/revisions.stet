@@ -8,7 +8,21 @@ pub data Rule { to: Name, subspecies: Name? = none, new_subspecies: Name? = none
 
 pub type Rules = List<Rule> where it.size > 0
 
-pub data Revision { by_old_name: Map<Name, Rules> }
+// `new_names` are those under `to`, so that looking for one takes no longer in a long revision.
+pub type Revision { pub readonly by_old_name: Map<Name, Rules>, new_names: Set<Name> }
+  claim every name: Name { @new_names.has(name) == is_under_to(@by_old_name, name) }
+
+spec fn is_under_to(by_old_name: Map<Name, Rules>, name: Name) -> Bool {
+  any _, rules in by_old_name {
+    any rule in rules { rule.to == name }
+  }
+}
+
+fn Revision.new(take by_old_name: Map<Name, Rules>) -> Revision {
+  var new_names = Set<Name>()
+  for _, rules in by_old_name { new_names.extend(successors(rules)) }
+  Revision { by_old_name, new_names }
+}
 
 // A species that the revision doesn't mention stays as it is.
 pub fn Revision.rules_for(self, species: Name) -> Rules {
@@ -76,6 +90,31 @@ pub spec fn Revision.mentions(self, name: Name) -> Bool {
   }
 }
 
+pub fn Revision.has(self, name: Name) -> Bool {
+  claim result == @mentions(name)
+
+  @by_old_name.has(name) or @new_names.has(name)
+}
+
+// After this revision, nobody should record a bird of this subspecies under this name.
+pub spec fn Revision.outdates(self, name: Name, subspecies: Name?) -> Bool {
+  @by_old_name.get(name) is some(rules)
+    and (not is_under_to(@by_old_name, name)
+      or (subspecies is not none
+        and (any rule in rules { rule.subspecies == subspecies })
+        and every rule in rules { rule.subspecies != subspecies or rule.to != name }))
+}
+
+pub fn Revision.is_outdated(self, name: Name, subspecies: Name?) -> Bool {
+  claim result == @outdates(name, subspecies)
+
+  rules = @by_old_name.get(name) else return false
+  if not @new_names.has(name) { return true }
+  one = subspecies else return false
+  named = rules.filter(rule => rule.subspecies == one)
+  not named.is_empty() and named.all(rule => rule.to != name)
+}
+
 // Returns the species on either side.
 pub fn Revision.species(self) -> Set<Name> {
   claim every name: Name { result.has(name) == @mentions(name) }
@@ -125,7 +164,7 @@ pub fn parse(text: Str, retired: Set<Name>, edit spellings: Spellings) -> Revisi
 
   problems = by_old_name.filter_map((from, rules) => unfinished_split(spellings.of(from), rules))
   if not problems.is_empty() { fail BadSheet { problems } }
-  Revision { by_old_name }
+  Revision(by_old_name)
 }
 
 // A lone line that moves one subspecies would otherwise take the whole species with it.
