@@ -79,10 +79,36 @@ pub fn parse_season(written: Str) -> Months {
   months
 }
 
+const bad_date = BadRow {
+  message: "date must be a real date such as 2019-05-31, 2019-05 or 2019, or empty",
+}
+
 // An old record may give just a month, just a year or no date at all.
 pub fn months_of_date(date: Str) -> Months {
   if time.Date.parse(date) is some(day) { return only(day.month) }
   if time.YearMonth.parse(date) is some(whole) { return only(whole.month) }
   if date.is_empty() or (date.size == 4 and date.parse_digits(10) is not none) { return all_year }
-  fail BadRow { message: "date must be a real date such as 2019-05-31, 2019-05 or 2019, or empty" }
+  fail bad_date
+}
+
+// Every day from `first` to `last`, by their numbers.
+pub data Days { first: Int, last: Int } where first <= last
+
+// Returns the days that a date may mean, which are all of them if it's empty.
+pub fn days_of_date(date: Str) -> Days {
+  if date.is_empty() {
+    return Days { first: Int.min_value(), last: Int.max_value() }
+  }
+
+  if time.Date.parse(date) is some(day) { return days_between(day, day) }
+  if time.YearMonth.parse(date) is some(whole) {
+    return days_between(whole.first_day(), whole.last_day())
+  }
+
+  january = time.YearMonth.parse("{date}-01") else fail bad_date
+  days_between(january.first_day(), time.Date { year: january.year, month: 12, day: 31 })
+}
+
+fn days_between(first: time.Date, last: time.Date) -> Days {
+  Days { first: first.day_number(), last: last.day_number() }
 }

@@ -12,3 +12,8 @@ expect parse_season(each("", ",", "0", "13", "ma", "4-", "4 - 6", "1-2-3")) fail
 expect months_of_date(each("2020-02-29", "1987-02", "9999-02-01")) == 0b10
 expect months_of_date(each("", "1987")) == all_year
 expect months_of_date(each("2019-02-29", "2019-13", "03/04/2019", "87")) fails BadRow { .. }
+
+expect days_of_date("1970-01-02") == Days { first: 1, last: 1 }
+expect days_of_date("1972-02") == Days { first: 761, last: 789 }
+expect days_of_date("1970") == Days { first: 0, last: 364 }
+expect days_of_date(each("2019-02-29", "2019-13", "03/04/2019", "87")) fails BadRow { .. }
