@@ -494,6 +494,7 @@ pub table Reason | label: Str {
   no_range       | "range not supplied"
   no_region      | "no region recorded"
   as_recorded    | "recorded as either-or"
+  list_unknown   | "list unknown"
 }
 
 // `former_names` are those that the sighting had on the way, and any that were taken from it.

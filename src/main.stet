@@ -31,6 +31,7 @@ data Options {
   sightings: cli.File,   // the records: id,member,species,subspecies,date,region,count,hidden
   ranges: cli.File,      // where species occur: species,region,months[,revision]
   sensitive: cli.File?,  // species whose locations are always hidden: species
+  adopted: cli.File?,    // the day when the forum began using each revision: revision,date
   out: cli.File,         // a new folder for the results
   revisions: Files,      // the revisions, oldest first: from,to[,subspecies,new_subspecies]
 }
@@ -58,6 +59,12 @@ fn read_chain(options: Options, edit spellings: Spellings, edit in_ranges: Spell
 
   by_version = read(options.ranges, text => ranges.parse(text, versions, edit in_ranges))
   List.filled_by(in_order.size, at => Step { revision: in_order[at], ranges: by_version[at] })
+}
+
+fn read_adoption(options: Options) -> Adoption {
+  files = options.revisions.map(file => Text(file.text()))
+  adopted = options.adopted else return Adoption { files }
+  read(adopted, text => lists.parse(text, files))
 }
 
 // The folder appears whole or not at all, and only its owner can read it.
@@ -88,7 +95,7 @@ fn run(options: Options) {
   var spellings = Spellings.new(), in_ranges = Spellings.new()
   steps = read_chain(options, edit spellings, edit in_ranges)
   listed = if options.sensitive is some(file) { read(file, sensitive.parse) } else { Sensitive() }
-  adoption = Adoption { files: options.revisions.map(file => Text(file.text())) }
+  adoption = read_adoption(options)
   records = read(options.sightings, text => sightings.parse(text, adoption, edit spellings))
   all = conversion.convert_all(take records.sightings, steps, listed)
   reported = members.report_to_each(all, spellings)

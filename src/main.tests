@@ -402,13 +402,13 @@ test "a damaged input is converted or refused, and never crashes the program" (
 // Two revisions, and a name that's on the list between them. `ranges` describe the final list.
 data History { first: Text, second: Text, ranges: Text, sensitive: Text }
 
-fn History.convert(self, sightings: Str) -> CommandResult {
+fn History.convert(self, sightings: Str, options: Str = "") -> CommandResult {
   write_file("1.csv", @first)
   write_file("2.csv", @second)
   write_file("r.csv", "species,region,months\n{@ranges}")
   write_file("h.csv", "species\n{@sensitive}")
   write_file("s.csv", "id,member,species,subspecies,date,region,count,hidden,site\n{sightings}")
-  run_command("--sightings s.csv --ranges r.csv --sensitive h.csv --out out 1.csv 2.csv")
+  run_command("--sightings s.csv --ranges r.csv --sensitive h.csv --out out 1.csv 2.csv {options}")
 }
 
 fn rows_of(name: Str) -> List<Text> { saved(name).lines()[1..].map(line => Text(line)) }
@@ -814,6 +814,7 @@ fn convert_forum(rows: Str, options: Str = "", more_headings: Str = "") -> Comma
   )
 
   write_file("sensitive.csv", "species\nPacific Wren")
+  write_file("adopted.csv", "revision,date\n2010,2010-08-01\n2018,2018-08-15")
   headings = "id,member,species,subspecies,date,region,count,hidden{more_headings}"
   write_file("sightings.csv", "{headings}\n{rows}")
   run_command("{command} {options}")
@@ -857,5 +858,167 @@ test "recorded_under is kept private like any extra column, even in a refusal" w
     expect rows_of("sightings.csv")
       == ["1,Ann,Winter Wren,no,Winter Wren,,2021-06-01,1,unchanged,yes,,"]
     expect rows_of("hidden-locations.csv") == ["1,CA-BC, 2010"]
+  })
+}
+
+test "a record from the day of adoption on is neither split again nor hidden" with scenarios {
+  with_example(() => {
+    rows = """
+      1,Ann,Winter Wren,,2010-07-31,CA-BC,1,no
+      2,Ann,Winter Wren,,2010-08-01,CA-BC,1,no
+      3,Bo,Winter Wren,,2021-12-01,US-CA,1,no
+      4,Bo,Northern Goshawk,,2024-04-01,US-NY,2,no
+      """
+
+    result = convert_forum(rows, "--adopted adopted.csv --sensitive sensitive.csv")
+    expect result.exit_code == 0 and result.stdout == """
+      Members           2
+      Sightings         4
+      Birds counted     5
+      Hidden locations  1
+      Certain           3
+        unchanged       2
+        by range        1
+      Either-or         1
+        ranges overlap  1
+
+      """
+
+    expect column_of("sightings.csv", "species")
+      == ["Pacific Wren | Winter Wren", "Winter Wren", "Winter Wren", "American Goshawk"]
+    expect rows_of("hidden-locations.csv") == ["1,CA-BC"]
+  })
+}
+
+test "a record with an old name or subspecies is still converted" with scenarios {
+  with_example(() => {
+    rows = """
+      1,Ann,Gray Jay,,2021-06-01,CA-BC,1,no
+      2,Ann,Western Scrub-Jay,,2021-06-02,US-CA,1,no
+      3,Ann,Winter Wren,pacificus,2021-06-03,US-NY,1,no
+      4,Ann,Winter Wren,hiemalis,2021-06-04,US-CA,1,no
+      5,Ann,Thayer's Gull | Iceland Gull,,2021-01-05,US-CA,1,no
+      """
+
+    result = convert_forum(rows, "--adopted adopted.csv --sensitive sensitive.csv")
+    expect result.exit_code == 0 and result.stdout == """
+      Members              1
+      Sightings            5
+      Birds counted        5
+      Hidden locations     1
+      Certain              5
+        unchanged          1
+        renamed or lumped  2
+        by subspecies      1
+        by range           1
+      Either-or            0
+
+      """
+
+    expect column_of("sightings.csv", "species")
+      == ["Canada Jay", "California Scrub-Jay", "Pacific Wren", "Winter Wren", "Iceland Gull"]
+    expect rows_of("hidden-locations.csv") == ["3,US-NY"]
+  })
+}
+
+test "a record with a vague date is converted from each list that it may be on" with scenarios {
+  with_example(() => {
+    rows = """
+      1,Ann,Winter Wren,,2010,US-CA,1,no
+      2,Ann,Winter Wren,,2010,US-NY,1,no
+      3,Ann,Winter Wren,,,CA-BC,1,no
+      4,Bo,Winter Wren,,2010-07,US-CA,1,no
+      5,Bo,Winter Wren,,2010-08,US-CA,1,no
+      6,Bo,Gray Jay,,,CA-BC,1,no
+      7,Bo,Winter Wren | House Wren,,2010,US-CA,1,no
+      """
+
+    result = convert_forum(rows, "--adopted adopted.csv --sensitive sensitive.csv")
+    expect result.exit_code == 0 and result.stdout == """
+      Members                  2
+      Sightings                7
+      Birds counted            7
+      Hidden locations         4
+      Certain                  4
+        unchanged              1
+        renamed or lumped      1
+        by range               2
+      Either-or                3
+        recorded as either-or  1
+        list unknown           2
+
+      """
+
+    expect rows_of("sightings.csv") == [
+      "1,Ann,Pacific Wren | Winter Wren,yes,Winter Wren,,2010,1,list unknown,yes,",
+      "2,Ann,Winter Wren,no,Winter Wren,,2010,1,by range,no,US-NY",
+      "3,Ann,Pacific Wren | Winter Wren,yes,Winter Wren,,,1,list unknown,yes,",
+      "4,Bo,Pacific Wren,no,Winter Wren,,2010-07,1,by range,yes,",
+      "5,Bo,Winter Wren,no,Winter Wren,,2010-08,1,unchanged,no,US-CA",
+      "6,Bo,Canada Jay,no,Gray Jay,,,1,renamed or lumped,no,CA-BC",
+      "7,Bo,House Wren | Pacific Wren | Winter Wren,yes,Winter Wren | House Wren,,2010,1,"
+        + "recorded as either-or,yes,",
+    ]
+  })
+}
+
+test "a skipped lump hides nothing, though its sensitive name still gets the warning"
+    with scenarios {
+  orioles = History {
+    first: """
+      from,to,new_subspecies
+      Baltimore Oriole,Northern Oriole,galbula
+      Bullock's Oriole,Northern Oriole,bullockii
+      """,
+    second: """
+      from,to,subspecies
+      Northern Oriole,Baltimore Oriole,galbula
+      Northern Oriole,Bullock's Oriole,bullockii
+      """,
+    ranges: "Baltimore Oriole,US-NY,all\nBullock's Oriole,US-CA,all",
+    sensitive: "Northern Oriole",
+  }
+
+  with_example(() => {
+    rows = """
+      1,Ann,Baltimore Oriole,,1980-05-01,US-CA,1,no,
+      2,Ann,Baltimore Oriole,,2000-05-01,US-CA,1,no,
+      3,Ann,Northern Oriole,,1980-05-01,US-CA,1,no,
+      4,Ann,Northern Oriole,,2000-05-01,US-NY,1,no,
+      """
+
+    write_file("a.csv", "revision,date\n1,1973-04-01\n2,1995-07-01")
+    result = orioles.convert(rows, "--adopted a.csv")
+    expect result.exit_code == 0 and result.stdout == """
+      Members           1
+      Sightings         4
+      Birds counted     4
+      Hidden locations  3
+      Certain           4
+        unchanged       1
+        by subspecies   1
+        by range        2
+      Either-or         0
+
+      """
+
+    expect result.stderr == public_names_warning("Baltimore Oriole")
+    expect column_of("sightings.csv", "hidden") == ["yes", "no", "yes", "yes"]
+  })
+}
+
+test "a revision that's adopted too early, or one that's unknown, stops the run" with scenarios {
+  with_example(() => {
+    write_file("early.csv", "revision,date\n2010,2018-08-16\n2018,2018-08-15")
+    wren = "1,Ann,Winter Wren,,2021-06-01,CA-BC,1,no"
+    expect convert_forum(wren, "--adopted early.csv")
+      == failure(1, "early.csv:3: 2010.csv comes first, but has a later day")
+    expect convert_forum(wren, "--adopted gone.csv")
+      == failure(2, "gone.csv: no such file or folder")
+
+    rows = "{wren},2010\n2,Ann,Gray Jay,,2021-06-01,CA-BC,1,no,2016"
+    expect convert_forum(rows, "--adopted adopted.csv", ",recorded_under")
+      == failure(1, "sightings.csv:3: recorded_under must be a revision's file, none or empty")
+    expect read_file("out/sightings.csv") is none
   })
 }

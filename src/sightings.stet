@@ -1,6 +1,6 @@
 // The forum's records, as they come in.
 import ./chain { Candidates }
-import ./lists { Adoption }
+import ./lists { Adoption, Lists }
 import ./names { Name, Spellings }
 import ./places { Place }
 import ./sheet { BadRow, Row }
@@ -24,7 +24,7 @@ pub data Sighting {
   species: Candidates,
   subspecies: Name?,
   place: Place,
-  used: Size,   // This is how many revisions the record already uses.
+  lists: Lists,
   birds: Int?,  // This is none if they weren't counted.
 }
 
@@ -67,7 +67,6 @@ fn parse_row(
   edit spellings: Spellings,
 ) -> Sighting {
   region = row.get("region")
-  recorded_under = row.get("recorded_under")
   Sighting {
     written: Written {
       id: row.exact("id"),
@@ -86,9 +85,15 @@ fn parse_row(
       region: if region.is_empty() { none } else { places.parse_region(region) },
       months: places.months_of_date(row.get("date")),
     },
-    used: if recorded_under.is_empty() { 0 } else { adoption.list_called(recorded_under) },
+    lists: parse_lists(row, adoption),
     birds: parse_count(row.get("count")),
   }
+}
+
+fn parse_lists(row: Row, adoption: Adoption) -> Lists {
+  recorded_under = row.get("recorded_under")
+  if not recorded_under.is_empty() { return [adoption.list_called(recorded_under)] }
+  adoption.lists_during(places.days_of_date(row.get("date")))
 }
 
 fn parse_hidden(cell: Str) -> Bool {
