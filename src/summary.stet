@@ -1,6 +1,6 @@
 // What the person who runs the conversion is told.
 import unicode
-import ./chain { Chain, Reason }
+import ./chain { Chain, Reason, Verdict }
 import ./conversion { Converted }
 import ./names { Name, Spellings }
 import ./sensitive { Sensitive }
@@ -85,12 +85,20 @@ fn unused(listed: Sensitive, all: [Converted]) -> List<Text> {
   listed.filter_map((name, written) => if used.has(name) { none } else { written })
 }
 
+// A sighting whose list is unknown gets the warnings that any of its lists would give it.
+fn verdicts_of(converted: Converted, steps: Chain) -> List<Verdict> {
+  if converted.verdict.reason is not :list_unknown { return [converted.verdict] }
+  seen = converted.sighting
+  seen.lists.map(used => chain.resolve(steps, used, seen.species, seen.subspecies, seen.place))
+}
+
 fn without_range(all: [Converted], steps: Chain, spellings: Spellings) -> List<Text> {
   final = steps[steps.size - 1].ranges
   var found = Set<Text>()
   for converted in all {
-    if converted.verdict.reason is not :no_range { continue }
-    for name in converted.verdict.species {
+    if converted.verdict.reason is not :no_range | :list_unknown { continue }
+    unsettled = verdicts_of(converted, steps).filter(verdict => verdict.reason is :no_range)
+    for name in unsettled.flat_map(verdict => verdict.species) {
       if final.fit(name, converted.sighting.place) is :unknown { _ = found.add(spellings.of(name)) }
     }
   }
@@ -109,9 +117,11 @@ fn unnamed(all: [Converted], steps: Chain) -> List<Text> {
   // Each keeps its hyphens, so that a search of the sightings finds it.
   var found = Map<Name, Text>()
   for converted in all {
-    if converted.verdict.reason is :unchanged | :renamed | :as_recorded { continue }
     name = converted.sighting.subspecies else continue
-    if not named.has(name) and not found.has(name) {
+    if named.has(name) or found.has(name) { continue }
+    was_split = verdicts_of(converted, steps)
+      .any(verdict => verdict.reason is not :unchanged | :renamed | :as_recorded)
+    if was_split {
       found[name] = names.key_with_hyphens(converted.sighting.written.subspecies)
     }
   }
