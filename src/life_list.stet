@@ -1,12 +1,32 @@
 // How one member's life list changes. A species is on it if some record is certainly that species.
 import ./chain { Candidates }
 import ./names { Name }
+import ./renamings { Renaming }
 
-// One sighting, under the old list and the new.
-pub data Record { before: Candidates, after: Candidates }
+// One sighting, under its own list and the new. It certainly skips the first `skipped` revisions.
+pub data Record {
+  before: Candidates,
+  after: Candidates,
+  skipped: Size = 0,
+  renamings: List<Renaming> = [],
+}
+
+// This record skips revisions that, with no split, turned that record of another name into its own.
+pub spec fn Record.repeats(self, earlier: Record) -> Bool {
+  @before.size == 1
+    and earlier.before.size == 1
+    and earlier.before[0] != @before[0]
+    and any renaming in earlier.renamings {
+      renaming.name == @before[0] and renaming.count <= @skipped
+    }
+}
 
 spec fn was_listed(records: [Record], name: Name) -> Bool {
-  any record in records { record.before.size == 1 and record.before[0] == name }
+  any record in records {
+    record.before.size == 1
+      and record.before[0] == name
+      and every earlier in records { not record.repeats(earlier) }
+  }
 }
 
 spec fn is_listed(records: [Record], name: Name) -> Bool {
@@ -20,8 +40,10 @@ spec fn is_in_doubt(records: [Record], name: Name) -> Bool {
   }
 }
 
+// `left_off` pairs each name that's left off the list before with each name that it repeats.
 pub data Changes {
   before: Set<Name>,
+  left_off: Set<(Name, Name)>,
   after: Set<Name>,
   gained: List<Name>,
   lost: List<Name>,
@@ -45,15 +67,45 @@ pub spec fn Changes.are_true_of(self, records: [Record]) -> Bool {
 pub fn compare(records: [Record]) -> Changes {
   claim result.are_true_of(records)
 
+  left_off = find_left_off(records)
+  repeated = Set.of(left_off.map(pair => pair.0))
   var before = Set<Name>(), after = Set<Name>()
   for record in records {
-    if record.before is [name] { _ = before.add(name) }
+    if record.before is [name] and not repeated.has(name) { _ = before.add(name) }
     if record.after is [name] { _ = after.add(name) }
   }
 
   gained = only_in(after, before)
   (lost, uncertain) = lost_or_uncertain(only_in(before, after), records)
-  Changes { before, after, gained, lost, uncertain }
+  Changes { before, left_off, after, gained, lost, uncertain }
+}
+
+fn find_left_off(records: [Record]) -> Set<(Name, Name)> {
+  fewest = fewest_skipped(records)
+  var found = Set<(Name, Name)>()
+  for record in records {
+    [earlier] = record.before else continue
+    for renaming in record.renamings {
+      skipped = fewest.get(renaming.name) else continue
+      if renaming.name != earlier and renaming.count <= skipped {
+        _ = found.add((renaming.name, earlier))
+      }
+    }
+  }
+
+  found
+}
+
+// Returns how many revisions all the records of each name skip.
+fn fewest_skipped(records: [Record]) -> Map<Name, Size> {
+  var fewest = Map<Name, Size>()
+  for record in records {
+    [name] = record.before else continue
+    edit skipped = fewest.get_or_insert(name, record.skipped)
+    skipped = min(skipped, record.skipped)
+  }
+
+  fewest
 }
 
 // Returns the names in alphabetical order.

@@ -98,7 +98,7 @@ fn run(options: Options) {
   adoption = read_adoption(options)
   records = read(options.sightings, text => sightings.parse(text, adoption, edit spellings))
   all = conversion.convert_all(take records.sightings, steps, listed)
-  reported = members.report_to_each(all, spellings)
+  reported = members.report_to_each(all, steps, spellings)
 
   headings = records.location_headings
   var files: List<ResultFile> = [

@@ -1022,3 +1022,72 @@ test "a revision that's adopted too early, or one that's unknown, stops the run"
     expect read_file("out/sightings.csv") is none
   })
 }
+
+test "a bird that was recorded under its old name and its new one is one species" with scenarios {
+  with_example(() => {
+    rows = """
+      1,Ann,Gray Jay,,2015-06-01,CA-BC,1,no,
+      2,Ann,Canada Jay,,2019-06-01,CA-BC,1,no,
+      3,Bo,Thayer's Gull,,2007-12-30,US-CA,1,no,
+      4,Bo,Iceland Gull,,2009-02-14,US-NY,1,no,
+      5,Cy,Winter Wren,,2021-06-01,US-CA,1,no,none
+      6,Cy,Winter Wren,,2010,CA-BC,1,no,2010
+      """
+
+    write_file("days.csv", "revision,date\n2018.csv,2018-08-15\n2010,2010-08-01")
+    result = convert_forum(rows, "--adopted days.csv", ",recorded_under")
+    expect result.exit_code == 0 and result.stdout == """
+      Members              3
+      Sightings            6
+      Birds counted        6
+      Hidden locations     0
+      Certain              6
+        unchanged          3
+        renamed or lumped  2
+        by range           1
+      Either-or            0
+
+      """
+
+    expect rows_of("members.csv") == [
+      "Ann,1,1,0,0,0,1,members/ann.txt",
+      "Bo,2,1,0,1,0,0,members/bo.txt",
+      "Cy,1,2,1,0,0,0,members/cy.txt",
+    ]
+
+    expect saved("members/ann.txt") == """
+      Life list of Ann
+      1 species before the revisions, 1 after.
+
+      Under a new name
+        Gray Jay, now Canada Jay
+
+      """
+  })
+}
+
+test "a new name stays on the list before unless all of its records repeat another" with scenarios {
+  // Each record is a species, a date and a count. The numbers are those of members.csv.
+  (records, numbers) = each(
+    ("Gray Jay,2015,1;Canada Jay,2019,1;Canada Jay,2017,1", "2,1,0,1,0,0"),
+    ("Gray Jay,2015,1;Canada Jay,2018,1", "2,1,0,1,0,0"),
+    ("Gray Jay,2015,0;Canada Jay,2019,1", "1,1,0,0,0,0"),
+    ("Gray Jay,2015,1;Canada Jay,2019,1;Canada Jay,2017,0", "1,1,0,0,0,1"),
+    ("Gray Jay,2015,1;Canada Jay,2019,1;Canada Jay | Mallard,2017,1", "1,1,0,0,0,1"),
+    ("Gray Jay | Mallard,2015,1;Canada Jay,2019,1", "1,1,0,0,0,0"),
+    ("Canada Jay,2019,1;Gray Jay,2021,1;Gray Jay,,1", "1,1,0,0,0,1"),
+    ("Thayer's Gull,2007,1;Iceland Gull,2019,1", "1,1,0,0,0,1"),
+    ("Winter Wren,2009,1;Pacific Wren,2019,1", "2,1,0,1,0,0"),
+  )
+
+  var rows = ""
+  for id, record in records.split(';').list() {
+    cells = record.split(',').list()
+    rows.add("{id},Ann,{cells[0]},,{cells[1]},US-CA,{cells[2]},no\n")
+  }
+
+  with_example(() => {
+    expect convert_forum(rows, "--adopted adopted.csv").exit_code == 0
+    expect rows_of("members.csv") == ["Ann,{numbers},members/ann.txt"]
+  })
+}

@@ -1,9 +1,11 @@
 // Gives each member a report, in a file of their own.
 import unicode
+import ./chain { Chain }
 import ./conversion { Converted }
 import ./csv_file { CsvFile }
 import ./life_list { Record }
 import ./names { Spellings }
+import ./renamings
 import ./report { Entry, Report }
 
 pub data Member { name: Text, file: Text, report: Report }
@@ -22,40 +24,44 @@ fn file_stem(member: Str) -> Text {
   if stem.is_empty() { "member" } else { stem }
 }
 
-fn entry_for(converted: Converted) -> Entry {
+fn entry_for(converted: Converted, steps: Chain) -> Entry {
   Entry {
     id: unicode.trim(converted.sighting.written.id),
-    record: Record { before: converted.sighting.species, after: converted.verdict.species },
+    record: record_for(converted, steps),
     reason: converted.verdict.reason,
   }
 }
 
-spec fn record_of(converted: Converted) -> Record {
-  Record { before: converted.sighting.species, after: converted.verdict.species }
+fn record_for(converted: Converted, steps: Chain) -> Record {
+  seen = converted.sighting
+  var record = Record { before: seen.species, after: converted.verdict.species }
+  if seen.species is [name] {
+    // A record skips the fewest revisions from the earliest of its lists.
+    record.skipped = chain.skipped(steps, seen.lists[0], name, seen.subspecies)
+    record.renamings = renamings.certain(steps, seen.lists, name, seen.subspecies)
+  }
+
+  record
 }
 
-// The records that count toward this member's life list.
-spec fn records_of(all: [Converted], member: Text) -> List<Record> {
-  all
-    .filter(converted => converted.sighting.member == member and converted.sighting.birds != 0)
-    .map(converted => record_of(converted))
+// The sightings that count toward this member's life list.
+spec fn counted_for(all: [Converted], member: Text) -> List<Converted> {
+  all.filter(converted => converted.sighting.member == member and converted.sighting.birds != 0)
 }
 
-spec fn are_records_at(records: [Record], all: [Converted], positions: [Int]) -> Bool {
-  records.size == positions.size
-    and every index, at in positions { 0 <= at < all.size and records[index] == record_of(all[at]) }
+spec fn are_at(counted: [Converted], all: [Converted], positions: [Int]) -> Bool {
+  counted.size == positions.size
+    and every index, at in positions { 0 <= at < all.size and counted[index] == all[at] }
 }
 
 fn positions_by_member(all: [Converted]) -> Map<Text, List<Int>> {
   claim every converted in all { result.has(converted.sighting.member) }
-  claim every member, own in result { are_records_at(records_of(all, member), all, own) }
+  claim every member, own in result { are_at(counted_for(all, member), all, own) }
 
   var positions = Map<Text, List<Int>>()
   for at, converted in all {
     invariant every done in all[..at] { positions.has(done.sighting.member) }
-    invariant every member, own in positions {
-      are_records_at(records_of(all[..at], member), all, own)
-    }
+    invariant every member, own in positions { are_at(counted_for(all[..at], member), all, own) }
 
     edit own = positions.get_or_insert(converted.sighting.member, [])
 
@@ -66,15 +72,19 @@ fn positions_by_member(all: [Converted]) -> Map<Text, List<Int>> {
   positions
 }
 
+spec fn records_of(all: [Converted], steps: Chain, member: Text) -> List<Record> {
+  counted_for(all, member).map(converted => record_for(converted, steps))
+}
+
 // Returns the members in the order of their first sightings.
-pub fn report_to_each(all: [Converted], spellings: Spellings) -> List<Member> {
+pub fn report_to_each(all: [Converted], steps: Chain, spellings: Spellings) -> List<Member> {
   // Every member has a report, whose changes are those of all their own sightings and no others.
   claim every converted in all {
     any member in result { member.name == converted.sighting.member }
   }
 
   claim every member in result {
-    member.report.changes.are_true_of(records_of(all, member.name))
+    member.report.changes.are_true_of(records_of(all, steps, member.name))
   }
 
   positions = positions_by_member(all)
@@ -83,8 +93,8 @@ pub fn report_to_each(all: [Converted], spellings: Spellings) -> List<Member> {
     stem = file_stem(name)
     stems.increment(stem)
     file = if stems[stem] == 1 { "members/{stem}.txt" } else { "members/{stem}_{stems[stem]}.txt" }
-    entries = own.map(at => entry_for(all[at]))
-    prove entries.map(entry => entry.record) == records_of(all, name)
+    entries = own.map(at => entry_for(all[at], steps))
+    prove entries.map(entry => entry.record) == records_of(all, steps, name)
     members.push(Member { name, file, report: report.write(name, entries, spellings) })
   }
 

@@ -4,8 +4,8 @@ import ./sightings { read_rows }
 fn members_of(rows: Str) -> List<Member> {
   var spellings = Spellings.new()
   for name in ["A", "B"] { _ = spellings.prefer(name) }
-  all = conversion.convert_all(read_rows(rows).sightings, chain_of(["a,,b,"]), Map())
-  report_to_each(all, spellings)
+  steps = chain_of(["a,,b,"])
+  report_to_each(conversion.convert_all(read_rows(rows).sightings, steps, Map()), steps, spellings)
 }
 
 test "members whose names look alike get their own files, all inside the folder" {

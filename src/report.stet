@@ -46,10 +46,15 @@ fn links_of(entries: [Entry]) -> Links {
   links
 }
 
-// The records that were certainly the one species are just those that are certainly the other.
-spec fn takes_place_of(entries: [Entry], old_name: Name, new_name: Name) -> Bool {
+// The records that were certainly the one species are just those that are certainly the other,
+// apart from any that repeat one of them under a name that's left off the list before.
+spec fn takes_place_of(entries: [Entry], changes: Changes, old_name: Name, new_name: Name) -> Bool {
   every entry in entries {
-    (entry.record.before == [old_name]) == (entry.record.after == [new_name])
+    spec record = entry.record
+    (record.before == [old_name]) == (record.after == [new_name])
+      or (record.before is [name] and not changes.before.has(name) and any earlier in entries {
+        earlier.record.before == [old_name] and record.repeats(earlier.record)
+      })
   }
 }
 
@@ -60,7 +65,7 @@ fn find_renamed(entries: [Entry], changes: Changes, links: Links) -> Map<Name, N
   claim every old_name, new_name in result {
     changes.lost.has(old_name)
       and changes.gained.has(new_name)
-      and takes_place_of(entries, old_name, new_name)
+      and takes_place_of(entries, changes, old_name, new_name)
   }
 
   var were_split = Set<Name>()
@@ -71,7 +76,10 @@ fn find_renamed(entries: [Entry], changes: Changes, links: Links) -> Map<Name, N
   var renamed = Map<Name, Name>()
   for old_name in changes.lost {
     [[new_name]] = links.became[old_name] else continue
-    is_only_source = links.came_from[new_name].size == 1
+    is_only_source = links.came_from[new_name].all(source => {
+      source is [name] and (name == old_name or changes.left_off.has((name, old_name)))
+    })
+
     if is_only_source and not changes.before.has(new_name) and not were_split.has(old_name) {
       renamed[old_name] = new_name
     }
@@ -111,7 +119,7 @@ pub fn write(member: Str, entries: [Entry], spellings: Spellings) -> Report {
   claim every old_name, new_name in result.renamed {
     result.changes.lost.has(old_name)
       and result.changes.gained.has(new_name)
-      and takes_place_of(entries, old_name, new_name)
+      and takes_place_of(entries, result.changes, old_name, new_name)
   }
 
   changes = life_list.compare(entries.map(entry => entry.record))

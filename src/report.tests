@@ -1,3 +1,5 @@
+import ./renamings
+
 fn entry(before: Candidates, after: Candidates, reason: Reason, id: Str = "1") -> Entry {
   Entry { id, record: Record { before, after }, reason }
 }
@@ -64,4 +66,31 @@ test "a new name is no loss, though an either-or record has the old one too" {
 test "a name that's reused for another bird counts as the same species" {
   report = report_on([entry(["a"], ["b"], :renamed), entry(["c"], ["a"], :renamed)])
   expect report.text.ends_with("Gained\n  B, from A\n\nLost\n  C, now A\n")
+}
+
+// A record that the first `count` revisions turn into `after`, with no split.
+fn renamed_at(count: Size, before: Name, after: Name) -> Entry {
+  var found = entry([before], [after], :renamed)
+  found.record.renamings = [renamings.Renaming { name: after, count }]
+  found
+}
+
+fn skipping(count: Size, take found: Entry) -> Entry {
+  found.record.skipped = count
+  found
+}
+
+test "a name that's left off the list before doesn't hide a lump with another species" {
+  entries: List<Entry> = [
+    renamed_at(1, "a", "b"),
+    renamed_at(3, "c", "b"),
+    skipping(2, entry(["b"], ["b"], :unchanged)),
+  ]
+
+  // The first record is split off before the lump, which the last one goes through.
+  var split_off = copy entries
+  split_off[0].record.after = ["d"]
+  split_off[0].reason = :by_range
+  expect report_on(entries).text.ends_with("B, from A; B; C\n\nLost\n  A, now B\n  C, now B\n")
+  expect report_on(split_off).changes.before.size == 2 and report_on(split_off).renamed.is_empty()
 }
