@@ -215,8 +215,7 @@ fn follow_report(before: [Text], report: Str) -> List<Text> {
   (before.filter(name => not removed.has(name)) + added).sorted()
 }
 
-test "the results match a plain model's" (seed: u64) with scenarios {
-  forum = Forum.new(seed, sensitive: each(model.species))
+fn check_against_model(forum: Forum) {
   scenarios.run(main, autostart: false, () => {
     for (name, text) in forum.files() { write_file(name, text) }
     result = run_command(forum.arguments())
@@ -235,10 +234,22 @@ test "the results match a plain model's" (seed: u64) with scenarios {
   })
 }
 
+test "the results match a plain model's" (seed: u64) with scenarios {
+  check_against_model(Forum.new(seed, sensitive: each(model.species)))
+}
+
+test "the results match a plain model's when records use different lists" (seed: u64)
+    with scenarios {
+  var forum = Forum.new(seed, sensitive: each(model.species)), rng = random.new(~seed)
+  forum.draw_lists(edit rng)
+  check_against_model(forum)
+}
+
 test "no choice of hyphens or spaces changes a species or what's hidden" (seed: u64)
     with scenarios {
-  plain = Forum.new(seed, sensitive: each(model.species))
-  var varied = copy plain, rng = random.new(seed)
+  var plain = Forum.new(seed, sensitive: each(model.species)), rng = random.new(seed)
+  if each(false, true) { plain.draw_lists(edit rng) }
+  var varied = copy plain
   varied.vary_hyphens(edit rng)
   scenarios.run(main, autostart: false, () => {
     for (name, text) in varied.files() { write_file(name, text) }

@@ -11,7 +11,8 @@ data Move { from: Text, subspecies: Text, to: Text, new_subspecies: Text }
 data Area { species: Text, region: Text, first: Int, last: Int }
 data Year { moves: List<Move>, areas: List<Area> }
 
-// A month of 0 isn't known, and nor is a count of none.
+// A month of 0 isn't known, and nor is a count of none. Each of `lists` is a number of revisions
+// that the record may use.
 data Seen {
   member: Text,
   species: List<Text>,
@@ -20,9 +21,13 @@ data Seen {
   month: Int,
   count: Int?,
   is_hidden: Bool,
+  drawn_date: Text? = none,
+  recorded_under: Text = "",
+  lists: List<Int> = [0],
 }
 
-pub type Forum { years: List<Year>, seen: List<Seen>, sensitive: Text }
+// `adopted` has the days when the first revisions came into use, if records may use any.
+pub type Forum { years: List<Year>, seen: List<Seen>, sensitive: Text, adopted: List<Text>? = none }
 
 fn pick(edit rng: Rng, choices: [Text]) -> Text { choices[rng.below(choices.size)] }
 
@@ -84,6 +89,47 @@ pub fn Forum.forget_subspecies(edit self) {
   for edit year in @years {
     for edit move in year.moves { move.new_subspecies = "" }
   }
+}
+
+const adoption_days: List<Text> = [
+  "2019-12-31", "2020-01-01", "2020-03-01", "2020-03-15", "2020-03-31", "2020-12-31", "2021-01-01",
+]
+
+const dates: List<Text> = adoption_days
+  + [Text(""), "2019", "2020", "2021", "2020-01", "2020-03", "2020-12", "2020-03-14", "2021-06-01"]
+
+// It makes no difference that some of these days aren't real.
+fn calendar() -> List<Text> {
+  List.filled_by(3 * 12 * 31, at => {
+    "{2019 + at / (12 * 31)}-{(at / 31 % 12 + 1).zero_pad(2)}-{(at % 31 + 1).zero_pad(2)}"
+  })
+}
+
+// Has the forum adopt some of its revisions, and its members keep posting.
+pub fn Forum.draw_lists(edit self, edit rng: Rng) {
+  var adopted = List<Text>()
+  for _ in 0..max(rng.below(@years.size + 1), rng.below(@years.size + 1)) {
+    adopted.push(pick(edit rng, adoption_days))
+  }
+
+  adopted.sort()
+  days = calendar()
+  for edit seen in @seen {
+    date = pick(edit rng, dates)
+    seen.drawn_date = date
+    seen.month = if date.size > 4 { date[5..7].to_int() else panic("it's a month") } else { 0 }
+    if rng.below(4) == 0 {
+      used = rng.below(@years.size + 1)
+      seen.recorded_under = if used == 0 { "none" } else { "{used - 1}" }
+      seen.lists = [used]
+    } else {
+      in_use =
+        days.filter(day => day.starts_with(date)).map(day => adopted.count(its => its <= day))
+      seen.lists = Set.of(in_use).keys()
+    }
+  }
+
+  @adopted = adopted
 }
 
 const gaps: List<Text> = [" ", "-", "\u{2011}", " – ", "--"]
@@ -182,14 +228,48 @@ fn Trail.then(self, name: Text, given: Text) -> Trail {
   Trail { names: @names + [name], known: @known + [given].filter(one => one != "") }
 }
 
+// Returns the first revision that one side of a record goes through.
+fn Forum.start(self, name: Text, seen: Seen, used: Int) -> Int {
+  for at in reverse 0..used {
+    moves = @years[at].moves
+    if not moves.any(move => move.from == name or move.to == name) { continue }
+    if not moves.any(move => move.to == name) { return at }
+    naming = moves.filter(move => move.from == name and move.subspecies == seen.subspecies)
+    is_habit = seen.subspecies != "" and naming.size > 0 and naming.all(move => move.to != name)
+    return if is_habit { at } else { used }
+  }
+
+  used
+}
+
 // The species that a sighting may be, why, and every name that would hide it.
 data Outcome { species: List<Text>, conversion: Text, hiding: List<Text> }
 
+fn Forum.outcomes(self, seen: Seen) -> List<Outcome> {
+  seen.lists.map(used => @outcome_from(seen, used))
+}
+
 fn Forum.outcome(self, seen: Seen) -> Outcome {
+  by_list = @outcomes(seen)
+  Outcome {
+    species: species.filter(name => by_list.any(one => one.species.has(name))),
+    conversion: if by_list.all(one => one.species == by_list[0].species) {
+      by_list[0].conversion
+    } else if seen.species.size > 1 {
+      "recorded as either-or"
+    } else {
+      "list unknown"
+    },
+    hiding: by_list.flat_map(one => one.hiding),
+  }
+}
+
+fn Forum.outcome_from(self, seen: Seen, used: Int) -> Outcome {
   var ends = List<Text>(), hiding = List<Text>(), by_subspecies = false, by_range = false
   for recorded in seen.species {
     var trails: List<Trail> = [Trail { names: [], known: [] }.then(recorded, seen.subspecies)]
     for at, year in @years {
+      if at < @start(recorded, seen, used) { continue }
       now = trails.map(trail => trail.name())
 
       // A name that's taken from it here hides it, even if that way is ruled out later.
@@ -256,14 +336,25 @@ fn Forum.hides(self, seen: Seen) -> Bool { seen.is_hidden or @has_sensitive_name
 
 pub fn Forum.arguments(self, out: Str = "out") -> Text {
   "--sightings s --ranges r --sensitive h --out {out} "
+    + (if @adopted is none { "" } else { "--adopted a " })
     + List.filled_by(@years.size, at => "{at}.csv").join(" ")
 }
 
 fn Seen.date(self) -> Text {
+  if @drawn_date is some(date) { return date }
   if @month == 0 { "2020" } else { "2020-{@month.zero_pad(2)}-15" }
 }
 
+// Returns the text that a column for `recorded_under` adds to a row, if the forum has one.
+fn Forum.last_cell(self, cell: Str) -> Text {
+  if @adopted is none { "" } else { ",{cell}" }
+}
+
 fn Seen.count_cell(self) -> Text { @count.map(count => "{count}") else "X" }
+
+fn Forum.location(self, id: Int) -> Text {
+  "{@seen[id].region},site {id}{@last_cell(@seen[id].recorded_under)}"
+}
 
 pub fn Forum.files(self) -> List<(Text, Text)> {
   var files: List<(Text, Text)> = [("h", "species\n{@sensitive}")]
@@ -276,10 +367,16 @@ pub fn Forum.files(self) -> List<(Text, Text)> {
     }
   }
 
-  var records = "id,member,species,subspecies,date,count,hidden,region,site\n"
+  if @adopted is some(days) {
+    rows = List.filled_by(days.size, at => "{at},{days[at]}")
+    files.push(("a", "revision,date\n{rows.reversed().join("\n")}"))
+  }
+
+  var records = "id,member,species,subspecies,date,count,hidden,region,site"
+  records.add("{@last_cell("recorded_under")}\n")
   for id, seen in @seen {
     records.add("{id},{seen.member},{seen.species.join("|")},{seen.subspecies},{seen.date()},")
-    records.add("{seen.count_cell()},{seen.is_hidden},{seen.region},site {id}\n")
+    records.add("{seen.count_cell()},{seen.is_hidden},{@location(id)}\n")
   }
 
   files + [(Text("r"), ranges), (Text("s"), records)]
@@ -291,16 +388,16 @@ pub fn Forum.converted(self) -> List<Text> {
     seen = @seen[id]
     outcome = @outcome(seen)
     either_or = if outcome.species.size > 1 { "yes" } else { "no" }
-    place = if @hides(seen) { "yes,," } else { "no,{seen.region},site {id}" }
+    place = if @hides(seen) { "yes,,{@last_cell("")}" } else { "no,{@location(id)}" }
     "{id},{seen.member},{outcome.species.join(" | ")},{either_or},{seen.species.join("|")},"
       + "{seen.subspecies},{seen.date()},{seen.count_cell()},{outcome.conversion},{place}"
   })
 }
 
 pub fn Forum.hidden_locations(self) -> Text {
-  var text = "id,region,site\n"
+  var text = "id,region,site{@last_cell("recorded_under")}\n"
   for id, seen in @seen {
-    if @hides(seen) { text.add("{id},{seen.region},site {id}\n") }
+    if @hides(seen) { text.add("{id},{@location(id)}\n") }
   }
 
   text
@@ -331,6 +428,7 @@ const conversions: List<Text> = [
   "range not supplied",
   "no region recorded",
   "recorded as either-or",
+  "list unknown",
 ]
 
 fn tally(title: Str, outcomes: [Outcome]) -> List<Text> {
@@ -369,16 +467,19 @@ fn Forum.only_in_ranges(self) -> List<Text> {
 pub fn Forum.warnings(self) -> Text {
   var unused: List<Text> = [@sensitive], unranged = List<Text>(), unnamed = List<Text>()
   for seen in @seen {
-    outcome = @outcome(seen)
-    if outcome.hiding.has(@sensitive) { unused.clear() }
-    if outcome.conversion == "range not supplied" {
-      unranged.append(outcome.species.filter(name => not has_range(@years[@years.size - 1], name)))
-    }
+    whole = @outcome(seen)
+    if whole.hiding.has(@sensitive) { unused.clear() }
+    for outcome in if whole.conversion == "list unknown" { @outcomes(seen) } else { [whole] } {
+      if outcome.conversion == "range not supplied" {
+        last = @years[@years.size - 1]
+        unranged.append(outcome.species.filter(name => not has_range(last, name)))
+      }
 
-    was_split =
-      outcome.conversion is not "unchanged" | "renamed or lumped" | "recorded as either-or"
-    is_named = @years.any(year => year.moves.any(move => move.subspecies == seen.subspecies))
-    if was_split and seen.subspecies != "" and not is_named { unnamed.push(seen.subspecies) }
+      was_split =
+        outcome.conversion is not "unchanged" | "renamed or lumped" | "recorded as either-or"
+      is_named = @years.any(year => year.moves.any(move => move.subspecies == seen.subspecies))
+      if was_split and seen.subspecies != "" and not is_named { unnamed.push(seen.subspecies) }
+    }
   }
 
   exposed = @seen
@@ -405,37 +506,63 @@ fn warning(message: Str, names: [Text]) -> Text {
 
 pub fn Forum.members(self) -> List<Text> { Set.of(@seen.map(seen => seen.member)).keys() }
 
-// One sighting, as its member's report sees it.
-data Tick { id: Int, was: List<Text>, now: List<Text>, conversion: Text }
+// These revisions, or the first few of them, turn the one name into the other with no split.
+fn turns_into(years: [Year], from: Text, to: Text) -> Bool {
+  year = years.first() else return false
+  [next] = species.filter(name => leads_to(year.moves, from, name)) else return false
+  next == to or turns_into(years[1..], next, to)
+}
+
+// Whichever lists they're on, `later` skips revisions that turned `earlier` into its name.
+fn Forum.repeats(self, later: Seen, earlier: Seen) -> Bool {
+  [to] = later.species else return false
+  [from] = earlier.species else return false
+  from != to and later.lists.all(later_list => earlier.lists.all(earlier_list => {
+    (first, end) = (@start(from, earlier, earlier_list), @start(to, later, later_list))
+    first < end and turns_into(@years[first..end], from, to)
+  }))
+}
+
+// One sighting, as its member's report sees it. `repeats` has the names of the records it repeats.
+data Tick { id: Int, was: List<Text>, now: List<Text>, conversion: Text, repeats: List<Text> }
 
 pub type LifeList { member: Text, ticks: List<Tick> }
 
 pub fn Forum.life_list(self, member: Str) -> LifeList {
   var ticks = List<Tick>()
+  counted = @seen.filter(seen => seen.member == member and seen.count != 0)
   for id, seen in @seen {
-    if seen.member != member or seen.count == 0 { continue }
+    if not counted.has(seen) { continue }
     outcome = @outcome(seen)
-    ticks.push(Tick { id, was: seen.species, now: outcome.species, conversion: outcome.conversion })
+    ticks.push(Tick {
+      id,
+      was: seen.species,
+      now: outcome.species,
+      conversion: outcome.conversion,
+      repeats: counted.filter(other => @repeats(seen, other)).flat_map(other => other.species),
+    })
   }
 
   LifeList { member, ticks }
 }
 
 pub fn LifeList.before(self) -> List<Text> {
-  species.filter(name => @ticks.any(tick => tick.was == [name]))
+  species.filter(name => @ticks.any(tick => tick.was == [name] and tick.repeats.is_empty()))
 }
 
 pub fn LifeList.after(self) -> List<Text> {
   species.filter(name => @ticks.any(tick => tick.now == [name]))
 }
 
-// The records that were the one are just those that are now the other, and none was split.
+// The records that were the one are just those that are now the other, apart from those that are
+// left off because of them, and none was split.
 fn LifeList.is_renamed(self, from: Text, to: Text) -> Bool {
   @before().has(from) and not @before().has(to) and @ticks.all(tick => {
     if tick.was == [from] {
       tick.now == [to] and tick.conversion == "renamed or lumped"
     } else {
-      tick.now != [to] and not tick.now.has(from)
+      is_left_off = @ticks.all(other => other.was != tick.was or other.repeats.has(from))
+      (tick.now != [to] or is_left_off) and not tick.now.has(from)
     }
   })
 }
