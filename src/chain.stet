@@ -1,4 +1,5 @@
 // Follows one bird through the revisions, by subspecies first and by place second.
+import ./lists { Lists }
 import ./names { Name }
 import ./places { Place }
 import ./ranges { Ranges }
@@ -569,6 +570,29 @@ pub fn skipped(chain: Chain, used: Size, name: Name, subspecies: Name?) -> Size 
   if chain[last].revision.is_outdated(name, subspecies) { last } else { used }
 }
 
+// Returns the first revision that a recorded name is followed through. Those that don't have the
+// name would leave it as it is.
+fn first_step(chain: Chain, used: Size, name: Name, subspecies: Name?) -> Size {
+  require used <= chain.size
+
+  start = skipped(chain, used, name, subspecies)
+  start + (chain[start..].find_where(step => step.revision.has(name)) else chain.size - start)
+}
+
+// Leaves out each list that's the same for these names as the one before it. Converting an undated
+// record from every list would take quadratic time.
+pub fn distinct_lists(chain: Chain, possible: Lists, recorded: [Name]) -> Lists {
+  var found: Lists = [possible[0]]
+  for at in 1..possible.size {
+    between = chain[possible[at - 1]..possible[at]]
+    if between.any(step => recorded.any(name => step.revision.has(name))) {
+      found.push(possible[at])
+    }
+  }
+
+  found
+}
+
 // Converts a record that already uses the first `used` revisions. Each recorded name is followed
 // separately, so that a range never settles what the observer couldn't.
 pub fn resolve(
@@ -583,13 +607,13 @@ pub fn resolve(
   // No species is added, and wherever the bird was seen, none goes against its recorded subspecies.
   claim every name in result.species {
     any start in recorded {
-      may_end_as(chain[skipped(chain, used, start, subspecies)..], start, subspecies, name)
+      may_end_as(chain[first_step(chain, used, start, subspecies)..], start, subspecies, name)
     }
   }
 
   // Nothing is guessed. Every species that fits stays, as one side of an either-or if need be.
   claim every route: Route {
-    spec steps = chain[skipped(chain, used, route.start, subspecies)..]
+    spec steps = chain[first_step(chain, used, route.start, subspecies)..]
     if recorded.has(route.start) and route.fits(steps, subspecies, place) {
       result.species.has(route.name_after(steps.size))
     }
@@ -598,7 +622,7 @@ pub fn resolve(
   // It's just what the revisions leave of each recorded name, with no species twice.
   claim every name: Name {
     result.species.has(name) == any start in recorded {
-      spec steps = chain[skipped(chain, used, start, subspecies)..]
+      spec steps = chain[first_step(chain, used, start, subspecies)..]
       species_of(follow(steps, start, subspecies, place).end.forms).has(name)
     }
   }
@@ -607,7 +631,7 @@ pub fn resolve(
 
   // No name on any way is forgotten.
   claim every start in recorded {
-    spec steps = chain[skipped(chain, used, start, subspecies)..]
+    spec steps = chain[first_step(chain, used, start, subspecies)..]
     every way: [Form] {
       if follow(steps, start, subspecies, place).has_way(steps, way) {
         every form in way {
@@ -620,7 +644,7 @@ pub fn resolve(
   var journeys = List<Journey>(), former_names = List<Name>()
   journeys.reserve(recorded.size)
   for name in recorded {
-    steps = chain[skipped(chain, used, name, subspecies)..]
+    steps = chain[first_step(chain, used, name, subspecies)..]
     journey = follow(steps, name, subspecies, place)
     former_names.append(journey.former_names(steps))
     journeys.push(journey)

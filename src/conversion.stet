@@ -29,7 +29,7 @@ fn resolve_from_each(
   place: Place,
 ) -> Verdict {
   var verdict = chain.resolve(steps, possible[0], recorded, subspecies, place)
-  for used in possible[1..] {
+  for used in chain.distinct_lists(steps, possible, recorded)[1..] {
     other = chain.resolve(steps, used, recorded, subspecies, place)
     verdict.former_names.extend(other.former_names)
     if other.species != verdict.species {

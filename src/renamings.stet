@@ -21,7 +21,7 @@ fn until_split(steps: Chain, first: Size, recorded: Name) -> List<Renaming> {
 
 // Returns those that a record goes through whichever of these lists it's on.
 pub fn certain(steps: Chain, possible: Lists, recorded: Name, subspecies: Name?) -> List<Renaming> {
-  by_list = possible.map(used => {
+  by_list = chain.distinct_lists(steps, possible, [recorded]).map(used => {
     until_split(steps, chain.skipped(steps, used, recorded, subspecies), recorded)
   })
 

@@ -89,7 +89,8 @@ fn unused(listed: Sensitive, all: [Converted]) -> List<Text> {
 fn verdicts_of(converted: Converted, steps: Chain) -> List<Verdict> {
   if converted.verdict.reason is not :list_unknown { return [converted.verdict] }
   seen = converted.sighting
-  seen.lists.map(used => chain.resolve(steps, used, seen.species, seen.subspecies, seen.place))
+  chain.distinct_lists(steps, seen.lists, seen.species)
+    .map(used => chain.resolve(steps, used, seen.species, seen.subspecies, seen.place))
 }
 
 fn without_range(all: [Converted], steps: Chain, spellings: Spellings) -> List<Text> {

@@ -41,3 +41,9 @@ awk -F, -v sightings="$sightings" 'NR > 1 {
 test "$(ls results/members | wc -l)" = 500
 test "$(grep -rl Secret results)" = results/hidden-locations.csv
 test "$(grep -c Secret results/hidden-locations.csv)" = $(((sightings + 9) / 10))
+
+# The forum adopts four revisions during 2020, but its members keep the old names.
+printf 'revision,date\n0,2020-02-01\n1,2020-04-01\n2,2020-06-01\n3,2020-08-01\n' > adopted.csv
+"$PROGRAM" --sightings sightings.csv --ranges ranges.csv --adopted adopted.csv \
+  --out habits [0-4].csv
+diff -r results habits

@@ -15,3 +15,9 @@ awk 'BEGIN {
 
 timeout 30 "$PROGRAM" --sightings sightings.csv --ranges ranges.csv --out results [12]*.csv
 test "$(grep -c ',Eastern \(.*\) | Western \1,yes,Bird \1,' results/sightings.csv)" = 5000
+
+# With no date, a record may be on any of 1,001 lists, and that mustn't square the time either.
+seq 1001 2000 | awk 'BEGIN { print "revision,date" } { print $1 "," $1 "-01-01" }' > adopted.csv
+timeout 30 "$PROGRAM" --sightings sightings.csv --ranges ranges.csv --adopted adopted.csv \
+  --out undated [12]*.csv
+diff -r results undated
