@@ -544,13 +544,7 @@ fn final_species(journeys: [Journey]) -> List<Name> {
 
 // Of the first `used` revisions, the one at `at` is the last with this name, and the record goes
 // against it.
-pub spec fn shows_old_habit(
-  chain: [Step],
-  used: Int,
-  at: Int,
-  name: Name,
-  subspecies: Name?,
-) -> Bool {
+spec fn shows_old_habit(chain: [Step], used: Int, at: Int, name: Name, subspecies: Name?) -> Bool {
   0 <= at < used <= chain.size
     and chain[at].revision.outdates(name, subspecies)
     and every later in at + 1..used { not chain[later].revision.mentions(name) }
@@ -572,18 +566,41 @@ pub fn skipped(chain: Chain, used: Size, name: Name, subspecies: Name?) -> Size 
 
 // Returns the first revision that a recorded name is followed through. Those that don't have the
 // name would leave it as it is.
-fn first_step(chain: Chain, used: Size, name: Name, subspecies: Name?) -> Size {
+pub fn first_step(chain: Chain, used: Size, name: Name, subspecies: Name?) -> Size {
   require used <= chain.size
+  spec unskipped = skipped(chain, used, name, subspecies)
+  claim unskipped <= result <= chain.size
+  claim every at in unskipped..result { not chain[at].revision.mentions(name) }
+  claim result == chain.size or chain[result].revision.mentions(name)
 
   start = skipped(chain, used, name, subspecies)
   start + (chain[start..].find_where(step => step.revision.has(name)) else chain.size - start)
 }
 
+// No revision between the two lists has any of these names.
+pub spec fn are_alike(chain: [Step], earlier: Int, later: Int, recorded: [Name]) -> Bool {
+  0 <= earlier <= later <= chain.size and every at in earlier..later {
+    every name in recorded { not chain[at].revision.mentions(name) }
+  }
+}
+
 // Leaves out each list that's the same for these names as the one before it. Converting an undated
 // record from every list would take quadratic time.
 pub fn distinct_lists(chain: Chain, possible: Lists, recorded: [Name]) -> Lists {
+  require possible.all(used => used <= chain.size)
+  claim result[0] == possible[0]
+  claim every kept in result { possible.has(kept) }
+  claim every used in possible {
+    any kept in result { are_alike(chain, kept, used, recorded) }
+  }
+
   var found: Lists = [possible[0]]
   for at in 1..possible.size {
+    invariant are_alike(chain, found[found.size - 1], possible[at - 1], recorded)
+    invariant every used in possible[..at] {
+      any kept in found { are_alike(chain, kept, used, recorded) }
+    }
+
     between = chain[possible[at - 1]..possible[at]]
     if between.any(step => recorded.any(name => step.revision.has(name))) {
       found.push(possible[at])
@@ -593,45 +610,44 @@ pub fn distinct_lists(chain: Chain, possible: Lists, recorded: [Name]) -> Lists 
   found
 }
 
-// Converts a record that already uses the first `used` revisions. Each recorded name is followed
-// separately, so that a range never settles what the observer couldn't.
-pub fn resolve(
+// Each recorded name is followed separately, from its own first revision, so that a range never
+// settles what the observer couldn't.
+fn resolve_from(
   chain: Chain,
-  used: Size,
+  firsts: [Size],
   recorded: Candidates,
   subspecies: Name?,
   place: Place,
 ) -> Verdict {
-  require used <= chain.size
+  require firsts.size == recorded.size and firsts.all(first => first <= chain.size)
 
   // No species is added, and wherever the bird was seen, none goes against its recorded subspecies.
   claim every name in result.species {
-    any start in recorded {
-      may_end_as(chain[first_step(chain, used, start, subspecies)..], start, subspecies, name)
-    }
+    any at, start in recorded { may_end_as(chain[firsts[at]..], start, subspecies, name) }
   }
 
   // Nothing is guessed. Every species that fits stays, as one side of an either-or if need be.
-  claim every route: Route {
-    spec steps = chain[first_step(chain, used, route.start, subspecies)..]
-    if recorded.has(route.start) and route.fits(steps, subspecies, place) {
-      result.species.has(route.name_after(steps.size))
+  claim every at, start in recorded {
+    spec steps = chain[firsts[at]..]
+    every route: Route {
+      if route.start == start and route.fits(steps, subspecies, place) {
+        result.species.has(route.name_after(steps.size))
+      }
     }
   }
 
   // It's just what the revisions leave of each recorded name, with no species twice.
   claim every name: Name {
-    result.species.has(name) == any start in recorded {
-      spec steps = chain[first_step(chain, used, start, subspecies)..]
-      species_of(follow(steps, start, subspecies, place).end.forms).has(name)
+    result.species.has(name) == any at, start in recorded {
+      species_of(follow(chain[firsts[at]..], start, subspecies, place).end.forms).has(name)
     }
   }
 
   claim every at in 1..result.species.size { result.species[at - 1] < result.species[at] }
 
   // No name on any way is forgotten.
-  claim every start in recorded {
-    spec steps = chain[first_step(chain, used, start, subspecies)..]
+  claim every at, start in recorded {
+    spec steps = chain[firsts[at]..]
     every way: [Form] {
       if follow(steps, start, subspecies, place).has_way(steps, way) {
         every form in way {
@@ -641,17 +657,121 @@ pub fn resolve(
     }
   }
 
-  var journeys = List<Journey>(), former_names = List<Name>()
-  journeys.reserve(recorded.size)
-  for name in recorded {
-    steps = chain[first_step(chain, used, name, subspecies)..]
-    journey = follow(steps, name, subspecies, place)
-    former_names.append(journey.former_names(steps))
-    journeys.push(journey)
-  }
+  journeys = List.filled_by(recorded.size, at => {
+    follow(chain[firsts[at]..], recorded[at], subspecies, place)
+  })
 
   species = final_species(journeys)
-  Verdict { species, reason: reason_for(chain, recorded, journeys, species, place), former_names }
+  reason = reason_for(chain, recorded, journeys, species, place)
+  by_side = List.filled_by(recorded.size, at => journeys[at].former_names(chain[firsts[at]..]))
+  former_names = by_side.flat_map(own => own)
+
+  prove every at, journey in journeys {
+    every way: [Form] {
+      if journey.has_way(chain[firsts[at]..], way) {
+        every form in way { species.has(form.species) or by_side[at].has(form.species) }
+      }
+    }
+  }
+
+  prove every at, journey in journeys {
+    every way: [Form] {
+      if journey.has_way(chain[firsts[at]..], way) {
+        every form in way { species.has(form.species) or former_names.has(form.species) }
+      }
+    }
+  }
+
+  Verdict { species, reason, former_names }
+}
+
+fn first_steps(chain: Chain, used: Size, recorded: [Name], subspecies: Name?) -> List<Size> {
+  recorded.map(name => first_step(chain, used, name, subspecies))
+}
+
+// Converts a record that already uses the first `used` revisions.
+pub fn resolve(
+  chain: Chain,
+  used: Size,
+  recorded: Candidates,
+  subspecies: Name?,
+  place: Place,
+) -> Verdict {
+  // A name that shows no old habit, and that no later revision has, stays as it is.
+  claim every start in recorded {
+    if are_alike(chain, used, chain.size, [start])
+        and every at in 0..used { not shows_old_habit(chain, used, at, start, subspecies) } {
+      result.species.has(start) and (recorded.size > 1 or result.species.size == 1)
+    }
+  }
+
+  resolve_from(chain, first_steps(chain, used, recorded, subspecies), recorded, subspecies, place)
+}
+
+pub proof fn starts_alike(chain: Chain, earlier: Size, later: Size, name: Name, subspecies: Name?) {
+  require are_alike(chain, earlier, later, [name])
+  claim first_step(chain, earlier, name, subspecies) == first_step(chain, later, name, subspecies)
+}
+
+proof fn resolves_alike(
+  chain: Chain,
+  earlier: Size,
+  later: Size,
+  recorded: Candidates,
+  subspecies: Name?,
+  place: Place,
+) {
+  require are_alike(chain, earlier, later, recorded)
+  claim if resolve(chain, earlier, recorded, subspecies, place) returns one {
+    if resolve(chain, later, recorded, subspecies, place) returns other { one == other }
+  }
+
+  prove every start in recorded {
+    first_step(chain, earlier, start, subspecies) == first_step(chain, later, start, subspecies)
+  } by {
+    starts_alike(chain, earlier, later, start, subspecies)
+  }
+
+  prove if first_steps(chain, earlier, recorded, subspecies) returns one {
+    if first_steps(chain, later, recorded, subspecies) returns other { one == other }
+  }
+}
+
+// Returns what a record becomes from the lists that it may be on, with the earliest list's first.
+pub fn resolve_from_each(
+  chain: Chain,
+  possible: Lists,
+  recorded: Candidates,
+  subspecies: Name?,
+  place: Place,
+) -> List<Verdict> {
+  claim result.size > 0 and result[0] == resolve(chain, possible[0], recorded, subspecies, place)
+  claim every verdict in result {
+    any used in possible { verdict == resolve(chain, used, recorded, subspecies, place) }
+  }
+
+  // Leaving out a list that's like another loses nothing.
+  claim every used in possible {
+    if resolve(chain, used, recorded, subspecies, place) returns verdict { result.has(verdict) }
+  }
+
+  distinct = distinct_lists(chain, possible, recorded)
+  verdicts = distinct.map(used => resolve(chain, used, recorded, subspecies, place))
+  prove every used in possible {
+    every at, kept in distinct {
+      if are_alike(chain, kept, used, recorded) {
+        if resolve(chain, used, recorded, subspecies, place) returns verdict {
+          verdicts[at] == verdict
+        }
+      }
+    }
+  } by {
+    if are_alike(chain, kept, used, recorded) {
+      resolves_alike(chain, kept, used, recorded, subspecies, place)
+    }
+  }
+
+  verdicts
 }
 
 // The first `count` revisions end at this name, by any lines, from one of `starts`. A way may begin

@@ -1,8 +1,6 @@
 // Gives each sighting its new species, and decides whether its location is hidden.
 import ./chain { Candidates, Chain, Verdict }
-import ./lists { Lists }
 import ./names { Name }
-import ./places { Place }
 import ./sensitive { Sensitive }
 import ./sightings { Sighting }
 
@@ -20,40 +18,53 @@ spec fn must_be_hidden(sighting: Sighting, verdict: Verdict, listed: Sensitive) 
     or (any name in verdict.species { listed.has(name) })
 }
 
-// Converts a record from each list that it may be on, and keeps all that any of them gives.
-fn resolve_from_each(
-  steps: Chain,
-  possible: Lists,
-  recorded: Candidates,
-  subspecies: Name?,
-  place: Place,
-) -> Verdict {
-  var verdict = chain.resolve(steps, possible[0], recorded, subspecies, place)
-  for used in chain.distinct_lists(steps, possible, recorded)[1..] {
-    other = chain.resolve(steps, used, recorded, subspecies, place)
-    verdict.former_names.extend(other.former_names)
-    if other.species != verdict.species {
-      verdict.species = union(verdict.species, other.species)
-      verdict.reason = if recorded.size > 1 { :as_recorded } else { :list_unknown }
-    }
+// Keeps all that any of a record's lists gives. The earliest list's verdict comes first.
+fn combine(take verdicts: List<Verdict>, recorded: Candidates) -> Verdict {
+  require verdicts.size > 0
+  spec given = old verdicts
+  claim if given.size == 1 { result == given[0] }
+  claim every name: Name {
+    result.species.has(name) == (any verdict in given { verdict.species.has(name) })
+      and result.former_names.has(name) == any verdict in given { verdict.former_names.has(name) }
   }
 
-  verdict
-}
+  claim if given.size > 1 {
+    every at in 1..result.species.size { result.species[at - 1] < result.species[at] }
+  }
 
-fn union(take these: Candidates, those: Candidates) -> Candidates {
-  var species = these + those
+  if verdicts.size == 1 { return verdicts.remove(0) }
+  var species = verdicts.flat_map(verdict => verdict.species)
   species.sort()
   species.dedup()
-  species
+  reason = if verdicts.all(verdict => verdict.species == verdicts[0].species) {
+    verdicts[0].reason
+  } else if recorded.size > 1 {
+    :as_recorded
+  } else {
+    :list_unknown
+  }
+
+  Verdict { species, reason, former_names: verdicts.flat_map(verdict => verdict.former_names) }
+}
+
+pub fn verdicts_by_list(seen: Sighting, steps: Chain) -> List<Verdict> {
+  chain.resolve_from_each(steps, seen.lists, seen.species, seen.subspecies, seen.place)
 }
 
 fn convert(take sighting: Sighting, steps: Chain, listed: Sensitive) -> Converted {
   claim result.sighting == old sighting
   claim result.is_hidden == must_be_hidden(result.sighting, result.verdict, listed)
 
-  verdict =
-    resolve_from_each(steps, sighting.lists, sighting.species, sighting.subspecies, sighting.place)
+  // It keeps every species that any of its lists gives, and is hidden if any of them hides it.
+  spec seen = result.sighting
+  claim every used in seen.lists {
+    if chain.resolve(steps, used, seen.species, seen.subspecies, seen.place) returns own {
+      (every name in own.species { result.verdict.species.has(name) })
+        and (result.is_hidden or not must_be_hidden(seen, own, listed))
+    }
+  }
+
+  verdict = combine(verdicts_by_list(sighting, steps), sighting.species)
   is_hidden = sighting.is_hidden or all_names(sighting, verdict).any(name => listed.has(name))
   Converted { sighting, verdict, is_hidden }
 }
@@ -66,8 +77,10 @@ pub fn convert_all(take all: List<Sighting>, steps: Chain, listed: Sensitive) ->
   // What a sighting becomes doesn't depend on its mark or on the sensitive names.
   claim every converted in result {
     spec seen = converted.sighting
-    converted.verdict
-      == resolve_from_each(steps, seen.lists, seen.species, seen.subspecies, seen.place)
+    converted.verdict == combine(
+      chain.resolve_from_each(steps, seen.lists, seen.species, seen.subspecies, seen.place),
+      seen.species,
+    )
   }
 
   // What was hidden stays hidden, and nothing else is hidden without cause.

@@ -29,6 +29,15 @@ spec fn was_listed(records: [Record], name: Name) -> Bool {
   }
 }
 
+// Every record of `name` repeats one of `other`.
+spec fn is_left_off(records: [Record], name: Name, other: Name) -> Bool {
+  every record in records {
+    if record.before.size == 1 and record.before[0] == name {
+      any earlier in records { record.repeats(earlier) and earlier.before[0] == other }
+    }
+  }
+}
+
 spec fn is_listed(records: [Record], name: Name) -> Bool {
   any record in records { record.after.size == 1 and record.after[0] == name }
 }
@@ -53,7 +62,7 @@ pub data Changes {
 // The lists and the gains are exact. A species never leaves the list without the member being told,
 // in one way and not both.
 pub spec fn Changes.are_true_of(self, records: [Record]) -> Bool {
-  every name: Name {
+  (every pair in @left_off { is_left_off(records, pair.0, pair.1) }) and every name: Name {
     spec was = was_listed(records, name)
     spec now = is_listed(records, name)
     @before.has(name) == was
@@ -69,21 +78,42 @@ pub fn compare(records: [Record]) -> Changes {
 
   left_off = find_left_off(records)
   repeated = Set.of(left_off.map(pair => pair.0))
+  prove every name: Name {
+    repeated.has(name) == any pair in left_off { pair.0 == name }
+  }
+
   var before = Set<Name>(), after = Set<Name>()
-  for record in records {
+  for at, record in records {
+    invariant every name: Name {
+      before.has(name)
+        == (not repeated.has(name) and any done in records[..at] { done.before == [name] })
+    }
+
     if record.before is [name] and not repeated.has(name) { _ = before.add(name) }
     if record.after is [name] { _ = after.add(name) }
   }
 
+  prove every name: Name { before.has(name) == was_listed(records, name) }
   gained = only_in(after, before)
   (lost, uncertain) = lost_or_uncertain(only_in(before, after), records)
   Changes { before, left_off, after, gained, lost, uncertain }
 }
 
 fn find_left_off(records: [Record]) -> Set<(Name, Name)> {
+  claim every pair in result { is_left_off(records, pair.0, pair.1) }
+  claim every record in records {
+    if record.before is [name] {
+      was_listed(records, name) == every pair in result { pair.0 != name }
+    }
+  }
+
   fewest = fewest_skipped(records)
   var found = Set<(Name, Name)>()
-  for record in records {
+  for at, record in records {
+    invariant every pair: (Name, Name) {
+      found.has(pair) == any done in records[..at] { done.leaves_off(pair, fewest) }
+    }
+
     [earlier] = record.before else continue
     for renaming in record.renamings {
       skipped = fewest.get(renaming.name) else continue
@@ -93,11 +123,40 @@ fn find_left_off(records: [Record]) -> Set<(Name, Name)> {
     }
   }
 
+  prove every name, skipped in fewest {
+    every record in records {
+      every earlier in records {
+        if record.before == [name] and record.skipped == skipped and record.repeats(earlier) {
+          earlier.leaves_off((name, earlier.before[0]), fewest)
+            and found.has((name, earlier.before[0]))
+        }
+      }
+    }
+  }
+
   found
+}
+
+spec fn Record.leaves_off(self, pair: (Name, Name), fewest: Map<Name, Size>) -> Bool {
+  @before.size == 1
+    and @before[0] == pair.1
+    and pair.0 != pair.1
+    and fewest.get(pair.0) is some(skipped)
+    and any renaming in @renamings { renaming.name == pair.0 and renaming.count <= skipped }
 }
 
 // Returns how many revisions all the records of each name skip.
 fn fewest_skipped(records: [Record]) -> Map<Name, Size> {
+  claim every record in records {
+    if record.before is [name] {
+      result.get(name) is some(skipped) and skipped <= record.skipped
+    }
+  }
+
+  claim every name, skipped in result {
+    any record in records { record.before == [name] and record.skipped == skipped }
+  }
+
   var fewest = Map<Name, Size>()
   for record in records {
     [name] = record.before else continue

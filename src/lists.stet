@@ -5,7 +5,7 @@ import ./revisions
 import ./sheet { BadRow, BadSheet, Problem }
 
 // The lists that a record may be on, from the earliest.
-pub type Lists = List<Size> where it.size > 0
+pub type Lists = List<Size> where it.size > 0 and it.is_sorted()
 
 type Rising = List<Int> where it.is_sorted()
 
@@ -62,8 +62,6 @@ pub fn Adoption.lists_during(self, span: Days) -> Lists {
       if @is_in_use(used, day) { result.has(used) }
     }
   }
-
-  claim result.is_sorted()
 
   earliest = @days.partition_point(day => day <= span.first)
   var found: List<Size> = [earliest]

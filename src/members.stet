@@ -33,6 +33,18 @@ fn entry_for(converted: Converted, steps: Chain) -> Entry {
 }
 
 fn record_for(converted: Converted, steps: Chain) -> Record {
+  spec sighting = converted.sighting
+  claim result.before == sighting.species and result.after == converted.verdict.species
+  claim if sighting.species is [only] {
+    result.renamings == renamings.certain(steps, sighting.lists, only, sighting.subspecies)
+      and (any used in sighting.lists {
+        result.skipped == chain.skipped(steps, used, only, sighting.subspecies)
+      })
+      and every used in sighting.lists {
+        result.skipped <= chain.skipped(steps, used, only, sighting.subspecies)
+      }
+  }
+
   seen = converted.sighting
   var record = Record { before: seen.species, after: converted.verdict.species }
   if seen.species is [name] {

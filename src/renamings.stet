@@ -1,15 +1,36 @@
 // The names that a record takes with no split, which its member may have recorded it under later.
-import ./chain { Chain }
+import ./chain { Chain, Step }
 import ./lists { Lists }
 import ./names { Name }
 
 // The record has taken this name by the end of the first `count` revisions.
 pub data Renaming { name: Name, count: Size }
 
+// The revisions from `first` to `count` turn the recorded name into this one, with no split.
+spec fn becomes(steps: [Step], first: Int, count: Int, recorded: Name, name: Name) -> Bool {
+  decreases max(count, 0)
+
+  if not 0 <= first < count <= steps.size { return name == recorded }
+  any before: Name {
+    becomes(steps, first, count - 1, recorded, before)
+      and if steps[count - 1].revision.by_old_name.get(before) is some(rules) {
+        every rule in rules { rule.to == name }
+      } else {
+        name == before
+      }
+  }
+}
+
 // Follows a name from the revision at `first` until it's split.
 fn until_split(steps: Chain, first: Size, recorded: Name) -> List<Renaming> {
+  claim every renaming in result {
+    first < renaming.count and becomes(steps, first, renaming.count, recorded, renaming.name)
+  }
+
   var found = List<Renaming>(), name = recorded
   for at in first..steps.size {
+    invariant becomes(steps, first, at, recorded, name)
+
     rules = steps[at].revision.by_old_name.get(name) else continue
     if rules.any(rule => rule.to != rules[0].to) { break }
     name = rules[0].to
@@ -21,9 +42,33 @@ fn until_split(steps: Chain, first: Size, recorded: Name) -> List<Renaming> {
 
 // Returns those that a record goes through whichever of these lists it's on.
 pub fn certain(steps: Chain, possible: Lists, recorded: Name, subspecies: Name?) -> List<Renaming> {
-  by_list = chain.distinct_lists(steps, possible, [recorded]).map(used => {
-    until_split(steps, chain.skipped(steps, used, recorded, subspecies), recorded)
+  // No name is taken for certain that some list wouldn't give by then, or would reach by a split.
+  claim every renaming in result {
+    every used in possible {
+      spec first = chain.first_step(steps, used, recorded, subspecies)
+      any count in first + 1..=renaming.count {
+        becomes(steps, first, count, recorded, renaming.name)
+      }
+    }
+  }
+
+  distinct = chain.distinct_lists(steps, possible, [recorded])
+  by_list = distinct.map(used => {
+    until_split(steps, chain.first_step(steps, used, recorded, subspecies), recorded)
   })
+
+  prove every used in possible {
+    every kept in distinct {
+      if chain.are_alike(steps, kept, used, [recorded]) {
+        chain.first_step(steps, kept, recorded, subspecies)
+          == chain.first_step(steps, used, recorded, subspecies)
+      }
+    }
+  } by {
+    if chain.are_alike(steps, kept, used, [recorded]) {
+      chain.starts_alike(steps, kept, used, recorded, subspecies)
+    }
+  }
 
   by_list.flat_map(own => own).filter(renaming => {
     by_list.all(own => own.any(its => its.name == renaming.name and its.count <= renaming.count))

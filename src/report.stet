@@ -75,12 +75,32 @@ fn find_renamed(entries: [Entry], changes: Changes, links: Links) -> Map<Name, N
 
   var renamed = Map<Name, Name>()
   for old_name in changes.lost {
+    invariant every from, to in renamed {
+      changes.lost.has(from)
+        and changes.gained.has(to)
+        and takes_place_of(entries, changes, from, to)
+    }
+
     [[new_name]] = links.became[old_name] else continue
     is_only_source = links.came_from[new_name].all(source => {
       source is [name] and (name == old_name or changes.left_off.has((name, old_name)))
     })
 
     if is_only_source and not changes.before.has(new_name) and not were_split.has(old_name) {
+      prove changes.gained.has(new_name)
+      prove every entry in entries {
+        if entry.record.before == [old_name] { entry.record.after == [new_name] }
+      }
+
+      prove every entry in entries {
+        if entry.record.after == [new_name] and entry.record.before != [old_name] {
+          entry.record.before is [name]
+            and changes.left_off.has((name, old_name))
+            and not changes.before.has(name)
+        }
+      }
+
+      prove takes_place_of(entries, changes, old_name, new_name)
       renamed[old_name] = new_name
     }
   }

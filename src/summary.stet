@@ -88,9 +88,7 @@ fn unused(listed: Sensitive, all: [Converted]) -> List<Text> {
 // A sighting whose list is unknown gets the warnings that any of its lists would give it.
 fn verdicts_of(converted: Converted, steps: Chain) -> List<Verdict> {
   if converted.verdict.reason is not :list_unknown { return [converted.verdict] }
-  seen = converted.sighting
-  chain.distinct_lists(steps, seen.lists, seen.species)
-    .map(used => chain.resolve(steps, used, seen.species, seen.subspecies, seen.place))
+  conversion.verdicts_by_list(converted.sighting, steps)
 }
 
 fn without_range(all: [Converted], steps: Chain, spellings: Spellings) -> List<Text> {
