@@ -121,7 +121,6 @@ fn is_named_later(later: [Step], species: Name, subspecies: Name) -> Bool {
     rules = current.map(name => step.revision.rules_for(name))
     if rules.any(each => each.any(rule => rule.subspecies == subspecies)) { return true }
     next = successors(rules.flat_map(each => each))
-    prove every name in current { rules.has(step.revision.rules_for(name)) }
     proof comes_up_next(later, at, current, next, subspecies)
     current = next
   }
@@ -726,6 +725,7 @@ proof fn resolves_alike(
     if resolve(chain, later, recorded, subspecies, place) returns other { one == other }
   }
 
+  // The list only matters for the revision that each name starts at.
   prove every start in recorded {
     first_step(chain, earlier, start, subspecies) == first_step(chain, later, start, subspecies)
   } by {

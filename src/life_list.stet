@@ -78,10 +78,6 @@ pub fn compare(records: [Record]) -> Changes {
 
   left_off = find_left_off(records)
   repeated = Set.of(left_off.map(pair => pair.0))
-  prove every name: Name {
-    repeated.has(name) == any pair in left_off { pair.0 == name }
-  }
-
   var before = Set<Name>(), after = Set<Name>()
   for at, record in records {
     invariant every name: Name {
@@ -93,7 +89,6 @@ pub fn compare(records: [Record]) -> Changes {
     if record.after is [name] { _ = after.add(name) }
   }
 
-  prove every name: Name { before.has(name) == was_listed(records, name) }
   gained = only_in(after, before)
   (lost, uncertain) = lost_or_uncertain(only_in(before, after), records)
   Changes { before, left_off, after, gained, lost, uncertain }
