@@ -289,6 +289,29 @@ test "no later revision publishes a place that was hidden" (seed: u64) with scen
   })
 }
 
+// This doesn't ask the model either. It leaves out subspecies, which may show an old habit.
+test "results that say they use the last revision aren't converted again" (seed: u64)
+    with scenarios {
+  var forum = Forum.new(seed, sensitive: ""), rng = random.new(~seed)
+  forum.draw_lists(edit rng)
+  scenarios.run(main, autostart: false, () => {
+    for (name, text) in forum.files() { write_file(name, text) }
+    expect run_command(forum.arguments()).exit_code == 0
+
+    species = column_of("sightings.csv", "species")
+    last = forum.arguments().cut_last(' ').1 else panic("there's a revision")
+    var again = "id,member,species,subspecies,date,region,count,hidden,recorded_under\n"
+    for id, cell in species { again.add("{id},ann,{cell},,,N-1,1,no,{last}\n") }
+    write_file("s", again)
+    expect run_command(forum.arguments("again")).exit_code == 0
+
+    public = csv.rows(read_file("again/sightings.csv") else panic("it was saved"), ',')
+    expect public[1..].map(row => row[2]) == species
+    expect (read_file("again/members/ann.txt") else "").contains("Your list is the same.")
+      == (species.size > 0)
+  })
+}
+
 // The text is what a member might type where the forum doesn't check it.
 data FreeText { id: Text, member: Text, subspecies: Text, site: Text, notes: Text, is_hidden: Bool }
 
