@@ -10,11 +10,11 @@ each member which species they gained, lost or can no longer claim with certaint
       --out ../out/results 2010.csv 2018.csv 2023.csv
     cat ../out/results/members/ann.txt
 
-Give the revisions oldest first. `--sensitive` is optional, and `--out` is a new or empty folder
-inside one that exists.
+Give the revisions oldest first. `--sensitive` and `--adopted` are optional, and `--out` is a new or
+empty folder inside one that exists.
 
-All records have to use the list from before the first revision, whatever their dates. If the forum
-changed lists partway, convert each part with its own chain.
+If members kept posting after the forum changed its names, give `--adopted`. Without that or a
+`recorded_under` column, every record is taken to use the list from before the first revision.
 
 The exit code is 1 for a mistake in a file, which is reported by its line, 2 for a wrong option or
 an unreadable file, and 3 if the results couldn't be saved. If they were saved but the totals
@@ -22,7 +22,8 @@ couldn't be printed, it's 101, or 141 for a closed pipe. With five revisions, tw
 take about 16 seconds and 2 GB of memory.
 
 ## What goes in
-Every file is CSV in UTF-8, with a header row. example/ has one of each.
+Every file is CSV in UTF-8, with a header row. example/ has one of each, apart from the adopted
+days.
 
 In a species' or subspecies' name, a hyphen of any kind counts as a space. So "Scrub Jay" is
 "Scrub-Jay", but "Scrubjay" is another name, and a name of only hyphens is empty. A revision that
@@ -39,6 +40,24 @@ changes only hyphens or case sets the spelling, and its sightings are "unchanged
 | region | A code from widest to narrowest, such as `US` or `US-CA-085`, or empty |
 | count | A whole number, or `X` or empty if there was no count |
 | hidden | `yes` if the location is hidden, and otherwise `no` or empty |
+
+**Add a column `recorded_under` when a date would put a record on the wrong list.** That happens
+when a member enters an old notebook under new names: without it, a Winter Wren of 2005 is split
+again. It also settles a vague date, or marks a late record that still used an older list. It names
+the last revision that the record uses, adopted or not, or says `none`, in lower case. Unless it's
+empty, it outranks the date, and it works without `--adopted`. It's carried along like any extra
+column, so it's blank in a hidden sighting's row.
+
+**Adopted days** have `revision` and `date`, which is the full day when the forum began using it:
+
+    revision,date
+    2010,2010-08-01
+    2018,2018-08-15
+
+A record from that day on uses that revision and all earlier ones. Here and in `recorded_under`, a
+revision is named by its file, as in the ranges. Rows come in any order, and the last revisions may
+be left out if they were never adopted. Two may share a day, but none may come before its
+predecessor.
 
 **A revision** has a line for each way that a name goes, under `from` and `to`. A split has several
 lines with one `from`, including one for the old name if that lives on. A lump has several with one
@@ -61,13 +80,35 @@ marked so, or if it has or had one of these names, even as one side of an either
 name on any way through the revisions from its recorded name to a species that it ends as, whether
 or not that name lives on. Ways that its subspecies or a range ruled out don't count. But if a
 revision takes a sensitive name away while the sighting may still be that species, it's hidden even
-if that way is ruled out afterward.
+if that way is ruled out afterward. A revision that the record skips hides nothing, and a record
+that may be on several lists is hidden if any of them hides it.
 
 **List a sensitive bird's new name as sensitive too.** If Gray Jay is listed and renamed Canada Jay,
 a sighting that was recorded as "Canada Jay" stays public, since the files can't tell that from a
 lump into a common species. A warning lists each name that a public sighting was recorded under,
 even as one side of an either-or, and that the revisions lead to from a sensitive one. That may take
 several steps, by any lines, whatever the subspecies or ranges.
+
+## Which revisions a record goes through
+A record skips the revisions that it already uses, and their ranges, and goes through the rest. If
+none changes it, it's "unchanged".
+
+**Old habits.** Of the revisions that a record uses, take the last with its name under `from` or
+`to`. The record goes through that one and all later ones if either of these holds. Each side of an
+either-or is judged separately.
+- The name isn't under `to` there, as with a Gray Jay of 2021.
+- Lines from that name there give the record's subspecies, and none of those keeps the name, as with
+  a Winter Wren, `pacificus`, of 2021.
+
+**Vague dates.** A date such as `2010`, or an empty one, allows every list that was in use on any of
+its days, and the record is converted from each. If all give the same species, the reason is the
+earliest list's. Otherwise it's an either-or record of them all, with the reason "list unknown",
+unless it was recorded as either-or.
+
+**Life lists.** A name is left off a member's list before if each of their records of it certainly
+skips revisions that, with no split, turned their record of another name into it. So Gray Jay in
+2015 and Canada Jay in 2019 are one species before and after, "Under a new name". Thayer's Gull and
+Iceland Gull, both from before their lump, are still two before. Either-or recordings play no part.
 
 ## How a split is settled
 1. If the split names the sighting's subspecies, only those lines count. If not, but a later
@@ -116,9 +157,14 @@ Proved, for any input once it has been read, in a run that doesn't crash:
   the warning about ranges are just the ones, of the names read from that file, that no revision or
   sighting has. Spelling and printing both lists is only tested.
 - The species and the count in a sighting's row don't depend on whether it's hidden.
-- Through the whole chain, a sighting only ends as a species that the revisions lead to, by lines
-  that its recorded subspecies allows under step 1 above, wherever it was seen. It doesn't go
-  against a subspecies from a lump on its way either, except at a split where no successor suits
+- A span of days allows just the lists that were in use on one of them. A record goes through no
+  revision that it uses unless it shows an old habit, and then it starts at the one that shows it.
+  Reading a date as a span of days, and letting `recorded_under` outrank it, are only tested.
+- A record that may be on several lists has just the species that any of them gives, and is hidden
+  if any of them hides it. The next three points are about each of those lists.
+- Through the revisions that it doesn't skip, a sighting only ends as a species that they lead to,
+  by lines that its recorded subspecies allows under step 1 above, wherever it was seen. It doesn't
+  go against a subspecies from a lump on its way either, except at a split where no successor suits
   both that one and all that it had before.
 - Nothing is guessed. A sighting keeps the species at the end of every way that's never found to be
   out of range, unless its recorded subspecies, or one from a lump on that way, rules the way out.
@@ -126,9 +172,11 @@ Proved, for any input once it has been read, in a run that doesn't crash:
 - In each revision, of the successors that a bird's subspecies leave, one that's found to be out of
   range is dropped just when another is found to be in range.
 - Every member gets a report. The species that are found to be gained, lost and no longer certain
-  are exactly right for that member's own sightings, and an either-or record puts no species on a
-  life list. A loss and a gain only count as a new name if the records that were certainly the one
-  species are just those that are certainly the other.
+  are exactly right for that member's own sightings and the names that are left off, and an
+  either-or record puts no species on a life list. A name is only left off the list before under the
+  rule above. Finding every name that should be left off is only tested. A loss and a gain only
+  count as a new name if the records that were certainly the one species are just those that are
+  certainly the other, apart from those that are left off because of them.
 - A run writes no files but by saving one folder, and doesn't print its totals unless that worked.
 
 Only tested, against a plain model on generated forums, which gives every row, report, total and
