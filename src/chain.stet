@@ -685,6 +685,9 @@ fn resolve_from(
 }
 
 fn first_steps(chain: Chain, used: Size, recorded: [Name], subspecies: Name?) -> List<Size> {
+  claim result.size == recorded.size
+  claim every at, name in recorded { result[at] == first_step(chain, used, name, subspecies) }
+
   recorded.map(name => first_step(chain, used, name, subspecies))
 }
 
@@ -696,6 +699,10 @@ pub fn resolve(
   subspecies: Name?,
   place: Place,
 ) -> Verdict {
+  // All that's claimed of `resolve_from` holds, of the revisions that each name doesn't skip.
+  spec firsts = first_steps(chain, used, recorded, subspecies)
+  claim result == resolve_from(chain, firsts, recorded, subspecies, place)
+
   // A name that shows no old habit, and that no later revision has, stays as it is.
   claim every start in recorded {
     if are_alike(chain, used, chain.size, [start])
