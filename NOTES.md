@@ -1,13 +1,10 @@
 # Notes
 
 ## Open questions
-- A member has Gray Jay, and a Canada Jay from after Canada Jay was itself split. Is Canada Jay left
-  off their list before? For now it is, since the record skips the renaming, which had no split. If
-  their Gray Jay then goes the other way, they're told that they gained "Canada Jay, from Canada
-  Jay".
-- An old record with a vague date takes the new name with no split from only some of its lists. Does
-  that leave the new name off the list before? For now it has to do so from all of them, since
-  nothing is guessed.
+- How should `--gaps` show a hidden sighting? The ticket gives every line a region, but the list is
+  for the forum, and a hidden location has to stay hidden (rule 3). Leaving the sighting out would
+  break rule 15. For now, hidden sightings of the same species share one line, wherever they were:
+  "Pacific Wren or Winter Wren in a hidden location: 2 sightings".
 
 ## Rules that must always hold
 1. No sighting is lost or doubled, and its count of birds doesn't change.
@@ -31,6 +28,11 @@
     hidden if any of them hides it.
 14. Without `--adopted` or `recorded_under`, every record uses the list from before the first
     revision, whatever its date.
+15. `--gaps` counts each sighting that's outside every range on just one line, so its list adds up
+    to that number in the totals.
+16. `--gaps` changes no saved file, total, warning or exit code.
+17. `--gaps` never shows a hidden sighting's region, not even by a line's count or its place in the
+    order.
 
 ## Other rules
 - A hidden location may decide a split, like any other.
@@ -72,7 +74,9 @@
 - A sighting with a count of 0 is converted, but is on no life list and in no report.
 - A name is left off a member's list before if each of their records of it certainly skips revisions
   that, with no split, turned their record of another name into it. Either-or recordings play no
-  part. A split counts even if a subspecies settles it or a later lump undoes it.
+  part. A split counts even if a subspecies settles it or a later lump undoes it. A later split of
+  the new name doesn't put it back on the list. An old record with a vague date has to take the new
+  name from all of its lists.
 - A species that has left a life list is "no longer certain" if an either-or record may be it, or if
   all of its records are either-or now. Otherwise it's "lost".
 - If one species takes another's place on a member's list with no split, it's "under a new name", and
@@ -100,6 +104,9 @@
 - After those three come the warnings about a sensitive bird's new names, and then about names that
   only the ranges have, which are spelled as the ranges first do. Each warning lists a name once,
   sorted by its spelling, is left out if it has none, and changes no result or exit code.
+- `--gaps` shows a control character in a species or a region as U+FFFD, as a member's report does,
+  and sorts it as that. Regions that don't match keep their own lines, even if they look the same in
+  capitals, as with a Turkish `ı` and an `i`.
 - Only the user who ran the command can read the results, until they change the permissions.
 - A run that's killed may leave a private folder, .partial-tree-of-NAME, beside `--out`. The next run
   with that `--out` removes it.
