@@ -140,6 +140,10 @@ run as formulas.
   just the later lump of Thayer's Gull mentions `thayeri`.
 - **A life list goes by names,** so a name that's reused for another bird counts as the same
   species. If A is renamed B and C is renamed A, a member with both has gained B and lost C.
+- **A report can say that a member gained "Canada Jay, from Canada Jay".** Say that Gray Jay is
+  renamed Canada Jay, which is later split, and a member has an old Gray Jay and a Canada Jay from
+  after the split. Canada Jay is left off their list before, since that record skips the renaming.
+  If their Gray Jay goes the other way at the split, Canada Jay then counts as gained.
 - **A hidden sighting still says why it's either-or.** Like its new names, that reason can narrow
   down its place, since "ranges overlap" may be true of only a small area.
 

@@ -1125,3 +1125,37 @@ test "a new name stays on the list before unless all of its records repeat anoth
     expect rows_of("members.csv") == ["Ann,{numbers},members/ann.txt"]
   })
 }
+
+// Returns the report of a member with a Gray Jay in Oregon, and a Canada Jay from after its split.
+fn report_on_jays(history: History, gray_jay_date: Str) -> Text {
+  write_file("days.csv", "revision,date\n1,2018-08-15\n2,2023-11-01")
+  rows = "1,Ann,Gray Jay,,{gray_jay_date},US-OR,1,no,\n2,Ann,Canada Jay,,2024,CA,1,no,"
+  expect history.convert(rows, "--adopted days.csv").exit_code == 0
+  saved("members/ann.txt")
+}
+
+test "a later split of a new name doesn't put it back on the list before" with scenarios {
+  with_example(() => {
+    expect report_on_jays(jays, "2015") == """
+      Life list of Ann
+      1 species before the revisions, 2 after.
+
+      Gained
+        Canada Jay, from Canada Jay
+        Oregon Jay, from Gray Jay
+
+      Lost
+        Gray Jay, now Oregon Jay
+
+      """
+  })
+}
+
+test "a record with a vague date has to take a new name from all of its lists" with scenarios {
+  // From August 2018 on, Gray Jay is another bird's name.
+  reused = History { ..jays, first: "{jays.first}\nSiberian Jay,Gray Jay" }
+  (date, before) = each(("2017", 1), ("2018", 2))
+  with_example(() => {
+    expect report_on_jays(reused, date).contains("\n{before} species before the revisions")
+  })
+}
