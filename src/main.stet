@@ -7,6 +7,7 @@ import system
 import ./chain { Chain, Step }
 import ./conversion
 import ./export
+import ./gaps
 import ./lists { Adoption }
 import ./members
 import ./names { Name, Spellings }
@@ -33,6 +34,7 @@ data Options {
   sensitive: cli.File?,  // species whose locations are always hidden: species
   adopted: cli.File?,    // the day when the forum began using each revision: revision,date
   out: cli.File,         // a new folder for the results
+  gaps: Bool,            // also list where sightings are outside every range
   revisions: Files,      // the revisions, oldest first: from,to[,subspecies,new_subspecies]
 }
 
@@ -118,6 +120,9 @@ fn run(options: Options) {
   }
 
   for line in summary.totals(all, reported.size).lines() { Console.print(line) }
+  if options.gaps {
+    for line in gaps.list(all, spellings).lines() { Console.print(line) }
+  }
 }
 
 const problems_shown = 20
