@@ -155,8 +155,21 @@ fn Failure.report(self) -> u8 {
   }
 }
 
+fn read_options() -> Options {
+  options = cli.read<Options>("resight", reject_repeats: true)
+
+  // That only refuses repeats of the options that take a value.
+  args = Env.args()
+  options_end = args.find_where(arg => arg == "--") else args.size
+  if args[..options_end].count(arg => arg == "--gaps") > 1 {
+    fail cli.invalid("resight", "--gaps was given twice")
+  }
+
+  options
+}
+
 fn main() -> u8 {
-  options = cli.read<Options>("resight", reject_repeats: true) catch e { return cli.report(e) }
+  options = read_options() catch e { return cli.report(e) }
   run(options) catch failure { return failure.report() }
   0
 }

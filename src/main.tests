@@ -1386,3 +1386,24 @@ test "hidden sightings are counted among the gaps, but not by their region" with
       """
   })
 }
+
+test "a species can't break its line among the gaps, as in a report" with scenarios {
+  history = History { ..jays, second: "from,to\nCanada Jay,Canada Jay\nCanada Jay,\"Oregon\nJay\"" }
+
+  with_example(() => {
+    species = "Canada Jay or Oregon\u{fffd}Jay"
+    result = history.convert("1,Ann,Gray Jay,,2009,MX,1,no,", "--gaps")
+    expect result.stdout.ends_with("\n  {species} in a hidden location: 1 sighting\n")
+    expect saved("members/ann.txt").ends_with("\n  {species} (outside every range): sighting 1\n")
+  })
+}
+
+test "--gaps takes no value, and is refused if it's given twice" with scenarios {
+  with_example(() => {
+    expect run_command("{command} --gaps=no")
+      == failure(2, "--gaps doesn't take a value (see --help)")
+    expect run_command("{command} --gaps --gaps")
+      == failure(2, "--gaps was given twice (see --help)")
+    expect read_file("out/sightings.csv") is none
+  })
+}
