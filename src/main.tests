@@ -245,6 +245,34 @@ test "the results match a plain model's when records use different lists" (seed:
   check_against_model(forum)
 }
 
+test "--gaps adds a plain model's list, which adds up, and changes nothing else" (seed: u64)
+    with scenarios {
+  var forum = Forum.new(seed, sensitive: "A"), rng = random.new(~seed)
+  if each(false, true) { forum.draw_lists(edit rng) }
+  if each(false, true) { forum.shrink_ranges() }
+  scenarios.run(main, autostart: false, () => {
+    for (name, text) in forum.files() { write_file(name, text) }
+    plain = run_command(forum.arguments())
+    listed = run_command("--gaps {forum.arguments("listed")}")
+    expect listed == CommandResult { ..plain, stdout: plain.stdout + forum.gaps() }
+
+    tables: List<Text> = ["sightings.csv", "hidden-locations.csv", "members.csv"]
+    for name in tables + forum.members().map(member => "members/{member}.txt") {
+      expect read_file("listed/{name}") == saved(name)
+    }
+
+    expect sum_after(": ", listed.stdout) == sum_after("outside every range", plain.stdout)
+  })
+}
+
+// Adds up the numbers that follow `label`, on the lines that have it.
+fn sum_after(label: Str, printed: Str) -> Int {
+  printed.lines().sum(line => {
+    rest = line.cut_text(label).1 else return 0
+    rest.trim().cut(' ').0.to_int() else panic("a number follows {label}")
+  })
+}
+
 test "no choice of hyphens or spaces changes a species or what's hidden" (seed: u64)
     with scenarios {
   var plain = Forum.new(seed, sensitive: each(model.species)), rng = random.new(seed)
@@ -377,10 +405,11 @@ test "any cells, in any order of columns, come out as they went in" (
 }
 
 // Returns all that a run shows outside the private file, for a sighting in the given county.
-fn shown_for(row: Str, county: Str, out: Str) -> (CommandResult, List<Text?>) {
+fn shown_for(row: Str, county: Str, out: Str, options: Str) -> (CommandResult, List<Text?>) {
   header = "id,member,species,subspecies,date,region,count,hidden,site"
   write_file("sightings.csv", "{header}\n{row.replace("#", county)}")
-  result = run_command(command.replace("--out out", "--sensitive sensitive.csv --out {out}"))
+  result =
+    run_command(command.replace("--out out", "--sensitive sensitive.csv --out {out} {options}"))
   files: List<Text> = ["sightings.csv", "members.csv", "members/ann.txt"]
   (result, files.map(name => read_file("{out}/{name}")))
 }
@@ -392,6 +421,8 @@ test "nothing public tells two hidden places apart, not even a refusal" with sce
     (0, "1,Ann,Winter Wren,unlisted,2009,CA-BC-#,1,yes,Nest #"),
     (0, "1,Ann,Winter Wren,,2009,MX-#,1,yes,Nest #"),
     (0, "1,Ann,Northern Goshawk,,2009,US-NY-#,1,no,Nest #"),
+    (0, "1,Ann,Northern Goshawk,,2009,MX-#,1,no,Nest #"),
+    (0, "1,Ann,Winter Wren,,2009,MX-#,1,yes,Nest #\n2,Ann,Winter Wren,,2009,MX-031,1,no,Park"),
     (0, "1,Ann,Canada Jay,,2009,CA-BC-#,1,yes,Nest #\n2,Ann,Canada Jay,,2009,CA,1,no,Park"),
     (1, "1,Ann,Winter Wren,,2009,US--#,1,yes,Nest #"),
     (1, "1,Ann,Winter Wren,,2009,US-NY-#,1,yes,Nest,#"),
@@ -403,11 +434,12 @@ test "nothing public tells two hidden places apart, not even a refusal" with sce
     (1, "1,Ann,Mallard,,,,,,\n1,Ann,Winter Wren,,2009,US-NY-#,1,yes,Nest #"),
   )
 
+  options = each("", "--gaps")
   with_example(() => {
-    shown = shown_for(row, "031", "here")
+    shown = shown_for(row, "031", "here", options)
     expect shown.0.exit_code == exit_code
     expect shown.1.all(file => (file is none) == (exit_code != 0))
-    expect shown == shown_for(row, "Saint Lawrence", "there")
+    expect shown == shown_for(row, "Saint Lawrence", "there", options)
   })
 }
 

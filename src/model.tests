@@ -91,6 +91,15 @@ pub fn Forum.forget_subspecies(edit self) {
   }
 }
 
+// Gives each species a range where nobody goes, so that many sightings are outside them all.
+pub fn Forum.shrink_ranges(edit self) {
+  var current = species
+  for edit year in @years {
+    current = species.filter(name => current.any(from => leads_to(year.moves, from, name)))
+    year.areas = current.map(name => Area { species: name, region: "W", first: 1, last: 12 })
+  }
+}
+
 const adoption_days: List<Text> = [
   "2019-12-31", "2020-01-01", "2020-03-01", "2020-03-15", "2020-03-31", "2020-12-31", "2021-01-01",
 ]
@@ -434,6 +443,24 @@ const conversions: List<Text> = [
 fn tally(title: Str, outcomes: [Outcome]) -> List<Text> {
   lines = conversions.map(why => "{why} {outcomes.count(outcome => outcome.conversion == why)}")
   ["{title} {outcomes.size}"] + lines.filter(line => not line.ends_with(" 0"))
+}
+
+// Returns what --gaps prints after the totals.
+pub fn Forum.gaps(self) -> Text {
+  outside = @seen.filter(seen => @outcome(seen).conversion == "outside every range").map(seen => {
+    region = if @hides(seen) { "a hidden location" } else { seen.region }
+    (@outcome(seen).species.join(" or "), Text(region))
+  })
+
+  var lines = List<Text>()
+  for count in reverse 1..=outside.size {
+    for (names, region) in Set.of(outside).keys().sorted() {
+      if outside.count(other => other == (names, region)) != count { continue }
+      lines.push("{names} in {region}: {count} sighting{if count == 1 { "" } else { "s" }}")
+    }
+  }
+
+  section("Outside every range", lines)
 }
 
 // A line of each of these revisions, one after another, goes from the one name to the other.

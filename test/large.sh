@@ -47,3 +47,15 @@ printf 'revision,date\n0,2020-02-01\n1,2020-04-01\n2,2020-06-01\n3,2020-08-01\n'
 "$PROGRAM" --sightings sightings.csv --ranges ranges.csv --adopted adopted.csv \
   --out habits [0-4].csv
 diff -r results habits
+
+# --gaps lists every county that the ranges miss, apart from those of the hidden sightings.
+"$PROGRAM" --sightings sightings.csv --ranges ranges.csv --out listed --gaps [0-4].csv > printed
+diff -r results listed
+awk -F, '$9 == "outside every range" {
+  sub(/\|/, "or", $3)
+  count[$3 "," ($10 == "yes" ? "a hidden location" : $11)]++
+} END { for (gap in count) print count[gap] "," gap }' results/sightings.csv |
+  LC_ALL=C sort -t, -k1,1nr -k2,2 -k3,3 |
+  awk -F, '{ print "  " $2 " in " $3 ": " $1 ($1 == 1 ? " sighting" : " sightings") }' > gaps
+test -s gaps
+sed '1,/^Outside every range$/d' printed | cmp - gaps
