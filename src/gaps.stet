@@ -23,9 +23,29 @@ fn gap_of(converted: Converted) -> Gap? {
   Gap { species, whereabouts: :public(region) }
 }
 
-fn tally(gaps: [Gap]) -> Map<Gap, Int> {
+spec fn Gap.covers(self, converted: Converted) -> Bool {
+  converted.verdict.reason is :out_of_range
+    and converted.verdict.species == @species
+    and match @whereabouts {
+      :public(region) => not converted.is_hidden and converted.sighting.place.region == region
+      :hidden => converted.is_hidden
+    }
+}
+
+fn tally(all: [Converted]) -> Map<Gap, Int> {
+  // Each gap counts just its own sightings, and together they count each one once.
+  claim every gap: Gap {
+    (result.get(gap) else 0) == all.count(converted => gap.covers(converted))
+  }
+
+  claim every _, sightings in result { sightings > 0 }
+  claim result.values().sum() == all.count(converted => converted.verdict.reason is :out_of_range)
+
   var counts = Map<Gap, Int>()
-  for gap in gaps { counts.increment(gap) }
+  for converted in all {
+    if gap_of(converted) is some(gap) { counts.increment(gap) }
+  }
+
   counts
 }
 
@@ -41,7 +61,20 @@ fn Gap.line(self, sightings: Int, spellings: Spellings) -> Line {
 }
 
 fn lines_of(all: [Converted], spellings: Spellings) -> List<Line> {
-  tally(all.filter_map(gap_of))
+  claim result.sum(line => line.sightings)
+    == all.count(converted => converted.verdict.reason is :out_of_range)
+  claim every at in 1..result.size { result[at - 1].sightings >= result[at].sightings }
+
+  // A line only names a region where a public sighting was.
+  claim every line in result {
+    line.region == "a hidden location" or any converted in all {
+      not converted.is_hidden
+        and converted.sighting.place.region is some(region)
+        and line.region == printf.replace_control_chars(unicode.upper(region))
+    }
+  }
+
+  tally(all)
     .map((gap, sightings) => gap.line(sightings, spellings))
     .sorted_by(line => (-line.sightings, line.species[..], line.region[..]))
 }
