@@ -10,14 +10,14 @@ each member which species they gained, lost or can no longer claim with certaint
       --out ../out/results 2010.csv 2018.csv 2023.csv
     cat ../out/results/members/ann.txt
 
-Give the revisions oldest first. `--sensitive` and `--adopted` are optional, and `--out` is a new or
-empty folder inside one that exists.
+Give the revisions oldest first. `--sensitive`, `--adopted` and `--gaps` are optional, and `--out`
+is a new or empty folder inside one that exists.
 
 If members kept posting after the forum changed its names, give `--adopted`. Without that or a
 `recorded_under` column, every record is taken to use the list from before the first revision.
 
 The exit code is 1 for a mistake in a file, which is reported by its line, 2 for a wrong option or
-an unreadable file, and 3 if the results couldn't be saved. If they were saved but the totals
+an unreadable file, and 3 if the results couldn't be saved. If they were saved but the totals or gaps
 couldn't be printed, it's 101, or 141 for a closed pipe. With five revisions, two million sightings
 take about 16 seconds and 2 GB of memory.
 
@@ -131,6 +131,24 @@ public, and shows whose range the bird was in.
 The CSV files are for a database, so cells are copied exactly, even those that a spreadsheet would
 run as formulas.
 
+## Where the ranges fall short
+After the totals, `--gaps` prints a list to post on the forum, so that members can help to fill in
+the ranges. It changes no saved file, total or warning.
+
+    Outside every range
+      Pacific Wren or Winter Wren in US-TX: 3 sightings
+      Pacific Wren or Winter Wren in a hidden location: 2 sightings
+      American Goshawk or Eurasian Goshawk in MX-SON: 1 sighting
+
+It counts each sighting whose `conversion` is "outside every range", even with a count of 0, so it
+adds up to that number in the totals. If there are none, there's no list. Sightings share a line if
+they have the same new species and the same region, and `US-TX` and `US-TX-201` are two regions. The
+line with the most comes first. Ties go by the species and then the region, by character code.
+
+**The list never shows a hidden sighting's region.** Whether it's hidden by its mark or by a
+sensitive name, it's counted "in a hidden location", with the other hidden ones of the same species.
+To fill in those ranges yourself, look up their ids from sightings.csv in hidden-locations.csv.
+
 ## Limits
 - **A line with no subspecies doesn't stand for all the others.** If `kumlieni` goes to Kumlien's
   Gull and a plain line to Iceland Gull, a `glaucoides` can become either by range. A subspecies
@@ -181,6 +199,10 @@ Proved, for any input once it has been read, in a run that doesn't crash:
   rule above. Finding every name that should be left off is only tested. A loss and a gain only
   count as a new name if the records that were certainly the one species are just those that are
   certainly the other, apart from those that are left off because of them.
+- `--gaps` counts each sighting that's outside every range once, under its new species, and counts
+  no other. A region's count is of just the public sightings there, and a line only names a region
+  where a public sighting was. The lines' counts add up to the number of sightings with that reason,
+  and go from most to fewest. Their wording, the order of ties and printing them are only tested.
 - A run writes no files but by saving one folder, and doesn't print its totals unless that worked.
 
 Only tested, against a plain model on generated forums, which gives every row, report, total and
@@ -193,6 +215,7 @@ warning, and by examples:
 - The reason in the `conversion` cell, the totals, and all of the warnings but those two lists.
 - That a mere new name is reported as one, unless a revision reuses the name (see Limits), and
   turning a member's changes into their report's words and the numbers in members.csv.
+- That `--gaps` agrees with the printed totals, and changes nothing else that a run saves or says.
 - That the command passes each step's results to the next, and saves each text under the right name.
 
 Also only tested:
@@ -201,6 +224,6 @@ Also only tested:
 - That two ways of typing a name match, which hiding by a sensitive name depends on. Generated
   forums give the same species and hide the same places with a hyphen or a space in any gap.
 - That a hidden place is in no report or message. Two that settle a split alike give the same public
-  files, messages and refusals.
+  files, list of gaps, messages and refusals.
 - That the results appear whole or not at all, with simulated kills, power cuts and disk failures,
   that they overwrite nothing, and that other users can't read the hidden locations.
