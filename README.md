@@ -202,7 +202,8 @@ Proved, for any input once it has been read, in a run that doesn't crash:
 - `--gaps` counts each sighting that's outside every range once, under its new species, and counts
   no other. A region's count is of just the public sightings there, and a line only names a region
   where a public sighting was. The lines' counts add up to the number of sightings with that reason,
-  and go from most to fewest. Their wording, the order of ties and printing them are only tested.
+  and go from most to fewest. Putting each count on the line with its own words, the order of ties
+  and printing the list are only tested.
 - A run writes no files but by saving one folder, and doesn't print its totals unless that worked.
 
 Only tested, against a plain model on generated forums, which gives every row, report, total and
