@@ -166,57 +166,71 @@ To fill in those ranges yourself, look up their ids from sightings.csv in hidden
   down its place, since "ranges overlap" may be true of only a small area.
 
 ## What's proved, and what's tested
-Proved, for any input once it has been read, in a run that doesn't crash:
-- Converting loses, doubles and alters no sighting. Whatever is in the cells, the text of
-  sightings.csv reads back as one row for each, in order, with its id, member, original name,
-  subspecies, date and count as they were written.
+These rules are proved for any input once it has been read, in a run that doesn't crash. **Looking
+up whether a bird is in range is only tested,** and the rules take its answer on trust. REVIEWS.md
+has a case where it's wrong, when a range names an earlier revision.
+
+Sightings and hidden locations:
+- No sighting is lost or doubled. Whatever is in the cells, sightings.csv has one row for each, in
+  order, with its id, member, original name, subspecies, date and count as they were written.
 - A sighting is hidden if it was marked so, or if a sensitive name is its recorded one, its new one
-  or on any way between them that wasn't found to be ruled out. A hidden sighting's row says so, and
-  its location's cells are empty. The text of hidden-locations.csv has every one of those cells, by
-  id, and no other sighting's.
-- The names that are found for the warning about a sensitive bird's new names are just those that a
-  public sighting was recorded under and that the revisions lead to from a sensitive one. Those for
-  the warning about ranges are just the ones, of the names read from that file, that no revision or
-  sighting has. Spelling and printing both lists is only tested.
-- The species and the count in a sighting's row don't depend on whether it's hidden.
-- A span of days allows just the lists that were in use on one of them. A record goes through no
-  revision that it uses unless it shows an old habit, and then it starts at the one that shows it.
-  Reading a date as a span of days, and letting `recorded_under` outrank it, are only tested.
+  or on any way between them that wasn't ruled out.
+- A hidden sighting's row says so, and its location's cells are empty. hidden-locations.csv has
+  every one of those cells, by id, and no other sighting's.
+- Hiding a sighting doesn't change its species or its count.
+
+Which revisions a record goes through:
+- A date allows just the lists that were in use on one of its days. Working out those days, and
+  letting `recorded_under` outrank them, are only tested.
+- A record skips the revisions that it already uses, unless it shows an old habit. Then it starts at
+  the one that shows it.
 - A record that may be on several lists has just the species that any of them gives, and is hidden
-  if any of them hides it. The next three points are about each of those lists.
-- Through the revisions that it doesn't skip, a sighting only ends as a species that they lead to,
-  by lines that its recorded subspecies allows under step 1 above, wherever it was seen. It doesn't
-  go against a subspecies from a lump on its way either, except at a split where no successor suits
-  both that one and all that it had before.
-- Nothing is guessed. A sighting keeps the species at the end of every way that's never found to be
-  out of range, unless its recorded subspecies, or one from a lump on that way, rules the way out.
-  Its row says that it's either-or just when several species are left.
-- In each revision, of the successors that a bird's subspecies leave, one that's found to be out of
-  range is dropped just when another is found to be in range.
-- Every member gets a report. The species that are found to be gained, lost and no longer certain
-  are exactly right for that member's own sightings and the names that are left off, and an
-  either-or record puts no species on a life list. A name is only left off the list before under the
-  rule above. Finding every name that should be left off is only tested. A loss and a gain only
-  count as a new name if the records that were certainly the one species are just those that are
-  certainly the other, apart from those that are left off because of them.
-- `--gaps` counts each sighting that's outside every range once, under its new species, and counts
-  no other. A region's count is of just the public sightings there, and a line only names a region
-  where a public sighting was. The lines' counts add up to the number of sightings with that reason,
-  and go from most to fewest. Putting each count on the line with its own words, the order of ties
-  and printing the list are only tested.
+  if any of them hides it.
+
+How a split is settled, from each list that a record may be on:
+- A sighting only ends as a species that the revisions lead to. Wherever it was seen, it never goes
+  against its recorded subspecies (step 1 above).
+- Nor does it go against a subspecies that a lump gave it, unless no successor suits both that one
+  and those that it had before.
+- Nothing is guessed. A way through the revisions is only ruled out by a range, by the recorded
+  subspecies or by one from a lump on that way. A row says that it's either-or just when several
+  species are left.
+- Of the successors that a bird's subspecies leave in a revision, one that's out of range is dropped
+  just when another is in range.
+
+Life lists:
+- Every member gets a report. Which species they gained, lost or can no longer be sure of is exactly
+  right for their own converted sightings, apart from any name that's left off their list before.
+- A name is only left off under the rule in "Life lists" above. Finding every name that should be
+  left off is only tested.
+- An either-or record or a count of 0 puts no species on a life list.
+- A loss and a gain only count as a new name if the very same records were certainly the old species
+  and are certainly the new one, not counting those left off for repeating them.
+
+`--gaps`, warnings and saving:
+- `--gaps` counts each sighting whose `conversion` is "outside every range" once, under its new
+  species, and counts no other. Its lines add up to that number, and go from most to fewest.
+- A region's count is of just the public sightings there, and a line only names a region where a
+  public sighting was.
+- The warning about a sensitive bird's new names has just those that a public sighting was recorded
+  under and that the revisions lead to from a sensitive one. The warning about misspelled ranges has
+  just the names in that file that no revision or sighting has.
 - A run writes no files but by saving one folder, and doesn't print its totals unless that worked.
 
 Only tested, against a plain model on generated forums, which gives every row, report, total and
 warning, and by examples:
-- Looking up a range, and how a species is spelled in the results.
+- Looking up a range, including which rows of the ranges apply to each revision.
+- Writing out a sighting's new species, with each side of an either-or, and how each is spelled.
 - Which of the successors that the first subspecies allows are kept, if a bird's subspecies
   contradict each other.
 - That a name on a ruled-out way hides a sighting just when a revision took it away first, and that
   nothing else is hidden.
-- The reason in the `conversion` cell, the totals, and all of the warnings but those two lists.
+- The reason in the `conversion` cell, and so which sightings count as outside every range.
+- The totals, spelling and printing those two warnings, and all of the other warnings.
 - That a mere new name is reported as one, unless a revision reuses the name (see Limits), and
   turning a member's changes into their report's words and the numbers in members.csv.
-- That `--gaps` agrees with the printed totals, and changes nothing else that a run saves or says.
+- That `--gaps` prints each count with its own species and region, puts ties in order, agrees with
+  the printed totals, and changes nothing else that a run saves or says.
 - That the command passes each step's results to the next, and saves each text under the right name.
 
 Also only tested:
