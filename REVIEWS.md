@@ -83,3 +83,80 @@ I saw each of these. None breaks a written rule, but each could hurt a member. W
   output, and two runs into one folder at once.
 - Two million sightings by 1, 500 and 100,000 members took 7 to 12 seconds and up to 2.4 GB. With 25
   revisions that each list all 11,000 species, 100,000 sightings took 2 seconds, or 12 if undated.
+
+## 2027-01-08, at 4ac1198
+This looked where the review above didn't. Its bug is still there, and is worse than this one.
+
+### Bug: a range chooses between the names that an observer recorded as either-or
+A revision moves one subspecies of Herring Gull to Iceland Gull. Both are species before and after,
+and Ann couldn't tell which of the two she saw.
+
+    2010.csv       from,to,subspecies
+                   Herring Gull,Herring Gull,
+                   Herring Gull,Iceland Gull,thayeri
+
+    ranges.csv     species,region,months
+                   Herring Gull,US,all
+                   Iceland Gull,GL,all
+
+    sightings.csv  id,member,species,subspecies,date,region,count,hidden
+                   1,Ann,Herring Gull | Iceland Gull,,2008-01-12,GL,1,no
+
+    resight --sightings sightings.csv --ranges ranges.csv --out results 2010.csv
+
+**The right answer** is that it stays either-or. NOTES.md says, with no exception, "A range never
+chooses between names that the observer recorded as either-or."
+
+| | Right | What it did |
+|-|-|-|
+| Ann's gull | Both gulls, "recorded as either-or" | Certainly Iceland Gull, "by range", with no warning |
+| Ann's report | 0 species before and after | Gained "Iceland Gull, from Herring Gull or Iceland Gull" |
+
+Likewise, a `Winter Wren | Pacific Wren` that goes through the wrens' split becomes a certain Pacific
+Wren where only that lives, but stays either-or where only the Winter Wren does.
+
+A plain Herring Gull in GL becomes an Iceland Gull too, so the answer has some logic. If the owner
+prefers it, then it's the rule in NOTES.md that's wrong.
+
+### For the owner to decide
+I saw each of these, with no warning. None breaks a written rule, but each could hurt a member.
+Worst first:
+1. **A member's other sightings give away a hidden place.** A hidden row keeps its member and date,
+   so Ann's public Mallard at "Old quarry" on the same day shows where her hidden Gray Jay was.
+2. **Any later line that keeps a name cancels an old habit, and can publish a sensitive place.** With
+   Pacific Wren sensitive, a Winter Wren, `pacificus`, of 2021 becomes a hidden Pacific Wren. If an
+   adopted 2018.csv has `Winter Wren,Winter Wren`, as a full checklist would, or lumps another bird
+   into it, the record stays a Winter Wren and is public. That follows "Old habits" to the letter.
+3. **Revisions in the wrong order can pass.** Say that v9.csv renames Gray Jay to Canada Jay, and
+   v10.csv splits the sensitive Oregon Jay from that. With v10.csv first, as `v*.csv` would give
+   them, a Gray Jay in US-OR is a certain Canada Jay, and is public.
+4. **A misspelled `from` turns a split into a renaming.** With "Western Scrubjay" on just the line to
+   Woodhouse's, a Western Scrub-Jay in US-TX is a certain California Scrub-Jay, outside its range.
+5. **A range for a name that doesn't exist yet is ignored,** though one for a name that's gone is
+   refused. With Pacific Wren's row for US-CA under `2005`, before its split, and its other rows for
+   the final list, a wren in both ranges there is a certain Winter Wren.
+6. **Recording one bird before and after its split shows as a loss.** With `--adopted`, a member with
+   a Winter Wren of 2005 and a Pacific Wren of 2021, both in US-CA, goes from 2 species to 1. The
+   rule for life lists leaves out splits, but many long-time members will have such a pair.
+7. **A lump that's undone can overrule the observer.** Thayer's Gull is lumped into Iceland Gull as
+   `thayeri`, and split off again. An Iceland Gull from before the lump, in Thayer's range, becomes a
+   certain Thayer's Gull, and its member loses a species. README.md doesn't say that the name which
+   lives on needs its own line with a `new_subspecies`.
+8. **A subspecies settles a recorded either-or in one direction only.** With `--adopted`, a
+   `Winter Wren | Pacific Wren` of 2021 is a Pacific Wren if it's `pacificus`, but stays either-or if
+   it's `hiemalis`.
+
+### What I tried, and found nothing wrong with
+- 600 random forums with ranges under each revision, half of them with adopted days. Nothing changed
+  when a revision's lines were doubled, or one about other birds was put first or in the middle. A
+  member's rows and report were the same without the other members, and their life list was the same
+  with every sighting entered twice.
+- SIGINT, SIGTERM, SIGHUP and SIGKILL while saving, each followed by another run, a limit on a file's
+  size, closed standard streams, and a link in place of the partial folder.
+- Empty paths, and an `--out` that's `-`, 250 bytes long, not UTF-8 or the current folder.
+- Members called `Con`, `..` or `.git`, and one for nearly every letter, mark and digit outside
+  Chinese. Files in Latin-1 and UTF-16, and cells with stray quotes, NUL, Ctrl-Z or line breaks.
+- A sightings file of 2.3 GB took 14 seconds and 4.7 GB, and 3.3 million ranges took 5 seconds.
+  10,000 sightings through a split into 17 species by 50 subspecies took up to 5 seconds. The slowest
+  was 50,000 undated sightings with 60 adopted revisions that each list every species: 50 seconds,
+  against 2 if they're dated. That time grows with the square of the revisions.
