@@ -1439,3 +1439,43 @@ test "--gaps takes no value, and is refused if it's given twice" with scenarios 
     expect read_file("out/sightings.csv") is none
   })
 }
+
+const wrens_and_jays = History {
+  first: "from,to,subspecies\nWinter Wren,Winter Wren,hiemalis\nWinter Wren,Pacific Wren,pacificus",
+  second: "from,to\nGray Jay,Canada Jay",
+  ranges: "Pacific Wren,US-CA,all\nWinter Wren,US-NY,all",
+  sensitive: "",
+}
+
+test "a sensitive name hides a sighting, even with something added" with scenarios {
+  with_example(() => {
+    result = History { ..wrens_and_jays, sensitive: "Gray Jay\nRuff\nBittern" }.convert("""
+      1,Ann,Gray Jay?,,2008-05-01,US-OR,1,no,
+      2,Ann,gray-jay (Pacific),,2008-05-01,US-OR,1,no,
+      3,Ann,Blue Jay/Gray Jay,,2008-05-01,US-OR,1,no,
+      4,Ann,Gray Jay or Blue Jay,,2008-05-01,US-OR,1,no,
+      5,Ann,Blue Jay | Gray Jay?,,2008-05-01,US-OR,1,no,
+      6,Ann,Little Bittern,,2008-05-01,US-OR,1,no,
+      7,Ann,Grey Jay,,2008-05-01,US-OR,1,no,
+      8,Ann,Ruffed Grouse,,2008-05-01,US-OR,1,no,
+      """)
+
+    expect column_of("hidden-locations.csv", "id") == ["1", "2", "3", "4", "5", "6"]
+    expect column_of("sightings.csv", "species") == column_of("sightings.csv", "original_species")
+    expect result == CommandResult {
+      stdout: """
+        Members                  1
+        Sightings                8
+        Birds counted            8
+        Hidden locations         6
+        Certain                  7
+          unchanged              7
+        Either-or                1
+          recorded as either-or  1
+
+        """,
+      stderr: "resight: warning: no sighting has these sensitive names, so they hide nothing: "
+        + "Ruff\n",
+    }
+  })
+}
