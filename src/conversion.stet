@@ -14,6 +14,9 @@ pub fn all_names(sighting: Sighting, verdict: Verdict) -> List<Name> {
 spec fn must_be_hidden(sighting: Sighting, verdict: Verdict, listed: Sensitive) -> Bool {
   sighting.is_hidden
     or (any name in sighting.species { listed.has(name) })
+    or (any name in sighting.species {
+      any part: Name { listed.has(part) and names.has_words(name, part) }
+    })
     or (any name in verdict.former_names { listed.has(name) })
     or (any name in verdict.species { listed.has(name) })
 }

@@ -245,6 +245,12 @@ test "the results match a plain model's when records use different lists" (seed:
   check_against_model(forum)
 }
 
+test "the results match a plain model's when members add to the names" (seed: u64) with scenarios {
+  var forum = Forum.new(seed, sensitive: each(model.species)), rng = random.new(~seed)
+  forum.annotate(edit rng)
+  check_against_model(forum)
+}
+
 test "--gaps adds a plain model's list, which adds up, and changes nothing else" (seed: u64)
     with scenarios {
   var forum = Forum.new(seed, sensitive: "A"), rng = random.new(~seed)

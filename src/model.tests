@@ -3,6 +3,8 @@
 import random { Rng }
 
 pub const species: List<Text> = ["A", "B", "C", "D", "E"]
+const annotated: List<Text> = ["A?", "AB", "B/C", "C D", "DE (E)"]
+const recordable: List<Text> = (species + annotated).sorted()
 const misspellings: List<Text> = ["Aa", "AA", "b b", "Cc"]
 const subspecies: List<Text> = ["", "", "x", "y"]
 const regions: List<Text> = ["N", "N-1", "N-1-1", "N-11", "S"]
@@ -88,6 +90,15 @@ pub fn Forum.forget_subspecies(edit self) {
   for edit seen in @seen { seen.subspecies = "" }
   for edit year in @years {
     for edit move in year.moves { move.new_subspecies = "" }
+  }
+}
+
+// Has members write more than a bare name.
+pub fn Forum.annotate(edit self, edit rng: Rng) {
+  for edit seen in @seen {
+    if rng.below(2) == 0 {
+      seen.species[rng.below(seen.species.size)] = pick(edit rng, annotated)
+    }
   }
 }
 
@@ -261,7 +272,7 @@ fn Forum.outcomes(self, seen: Seen) -> List<Outcome> {
 fn Forum.outcome(self, seen: Seen) -> Outcome {
   by_list = @outcomes(seen)
   Outcome {
-    species: species.filter(name => by_list.any(one => one.species.has(name))),
+    species: recordable.filter(name => by_list.any(one => one.species.has(name))),
     conversion: if by_list.all(one => one.species == by_list[0].species) {
       by_list[0].conversion
     } else if seen.species.size > 1 {
@@ -273,9 +284,14 @@ fn Forum.outcome(self, seen: Seen) -> Outcome {
   }
 }
 
+const non_letters = ascii_set(" ?/()")
+
 fn Forum.outcome_from(self, seen: Seen, used: Int) -> Outcome {
   var ends = List<Text>(), hiding = List<Text>(), by_subspecies = false, by_range = false
   for recorded in seen.species {
+    // Every species here is one word.
+    for word in recorded.split_in(non_letters) { hiding.push(word) }
+
     var trails: List<Trail> = [Trail { names: [], known: [] }.then(recorded, seen.subspecies)]
     for at, year in @years {
       if at < @start(recorded, seen, used) { continue }
@@ -308,7 +324,7 @@ fn Forum.outcome_from(self, seen: Seen, used: Int) -> Outcome {
     }
   }
 
-  final = species.filter(name => ends.has(name))
+  final = recordable.filter(name => ends.has(name))
   year = @years[@years.size - 1]
   conversion = if final.size == 1 {
     why_certain(by_range, by_subspecies, final == seen.species)
@@ -574,11 +590,11 @@ pub fn Forum.life_list(self, member: Str) -> LifeList {
 }
 
 pub fn LifeList.before(self) -> List<Text> {
-  species.filter(name => @ticks.any(tick => tick.was == [name] and tick.repeats.is_empty()))
+  recordable.filter(name => @ticks.any(tick => tick.was == [name] and tick.repeats.is_empty()))
 }
 
 pub fn LifeList.after(self) -> List<Text> {
-  species.filter(name => @ticks.any(tick => tick.now == [name]))
+  recordable.filter(name => @ticks.any(tick => tick.now == [name]))
 }
 
 // The records that were the one are just those that are now the other, apart from those that are
@@ -598,15 +614,15 @@ type Fate = same | gained | lost | uncertain | old_name | new_name
 
 fn LifeList.fate(self, name: Text) -> Fate {
   if @before().has(name) == @after().has(name) { return :same }
-  if species.any(other => @is_renamed(name, other)) { return :old_name }
-  if species.any(other => @is_renamed(other, name)) { return :new_name }
+  if recordable.any(other => @is_renamed(name, other)) { return :old_name }
+  if recordable.any(other => @is_renamed(other, name)) { return :new_name }
   if @after().has(name) { return :gained }
   may_be_it = @ticks.any(tick => tick.now.has(name))
   all_are_either_or = @ticks.all(tick => tick.was != [name] or tick.now.size > 1)
   if may_be_it or all_are_either_or { :uncertain } else { :lost }
 }
 
-fn LifeList.those(self, fate: Fate) -> List<Text> { species.filter(name => @fate(name) == fate) }
+fn LifeList.those(self, fate: Fate) -> List<Text> { recordable.filter(name => @fate(name) == fate) }
 
 // Returns the member's row of members.csv.
 pub fn LifeList.row(self) -> Text {

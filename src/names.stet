@@ -31,6 +31,27 @@ pub fn optional_key(written: Str) -> Name? {
   if name.is_empty() { none } else { name }
 }
 
+// Whether the byte at `at` begins a character that has no letter directly before it.
+pub fn can_start_at(name: Str, at: Int) -> Bool {
+  var before = name.slice(0, at) else return false
+  not (before.next_back() is some(char) and unicode.is_letter(char))
+}
+
+// Whether the name ends at `at`, or goes on with a character that's no letter.
+pub fn can_end_at(name: Str, at: Int) -> Bool {
+  var after = name.slice(at, name.size) else return false
+  not (after.next_char() is some(char) and unicode.is_letter(char))
+}
+
+// `part` is somewhere in the name, with no letter directly before or after it.
+pub spec fn has_words(name: Str, part: Str) -> Bool {
+  any start in 0..name.size {
+    can_start_at(name, start) and any end in start + 1..=name.size {
+      can_end_at(name, end) and name.slice(start, end) == part
+    }
+  }
+}
+
 // How each name is spelled when it's shown.
 pub type Spellings { by_name: Map<Name, Text> = Map() }
 
