@@ -33,6 +33,7 @@
 16. `--gaps` changes no saved file, total, warning or exit code.
 17. `--gaps` never shows a hidden sighting's region, not even by a line's count or its place in the
     order.
+18. If the name that I recorded contains a sensitive one as whole words, my location is hidden.
 
 ## Other rules
 - A hidden location may decide a split, like any other.

@@ -83,6 +83,11 @@ revision takes a sensitive name away while the sighting may still be that specie
 if that way is ruled out afterward. A revision that the record skips hides nothing, and a record
 that may be on several lists is hidden if any of them hides it.
 
+**A sighting is also hidden if a recorded name contains a sensitive one,** with no letter directly
+before or after it. So Gray Jay hides "Gray Jay?" and "Blue Jay/Gray Jay", and Bittern hides Little
+Bittern, but Ruff doesn't hide Ruffed Grouse. That doesn't change the species: "Gray Jay?" goes
+through no revision of Gray Jay.
+
 **List a sensitive bird's new name as sensitive too.** If Gray Jay is listed and renamed Canada Jay,
 a sighting that was recorded as "Canada Jay" stays public, since the files can't tell that from a
 lump into a common species. A warning lists each name that a public sighting was recorded under,
@@ -150,6 +155,8 @@ sensitive name, it's counted "in a hidden location", with the other hidden ones 
 To fill in those ranges yourself, look up their ids from sightings.csv in hidden-locations.csv.
 
 ## Limits
+- **Another spelling of a sensitive name is public.** Gray Jay doesn't hide "Grey Jay" or "Gray
+  Jays", so list those too.
 - **A line with no subspecies doesn't stand for all the others.** If `kumlieni` goes to Kumlien's
   Gull and a plain line to Iceland Gull, a `glaucoides` can become either by range. A subspecies
   that no revision names decides nothing, and gets its warning. To make it decide, give it a line.
@@ -174,7 +181,8 @@ Sightings and hidden locations:
 - No sighting is lost or doubled. Whatever is in the cells, sightings.csv has one row for each, in
   order, with its id, member, original name, subspecies, date and count as they were written.
 - A sighting is hidden if it was marked so, or if a sensitive name is its recorded one, its new one
-  or on any way between them that wasn't ruled out.
+  or on any way between them that wasn't ruled out. It's also hidden if a recorded name contains a
+  sensitive one as whole words. Telling where a word may start or end is only tested.
 - A hidden sighting's row says so, and its location's cells are empty. hidden-locations.csv has
   every one of those cells, by id, and no other sighting's.
 - Hiding a sighting doesn't change its species or its count.

@@ -6,19 +6,26 @@ import ./sightings { Sighting }
 
 pub data Converted { sighting: Sighting, verdict: Verdict, is_hidden: Bool }
 
-// Returns each name that the sighting has or had, even as one side of an either-or.
-pub fn all_names(sighting: Sighting, verdict: Verdict) -> List<Name> {
-  sighting.species + verdict.former_names + verdict.species
+// The sighting has or had this name, even as one side of an either-or, or a recorded name contains
+// it.
+spec fn goes_by(sighting: Sighting, verdict: Verdict, name: Name) -> Bool {
+  sighting.species.has(name)
+    or verdict.former_names.has(name)
+    or verdict.species.has(name)
+    or any recorded in sighting.species { names.has_words(recorded, name) }
+}
+
+pub fn sensitive_names(sighting: Sighting, verdict: Verdict, listed: Sensitive) -> List<Name> {
+  claim every name: Name {
+    result.has(name) == (listed.has(name) and goes_by(sighting, verdict, name))
+  }
+
+  (sighting.species + verdict.former_names + verdict.species).filter(name => listed.has(name))
+    + sighting.species.flat_map(name => listed.found_in(name))
 }
 
 spec fn must_be_hidden(sighting: Sighting, verdict: Verdict, listed: Sensitive) -> Bool {
-  sighting.is_hidden
-    or (any name in sighting.species { listed.has(name) })
-    or (any name in sighting.species {
-      any part: Name { listed.has(part) and names.has_words(name, part) }
-    })
-    or (any name in verdict.former_names { listed.has(name) })
-    or (any name in verdict.species { listed.has(name) })
+  sighting.is_hidden or any name: Name { listed.has(name) and goes_by(sighting, verdict, name) }
 }
 
 // Keeps all that any of a record's lists gives. The earliest list's verdict comes first.
@@ -68,7 +75,7 @@ fn convert(take sighting: Sighting, steps: Chain, listed: Sensitive) -> Converte
   }
 
   verdict = combine(verdicts_by_list(sighting, steps), sighting.species)
-  is_hidden = sighting.is_hidden or all_names(sighting, verdict).any(name => listed.has(name))
+  is_hidden = sighting.is_hidden or not sensitive_names(sighting, verdict, listed).is_empty()
   Converted { sighting, verdict, is_hidden }
 }
 

@@ -1,4 +1,5 @@
 import ./chain { chain_of }
+import ./sensitive { Sensitive }
 import ./sightings { read_rows }
 
 test "cells come out as they went in, and a hidden location only in its own file" {
@@ -7,7 +8,7 @@ test "cells come out as they went in, and a hidden location only in its own file
     2,Bo,a,,,West,X,yes,Nest
     """)
 
-  all = conversion.convert_all(records.sightings, chain_of(["a,x,b,\na,,c,"]), Map())
+  all = conversion.convert_all(records.sightings, chain_of(["a,x,b,\na,,c,"]), Sensitive())
   var spellings = Spellings.new()
   for name in ["B", "C"] { _ = spellings.prefer(name) }
   expect sightings_file(all, records.location_headings, spellings) == """

@@ -1,4 +1,5 @@
 import ./chain { chain_of }
+import ./sensitive { Sensitive }
 import ./sightings { read_rows }
 
 // Returns the list's lines. a is split into b and c, and d into e and f, all of them western.
@@ -8,7 +9,7 @@ fn listed(rows: Str, spelled: [Str] = ["B", "C", "E", "F"]) -> List<Text> {
 
   var spellings = Spellings.new()
   for name in spelled { _ = spellings.prefer(name) }
-  all = conversion.convert_all(read_rows(rows).sightings, steps, Map())
+  all = conversion.convert_all(read_rows(rows).sightings, steps, Sensitive())
   list(all, spellings).lines()[2..].map(line => Text(line.trim()))
 }
 

@@ -1,11 +1,16 @@
 import ./chain { chain_of }
+import ./sensitive { Sensitive }
 import ./sightings { read_rows }
 
 fn members_of(rows: Str) -> List<Member> {
   var spellings = Spellings.new()
   for name in ["A", "B"] { _ = spellings.prefer(name) }
   steps = chain_of(["a,,b,"])
-  report_to_each(conversion.convert_all(read_rows(rows).sightings, steps, Map()), steps, spellings)
+  report_to_each(
+    conversion.convert_all(read_rows(rows).sightings, steps, Sensitive()),
+    steps,
+    spellings,
+  )
 }
 
 test "members whose names look alike get their own files, all inside the folder" {

@@ -31,25 +31,59 @@ pub fn optional_key(written: Str) -> Name? {
   if name.is_empty() { none } else { name }
 }
 
-// Whether the byte at `at` begins a character that has no letter directly before it.
-pub fn can_start_at(name: Str, at: Int) -> Bool {
+fn can_start_at(name: Str, at: Int) -> Bool {
   var before = name.slice(0, at) else return false
   not (before.next_back() is some(char) and unicode.is_letter(char))
 }
 
-// Whether the name ends at `at`, or goes on with a character that's no letter.
-pub fn can_end_at(name: Str, at: Int) -> Bool {
+fn can_end_at(name: Str, at: Int) -> Bool {
   var after = name.slice(at, name.size) else return false
   not (after.next_char() is some(char) and unicode.is_letter(char))
 }
 
+spec fn has_words_at(name: Str, start: Int, end: Int, part: Str) -> Bool {
+  0 <= start < end <= name.size
+    and can_start_at(name, start)
+    and can_end_at(name, end)
+    and name.slice(start, end) == part
+}
+
 // `part` is somewhere in the name, with no letter directly before or after it.
 pub spec fn has_words(name: Str, part: Str) -> Bool {
-  any start in 0..name.size {
-    can_start_at(name, start) and any end in start + 1..=name.size {
-      can_end_at(name, end) and name.slice(start, end) == part
+  any start: Int, end: Int { has_words_at(name, start, end, part) }
+}
+
+// Returns each run of whole words in the name that has at most `max_size` bytes.
+pub fn phrases(name: Str, max_size: Size) -> List<Name> {
+  claim every part: Name {
+    result.has(part) == (part.size <= max_size and has_words(name, part))
+  }
+
+  var found = List<Name>()
+  for start in 0..name.size {
+    invariant every part in found { part.size <= max_size and has_words(name, part) }
+    invariant every from: Int, to: Int, part: Name {
+      if has_words_at(name, from, to, part) and to - from <= max_size and from < start {
+        found.has(part)
+      }
+    }
+
+    if not can_start_at(name, start) { continue }
+    for end in start + 1..min(start + max_size, name.size) + 1 {
+      invariant every part in found { part.size <= max_size and has_words(name, part) }
+      invariant every from: Int, to: Int, part: Name {
+        if has_words_at(name, from, to, part)
+            and to - from <= max_size
+            and (from < start or (from == start and to < end)) {
+          found.has(part)
+        }
+      }
+
+      if can_end_at(name, end) { found.push(name[start..end]) }
     }
   }
+
+  found
 }
 
 // How each name is spelled when it's shown.

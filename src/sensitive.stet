@@ -3,17 +3,36 @@ import ./names { Name }
 import ./revisions
 import ./sheet
 
-// Each name, with the way that the file spells it.
-pub type Sensitive = Map<Name, Text>
+// `spellings` has each name, with the way that the file spells it. `longest` bounds the search of a
+// recorded name, which may be any length.
+pub type Sensitive { pub readonly spellings: Map<Name, Text> = Map(), longest: Size = 0 }
+  claim every name, _ in @spellings { name.size <= @longest }
+
+pub fn Sensitive.new() -> Sensitive { Sensitive {} }
+
+fn Sensitive.add(edit self, written: Str) {
+  name = names.key(written)
+  @longest = max(@longest, name.size)
+  @spellings[name] = written
+}
+
+pub fn Sensitive.has(self, name: Str) -> Bool { @spellings.has(name) }
+
+pub fn Sensitive.keys(self) -> List<Name> { @spellings.keys() }
+
+// Returns the sensitive names that a recorded one contains. It takes no longer for a long list.
+pub fn Sensitive.found_in(self, recorded: Name) -> List<Name> {
+  claim every name: Name {
+    result.has(name) == (@has(name) and names.has_words(recorded, name))
+  }
+
+  names.phrases(recorded, @longest).filter(part => @has(part))
+}
 
 pub fn parse(text: Str) -> Sensitive {
   sheet.refuse_other_columns(text, ["species"])
   var listed = Sensitive()
-  sheet.each_row(text, ["species"], row => {
-    written = revisions.one_species(row, "species")
-    listed[names.key(written)] = written
-  })
-
+  sheet.each_row(text, ["species"], row => listed.add(revisions.one_species(row, "species")))
   listed
 }
 

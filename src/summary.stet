@@ -78,11 +78,11 @@ fn unused(listed: Sensitive, all: [Converted]) -> List<Text> {
   var used = Set<Name>()
   for converted in all {
     if converted.is_hidden {
-      used.extend(conversion.all_names(converted.sighting, converted.verdict))
+      used.extend(conversion.sensitive_names(converted.sighting, converted.verdict, listed))
     }
   }
 
-  listed.filter_map((name, written) => if used.has(name) { none } else { written })
+  listed.spellings.filter_map((name, written) => if used.has(name) { none } else { written })
 }
 
 // A sighting whose list is unknown gets the warnings that any of its lists would give it.
