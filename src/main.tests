@@ -1485,3 +1485,77 @@ test "a sensitive name hides a sighting, even with something added" with scenari
     }
   })
 }
+
+// Converts the sightings of a forum that has adopted both revisions.
+fn History.convert_adopted(self, sightings: Str) -> CommandResult {
+  write_file("a.csv", "revision,date\n1,2010-08-01\n2,2018-08-15")
+  @convert(sightings, "--adopted a.csv")
+}
+
+test "a later line that keeps a name doesn't cancel an old habit" with scenarios {
+  history = History {
+    ..wrens_and_jays,
+    second: "{wrens_and_jays.second}\nWinter Wren,Winter Wren\nIsland Wren,Winter Wren",
+    sensitive: "Pacific Wren",
+  }
+
+  with_example(() => {
+    result = history.convert_adopted("""
+      1,Ann,Winter Wren,pacificus,2021-05-05,US-CA,1,no,
+      2,Ann,Winter Wren,hiemalis,2021-05-06,US-CA,1,no,
+      3,Ann,Winter Wren,,2021-05-07,US-CA,1,no,
+      """)
+
+    expect column_of("sightings.csv", "species") == ["Pacific Wren", "Winter Wren", "Winter Wren"]
+    expect column_of("hidden-locations.csv", "id") == ["1"]
+    expect result.exit_code == 0 and result.stdout == """
+      Members           1
+      Sightings         3
+      Birds counted     3
+      Hidden locations  1
+      Certain           3
+        unchanged       2
+        by subspecies   1
+      Either-or         0
+
+      """
+  })
+}
+
+test "an old habit ends if its split is undone, and starts at the earlier of two revisions"
+    with scenarios {
+  history = History {
+    first: """
+      {wrens_and_jays.first}
+      Herring Gull,Herring Gull,smithsonianus
+      Herring Gull,Thayer's Gull,thayeri
+      """,
+    second: "from,to\nPacific Wren,Winter Wren\nHerring Gull,American Herring Gull",
+    ranges: "Winter Wren,US,all\nThayer's Gull,US-CA,all\nAmerican Herring Gull,US-NY,all",
+    sensitive: "Pacific Wren\nThayer's Gull",
+  }
+
+  with_example(() => {
+    result = history.convert_adopted("""
+      1,Ann,Winter Wren,pacificus,2021-05-05,US-CA,1,no,
+      2,Ann,Herring Gull,thayeri,2021-01-06,US-CA,1,no,
+      3,Ann,Herring Gull,,2021-01-07,US-CA,1,no,
+      """)
+
+    expect column_of("sightings.csv", "species")
+      == ["Winter Wren", "Thayer's Gull", "American Herring Gull"]
+    expect column_of("hidden-locations.csv", "id") == ["2"]
+    expect result.exit_code == 0 and result.stdout == """
+      Members              1
+      Sightings            3
+      Birds counted        3
+      Hidden locations     1
+      Certain              3
+        unchanged          1
+        renamed or lumped  1
+        by subspecies      1
+      Either-or            0
+
+      """
+  })
+}
