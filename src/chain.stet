@@ -541,22 +541,60 @@ fn final_species(journeys: [Journey]) -> List<Name> {
   species
 }
 
-// Of the first `used` revisions, the one at `at` is the last with this name, and the record goes
-// against it.
-spec fn shows_old_habit(chain: [Step], used: Int, at: Int, name: Name, subspecies: Name?) -> Bool {
+// Of the first `used` revisions, the one at `at` is the last with this name, and takes it away.
+spec fn shows_old_name(chain: [Step], used: Int, at: Int, name: Name) -> Bool {
   0 <= at < used <= chain.size
-    and chain[at].revision.outdates(name, subspecies)
+    and chain[at].revision.removes(name)
     and every later in at + 1..used { not chain[later].revision.mentions(name) }
+}
+
+// The revision at `at` has a line for this subspecies of `name`, from whose successor any lines
+// lead to `end` on the list that has had `count` revisions.
+spec fn sends(chain: [Step], at: Int, count: Int, name: Name, subspecies: Name, end: Name) -> Bool {
+  decreases max(count, 0)
+
+  0 <= at < count <= chain.size
+    and if count == at + 1 {
+      any rule in chain[at].revision.rules_for(name) {
+        rule.subspecies == subspecies and rule.to == end
+      }
+    } else {
+      any before: Name {
+        sends(chain, at, count - 1, name, subspecies, before)
+          and any rule in chain[count - 1].revision.rules_for(before) { rule.to == end }
+      }
+    }
+}
+
+// Of the first `used` revisions, the one at `at` is the last to give this name's subspecies, which
+// hasn't had the name on any list since.
+spec fn shows_old_subspecies(
+  chain: [Step],
+  used: Int,
+  at: Int,
+  name: Name,
+  subspecies: Name,
+) -> Bool {
+  0 <= at < used <= chain.size
+    and chain[at].revision.gives(name, subspecies)
+    and (every later in at + 1..used { not chain[later].revision.gives(name, subspecies) })
+    and every count in at + 1..=used { not sends(chain, at, count, name, subspecies, name) }
+}
+
+spec fn shows_old_habit(chain: [Step], used: Int, at: Int, name: Name, subspecies: Name?) -> Bool {
+  shows_old_name(chain, used, at, name)
+    or (subspecies is some(one) and shows_old_subspecies(chain, used, at, name, one))
 }
 
 // Returns how many revisions one recorded name skips, if its record uses the first `used`.
 pub fn skipped(chain: Chain, used: Size, name: Name, subspecies: Name?) -> Size {
   require used <= chain.size
 
-  // It goes through none that it uses, unless it shows an old habit.
+  // It goes through none that it uses, unless it shows an old habit. Then it starts at the
+  // earliest.
   claim result == used or shows_old_habit(chain, used, result, name, subspecies)
   claim every at in 0..used {
-    if shows_old_habit(chain, used, at, name, subspecies) { result == at }
+    if shows_old_habit(chain, used, at, name, subspecies) { result <= at }
   }
 
   last = chain[..used].find_last_where(step => step.revision.has(name)) else return used

@@ -250,16 +250,30 @@ fn Trail.then(self, name: Text, given: Text) -> Trail {
 
 // Returns the first revision that one side of a record goes through.
 fn Forum.start(self, name: Text, seen: Seen, used: Int) -> Int {
-  for at in reverse 0..used {
-    moves = @years[at].moves
-    if not moves.any(move => move.from == name or move.to == name) { continue }
-    if not moves.any(move => move.to == name) { return at }
-    naming = moves.filter(move => move.from == name and move.subspecies == seen.subspecies)
-    is_habit = seen.subspecies != "" and naming.size > 0 and naming.all(move => move.to != name)
-    return if is_habit { at } else { used }
+  years = @years[..used]
+  min(old_name(years, name) else used, old_subspecies(years, name, seen.subspecies) else used)
+}
+
+fn old_name(years: [Year], name: Text) -> Int? {
+  at = try years.find_last_where(
+    year => year.moves.any(move => move.from == name or move.to == name)
+  )
+  if years[at].moves.any(move => move.to == name) { none } else { at }
+}
+
+fn old_subspecies(years: [Year], name: Text, one: Text) -> Int? {
+  if one == "" { return none }
+  for at, year in reverse years {
+    naming = year.moves.filter(move => move.from == name and move.subspecies == one)
+    if naming.is_empty() { continue }
+    for end in at + 1..=years.size {
+      if naming.any(move => is_way(years[at + 1..end], move.to, name)) { return none }
+    }
+
+    return at
   }
 
-  used
+  none
 }
 
 // The species that a sighting may be, why, and every name that would hide it.

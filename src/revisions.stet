@@ -96,6 +96,19 @@ pub fn Revision.has(self, name: Name) -> Bool {
   @by_old_name.has(name) or @new_names.has(name)
 }
 
+pub fn Revision.removes(self, name: Name) -> Bool {
+  claim result == (@by_old_name.has(name) and not is_under_to(@by_old_name, name))
+
+  @by_old_name.has(name) and not @new_names.has(name)
+}
+
+// Whether a line from this name gives the subspecies.
+pub fn Revision.gives(self, name: Name, subspecies: Name) -> Bool {
+  claim result == any rule in @rules_for(name) { rule.subspecies == subspecies }
+
+  @by_old_name.get(name) is some(rules) and rules.any(rule => rule.subspecies == subspecies)
+}
+
 // After this revision, nobody should record a bird of this subspecies under this name.
 pub spec fn Revision.outdates(self, name: Name, subspecies: Name?) -> Bool {
   @by_old_name.get(name) is some(rules)
