@@ -43,10 +43,8 @@
 - A sighting outside every successor's range may be a vagrant, so it stays an either-or record.
 - A record uses the revisions up to the one in its `recorded_under`, or else those that the forum
   had adopted by its date. It skips them and their ranges, and they hide nothing.
-- An old habit is judged by the last revision that the record uses with its name under `from` or
-  `to`. It's one if the name isn't under `to` there, or if lines from that name give the record's
-  subspecies and none of them keeps the name. The record then goes through that revision and all
-  later ones. Each side of an either-or is judged separately.
+- A subspecies' old habit is over once revisions that the record uses have led back to its name,
+  even if a later one takes that name away again. The name that's gone is then the only habit.
 - A vague date allows each list that was in use on any of its days, and so none between two
   revisions that share a day. If they give different species, the reason is "list unknown", unless
   it was recorded as either-or. Otherwise it's the earliest list's.

@@ -98,12 +98,14 @@ several steps, by any lines, whatever the subspecies or ranges.
 A record skips the revisions that it already uses, and their ranges, and goes through the rest. If
 none changes it, it's "unchanged".
 
-**Old habits.** Of the revisions that a record uses, take the last with its name under `from` or
-`to`. The record goes through that one and all later ones if either of these holds. Each side of an
-either-or is judged separately.
-- The name isn't under `to` there, as with a Gray Jay of 2021.
-- Lines from that name there give the record's subspecies, and none of those keeps the name, as with
-  a Winter Wren, `pacificus`, of 2021.
+**Old habits.** A record does go through a revision that it uses, and all later ones, if that shows
+an old habit in one of these ways. If two do, it starts at the earlier. Each side of an either-or is
+judged separately.
+- Of the revisions that it uses, this is the last with its name under `from` or `to`, and the name
+  isn't under `to` there, as with a Gray Jay of 2021.
+- This is the last in which lines from its name give its subspecies, and none of those lines keeps
+  the name, as with a Winter Wren, `pacificus`, of 2021. That's no habit if later revisions that it
+  uses lead from those lines' successors back to the name, by any lines.
 
 **Vague dates.** A date such as `2010`, or an empty one, allows every list that was in use on any of
 its days, and the record is converted from each. If all give the same species, the reason is the
@@ -191,7 +193,7 @@ Which revisions a record goes through:
 - A date allows just the lists that were in use on one of its days. Working out those days, and
   letting `recorded_under` outrank them, are only tested.
 - A record skips the revisions that it already uses, unless it shows an old habit. Then it starts at
-  the one that shows it.
+  the earliest that shows one.
 - A record that may be on several lists has just the species that any of them gives, and is hidden
   if any of them hides it.
 

@@ -586,6 +586,37 @@ spec fn shows_old_habit(chain: [Step], used: Int, at: Int, name: Name, subspecie
     or (subspecies is some(one) and shows_old_subspecies(chain, used, at, name, one))
 }
 
+fn find_old_name(chain: Chain, used: Size, name: Name) -> Size? {
+  require used <= chain.size
+  claim every at: Size { (result == at) == shows_old_name(chain, used, at, name) }
+
+  last = try chain[..used].find_last_where(step => step.revision.has(name))
+  if chain[last].revision.removes(name) { last } else { none }
+}
+
+fn find_old_subspecies(chain: Chain, used: Size, name: Name, subspecies: Name) -> Size? {
+  require used <= chain.size
+  claim every at: Size {
+    (result == at) == shows_old_subspecies(chain, used, at, name, subspecies)
+  }
+
+  last = try chain[..used].find_last_where(step => step.revision.gives(name, subspecies))
+  lines = chain[last].revision.rules_for(name).filter(rule => rule.subspecies == subspecies)
+  var current = Set.of(successors(lines))
+  for at in last + 1..used {
+    invariant every end: Name {
+      current.has(end) == sends(chain, last, at, name, subspecies, end)
+    }
+
+    invariant every count in last + 1..at { not sends(chain, last, count, name, subspecies, name) }
+
+    if current.has(name) { return none }
+    current = chain[at].revision.successors_of(current)
+  }
+
+  if current.has(name) { none } else { last }
+}
+
 // Returns how many revisions one recorded name skips, if its record uses the first `used`.
 pub fn skipped(chain: Chain, used: Size, name: Name, subspecies: Name?) -> Size {
   require used <= chain.size
@@ -597,8 +628,26 @@ pub fn skipped(chain: Chain, used: Size, name: Name, subspecies: Name?) -> Size 
     if shows_old_habit(chain, used, at, name, subspecies) { result <= at }
   }
 
-  last = chain[..used].find_last_where(step => step.revision.has(name)) else return used
-  if chain[last].revision.is_outdated(name, subspecies) { last } else { used }
+  by_name = find_old_name(chain, used, name) else used
+  one = subspecies else return by_name
+  min(by_name, find_old_subspecies(chain, used, name, one) else used)
+}
+
+pub proof fn skips_no_fewer(
+  chain: Chain,
+  earlier: Size,
+  later: Size,
+  name: Name,
+  subspecies: Name?,
+) {
+  require earlier <= later <= chain.size
+  claim skipped(chain, earlier, name, subspecies) <= skipped(chain, later, name, subspecies)
+
+  prove every at in 0..earlier {
+    if shows_old_habit(chain, later, at, name, subspecies) {
+      shows_old_habit(chain, earlier, at, name, subspecies)
+    }
+  }
 }
 
 // Returns the first revision that a recorded name is followed through. Those that don't have the
@@ -752,9 +801,44 @@ pub fn resolve(
   resolve_from(chain, first_steps(chain, used, recorded, subspecies), recorded, subspecies, place)
 }
 
+proof fn stays_away(
+  chain: [Step],
+  at: Int,
+  earlier: Int,
+  later: Int,
+  name: Name,
+  subspecies: Name,
+) {
+  require at < earlier and are_alike(chain, earlier, later, [name])
+  require not sends(chain, at, earlier, name, subspecies, name)
+  claim every count in earlier..=later { not sends(chain, at, count, name, subspecies, name) }
+  decreases later
+
+  if earlier < later { stays_away(chain, at, earlier, later - 1, name, subspecies) }
+}
+
 pub proof fn starts_alike(chain: Chain, earlier: Size, later: Size, name: Name, subspecies: Name?) {
   require are_alike(chain, earlier, later, [name])
   claim first_step(chain, earlier, name, subspecies) == first_step(chain, later, name, subspecies)
+
+  // Only a revision that has the name can give its subspecies, or lead back to it.
+  if subspecies is some(one) {
+    prove every at in earlier..later { not chain[at].revision.gives(name, one) }
+    prove every at in 0..earlier {
+      if shows_old_subspecies(chain, earlier, at, name, one) {
+        shows_old_subspecies(chain, later, at, name, one)
+      }
+    } by {
+      if shows_old_subspecies(chain, earlier, at, name, one) {
+        stays_away(chain, at, earlier, later, name, one)
+      }
+    }
+  }
+
+  prove every at: Int {
+    shows_old_habit(chain, earlier, at, name, subspecies)
+      == shows_old_habit(chain, later, at, name, subspecies)
+  }
 }
 
 proof fn resolves_alike(

@@ -170,7 +170,26 @@ test "a subspecies shows an old habit if all of its lines leave the name" {
   expect seen(chain, ["a"], none, "y", used: 1) == "b by_subspecies"
   expect seen(chain, ["a"], none, each("x", "z", "unlisted"), used: 1) == "a unchanged"
   expect seen(chain, ["a"], none, used: 1) == "a unchanged"
-  expect seen(chain, ["a"], none, "y", used: 2) == "a unchanged"
+  expect seen(chain, ["a"], none, "y", used: 2) == "b by_subspecies"
+}
+
+const moved = "a,x,a,\na,y,b,"
+
+test "a subspecies is judged by the last revision that gives it under that name" {
+  expect seen(chain_of([moved, "a,,a,\na,y,a,"]), ["a"], none, "y", used: 2) == "a unchanged"
+  expect seen(chain_of([moved, "a,,a,\na,y,c,"]), ["a"], none, "y", used: 2) == "c by_subspecies"
+  other = each("a,,a,\na,x,c,", "d,,d,\nd,y,a,")
+  expect seen(chain_of([moved, other]), ["a"], none, "y", used: 2) == "b by_subspecies"
+}
+
+test "an old habit ends once revisions that the record uses lead back to its name" {
+  chain = chain_of([moved, "b,,c,", "c,y,c,\nc,z,a,", "a,,d,"])
+  expect List.filled_by(5, used => skipped(chain, used, "a", "y")) == [0, 0, 0, 3, 3]
+}
+
+test "another bird that takes the successor's name doesn't lead back" {
+  chain = chain_of([moved, "b,,c,\nd,,b,", "b,,a,"])
+  expect seen(chain, ["a"], none, "y", used: 3) == "c by_subspecies"
 }
 
 fn following_a(revision_rows: [Str]) -> Text {

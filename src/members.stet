@@ -41,7 +41,9 @@ fn record_for(converted: Converted, steps: Chain) -> Record {
         result.skipped == chain.skipped(steps, used, only, sighting.subspecies)
       })
       and every used in sighting.lists {
-        result.skipped <= chain.skipped(steps, used, only, sighting.subspecies)
+        if chain.skipped(steps, used, only, sighting.subspecies) returns count {
+          result.skipped <= count
+        }
       }
   }
 
@@ -51,6 +53,11 @@ fn record_for(converted: Converted, steps: Chain) -> Record {
     // A record skips the fewest revisions from the earliest of its lists.
     record.skipped = chain.skipped(steps, seen.lists[0], name, seen.subspecies)
     record.renamings = renamings.certain(steps, seen.lists, name, seen.subspecies)
+    prove every used in seen.lists {
+      if chain.skipped(steps, used, name, seen.subspecies) returns count { record.skipped <= count }
+    } by {
+      chain.skips_no_fewer(steps, seen.lists[0], used, name, seen.subspecies)
+    }
   }
 
   record

@@ -45,9 +45,10 @@ pub fn certain(steps: Chain, possible: Lists, recorded: Name, subspecies: Name?)
   // No name is taken for certain that some list wouldn't give by then, or would reach by a split.
   claim every renaming in result {
     every used in possible {
-      spec first = chain.first_step(steps, used, recorded, subspecies)
-      any count in first + 1..=renaming.count {
-        becomes(steps, first, count, recorded, renaming.name)
+      if chain.first_step(steps, used, recorded, subspecies) returns first {
+        any count in first + 1..=renaming.count {
+          becomes(steps, first, count, recorded, renaming.name)
+        }
       }
     }
   }
@@ -60,8 +61,9 @@ pub fn certain(steps: Chain, possible: Lists, recorded: Name, subspecies: Name?)
   prove every used in possible {
     every kept in distinct {
       if chain.are_alike(steps, kept, used, [recorded]) {
-        chain.first_step(steps, kept, recorded, subspecies)
-          == chain.first_step(steps, used, recorded, subspecies)
+        if chain.first_step(steps, used, recorded, subspecies) returns first {
+          chain.first_step(steps, kept, recorded, subspecies) == first
+        }
       }
     }
   } by {

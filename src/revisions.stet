@@ -109,25 +109,6 @@ pub fn Revision.gives(self, name: Name, subspecies: Name) -> Bool {
   @by_old_name.get(name) is some(rules) and rules.any(rule => rule.subspecies == subspecies)
 }
 
-// After this revision, nobody should record a bird of this subspecies under this name.
-pub spec fn Revision.outdates(self, name: Name, subspecies: Name?) -> Bool {
-  @by_old_name.get(name) is some(rules)
-    and (not is_under_to(@by_old_name, name)
-      or (subspecies is not none
-        and (any rule in rules { rule.subspecies == subspecies })
-        and every rule in rules { rule.subspecies != subspecies or rule.to != name }))
-}
-
-pub fn Revision.is_outdated(self, name: Name, subspecies: Name?) -> Bool {
-  claim result == @outdates(name, subspecies)
-
-  rules = @by_old_name.get(name) else return false
-  if not @new_names.has(name) { return true }
-  one = subspecies else return false
-  named = rules.filter(rule => rule.subspecies == one)
-  not named.is_empty() and named.all(rule => rule.to != name)
-}
-
 // Returns the species on either side.
 pub fn Revision.species(self) -> Set<Name> {
   claim every name: Name { result.has(name) == @mentions(name) }
