@@ -471,13 +471,19 @@ test "a damaged input is converted or refused, and never crashes the program" (
   })
 }
 
-// Two revisions, and a name that's on the list between them. `ranges` describe the final list.
-data History { first: Text, second: Text, ranges: Text, sensitive: Text }
+// Two revisions, and a name that's on the list between them.
+data History {
+  first: Text,
+  second: Text,
+  ranges: Text,
+  sensitive: Text,
+  range_headings: Text = "species,region,months",
+}
 
 fn History.convert(self, sightings: Str, options: Str = "") -> CommandResult {
   write_file("1.csv", @first)
   write_file("2.csv", @second)
-  write_file("r.csv", "species,region,months\n{@ranges}")
+  write_file("r.csv", "{@range_headings}\n{@ranges}")
   write_file("h.csv", "species\n{@sensitive}")
   write_file("s.csv", "id,member,species,subspecies,date,region,count,hidden,site\n{sightings}")
   run_command("--sightings s.csv --ranges r.csv --sensitive h.csv --out out 1.csv 2.csv {options}")
@@ -1557,5 +1563,84 @@ test "an old habit ends if its split is undone, and starts at the earlier of two
       Either-or            0
 
       """
+  })
+}
+
+test "a revision about other birds doesn't change which ranges count" with scenarios {
+  history = History {
+    ..wrens_and_jays,
+    second: each(Text(no_revision), wrens_and_jays.second),
+    range_headings: "species,region,months,revision",
+    ranges: "Pacific Wren,CA-BC,all,1\nWinter Wren,US-NY,all,1\nWinter Wren,CA-BC,May-Aug,",
+  }
+
+  rows = """
+    1,Ann,Winter Wren,,2008-06-01,CA-BC,1,no,
+    2,Ann,Winter Wren,,2008-06-01,US-TX,1,no,
+    3,Ann,Winter Wren,,2008-01-01,CA-BC,1,no,
+    """
+
+  stdout = """
+    Members                1
+    Sightings              3
+    Birds counted          3
+    Hidden locations       0
+    Certain                1
+      by range             1
+    Either-or              2
+      ranges overlap       1
+      outside every range  1
+
+    Outside every range
+      Pacific Wren or Winter Wren in US-TX: 1 sighting
+
+    """
+
+  with_example(() => {
+    expect history.convert(rows, "--gaps") == CommandResult { stdout }
+  })
+}
+
+test "a range counts past a line that keeps its species, but not past a lump into it"
+    with scenarios {
+  history = History {
+    first: """
+      {wrens_and_jays.first}
+      Northern Goshawk,American Goshawk,
+      Northern Goshawk,Eurasian Goshawk,
+      """,
+    second: "from,to\nPacific Wren,Pacific Wren\nIsland Goshawk,Eurasian Goshawk",
+    range_headings: "species,region,months,revision",
+    ranges: """
+      Pacific Wren,US-CA,all,1
+      Winter Wren,US-NY,all,
+      American Goshawk,US,all,
+      Eurasian Goshawk,GB,all,1
+      Eurasian Goshawk,US-AK,all,
+      """,
+    sensitive: "",
+  }
+
+  rows = """
+    1,Ann,Winter Wren,,2008-06-01,US-CA,1,no,
+    2,Ann,Winter Wren,,2008-06-02,US-NY,1,no,
+    3,Ann,Northern Goshawk,,2008-06-03,US-AK,1,no,
+    """
+
+  stdout = """
+    Members           1
+    Sightings         3
+    Birds counted     3
+    Hidden locations  0
+    Certain           3
+      by range        3
+    Either-or         0
+
+    """
+
+  with_example(() => {
+    expect history.convert(rows) == CommandResult { stdout }
+    expect column_of("sightings.csv", "species")
+      == ["Pacific Wren", "Winter Wren", "American Goshawk"]
   })
 }
