@@ -346,6 +346,25 @@ test "results that say they use the last revision aren't converted again" (seed:
   })
 }
 
+// Runs the program, and returns each sighting's species, its reason and whether it's hidden.
+fn outcomes_of(forum: Forum, out: Str) -> List<(Text, Text, Text)> {
+  for (name, text) in forum.files() { write_file(name, text) }
+  expect run_command(forum.arguments(out)).exit_code == 0
+  public = csv.rows(read_file("{out}/sightings.csv") else panic("it was saved"), ',')
+  public[1..].map(row => (row[2], row[8], row[9]))
+}
+
+test "a revision about other birds changes no sighting, wherever it comes" (seed: u64)
+    with scenarios {
+  var forum = Forum.new(seed, sensitive: each(model.species)), rng = random.new(~seed)
+  if each(false, true) { forum.draw_lists(edit rng) }
+  var longer = copy forum
+  longer.add_unrelated_revision(edit rng)
+  scenarios.run(main, autostart: false, () => {
+    expect outcomes_of(longer, "longer") == outcomes_of(forum, "out")
+  })
+}
+
 // The text is what a member might type where the forum doesn't check it.
 data FreeText { id: Text, member: Text, subspecies: Text, site: Text, notes: Text, is_hidden: Bool }
 

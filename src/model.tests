@@ -152,6 +152,34 @@ pub fn Forum.draw_lists(edit self, edit rng: Rng) {
   @adopted = adopted
 }
 
+// Puts in a revision, anywhere, that changes only birds that nobody saw. Like a full checklist, it
+// may list others too. Only ask for files afterward.
+pub fn Forum.add_unrelated_revision(edit self, edit rng: Rng) {
+  at = rng.below(@years.size + 1)
+  on_list = species.filter(name => species.any(from => is_way(@years[..at], from, name)))
+  var moves = on_list.filter(_ => rng.below(2) == 0).map(name => plain_move(name, name))
+  moves.extend([plain_move("X", "Y"), plain_move("X", "Z")])
+
+  // A range for the final list describes whichever revision comes last.
+  var areas = List<Area>()
+  if at == @years.size {
+    edit final = @years[at - 1].areas
+    areas = final.split_off(rng.below(final.size + 1))
+  }
+
+  @years.insert(at, Year { moves, areas })
+  if edit @adopted is some(days) and at <= days.size {
+    fitting = adoption_days.filter(day => (days[..at] + [day] + days[at..]).is_sorted())
+    days.insert(at, pick(edit rng, fitting))
+  }
+
+  for edit seen in @seen {
+    if seen.recorded_under.to_int() is some(last) and last >= at {
+      seen.recorded_under = "{last + 1}"
+    }
+  }
+}
+
 const gaps: List<Text> = [" ", "-", "\u{2011}", " – ", "--"]
 
 // Makes three words of a name, with a space or a hyphen in each gap. An empty name is just the
@@ -185,13 +213,11 @@ pub fn Forum.history(self) -> List<Forum> {
   List.filled_by(@years.size, last => Forum { ..self, years: @years[..last + 1] })
 }
 
+fn plain_move(from: Str, to: Str) -> Move { Move { from, subspecies: "", to, new_subspecies: "" } }
+
 fn moves_of(moves: [Move], from: Text) -> List<Move> {
   own = moves.filter(move => move.from == from)
-  if own.is_empty() {
-    [Move { from, subspecies: "", to: from, new_subspecies: "" }]
-  } else {
-    own
-  }
+  if own.is_empty() { [plain_move(from, from)] } else { own }
 }
 
 fn leads_to(moves: [Move], from: Text, to: Text) -> Bool {
@@ -227,13 +253,28 @@ fn support(years: [Year], move: Move, known: [Text]) -> List<Bool> {
   })
 }
 
-fn has_range(year: Year, name: Text) -> Bool { year.areas.any(area => area.species == name) }
+fn Year.changes(self, name: Text) -> Bool {
+  @moves.any(move => (move.from == name) != (move.to == name))
+}
 
-fn is_in_range(year: Year, name: Text, seen: Seen) -> Bool {
-  year.areas.any(area => {
+// Returns the rows that count for a species on the list that the revision at `list` leaves.
+fn Forum.range(self, list: Int, name: Text) -> List<Area> {
+  var found = List<Area>()
+  for own, year in @years {
+    between = @years[min(own, list) + 1..max(own, list) + 1]
+    if between.any(other => other.changes(name)) { continue }
+    found.append(year.areas.filter(area => area.species == name))
+  }
+
+  found
+}
+
+fn Forum.has_range(self, list: Int, name: Text) -> Bool { not @range(list, name).is_empty() }
+
+fn Forum.is_in_range(self, list: Int, name: Text, seen: Seen) -> Bool {
+  @range(list, name).any(area => {
     (listed, here) = ("{area.region}-", "{seen.region}-")
-    area.species == name
-      and (listed.starts_with(here) or here.starts_with(listed))
+    (listed.starts_with(here) or here.starts_with(listed))
       and (seen.month == 0
         or (seen.month - area.first + 12) % 12 <= (area.last - area.first + 12) % 12)
   })
@@ -322,9 +363,9 @@ fn Forum.outcome_from(self, seen: Seen, used: Int) -> Outcome {
         moves_of(year.moves, from).any(move => trails.all(trail => trail.name() != move.to))
       })
 
-      if trails.any(trail => is_in_range(year, trail.name(), seen)) {
+      if trails.any(trail => @is_in_range(at, trail.name(), seen)) {
         fitting = trails.filter(trail => {
-          is_in_range(year, trail.name(), seen) or not has_range(year, trail.name())
+          @is_in_range(at, trail.name(), seen) or not @has_range(at, trail.name())
         })
 
         by_range = by_range or fitting != trails
@@ -339,15 +380,15 @@ fn Forum.outcome_from(self, seen: Seen, used: Int) -> Outcome {
   }
 
   final = recordable.filter(name => ends.has(name))
-  year = @years[@years.size - 1]
+  last = @years.size - 1
   conversion = if final.size == 1 {
     why_certain(by_range, by_subspecies, final == seen.species)
   } else {
     why_either_or(
       seen.species.size > 1,
       seen.region != "",
-      final.all(name => has_range(year, name)),
-      final.any(name => is_in_range(year, name, seen)),
+      final.all(name => @has_range(last, name)),
+      final.any(name => @is_in_range(last, name, seen)),
     )
   }
 
@@ -528,8 +569,7 @@ pub fn Forum.warnings(self) -> Text {
     if whole.hiding.has(@sensitive) { unused.clear() }
     for outcome in if whole.conversion == "list unknown" { @outcomes(seen) } else { [whole] } {
       if outcome.conversion == "range not supplied" {
-        last = @years[@years.size - 1]
-        unranged.append(outcome.species.filter(name => not has_range(last, name)))
+        unranged.append(outcome.species.filter(name => not @has_range(@years.size - 1, name)))
       }
 
       was_split =
