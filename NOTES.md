@@ -34,6 +34,8 @@
 17. `--gaps` never shows a hidden sighting's region, not even by a line's count or its place in the
     order.
 18. If the name that I recorded contains a sensitive one as whole words, my location is hidden.
+19. Adding a revision that only changes other birds, anywhere in the chain, never changes my
+    sighting's species, its reason or whether it's hidden.
 
 ## Other rules
 - A hidden location may decide a split, like any other.

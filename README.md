@@ -70,6 +70,10 @@ lines with one `from`, including one for the old name if that lives on. A lump h
 `11-3 5`. A region covers those inside it. Ranges describe the final list. To give one for a species
 as an earlier revision left it, name that revision's file in a `revision` column, as in `2010`.
 
+A row also counts on every earlier or later list with no change to its species in between, and rows
+that count on one list add together. A revision changes a species if a line leads from it to another
+name, or to it from another.
+
 The file may cover every species, so a row is ignored if its name is in no revision and no sighting
 was recorded under it. But a misspelled row shrinks a range, and can settle a split wrongly. So a
 warning lists the first 20 such names in sorted order, and counts the rest. **A misspelling is
@@ -176,8 +180,7 @@ To fill in those ranges yourself, look up their ids from sightings.csv in hidden
 
 ## What's proved, and what's tested
 These rules are proved for any input once it has been read, in a run that doesn't crash. **Looking
-up whether a bird is in range is only tested,** and the rules take its answer on trust. REVIEWS.md
-has a case where it's wrong, when a range names an earlier revision.
+up whether a bird is in range is only tested,** and the rules take its answer on trust.
 
 Sightings and hidden locations:
 - No sighting is lost or doubled. Whatever is in the cells, sightings.csv has one row for each, in
@@ -248,6 +251,8 @@ Also only tested:
   tried with generated text in their cells and their columns in any order.
 - That two ways of typing a name match, which hiding by a sensitive name depends on. Generated
   forums give the same species and hide the same places with a hyphen or a space in any gap.
+- That adding a revision about other birds changes no sighting's species or reason, or whether it's
+  hidden. One is put anywhere in the chains of generated forums.
 - That a hidden place is in no report or message. Two that settle a split alike give the same public
   files, list of gaps, messages and refusals.
 - That the results appear whole or not at all, with simulated kills, power cuts and disk failures,

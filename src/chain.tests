@@ -4,20 +4,17 @@ import ./names { Spellings }
 // on in the ranges.
 pub fn chain_of(revision_rows: [Str], range_rows: Str = "") -> Chain {
   var spellings = Spellings.new()
-  versions = List.filled_by(revision_rows.size, at => {
-    ranges.Version { revision_file: "{at + 1}", retired: Set() }
+  in_order = revision_rows.map(rows => {
+    revisions.parse("from,subspecies,to,new_subspecies\n{rows}", Set(), edit spellings)
+  })
+
+  versions = List.filled_by(in_order.size, at => {
+    ranges.Version { revision_file: "{at + 1}", retired: Set(), changed: in_order[at].changed() }
   })
 
   by_version =
     ranges.parse("species,region,months,revision\n{range_rows}", versions, edit spellings)
-  var steps = List<Step>()
-  for at, rows in revision_rows {
-    text = "from,subspecies,to,new_subspecies\n{rows}"
-    revision = revisions.parse(text, Set(), edit spellings)
-    steps.push(Step { revision, ranges: by_version[at] })
-  }
-
-  steps
+  List.filled_by(in_order.size, at => Step { revision: in_order[at], ranges: by_version[at] })
 }
 
 fn seen(

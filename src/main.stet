@@ -55,7 +55,7 @@ fn read_chain(options: Options, edit spellings: Spellings, edit in_ranges: Spell
   for file in options.revisions {
     revision = read(file, text => revisions.parse(text, retired, edit spellings))
     revision.update_retired(edit retired)
-    versions.push(Version { revision_file: file.text(), retired })
+    versions.push(Version { revision_file: file.text(), retired, changed: revision.changed() })
     in_order.push(revision)
   }
 

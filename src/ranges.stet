@@ -4,9 +4,36 @@ import ./places { Months, Place, Region }
 import ./revisions
 import ./sheet { BadRow }
 
+// The species list as one revision leaves it. `changed` has the species that this revision changes.
+pub data Version { revision_file: Text, retired: Set<Name>, changed: Set<Name> }
+
+// A run of versions, by their positions.
+data Span { first: Size, last: Size }
+
+fn Span.has(self, version: Int) -> Bool { @first <= version <= @last }
+
+// Returns the versions on which a row counts, if it describes the one at `own`.
+fn unchanged_span(versions: [Version], own: Size, species: Name) -> Span {
+  require own < versions.size
+  claim every other in 0..versions.size {
+    result.has(other) == every between in min(own, other) + 1..=max(own, other) {
+      not versions[between].changed.has(species)
+    }
+  }
+
+  previous = versions[..own + 1].find_last_where(version => version.changed.has(species))
+  later = versions[own + 1..]
+  unchanged = later.find_where(version => version.changed.has(species)) else later.size
+  Span { first: previous else 0, last: own + unchanged }
+}
+
 // `throughout` has the regions that were listed. `somewhere` also has the regions that those are
 // in, so that a lookup takes no longer for a range of thousands of counties.
-type Range { throughout: Map<Region, Months> = Map(), somewhere: Map<Region, Months> = Map() }
+type Range {
+  versions: Span,
+  throughout: Map<Region, Months> = Map(),
+  somewhere: Map<Region, Months> = Map(),
+}
 
 fn Range.add(edit self, region: Str, months: Months) {
   @throughout.get_or_insert(region, 0) |= months
@@ -19,17 +46,20 @@ fn Range.months_in(self, region: Str) -> Months {
   months
 }
 
-// The ranges of the species on one version of the list.
-pub type Ranges { by_species: Map<Name, Range> = Map() }
+// The ranges of the species on one version of the list. All versions share `by_species`, since most
+// rows count on most of them.
+pub type Ranges { by_species: Frozen<Map<Name, List<Range>>>, version: Size }
 
-pub fn Ranges.new() -> Ranges { Ranges {} }
+fn Ranges.of(self, species: Name) -> read Range? {
+  (try @by_species.get(species)).first_where(range => range.versions.has(@version))
+}
 
 pub type Fit = inside | outside | unknown
 
 pub fn Ranges.fit(self, species: Name, place: Place) -> Fit {
-  claim (result is :unknown) == (place.region is none or not @by_species.has(species))
+  claim (result is :unknown) == (place.region is none or @of(species) is none)
 
-  range = @by_species.get(species) else return :unknown
+  range = @of(species) else return :unknown
   region = place.region else return :unknown
   if (range.months_in(region) & place.months) != 0 { :inside } else { :outside }
 }
@@ -49,16 +79,13 @@ pub fn Ranges.narrow(self, candidates: [Name], place: Place) -> List<Name> {
   candidates.filter(name => @fit(name, place) is not :outside)
 }
 
-// The species list as one revision leaves it.
-pub data Version { revision_file: Text, retired: Set<Name> }
-
 // Returns the ranges for each version. A row that names no revision describes the last.
 pub fn parse(text: Str, versions: [Version], edit spellings: Spellings) -> List<Ranges> {
   require versions.size > 0
 
   sheet.refuse_other_columns(text, ["species", "region", "months", "revision"])
   files = versions.map(version => version.revision_file)
-  var by_version = List.filled(versions.size, Ranges.new())
+  var by_species = Map<Name, List<Range>>()
   sheet.each_row(text, ["species", "region", "months"], row => {
     written = revisions.one_species(row, "species")
     species = spellings.learn(written)
@@ -73,8 +100,15 @@ pub fn parse(text: Str, versions: [Version], edit spellings: Spellings) -> List<
       }
     }
 
-    by_version[at].by_species.get_or_insert(species, Range {}).add(region, months)
+    edit own = by_species.get_or_insert(species, [])
+    if edit own.first_where(range => range.versions.has(at)) is some(known) {
+      known.add(region, months)
+    } else {
+      own.push(Range { versions: unchanged_span(versions, at, species) })
+      own[own.size - 1].add(region, months)
+    }
   })
 
-  by_version
+  all = Frozen.of(by_species)
+  List.filled_by(versions.size, version => Ranges { by_species: all, version })
 }

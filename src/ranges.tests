@@ -1,9 +1,13 @@
 const header = "species,region,months,revision"
 
 const three_versions: List<Version> = [
-  Version { revision_file: "a/2010.csv", retired: Set() },
-  Version { revision_file: "b/2010.csv", retired: Set() },
-  Version { revision_file: "b/2016.csv", retired: Set.of(["gone"]) },
+  Version { revision_file: "a/2010.csv", retired: Set(), changed: Set.of(["gone"]) },
+  Version { revision_file: "b/2010.csv", retired: Set(), changed: Set.of(["gone"]) },
+  Version {
+    revision_file: "b/2016.csv",
+    retired: Set.of(["gone"]),
+    changed: Set.of(["gone", "a", "b", "c"]),
+  },
 ]
 
 fn read(rows: Str) -> List<Ranges> {
@@ -49,10 +53,20 @@ test "a species with no range is never ruled out, and never wins by default" {
   expect left("us-ca", "2020", ["winter", "other"]) == "winter other"
 }
 
+// Returns, for each version, those of the species that are in the region.
+fn found_in(region: Str, rows: Str, species: [Name]) -> List<Text> {
+  place = Place { region, months: places.all_year }
+  read(rows).map(ranges => species.filter(name => ranges.fit(name, place) is :inside).join(" "))
+}
+
 test "a row describes the last revision unless it names another" {
-  expect read("A,US,all,\nGone,US,all,a/2010.csv\nB,US,all,2016\nC,US,all,2016.csv")
-      .map(ranges => ranges.by_species.keys().join(" "))
-    == ["gone", "", "a b c"]
+  rows = "A,US,all,\nGone,US,all,a/2010.csv\nB,US,all,2016\nC,US,all,2016.csv"
+  expect found_in("us", rows, ["a", "b", "c", "gone"]) == ["gone", "", "a b c"]
+}
+
+test "rows count on earlier and later lists until their species changes, and add together" {
+  rows = "Z,US,all,a/2010.csv\nZ,CA,all,\nA,US,all,a/2010.csv\nA,CA,all,b/2010.csv"
+  expect found_in(each("us", "ca"), rows, ["a", "z"]) == ["a z", "a z", "z"]
 }
 
 test "a row that can't be used is refused" {

@@ -122,6 +122,18 @@ pub fn Revision.species(self) -> Set<Name> {
   found
 }
 
+// Returns the species that a line leads from to another name, or to from another.
+pub fn Revision.changed(self) -> Set<Name> {
+  var found = Set<Name>()
+  for from, rules in @by_old_name {
+    for rule in rules {
+      if rule.to != from { found.extend([from, rule.to]) }
+    }
+  }
+
+  found
+}
+
 // Updates the set of names that have gone from the list. A later revision can bring one back.
 pub fn Revision.update_retired(self, edit retired: Set<Name>) {
   for name, _ in @by_old_name { _ = retired.add(name) }

@@ -35,6 +35,8 @@ test "a name is retired unless it's a successor too, and can come back" {
   expect retired.keys() == ["b"]
 }
 
+expect read("from,to\nA,A\nB,B\nB,C\nD,E\nF-f,F F").changed() == Set.of(["b", "c", "d", "e"])
+
 test "a revision that can't be meant is refused" {
   expect read(each("from,to\nA,", "from,to\nA,\u{200b}")) fails sheet.problem(2, "to is empty")
   expect read("from,to\nA,B | C") fails sheet.problem(
