@@ -304,8 +304,8 @@ test "no choice of hyphens or spaces changes a species or what's hidden" (seed: 
 
 // This doesn't ask the model. It leaves out subspecies and either-or records, since there a later
 // revision can show that the bird never had the name.
-test "no later revision publishes a place that was hidden" (seed: u64) with scenarios {
-  var forum = Forum.new(seed, sensitive: each(model.species))
+fn check_stays_hidden(seed: u64, sensitive_name: Str) {
+  var forum = Forum.new(seed, sensitive_name)
   forum.forget_subspecies()
   scenarios.run(main, autostart: false, () => {
     var hidden_ids = Set<Text>()
@@ -321,6 +321,14 @@ test "no later revision publishes a place that was hidden" (seed: u64) with scen
       }
     }
   })
+}
+
+test "no later revision publishes a place that was hidden" (seed: u64) with scenarios {
+  check_stays_hidden(seed, each(model.species))
+}
+
+test "nor does one whose ranges count on an earlier list" with scenarios {
+  check_stays_hidden(318, "D")
 }
 
 // This doesn't ask the model either. It leaves out subspecies, which may show an old habit.

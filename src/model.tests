@@ -208,9 +208,14 @@ pub fn Forum.vary_hyphens(edit self, edit rng: Rng) {
   }
 }
 
-// Returns the forum as it was after each revision.
+// Returns the forum as it was after each revision. Each list keeps all of the ranges that count on
+// it, since a row under a later revision can show that a bird was never certain.
 pub fn Forum.history(self) -> List<Forum> {
-  List.filled_by(@years.size, last => Forum { ..self, years: @years[..last + 1] })
+  List.filled_by(@years.size, last => {
+    var so_far = Forum { ..self, years: @years[..last + 1] }
+    so_far.years[last].areas.append(species.flat_map(name => @range(last, name)))
+    so_far
+  })
 }
 
 fn plain_move(from: Str, to: Str) -> Move { Move { from, subspecies: "", to, new_subspecies: "" } }
