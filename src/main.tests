@@ -1671,3 +1671,15 @@ test "a range counts past a line that keeps its species, but not past a lump int
       == ["Pacific Wren", "Winter Wren", "American Goshawk"]
   })
 }
+
+test "months that a spreadsheet made into a date are refused" with scenarios {
+  history = History { ..wrens_and_jays, ranges: "{wrens_and_jays.ranges}\nWinter Wren,US-CA,3-Nov" }
+
+  with_example(() => {
+    expect history.convert("1,Ann,Winter Wren,,2008-01-12,US-CA,1,no,") == failure(
+      1,
+      "r.csv:4: months has a span with a number and a name. A spreadsheet may have made it a date. "
+        + "Use two names, such as Nov-Mar",
+    )
+  })
+}
