@@ -49,6 +49,12 @@ fn parse_month(word: Str) -> time.Month? {
   time.Month.of((try month_names.find_where(name => name.starts_with(word))) + 1)
 }
 
+// A spreadsheet saves 11-3, which is November to March, as 3-Nov.
+const mixed_span = BadRow {
+  message: "months has a span with a number and a name. A spreadsheet may have made it a date. "
+    + "Use two names, such as Nov-Mar",
+}
+
 // Reads a month, or a span of them, which may run over the new year.
 fn parse_span(span: Str) -> Months? {
   (from, to) = span.cut('-')
