@@ -67,8 +67,10 @@ lines with one `from`, including one for the old name if that lives on. A lump h
   `Northern Oriole` as `galbula`. If a later revision splits them again, that goes before the range.
 
 **Ranges** have `species`, `region` and `months`, which is `all` or a list such as `Nov-Mar May` or
-`11-3 5`. A region covers those inside it. Ranges describe the final list. To give one for a species
-as an earlier revision left it, name that revision's file in a `revision` column, as in `2010`.
+`11-3 5`. A span such as `3-Nov`, with a number and a name, is refused, since a spreadsheet may have
+made it from `11-3`. A region covers those inside it. Ranges describe the final list. To give one
+for a species as an earlier revision left it, name that revision's file in a `revision` column, as
+in `2010`.
 
 A row also counts on every earlier or later list with no change to its species in between, and rows
 that count on one list add together. A revision changes a species if a line leads from it to another

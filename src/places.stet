@@ -44,7 +44,10 @@ const month_names: [Str] = [
 fn only(month: time.Month) -> Months { Months(1) << (month - 1) }
 
 fn parse_month(word: Str) -> time.Month? {
-  if word.parse_digits(10) is some(number) { return time.Month.of(number) }
+  if word.parse_digits(10) is some(number) { time.Month.of(number) } else { month_called(word) }
+}
+
+fn month_called(word: Str) -> time.Month? {
   if word.size < 3 { return none }
   time.Month.of((try month_names.find_where(name => name.starts_with(word))) + 1)
 }
@@ -53,6 +56,13 @@ fn parse_month(word: Str) -> time.Month? {
 const mixed_span = BadRow {
   message: "months has a span with a number and a name. A spreadsheet may have made it a date. "
     + "Use two names, such as Nov-Mar",
+}
+
+fn is_mixed(span: Str) -> Bool {
+  (from, some(to)) = span.cut('-') else return false
+  ends = [from, to]
+  ends.any(end => end.parse_digits(10) is not none)
+    and ends.any(end => month_called(end) is not none)
 }
 
 // Reads a month, or a span of them, which may run over the new year.
@@ -78,6 +88,7 @@ pub fn parse_season(written: Str) -> Months {
   mistake = BadRow { message: "months must be all, or a list such as Nov-Mar, May or 11-3, 5" }
   var months: Months = 0
   for span in text.split_in(separators) {
+    if is_mixed(span) { fail mixed_span }
     if not span.is_empty() { months |= parse_span(span) else fail mistake }
   }
 
