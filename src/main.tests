@@ -1683,3 +1683,79 @@ test "months that a spreadsheet made into a date are refused" with scenarios {
     )
   })
 }
+
+test "a range doesn't choose between either-or names that may be the same species" with scenarios {
+  history = History {
+    first: "{wrens_and_jays.first}\nHerring Gull,Herring Gull,\nHerring Gull,Iceland Gull,thayeri",
+    second: no_revision,
+    ranges: "{wrens_and_jays.ranges}\nHerring Gull,US,all\nIceland Gull,GL,11-3 May",
+    sensitive: "Pacific Wren",
+  }
+
+  with_example(() => {
+    result = history.convert("""
+      1,Ann,Herring Gull | Iceland Gull,,2008-01-12,GL,1,no,
+      2,Ann,Herring Gull | Iceland Gull,thayeri,2008-01-13,GL,1,no,
+      3,Ann,Herring Gull,,2008-01-14,GL,1,no,
+      4,Ann,Winter Wren | Pacific Wren,,2008-06-01,US-CA,1,no,
+      5,Ann,Winter Wren | House Wren,,2008-06-02,US-NY,1,no,
+      """)
+
+    expect column_of("sightings.csv", "species") == [
+      "Herring Gull | Iceland Gull",
+      "Iceland Gull",
+      "Iceland Gull",
+      "Pacific Wren | Winter Wren",
+      "House Wren | Winter Wren",
+    ]
+
+    expect result.exit_code == 0 and result.stdout == """
+      Members                  1
+      Sightings                5
+      Birds counted            5
+      Hidden locations         1
+      Certain                  2
+        by subspecies          1
+        by range               1
+      Either-or                3
+        recorded as either-or  3
+
+      """
+  })
+}
+
+test "a range doesn't settle either-or names that were lumped and split again" with scenarios {
+  history = History {
+    first: """
+      from,to
+      Baltimore Oriole,Northern Oriole
+      Bullock's Oriole,Northern Oriole
+      Myrtle Warbler,Yellow-rumped Warbler
+      Audubon's Warbler,Yellow-rumped Warbler
+      """,
+    second: "from,to\nNorthern Oriole,Baltimore Oriole\nNorthern Oriole,Bullock's Oriole",
+    ranges: "Baltimore Oriole,US-NY,all\nBullock's Oriole,US-CA,all",
+    sensitive: "",
+  }
+
+  rows = """
+    1,Ann,Baltimore Oriole | Bullock's Oriole,,1970-06-01,US-CA,1,no,
+    2,Ann,Baltimore Oriole,,1970-06-02,US-NY,1,no,
+    3,Ann,Myrtle Warbler | Audubon's Warbler,,1970-06-03,US-CA,1,no,
+    """
+
+  stdout = """
+    Members                  1
+    Sightings                3
+    Birds counted            3
+    Hidden locations         0
+    Certain                  2
+      renamed or lumped      1
+      by range               1
+    Either-or                1
+      recorded as either-or  1
+
+    """
+
+  with_example(() => { expect history.convert(rows) == CommandResult { stdout } })
+}
