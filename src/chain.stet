@@ -801,6 +801,23 @@ pub fn resolve(
   resolve_from(chain, first_steps(chain, used, recorded, subspecies), recorded, subspecies, place)
 }
 
+// A range never makes an either-or recording certain. If one is, it would be the same anywhere.
+pub proof fn no_range_settles_either_or(
+  chain: Chain,
+  used: Size,
+  recorded: Candidates,
+  subspecies: Name?,
+  place: Place,
+  elsewhere: Place,
+) {
+  require recorded.size > 1
+  claim if resolve(chain, used, recorded, subspecies, place) returns here {
+    if resolve(chain, used, recorded, subspecies, elsewhere) returns there {
+      here.species.size > 1 or here == there
+    }
+  }
+}
+
 proof fn stays_away(
   chain: [Step],
   at: Int,

@@ -326,7 +326,14 @@ fn old_subspecies(years: [Year], name: Text, one: Text) -> Int? {
 data Outcome { species: List<Text>, conversion: Text, hiding: List<Text> }
 
 fn Forum.outcomes(self, seen: Seen) -> List<Outcome> {
-  seen.lists.map(used => @outcome_from(seen, used))
+  seen.lists.map(used => {
+    unplaced = Seen { ..seen, region: "" }
+    ends = seen.species.flat_map(name => {
+      @outcome_from(Seen { ..unplaced, species: [name] }, used).species
+    })
+
+    @outcome_from(if Set.of(ends).size < ends.size { unplaced } else { seen }, used)
+  })
 }
 
 fn Forum.outcome(self, seen: Seen) -> Outcome {
