@@ -36,6 +36,7 @@
 18. If the name that I recorded contains a sensitive one as whole words, my location is hidden.
 19. Adding a revision that only changes other birds, anywhere in the chain, never changes my
     sighting's species, its reason or whether it's hidden.
+20. A range never makes my either-or recording certain.
 
 ## Other rules
 - A hidden location may decide a split, like any other.
@@ -62,7 +63,8 @@
 - A sighting with a vague region or date fits every range that it might be in. One with no region is
   never settled by range.
 - A hyphen in a region always means "inside", so Guinea-Bissau would be in Guinea. Use codes.
-- A range never chooses between names that the observer recorded as either-or.
+- Whether two names of an either-or can end as the same species heeds the subspecies. It's judged
+  for each of the record's lists separately, so ranges still apply from those where they can't.
 - Each way that a bird may have come keeps the `new_subspecies` of the lumps on it, even while the
   sighting is either-or. The recorded subspecies is asked first, even if only a later revision names
   it. Then each lump's, from the earliest, chooses among the successors that are left, and is passed

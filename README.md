@@ -130,6 +130,11 @@ Iceland Gull, both from before their lump, are still two before. Either-or recor
    are dropped. One that has no range in the file is never dropped.
 3. If several remain after the last revision, the sighting is an either-or record of them.
 
+**A range never makes an either-or recording certain.** If, leaving ranges aside, two of its names
+can end as the same species, no range is used for that record. That's judged from each list that it
+may be on. A subspecies or a lump can still make it certain, and ranges still narrow
+`Winter Wren | House Wren`.
+
 **A hidden location settles a split like any other.** The place stays private, but the new name is
 public, and shows whose range the bird was in.
 
@@ -211,7 +216,9 @@ How a split is settled, from each list that a record may be on:
   subspecies or by one from a lump on that way. A row says that it's either-or just when several
   species are left.
 - Of the successors that a bird's subspecies leave in a revision, one that's out of range is dropped
-  just when another is in range.
+  just when another is in range. But none is if two recorded names can end as the same species.
+- A range never makes an either-or recording certain. One that's certain would be the same species
+  wherever it was seen.
 
 Life lists:
 - Every member gets a report. Which species they gained, lost or can no longer be sure of is exactly

@@ -369,6 +369,10 @@ fn follow(chain: [Step], species: Name, subspecies: Name?, place: Place) -> Jour
   claim result.before.size == chain.size and first.forms.size == 1
   claim first.forms[0].is_recorded_as(species, subspecies)
   claim every at, step in chain {
+    step.apply(result.before[at], place, chain[at + 1..]) returns _
+  }
+
+  claim every at, step in chain {
     step.apply(result.before[at], place, chain[at + 1..])
       == if at + 1 < chain.size { result.before[at + 1] } else { result.end }
   }
@@ -386,6 +390,10 @@ fn follow(chain: [Step], species: Name, subspecies: Name?, place: Place) -> Jour
   var bird = Bird { forms: [start] }, before = List<Bird>()
   before.reserve(chain.size)
   for at, step in chain {
+    invariant every done in 0..at {
+      chain[done].apply(before[done], place, chain[done + 1..]) returns _
+    }
+
     invariant every done in 0..at {
       chain[done].apply(before[done], place, chain[done + 1..])
         == if done + 1 < at { before[done + 1] } else { bird }
@@ -697,7 +705,7 @@ pub fn distinct_lists(chain: Chain, possible: Lists, recorded: [Name]) -> Lists 
 }
 
 // Each recorded name is followed separately, from its own first revision, so that a range never
-// settles what the observer couldn't.
+// rules one of them out.
 fn resolve_from(
   chain: Chain,
   firsts: [Size],
@@ -778,6 +786,55 @@ fn first_steps(chain: Chain, used: Size, recorded: [Name], subspecies: Name?) ->
   recorded.map(name => first_step(chain, used, name, subspecies))
 }
 
+fn any_overlap(groups: [List<Name>]) -> Bool {
+  claim result == any at, group in groups {
+    any earlier in 0..at {
+      any name in group { groups[earlier].has(name) }
+    }
+  }
+
+  var found = Set<Name>()
+  for at, group in groups {
+    invariant every name: Name {
+      found.has(name) == any earlier in 0..at { groups[earlier].has(name) }
+    }
+
+    invariant every done in 0..at {
+      every earlier in 0..done {
+        every name in groups[done] { not groups[earlier].has(name) }
+      }
+    }
+
+    if group.any(name => found.has(name)) { return true }
+    found.extend(group)
+  }
+
+  false
+}
+
+fn ends_without_ranges(chain: [Step], start: Name, subspecies: Name?) -> List<Name> {
+  species_of(follow(chain, start, subspecies, places.unknown).end.forms)
+}
+
+// Whether, leaving ranges aside, two of the recorded names can end as the same species.
+fn may_meet(chain: Chain, firsts: [Size], recorded: Candidates, subspecies: Name?) -> Bool {
+  require firsts.size == recorded.size and firsts.all(first => first <= chain.size)
+  claim result == any at in 0..recorded.size {
+    any other in 0..at {
+      any name in ends_without_ranges(chain[firsts[at]..], recorded[at], subspecies) {
+        ends_without_ranges(chain[firsts[other]..], recorded[other], subspecies).has(name)
+      }
+    }
+  }
+
+  if recorded.size == 1 { return false }
+  by_side = List.filled_by(recorded.size, at => {
+    ends_without_ranges(chain[firsts[at]..], recorded[at], subspecies)
+  })
+
+  any_overlap(by_side)
+}
+
 // Converts a record that already uses the first `used` revisions.
 pub fn resolve(
   chain: Chain,
@@ -787,8 +844,12 @@ pub fn resolve(
   place: Place,
 ) -> Verdict {
   // All that's claimed of `resolve_from` holds, of the revisions that each name doesn't skip.
-  spec firsts = first_steps(chain, used, recorded, subspecies)
-  claim result == resolve_from(chain, firsts, recorded, subspecies, place)
+  spec starts = first_steps(chain, used, recorded, subspecies)
+  claim if may_meet(chain, starts, recorded, subspecies) {
+    result == resolve_from(chain, starts, recorded, subspecies, places.unknown)
+  } else {
+    result == resolve_from(chain, starts, recorded, subspecies, place)
+  }
 
   // A name that shows no old habit, and that no later revision has, stays as it is.
   claim every start in recorded {
@@ -798,7 +859,85 @@ pub fn resolve(
     }
   }
 
-  resolve_from(chain, first_steps(chain, used, recorded, subspecies), recorded, subspecies, place)
+  firsts = first_steps(chain, used, recorded, subspecies)
+  if may_meet(chain, firsts, recorded, subspecies) {
+    // A range could narrow the names to a species that they share.
+    return resolve_from(chain, firsts, recorded, subspecies, places.unknown)
+  }
+
+  resolve_from(chain, firsts, recorded, subspecies, place)
+}
+
+spec fn Journey.after(self, count: Int) -> Bird {
+  if 0 <= count < @before.size { @before[count] } else { @end }
+}
+
+spec fn Bird.is_within(self, other: Bird) -> Bool {
+  every form in @forms { other.forms.has(form) }
+}
+
+proof fn step_only_narrows(step: Step, bird: Bird, wider: Bird, place: Place, later: [Step]) {
+  require bird.is_within(wider)
+  claim if step.apply(bird, place, later) returns here {
+    if step.apply(wider, places.unknown, later) returns anywhere { here.is_within(anywhere) }
+  }
+}
+
+// Whatever a bird may be after `count` revisions, it may also be without the ranges.
+proof fn ranges_only_narrow(
+  chain: [Step],
+  count: Int,
+  start: Name,
+  subspecies: Name?,
+  place: Place,
+) {
+  require 0 <= count <= chain.size
+  claim if follow(chain, start, subspecies, place) returns here {
+    if follow(chain, start, subspecies, places.unknown) returns anywhere {
+      here.after(count).is_within(anywhere.after(count))
+    }
+  }
+
+  if count > 0
+      and follow(chain, start, subspecies, place) returns here
+      and follow(chain, start, subspecies, places.unknown) returns anywhere {
+    at = count - 1
+    ranges_only_narrow(chain, at, start, subspecies, place)
+    step_only_narrows(chain[at], here.before[at], anywhere.before[at], place, chain[at + 1..])
+    prove chain[at].apply(here.before[at], place, chain[at + 1..]) == here.after(count)
+    prove chain[at].apply(anywhere.before[at], places.unknown, chain[at + 1..])
+      == anywhere.after(count)
+  }
+}
+
+// If all of the recorded names end as one species, each can end as that without the ranges too.
+proof fn certain_names_meet(
+  chain: Chain,
+  firsts: [Size],
+  recorded: Candidates,
+  subspecies: Name?,
+  place: Place,
+) {
+  require firsts.size == recorded.size > 1 and firsts.all(first => first <= chain.size)
+  claim if resolve_from(chain, firsts, recorded, subspecies, place) returns verdict {
+    if may_meet(chain, firsts, recorded, subspecies) returns meet {
+      meet or verdict.species.size > 1
+    }
+  }
+
+  if resolve_from(chain, firsts, recorded, subspecies, place) returns verdict
+      and verdict.species.size == 1 {
+    prove every at, start in recorded {
+      if ends_without_ranges(chain[firsts[at]..], start, subspecies) returns ends {
+        ends.has(verdict.species[0])
+      }
+    } by {
+      ranges_only_narrow(chain[firsts[at]..], chain.size - firsts[at], start, subspecies, place)
+      prove if follow(chain[firsts[at]..], start, subspecies, place) returns here {
+        verdict.species.has(here.end.forms[0].species)
+      }
+    }
+  }
 }
 
 // A range never makes an either-or recording certain. If one is, it would be the same anywhere.
@@ -815,6 +954,10 @@ pub proof fn no_range_settles_either_or(
     if resolve(chain, used, recorded, subspecies, elsewhere) returns there {
       here.species.size > 1 or here == there
     }
+  }
+
+  if first_steps(chain, used, recorded, subspecies) returns firsts {
+    certain_names_meet(chain, firsts, recorded, subspecies, place)
   }
 }
 

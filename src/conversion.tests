@@ -58,7 +58,8 @@ test "a way that's ruled out doesn't count, though another way reaches the same 
 
 test "each side of a recorded either-or has its own ways" {
   steps = chain_of(["a,,b,\na,,c,", "c,,c,\nc,,d,"], "b,west,all,\nc,east,all,\nd,east,all,")
-  expect hiding_names(steps, "a|d") == "a b d"
+  expect hiding_names(steps, "a|e") == "a b e"
+  expect hiding_names(steps, "a|d") == "a b c d"  // Both may be d, so no range rules out a way.
 }
 
 test "a name that's taken from a sighting hides it, even if that way is then ruled out" {

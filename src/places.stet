@@ -14,6 +14,9 @@ pub const all_year: Months = 0xfff
 // `months` are those that the sighting may have been in.
 pub data Place { region: Region?, months: Months }
 
+// No range says anything about this place.
+pub const unknown = Place { region: none, months: all_year }
+
 // The message leaves out the cell, since it may be a hidden location.
 pub fn parse_region(written: Str) -> Region {
   code = names.key_with_hyphens(written)
