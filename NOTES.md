@@ -1,10 +1,10 @@
 # Notes
 
 ## Open questions
-- How should `--gaps` show a hidden sighting? The ticket gives every line a region, but the list is
-  for the forum, and a hidden location has to stay hidden (rule 3). Leaving the sighting out would
-  break rule 15. For now, hidden sightings of the same species share one line, wherever they were:
-  "Pacific Wren or Winter Wren in a hidden location: 2 sightings".
+- Does rule 19 cover a line that keeps my bird's name but gives a subspecies, such as
+  `Winter Wren,Winter Wren,pacificus`? It changes no species, yet it can end an old habit or show
+  which way a split goes (rule 4). For now it does, so a revision with such a line isn't taken to be
+  only about other birds. The same goes for a `new_subspecies`.
 
 ## Rules that must always hold
 1. No sighting is lost or doubled, and its count of birds doesn't change.

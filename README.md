@@ -168,22 +168,47 @@ sensitive name, it's counted "in a hidden location", with the other hidden ones 
 To fill in those ranges yourself, look up their ids from sightings.csv in hidden-locations.csv.
 
 ## Limits
+These can give away a place:
 - **Another spelling of a sensitive name is public.** Gray Jay doesn't hide "Grey Jay" or "Gray
   Jays", so list those too.
+- **A sensitive bird's new name is public unless it's listed.** The run warns, but exits with 0.
+- **A name with something added is only hidden by the names in it.** "Canada Jay?" isn't hidden by
+  Gray Jay, nor "Winter Wren?" by Pacific Wren, and neither gets the warning about new names.
+- **A hidden sighting keeps its member and date,** so their public sightings of that day may show
+  where it was.
+- **A hidden sighting still says why it's either-or.** Like its new names, that reason can narrow
+  down its place, since "ranges overlap" may be true of only a small area.
+- **A damaged file passes if it's still valid CSV.** One that's cut off before a last `yes` under
+  `hidden` publishes that place. Two lone `"` marks make one cell of the rows between them, which
+  are lost, and their places may be published.
+- **Revisions in the wrong order can pass,** as when `v*.csv` puts v10 before v9. A sighting can then
+  miss a split, and the sensitive name that it leads to.
+
+These can settle a species wrongly:
+- **There's no checklist,** so a misspelled name, a "Gray Jay?" or a "gull sp." counts as a species.
+- **A misspelled `from`** on one line of a split in two makes it a renaming.
+- **A misspelled `recorded_under` heading** is just an extra column, so records may be split again.
+- **A range under a revision from before its species existed** is ignored, with no warning.
+- **A wide region fits any range inside it.** A wren in `US` is certain if only one wren has a range
+  anywhere there. A region such as `unknown` or `US CA` is a place outside every range.
+- **A lump that's undone can overrule the observer.** If Thayer's Gull is lumped into Iceland Gull
+  and split off again, an Iceland Gull from before the lump can become a Thayer's by range. To
+  prevent that, give the name that lives on its own line in the lump, with a `new_subspecies` that
+  the split names.
 - **A line with no subspecies doesn't stand for all the others.** If `kumlieni` goes to Kumlien's
   Gull and a plain line to Iceland Gull, a `glaucoides` can become either by range. A subspecies
   that no revision names decides nothing, and gets its warning. To make it decide, give it a line.
 - **Only the `subspecies` column shows which way a recorded subspecies goes.** A later lump's
   `new_subspecies` doesn't. So a Herring Gull that's recorded as `thayeri` is settled by range if
   just the later lump of Thayer's Gull mentions `thayeri`.
+
+These affect a member's report:
 - **A life list goes by names,** so a name that's reused for another bird counts as the same
   species. If A is renamed B and C is renamed A, a member with both has gained B and lost C.
 - **A report can say that a member gained "Canada Jay, from Canada Jay".** Say that Gray Jay is
   renamed Canada Jay, which is later split, and a member has an old Gray Jay and a Canada Jay from
   after the split. Canada Jay is left off their list before, since that record skips the renaming.
   If their Gray Jay goes the other way at the split, Canada Jay then counts as gained.
-- **A hidden sighting still says why it's either-or.** Like its new names, that reason can narrow
-  down its place, since "ranges overlap" may be true of only a small area.
 
 ## What's proved, and what's tested
 These rules are proved for any input once it has been read, in a run that doesn't crash. **Looking

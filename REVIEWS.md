@@ -1,5 +1,8 @@
 # Reviews
 
+Both bugs below are fixed, as are points 1 (apart from "Grey Jay") and 4 of the first review, and
+point 2 of the second. The owner has kept the other points as built.
+
 ## 2027-01-07, at 039cd9b
 
 ### Bug: a revision about other birds changes which ranges count
