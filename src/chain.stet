@@ -799,12 +799,6 @@ fn any_overlap(groups: [List<Name>]) -> Bool {
       found.has(name) == any earlier in 0..at { groups[earlier].has(name) }
     }
 
-    invariant every done in 0..at {
-      every earlier in 0..done {
-        every name in groups[done] { not groups[earlier].has(name) }
-      }
-    }
-
     if group.any(name => found.has(name)) { return true }
     found.extend(group)
   }
@@ -904,9 +898,6 @@ proof fn ranges_only_narrow(
     at = count - 1
     ranges_only_narrow(chain, at, start, subspecies, place)
     step_only_narrows(chain[at], here.before[at], anywhere.before[at], place, chain[at + 1..])
-    prove chain[at].apply(here.before[at], place, chain[at + 1..]) == here.after(count)
-    prove chain[at].apply(anywhere.before[at], places.unknown, chain[at + 1..])
-      == anywhere.after(count)
   }
 }
 

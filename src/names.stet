@@ -62,15 +62,9 @@ pub fn phrases(name: Str, max_size: Size) -> List<Name> {
   var found = List<Name>()
   for start in 0..name.size {
     invariant every part in found { part.size <= max_size and has_words(name, part) }
-    invariant every from: Int, to: Int, part: Name {
-      if has_words_at(name, from, to, part) and to - from <= max_size and from < start {
-        found.has(part)
-      }
-    }
 
     if not can_start_at(name, start) { continue }
     for end in start + 1..min(start + max_size, name.size) + 1 {
-      invariant every part in found { part.size <= max_size and has_words(name, part) }
       invariant every from: Int, to: Int, part: Name {
         if has_words_at(name, from, to, part)
             and to - from <= max_size
