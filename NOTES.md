@@ -3,8 +3,8 @@
 ## Open questions
 - Does rule 19 cover a line that keeps my bird's name but gives a subspecies, such as
   `Winter Wren,Winter Wren,pacificus`? It changes no species, yet it can end an old habit or show
-  which way a split goes (rule 4). For now it does, so a revision with such a line isn't taken to be
-  only about other birds. The same goes for a `new_subspecies`.
+  which way a split goes (rule 4). For now the line counts, and its revision isn't taken to be only
+  about other birds. The same goes for a `new_subspecies`.
 
 ## Rules that must always hold
 1. No sighting is lost or doubled, and its count of birds doesn't change.

@@ -181,8 +181,8 @@ These can give away a place:
 - **A damaged file passes if it's still valid CSV.** One that's cut off before a last `yes` under
   `hidden` publishes that place. Two lone `"` marks make one cell of the rows between them, which
   are lost, and their places may be published.
-- **Revisions in the wrong order can pass,** as when `v*.csv` puts v10 before v9. A sighting can then
-  miss a split, and the sensitive name that it leads to.
+- **Revisions in the wrong order can pass,** as when `v*.csv` puts v10 before v9. A sighting can
+  then miss a split, and the sensitive name that it leads to.
 
 These can settle a species wrongly:
 - **There's no checklist,** so a misspelled name, a "Gray Jay?" or a "gull sp." counts as a species.
