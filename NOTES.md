@@ -1,42 +1,32 @@
 # Notes
 
-## Open questions
-- Does rule 19 cover a line that keeps my bird's name but gives a subspecies, such as
-  `Winter Wren,Winter Wren,pacificus`? It changes no species, yet it can end an old habit or show
-  which way a split goes (rule 4). For now the line counts, and its revision isn't taken to be only
-  about other birds. The same goes for a `new_subspecies`.
-
 ## Rules that must always hold
 1. No sighting is lost or doubled, and its count of birds doesn't change.
 2. The name that I recorded is kept with my sighting, just as I wrote it.
-3. A location that was hidden stays hidden. One that's hidden under any name my sighting had on the
-   way stays hidden under its new one.
-4. The subspecies that I recorded comes before where I was.
-5. A sighting that fits several species stays an either-or record. Nothing is guessed.
-6. My report says truly what I gained, lost or can no longer be sure of, and an either-or record
-   never puts a species on my life list.
-7. A run writes all of its results or none, and overwrites nothing.
-8. Hiding a location never changes my sighting's species or count.
-9. Writing a space for a hyphen in a bird's name, or the reverse, never changes which species my
-   sighting becomes or whether its location is hidden.
-10. If a sighting's location is published under a recorded name that follows from a sensitive one,
-    I'm warned.
-11. No warning shows a place.
-12. A revision that my record already uses never changes its species, unless its name or subspecies
-    shows an old habit.
-13. If my record may be on several lists, it keeps every species that any of them gives, and is
-    hidden if any of them hides it.
-14. Without `--adopted` or `recorded_under`, every record uses the list from before the first
-    revision, whatever its date.
-15. `--gaps` counts each sighting that's outside every range on just one line, so its list adds up
-    to that number in the totals.
-16. `--gaps` changes no saved file, total, warning or exit code.
-17. `--gaps` never shows a hidden sighting's region, not even by a line's count or its place in the
-    order.
-18. If the name that I recorded contains a sensitive one as whole words, my location is hidden.
-19. Adding a revision that only changes other birds, anywhere in the chain, never changes my
-    sighting's species, its reason or whether it's hidden.
-20. A range never makes my either-or recording certain.
+3. A location that was hidden stays hidden. It's also hidden if any name that my sighting had on the
+   way is sensitive, or if the name that I recorded contains a sensitive one as whole words. If my
+   record may be on several lists, it's hidden if any of them hides it.
+4. Hiding a location never changes my sighting's species or count.
+5. No warning shows a place, and `--gaps` never shows a hidden sighting's region, not even by a
+   line's count or its place in the order.
+6. If a sighting's location is published under a recorded name that follows from a sensitive one,
+   I'm warned.
+7. The subspecies that I recorded comes before where I was.
+8. Nothing is guessed. A sighting that fits several species stays an either-or record, and one that
+   may be on several lists keeps every species that any of them gives. A range never makes my
+   either-or recording certain.
+9. A revision that my record already uses never changes its species, unless its name or subspecies
+   shows an old habit.
+10. Adding a revision that's only about other birds, anywhere in the chain, never changes my
+    sighting's species, its reason or whether it's hidden. A line from my bird's name that gives a
+    `subspecies` or a `new_subspecies` is about my bird, even if it keeps the name.
+11. Writing a space for a hyphen in a bird's name, or the reverse, never changes which species my
+    sighting becomes or whether its location is hidden.
+12. My report says truly what I gained, lost or can no longer be sure of, and an either-or record
+    never puts a species on my life list.
+13. `--gaps` counts each sighting that's outside every range on just one line, so its list adds up
+    to that number in the totals. It changes no saved file, total, warning or exit code.
+14. A run writes all of its results or none, and overwrites nothing.
 
 ## Other rules
 - A hidden location may decide a split, like any other.
