@@ -26,6 +26,8 @@ const example_totals = """
 
 fn with_example(scene: fn()) { scenarios.run(main, autostart: false, files: example, scene) }
 
+fn with_empty_disk(scene: fn()) { scenarios.run(main, autostart: false, scene) }
+
 fn failure(exit_code: Int, message: Str) -> CommandResult {
   CommandResult { exit_code, stderr: "resight: {message}\n" }
 }
@@ -109,9 +111,9 @@ test "a sensitive species is hidden, whatever its name was typed on" with scenar
     "Florida Scrub\u{2011}Jay",
   )
 
-  with_example(() => {
-    history = History { ..jays, sensitive: "Bell's Vireo\n'I'iwi\nFlorida Scrub-Jay" }
-    expect history.convert("1,Ann,{typed},,2009,US,1,no,Nest").exit_code == 0
+  with_empty_disk(() => {
+    setup = Setup { ..jays, sensitive: "Bell's Vireo\n'I'iwi\nFlorida Scrub-Jay" }
+    expect setup.convert("1,Ann,{typed},,2009,US,1,no,Nest").exit_code == 0
     expect rows_of("hidden-locations.csv") == ["1,US,Nest"]
   })
 }
@@ -216,7 +218,7 @@ fn follow_report(before: [Text], report: Str) -> List<Text> {
 }
 
 fn check_against_model(forum: Forum) {
-  scenarios.run(main, autostart: false, () => {
+  with_empty_disk(() => {
     for (name, text) in forum.files() { write_file(name, text) }
     result = run_command(forum.arguments())
     expect result.exit_code == 0
@@ -256,7 +258,7 @@ test "--gaps adds a plain model's list, which adds up, and changes nothing else"
   var forum = Forum.new(seed, sensitive: "A"), rng = random.new(~seed)
   if each(false, true) { forum.draw_lists(edit rng) }
   if each(false, true) { forum.shrink_ranges() }
-  scenarios.run(main, autostart: false, () => {
+  with_empty_disk(() => {
     for (name, text) in forum.files() { write_file(name, text) }
     plain = run_command(forum.arguments())
     listed = run_command("--gaps {forum.arguments("listed")}")
@@ -285,7 +287,7 @@ test "no choice of hyphens or spaces changes a species or what's hidden" (seed: 
   if each(false, true) { plain.draw_lists(edit rng) }
   var varied = copy plain
   varied.vary_hyphens(edit rng)
-  scenarios.run(main, autostart: false, () => {
+  with_empty_disk(() => {
     for (name, text) in varied.files() { write_file(name, text) }
     expect run_command(varied.arguments()).exit_code == 0
     expect saved("hidden-locations.csv") == plain.hidden_locations()
@@ -307,7 +309,7 @@ test "no choice of hyphens or spaces changes a species or what's hidden" (seed: 
 fn check_stays_hidden(seed: u64, sensitive_name: Str) {
   var forum = Forum.new(seed, sensitive_name)
   forum.forget_subspecies()
-  scenarios.run(main, autostart: false, () => {
+  with_empty_disk(() => {
     var hidden_ids = Set<Text>()
     for at, so_far in forum.history() {
       for (name, text) in so_far.files() { write_file(name, text) }
@@ -336,7 +338,7 @@ test "results that say they use the last revision aren't converted again" (seed:
     with scenarios {
   var forum = Forum.new(seed, sensitive: ""), rng = random.new(~seed)
   forum.draw_lists(edit rng)
-  scenarios.run(main, autostart: false, () => {
+  with_empty_disk(() => {
     for (name, text) in forum.files() { write_file(name, text) }
     expect run_command(forum.arguments()).exit_code == 0
 
@@ -368,7 +370,7 @@ test "a revision about other birds changes no sighting, wherever it comes" (seed
   if each(false, true) { forum.draw_lists(edit rng) }
   var longer = copy forum
   longer.add_unrelated_revision(edit rng)
-  scenarios.run(main, autostart: false, () => {
+  with_empty_disk(() => {
     expect outcomes_of(longer, "longer") == outcomes_of(forum, "out")
   })
 }
@@ -498,22 +500,40 @@ test "a damaged input is converted or refused, and never crashes the program" (
   })
 }
 
-// Two revisions, and a name that's on the list between them.
-data History {
-  first: Text,
-  second: Text,
-  ranges: Text,
-  sensitive: Text,
+// All of a run's files but its sightings. A revision's file is named by its year, as in 2010.csv.
+// The other files are given without their headings, and one that's none is left out of the run.
+data Setup {
+  revisions: List<(Int, Text)>,
+  ranges: Text = "",
   range_headings: Text = "species,region,months",
+  sensitive: Text? = none,
+  adopted: Text? = none,
+  extra_columns: List<Text> = ["site"],
 }
 
-fn History.convert(self, sightings: Str, options: Str = "") -> CommandResult {
-  write_file("1.csv", @first)
-  write_file("2.csv", @second)
-  write_file("r.csv", "{@range_headings}\n{@ranges}")
-  write_file("h.csv", "species\n{@sensitive}")
-  write_file("s.csv", "id,member,species,subspecies,date,region,count,hidden,site\n{sightings}")
-  run_command("--sightings s.csv --ranges r.csv --sensitive h.csv --out out 1.csv 2.csv {options}")
+// Writes the files, with these rows of sightings, and converts them into out/.
+fn Setup.convert(self, sightings: Str, options: Str = "") -> CommandResult {
+  var arguments = "--sightings sightings.csv --ranges ranges.csv --out out {options}"
+  var headings = "id,member,species,subspecies,date,region,count,hidden"
+  for column in @extra_columns { headings.add(",{column}") }
+  write_file("sightings.csv", "{headings}\n{sightings}")
+  write_file("ranges.csv", "{@range_headings}\n{@ranges}")
+  if @sensitive is some(rows) {
+    write_file("sensitive.csv", "species\n{rows}")
+    arguments.add(" --sensitive sensitive.csv")
+  }
+
+  if @adopted is some(rows) {
+    write_file("adopted.csv", "revision,date\n{rows}")
+    arguments.add(" --adopted adopted.csv")
+  }
+
+  for (year, text) in @revisions {
+    write_file("{year}.csv", text)
+    arguments.add(" {year}.csv")
+  }
+
+  run_command(arguments)
 }
 
 fn rows_of(name: Str) -> List<Text> { saved(name).lines()[1..].map(line => Text(line)) }
@@ -524,9 +544,29 @@ fn column_of(name: Str, heading: Str) -> List<Text> {
   rows[1..].map(row => row[at])
 }
 
-const jays = History {
-  first: "from,to\nGray Jay,Canada Jay",
-  second: "from,to\nCanada Jay,Canada Jay\nCanada Jay,Oregon Jay",
+const wren_split = """
+  from,to,subspecies
+  Winter Wren,Winter Wren,hiemalis
+  Winter Wren,Pacific Wren,pacificus
+  """
+
+const wren_ranges = "Pacific Wren,US-CA,all\nWinter Wren,US-NY,all"
+
+const plain_wren_split = "from,to\nWinter Wren,Winter Wren\nWinter Wren,Pacific Wren"
+
+const goshawk_split = """
+  from,to
+  Northern Goshawk,American Goshawk
+  Northern Goshawk,Eurasian Goshawk
+  """
+
+const jay_renaming = "from,to\nGray Jay,Canada Jay"
+
+const jay_split = "from,to\nCanada Jay,Canada Jay\nCanada Jay,Oregon Jay"
+
+// The sensitive name is neither the first that a Gray Jay has, nor always the last.
+const jays = Setup {
+  revisions: [(2018, jay_renaming), (2023, jay_split)],
   ranges: "Canada Jay,CA,all\nOregon Jay,US-OR,all",
   sensitive: "Canada Jay",
 }
@@ -537,16 +577,20 @@ const jays_by_subspecies = """
   Canada Jay,Oregon Jay,obscurus
   """
 
-const wrens = History {
-  first: "from,to\nWinter Wren,Winter Wren\nWinter Wren,Pacific Wren",
-  second: "from,to\nPacific Wren,Pacific Wren\nPacific Wren,Aleutian Wren",
-  ranges: "Winter Wren,US-NY,all\nPacific Wren,US-CA,all\nAleutian Wren,US-AK,all",
+const twice_split_wrens = Setup {
+  revisions: [
+    (2010, plain_wren_split),
+    (2025, "from,to\nPacific Wren,Pacific Wren\nPacific Wren,Aleutian Wren"),
+  ],
+  ranges: "{wren_ranges}\nAleutian Wren,US-AK,all",
   sensitive: "Pacific Wren",
 }
 
-const gulls = History {
-  first: "from,to\nThayer's Gull,Iceland Gull",
-  second: "from,to\nIceland Gull,Iceland Gull\nIceland Gull,Kumlien's Gull",
+const gulls = Setup {
+  revisions: [
+    (2017, "from,to\nThayer's Gull,Iceland Gull"),
+    (2025, "from,to\nIceland Gull,Iceland Gull\nIceland Gull,Kumlien's Gull"),
+  ],
   ranges: "Iceland Gull,GB,all\nKumlien's Gull,US,all",
   sensitive: "Iceland Gull",
 }
@@ -557,7 +601,7 @@ const gull_sightings = """
   """
 
 test "a location stays hidden when a range splits it off from a sensitive name" with scenarios {
-  with_example(() => {
+  with_empty_disk(() => {
     expect jays.convert("1,Ann,Gray Jay,,2009-04-01,US-OR,1,no,Nest tree") == CommandResult {
       stdout: """
         Members           1
@@ -577,8 +621,9 @@ test "a location stays hidden when a range splits it off from a sensitive name" 
 }
 
 test "a location stays hidden when its subspecies splits it off" with scenarios {
-  with_example(() => {
-    result = History { ..jays, second: jays_by_subspecies }.convert("""
+  with_empty_disk(() => {
+    setup = Setup { ..jays, revisions: [(2018, jay_renaming), (2023, jays_by_subspecies)] }
+    result = setup.convert("""
       1,Ann,Gray Jay,obscurus,2009-04-01,CA-BC,2,no,Nest tree
       2,Bo,Mallard,,2009-04-01,CA-BC,5,no,Pond
       """)
@@ -602,14 +647,17 @@ test "a location stays hidden when its subspecies splits it off" with scenarios 
 }
 
 test "a location stays hidden when a split leaves it either-or" with scenarios {
-  history = History {
+  setup = Setup {
     ..jays,
-    second: "{jays_by_subspecies}\nCanada Jay,Rocky Mountain Jay,capitalis",
+    revisions: [
+      (2018, jay_renaming),
+      (2023, "{jays_by_subspecies}\nCanada Jay,Rocky Mountain Jay,capitalis"),
+    ],
     ranges: "{jays.ranges}\nRocky Mountain Jay,US-OR,Nov-Mar",
   }
 
-  with_example(() => {
-    expect history.convert("1,Ann,Gray Jay,,2009-01-10,US-OR,3,no,Roost") == CommandResult {
+  with_empty_disk(() => {
+    expect setup.convert("1,Ann,Gray Jay,,2009-01-10,US-OR,3,no,Roost") == CommandResult {
       stdout: """
         Members           1
         Sightings         1
@@ -628,8 +676,8 @@ test "a location stays hidden when a split leaves it either-or" with scenarios {
 }
 
 test "a location stays hidden when only the final ranges show its way" with scenarios {
-  with_example(() => {
-    result = wrens.convert("""
+  with_empty_disk(() => {
+    result = twice_split_wrens.convert("""
       1,Ann,Winter Wren,,2008-06-01,US-AK,1,no,Cliff
       2,Ann,Winter Wren,,2008-07-01,US-CA,2,no,Creek
       """)
@@ -652,21 +700,22 @@ test "a location stays hidden when only the final ranges show its way" with scen
 }
 
 test "a location stays public when a range rules out the sensitive name" with scenarios {
-  with_example(() => {
-    expect wrens.convert("1,Ann,Winter Wren,,2008-06-01,US-NY,1,no,Central Park") == CommandResult {
-      stdout: """
-        Members           1
-        Sightings         1
-        Birds counted     1
-        Hidden locations  0
-        Certain           1
-          by range        1
-        Either-or         0
+  with_empty_disk(() => {
+    expect twice_split_wrens.convert("1,Ann,Winter Wren,,2008-06-01,US-NY,1,no,Central Park")
+      == CommandResult {
+        stdout: """
+          Members           1
+          Sightings         1
+          Birds counted     1
+          Hidden locations  0
+          Certain           1
+            by range        1
+          Either-or         0
 
-        """,
-      stderr: "resight: warning: no sighting has these sensitive names, so they hide nothing: "
-        + "Pacific Wren\n",
-    }
+          """,
+        stderr: "resight: warning: no sighting has these sensitive names, so they hide nothing: "
+          + "Pacific Wren\n",
+      }
 
     expect rows_of("sightings.csv")
       == ["1,Ann,Winter Wren,no,Winter Wren,,2008-06-01,1,by range,no,US-NY,Central Park"]
@@ -687,31 +736,34 @@ fn gull_totals(hidden: Int) -> Text {
 }
 
 test "a location stays hidden after a lump into a sensitive species and a split" with scenarios {
-  with_example(() => {
+  with_empty_disk(() => {
     expect gulls.convert(gull_sightings) == CommandResult { stdout: gull_totals(2) }
     expect rows_of("hidden-locations.csv") == ["1,US-CA,Beach", "2,US-NY,Falls"]
   })
 }
 
 test "a location stays public when a sensitive species is lumped into its own" with scenarios {
-  with_example(() => {
-    expect History { ..gulls, sensitive: "Thayer's Gull" }.convert(gull_sightings)
+  with_empty_disk(() => {
+    expect Setup { ..gulls, sensitive: "Thayer's Gull" }.convert(gull_sightings)
       == CommandResult { stdout: gull_totals(1), stderr: public_names_warning("Iceland Gull") }
     expect rows_of("hidden-locations.csv") == ["1,US-CA,Beach"]
   })
 }
 
-const no_revision = "from,to"
+const scrub_jay_split = """
+  from,to
+  Western Scrub-Jay,California Scrub-Jay
+  Western Scrub-Jay,Woodhouse's Scrub-Jay
+  """
 
-const scrub_jays = History {
-  first: "from,to\nWestern Scrub-Jay,California Scrub-Jay\nWestern Scrub-Jay,Woodhouse's Scrub-Jay",
-  second: no_revision,
+const scrub_jays = Setup {
+  revisions: [(2016, scrub_jay_split)],
   ranges: "California Scrub-Jay,US-CA,all\nWoodhouse's Scrub-Jay,US-NV,all",
   sensitive: "Florida Scrub-Jay",
 }
 
 test "a record with a space for a hyphen is hidden and split like any other" with scenarios {
-  with_example(() => {
+  with_empty_disk(() => {
     result = scrub_jays.convert("""
       1,Ann,Florida Scrub-Jay,,2009-04-01,US-FL,1,no,Nest
       2,Ann,Florida Scrub Jay,,2009-04-02,US-FL,2,no,Nest
@@ -728,14 +780,14 @@ test "a record with a space for a hyphen is hidden and split like any other" wit
 }
 
 test "a hyphen is a space in any file's species, but in no region, id or member" with scenarios {
-  history = History {
+  setup = Setup {
     ..scrub_jays,
     ranges: "California Scrub Jay,US-CA,all\nWoodhouse's Scrub – Jay,US-NV,Nov-Mar",
     sensitive: "Woodhouse's Scrub Jay",
   }
 
-  with_example(() => {
-    result = history.convert("""
+  with_empty_disk(() => {
+    result = setup.convert("""
       1-a,Mary-Ann,Western Scrub-Jay,,2009-06-01,US-CA-085,1,no,Yard
       1 a,Mary Ann,Western Scrub-Jay,,2009-01-05,US-NV,1,no,Pines
       2,Mary Ann,Western Scrub-Jay,,2009-06-01,US CA,1,no,Park
@@ -750,14 +802,11 @@ test "a hyphen is a space in any file's species, but in no region, id or member"
 }
 
 test "a revision that changes only a hyphen sets the spelling" with scenarios {
-  herons = History {
-    first: "from,to\nBlack-crowned Night-Heron,Black-crowned Night Heron",
-    second: no_revision,
-    ranges: "",
-    sensitive: "",
+  herons = Setup {
+    revisions: [(2023, "from,to\nBlack-crowned Night-Heron,Black-crowned Night Heron")],
   }
 
-  with_example(() => {
+  with_empty_disk(() => {
     result = herons.convert("""
       1,Ann,Black-crowned Night-Heron,,2009-06-01,US-NY,2,no,Marsh
       2,Bo,Black crowned Night Heron,,2009-06-01,US-NY,1,no,Marsh
@@ -772,18 +821,18 @@ test "a revision that changes only a hyphen sets the spelling" with scenarios {
 }
 
 test "a hyphen is a space in a subspecies too" with scenarios {
-  juncos = History {
-    first: """
-      from,to,subspecies
-      Dark-eyed Junco,Slate-colored Junco,slate-colored
-      Dark-eyed Junco,Oregon Junco,oregon
-      """,
-    second: no_revision,
+  split = """
+    from,to,subspecies
+    Dark-eyed Junco,Slate-colored Junco,slate-colored
+    Dark-eyed Junco,Oregon Junco,oregon
+    """
+
+  juncos = Setup {
+    revisions: [(2025, split)],
     ranges: "Slate-colored Junco,US-NY,all\nOregon Junco,US-CA,all",
-    sensitive: "",
   }
 
-  with_example(() => {
+  with_empty_disk(() => {
     result = juncos.convert("""
       1,Ann,Dark-eyed Junco,Slate colored,2009-01-05,US-CA,1,no,Feeder
       2,Ann,Dark-eyed Junco,-,2009-01-05,US-CA,6,no,Feeder
@@ -797,16 +846,20 @@ test "a hyphen is a space in a subspecies too" with scenarios {
 }
 
 test "a species of only hyphens is refused as empty" with scenarios {
-  (history, recorded, message) = each(
-    (scrub_jays, "--", "s.csv:2: species is empty"),
-    (scrub_jays, "Wren | -", "s.csv:2: species needs a name on each side of a |"),
-    (History { ..scrub_jays, second: "from,to\nWren,–" }, "Wren", "2.csv:2: to is empty"),
-    (History { ..scrub_jays, ranges: "- -,US,all" }, "Wren", "r.csv:2: species is empty"),
-    (History { ..scrub_jays, sensitive: "-" }, "Wren", "h.csv:2: species is empty"),
+  (setup, recorded, message) = each(
+    (scrub_jays, "--", "sightings.csv:2: species is empty"),
+    (scrub_jays, "Wren | -", "sightings.csv:2: species needs a name on each side of a |"),
+    (
+      Setup { ..scrub_jays, revisions: [(2016, scrub_jay_split), (2018, "from,to\nWren,–")] },
+      "Wren",
+      "2018.csv:2: to is empty",
+    ),
+    (Setup { ..scrub_jays, ranges: "- -,US,all" }, "Wren", "ranges.csv:2: species is empty"),
+    (Setup { ..scrub_jays, sensitive: "-" }, "Wren", "sensitive.csv:2: species is empty"),
   )
 
-  with_example(() => {
-    expect history.convert("1,Ann,{recorded},,2009-06-01,US-CA,1,no,Yard") == failure(1, message)
+  with_empty_disk(() => {
+    expect setup.convert("1,Ann,{recorded},,2009-06-01,US-CA,1,no,Yard") == failure(1, message)
   })
 }
 
@@ -816,28 +869,28 @@ fn public_names_warning(subjects: Str) -> Text {
 }
 
 test "a record under a sensitive bird's new name is public, with a warning" with scenarios {
-  renamed = History { ..jays, second: no_revision, ranges: "", sensitive: "Gray Jay" }
-  (history, row, new_name) = each(
+  renamed = Setup { revisions: [(2018, jay_renaming)], sensitive: "Gray Jay" }
+  (setup, row, new_name) = each(
     (renamed, "2,Bo,Canada Jay,,2019-04-01,CA-BC,1,no,Nest", "Canada Jay"),
     (renamed, "2,Bo,canada-jay,,2019-04-01,CA-BC,0,no,Nest", "Canada Jay"),
     (
-      History { ..jays, sensitive: "Gray Jay" },
+      Setup { ..jays, sensitive: "Gray Jay" },
       "2,Bo,Oregon Jay | Steller's Jay,,2024-04-01,US-OR,1,no,Camp",
       "Oregon Jay",
     ),
   )
 
-  with_example(() => {
-    result = history.convert("1,Ann,Gray Jay,,2009-04-01,CA-BC,1,no,Nest\n{row}")
+  with_empty_disk(() => {
+    result = setup.convert("1,Ann,Gray Jay,,2009-04-01,CA-BC,1,no,Nest\n{row}")
     expect result.exit_code == 0 and result.stderr == public_names_warning(new_name)
     expect rows_of("hidden-locations.csv") == ["1,CA-BC,Nest"]
   })
 }
 
 test "a record under a sensitive bird's new name needs no warning if it's hidden" with scenarios {
-  (listed, mark) = each(("Gray Jay", "yes"), ("Gray Jay\nCanada Jay", "no"))
-  with_example(() => {
-    result = History { ..jays, sensitive: listed }.convert(
+  (sensitive, mark) = each(("Gray Jay", "yes"), ("Gray Jay\nCanada Jay", "no"))
+  with_empty_disk(() => {
+    result = Setup { ..jays, sensitive }.convert(
       "1,Ann,Gray Jay,,2009,CA-BC,1,no,Nest\n2,Bo,Canada Jay,,2019,CA-BC,1,{mark},Nest"
     )
     expect result.stderr == "" and column_of("sightings.csv", "hidden") == ["yes", "yes"]
@@ -849,15 +902,13 @@ fn unused_ranges_warning(subjects: Str) -> Text {
     + "{subjects}\n"
 }
 
-const misspelled_wrens = History {
-  ..wrens,
-  second: no_revision,
+const misspelled_wrens = Setup {
+  revisions: [(2010, plain_wren_split)],
   ranges: "Winter Wren,CA-BC,all\nPacific Wren,US-CA,all\nPacfic Wren,CA-BC,all",
-  sensitive: "",
 }
 
 test "a misspelled range is ignored, with a warning" with scenarios {
-  with_example(() => {
+  with_empty_disk(() => {
     result = misspelled_wrens.convert("1,Ann,Winter Wren,,2008-06-20,CA-BC,1,no,Ridge")
     expect result.exit_code == 0 and result.stderr == unused_ranges_warning("Pacfic Wren")
     expect rows_of("sightings.csv")
@@ -867,7 +918,7 @@ test "a misspelled range is ignored, with a warning" with scenarios {
 
 test "a range for a name that's only recorded gets no warning, and sets no spelling"
     with scenarios {
-  with_example(() => {
+  with_empty_disk(() => {
     expect misspelled_wrens.convert("1,Ann,Dipper | pacfic-wren,,,,1,yes,").stderr == ""
     expect column_of("sightings.csv", "species") == ["Dipper | pacfic-wren"]
   })
@@ -877,63 +928,46 @@ test "the warning about ranges gives the first 20 names, and counts the rest" wi
   (count, rest) = each((20, ""), (21, ", and 1 more"), (27, ", and 7 more"))
   birds = List.filled_by(count, at => "Bird {at.zero_pad(2)}")
   rows = birds.reversed().map(bird => "{bird},US,all\n{bird.upper_ascii()},CA,all")
-  with_example(() => {
-    expect History { ..misspelled_wrens, ranges: rows.join("\n") }.convert("").stderr
+  with_empty_disk(() => {
+    expect Setup { ..misspelled_wrens, ranges: rows.join("\n") }.convert("").stderr
       == unused_ranges_warning(birds[..20].join(", ") + rest)
   })
 }
 
-const forum_ranges = """
-  species,region,months
-  Pacific Wren,US-CA,all
-  Pacific Wren,CA-BC,all
-  Winter Wren,CA-BC,5-8
-  Winter Wren,US-NY,all
-  California Scrub-Jay,US-CA,all
-  Woodhouse's Scrub-Jay,US-NV,all
-  American Goshawk,US,all
-  Eurasian Goshawk,GB,all
-  """
-
-// Converts the sightings of a forum whose members kept posting while it changed its names.
-fn convert_forum(rows: Str, options: Str = "", more_headings: Str = "") -> CommandResult {
-  write_file(
-    "2010.csv",
-    """
-      from,to,subspecies
-      Winter Wren,Winter Wren,hiemalis
-      Winter Wren,Pacific Wren,pacificus
-      """,
-  )
-
-  write_file("ranges.csv", forum_ranges)
-  write_file(
-    "2018.csv",
-    """
-      from,to
-      Western Scrub-Jay,California Scrub-Jay
-      Western Scrub-Jay,Woodhouse's Scrub-Jay
-      Thayer's Gull,Iceland Gull
-      Gray Jay,Canada Jay
-      """,
-  )
-
-  write_file("sensitive.csv", "species\nPacific Wren")
-  write_file("adopted.csv", "revision,date\n2010,2010-08-01\n2018,2018-08-15")
-  headings = "id,member,species,subspecies,date,region,count,hidden{more_headings}"
-  write_file("sightings.csv", "{headings}\n{rows}")
-  run_command("{command} {options}")
+// Its members kept posting while it changed its names, and it never adopted the last revision.
+const busy_forum = Setup {
+  revisions: [
+    (2010, wren_split),
+    (2018, "{scrub_jay_split}\nThayer's Gull,Iceland Gull\nGray Jay,Canada Jay"),
+    (2023, goshawk_split),
+  ],
+  ranges: """
+    Pacific Wren,US-CA,all
+    Pacific Wren,CA-BC,all
+    Winter Wren,CA-BC,5-8
+    Winter Wren,US-NY,all
+    California Scrub-Jay,US-CA,all
+    Woodhouse's Scrub-Jay,US-NV,all
+    American Goshawk,US,all
+    Eurasian Goshawk,GB,all
+    """,
+  adopted: "2010,2010-08-01\n2018,2018-08-15",
+  extra_columns: [],
 }
 
+const with_sensitive_wren = Setup { ..busy_forum, sensitive: "Pacific Wren" }
+
+const with_recorded_under = Setup { ..busy_forum, adopted: none, extra_columns: ["recorded_under"] }
+
 test "a record skips the revisions that recorded_under names, whatever its date" with scenarios {
-  with_example(() => {
+  with_empty_disk(() => {
     rows = """
       1,Ann,Winter Wren,,2005-06-01,CA-BC,1,no,2018.csv
       2,Ann,Winter Wren,,2021-06-01,CA-BC,1,no,
       3,Ann,Northern Goshawk,,2005-06-01,GB,1,no,2023
       """
 
-    expect convert_forum(rows, more_headings: ",recorded_under") == CommandResult {
+    expect with_recorded_under.convert(rows) == CommandResult {
       stdout: """
         Members           1
         Sightings         3
@@ -955,11 +989,12 @@ test "a record skips the revisions that recorded_under names, whatever its date"
 }
 
 test "recorded_under is kept private like any extra column, even in a refusal" with scenarios {
-  with_example(() => {
+  with_empty_disk(() => {
     row = "1,Ann,Winter Wren,,2021-06-01,CA-BC,1,yes"
-    expect convert_forum("{row},Nest tree", more_headings: ",recorded_under")
+    expect with_recorded_under.convert("{row},Nest tree")
       == failure(1, "sightings.csv:2: recorded_under must be a revision's file, none or empty")
-    expect convert_forum("{row}, 2010", more_headings: ", Recorded_Under").exit_code == 0
+    respelled = Setup { ..with_recorded_under, extra_columns: [" Recorded_Under"] }
+    expect respelled.convert("{row}, 2010").exit_code == 0
     expect rows_of("sightings.csv")
       == ["1,Ann,Winter Wren,no,Winter Wren,,2021-06-01,1,unchanged,yes,,"]
     expect rows_of("hidden-locations.csv") == ["1,CA-BC, 2010"]
@@ -967,7 +1002,7 @@ test "recorded_under is kept private like any extra column, even in a refusal" w
 }
 
 test "a record from the day of adoption on is neither split again nor hidden" with scenarios {
-  with_example(() => {
+  with_empty_disk(() => {
     rows = """
       1,Ann,Winter Wren,,2010-07-31,CA-BC,1,no
       2,Ann,Winter Wren,,2010-08-01,CA-BC,1,no
@@ -975,7 +1010,7 @@ test "a record from the day of adoption on is neither split again nor hidden" wi
       4,Bo,Northern Goshawk,,2024-04-01,US-NY,2,no
       """
 
-    result = convert_forum(rows, "--adopted adopted.csv --sensitive sensitive.csv")
+    result = with_sensitive_wren.convert(rows)
     expect result.exit_code == 0 and result.stdout == """
       Members           2
       Sightings         4
@@ -996,7 +1031,7 @@ test "a record from the day of adoption on is neither split again nor hidden" wi
 }
 
 test "a record with an old name or subspecies is still converted" with scenarios {
-  with_example(() => {
+  with_empty_disk(() => {
     rows = """
       1,Ann,Gray Jay,,2021-06-01,CA-BC,1,no
       2,Ann,Western Scrub-Jay,,2021-06-02,US-CA,1,no
@@ -1005,7 +1040,7 @@ test "a record with an old name or subspecies is still converted" with scenarios
       5,Ann,Thayer's Gull | Iceland Gull,,2021-01-05,US-CA,1,no
       """
 
-    result = convert_forum(rows, "--adopted adopted.csv --sensitive sensitive.csv")
+    result = with_sensitive_wren.convert(rows)
     expect result.exit_code == 0 and result.stdout == """
       Members              1
       Sightings            5
@@ -1027,7 +1062,7 @@ test "a record with an old name or subspecies is still converted" with scenarios
 }
 
 test "a record with a vague date is converted from each list that it may be on" with scenarios {
-  with_example(() => {
+  with_empty_disk(() => {
     rows = """
       1,Ann,Winter Wren,,2010,US-CA,1,no
       2,Ann,Winter Wren,,2010,US-NY,1,no
@@ -1038,7 +1073,7 @@ test "a record with a vague date is converted from each list that it may be on" 
       7,Bo,Winter Wren | House Wren,,2010,US-CA,1,no
       """
 
-    result = convert_forum(rows, "--adopted adopted.csv --sensitive sensitive.csv")
+    result = with_sensitive_wren.convert(rows)
     expect result.exit_code == 0 and result.stdout == """
       Members                  2
       Sightings                7
@@ -1069,22 +1104,26 @@ test "a record with a vague date is converted from each list that it may be on" 
 
 test "a skipped lump hides nothing, though its sensitive name still gets the warning"
     with scenarios {
-  orioles = History {
-    first: """
-      from,to,new_subspecies
-      Baltimore Oriole,Northern Oriole,galbula
-      Bullock's Oriole,Northern Oriole,bullockii
-      """,
-    second: """
-      from,to,subspecies
-      Northern Oriole,Baltimore Oriole,galbula
-      Northern Oriole,Bullock's Oriole,bullockii
-      """,
+  lump = """
+    from,to,new_subspecies
+    Baltimore Oriole,Northern Oriole,galbula
+    Bullock's Oriole,Northern Oriole,bullockii
+    """
+
+  split = """
+    from,to,subspecies
+    Northern Oriole,Baltimore Oriole,galbula
+    Northern Oriole,Bullock's Oriole,bullockii
+    """
+
+  orioles = Setup {
+    revisions: [(1973, lump), (1995, split)],
     ranges: "Baltimore Oriole,US-NY,all\nBullock's Oriole,US-CA,all",
     sensitive: "Northern Oriole",
+    adopted: "1973,1973-04-01\n1995,1995-07-01",
   }
 
-  with_example(() => {
+  with_empty_disk(() => {
     rows = """
       1,Ann,Baltimore Oriole,,1980-05-01,US-CA,1,no,
       2,Ann,Baltimore Oriole,,2000-05-01,US-CA,1,no,
@@ -1092,8 +1131,7 @@ test "a skipped lump hides nothing, though its sensitive name still gets the war
       4,Ann,Northern Oriole,,2000-05-01,US-NY,1,no,
       """
 
-    write_file("a.csv", "revision,date\n1,1973-04-01\n2,1995-07-01")
-    result = orioles.convert(rows, "--adopted a.csv")
+    result = orioles.convert(rows)
     expect result.exit_code == 0 and result.stdout == """
       Members           1
       Sightings         4
@@ -1113,23 +1151,22 @@ test "a skipped lump hides nothing, though its sensitive name still gets the war
 }
 
 test "a revision that's adopted too early, or one that's unknown, stops the run" with scenarios {
-  with_example(() => {
-    write_file("early.csv", "revision,date\n2010,2018-08-16\n2018,2018-08-15")
+  with_empty_disk(() => {
     wren = "1,Ann,Winter Wren,,2021-06-01,CA-BC,1,no"
-    expect convert_forum(wren, "--adopted early.csv")
-      == failure(1, "early.csv:3: 2010.csv comes first, but has a later day")
-    expect convert_forum(wren, "--adopted gone.csv")
+    expect Setup { ..busy_forum, adopted: "2010,2018-08-16\n2018,2018-08-15" }.convert(wren)
+      == failure(1, "adopted.csv:3: 2010.csv comes first, but has a later day")
+    expect Setup { ..busy_forum, adopted: none }.convert(wren, "--adopted gone.csv")
       == failure(2, "gone.csv: no such file or folder")
 
     rows = "{wren},2010\n2,Ann,Gray Jay,,2021-06-01,CA-BC,1,no,2016"
-    expect convert_forum(rows, "--adopted adopted.csv", ",recorded_under")
+    expect Setup { ..busy_forum, extra_columns: ["recorded_under"] }.convert(rows)
       == failure(1, "sightings.csv:3: recorded_under must be a revision's file, none or empty")
     expect read_file("out/sightings.csv") is none
   })
 }
 
 test "a bird that was recorded under its old name and its new one is one species" with scenarios {
-  with_example(() => {
+  with_empty_disk(() => {
     rows = """
       1,Ann,Gray Jay,,2015-06-01,CA-BC,1,no,
       2,Ann,Canada Jay,,2019-06-01,CA-BC,1,no,
@@ -1139,8 +1176,8 @@ test "a bird that was recorded under its old name and its new one is one species
       6,Cy,Winter Wren,,2010,CA-BC,1,no,2010
       """
 
-    write_file("days.csv", "revision,date\n2018.csv,2018-08-15\n2010,2010-08-01")
-    result = convert_forum(rows, "--adopted days.csv", ",recorded_under")
+    setup = Setup { ..with_recorded_under, adopted: "2018.csv,2018-08-15\n2010,2010-08-01" }
+    result = setup.convert(rows)
     expect result.exit_code == 0 and result.stdout == """
       Members              3
       Sightings            6
@@ -1191,22 +1228,21 @@ test "a new name stays on the list before unless all of its records repeat anoth
     rows.add("{id},Ann,{cells[0]},,{cells[1]},US-CA,{cells[2]},no\n")
   }
 
-  with_example(() => {
-    expect convert_forum(rows, "--adopted adopted.csv").exit_code == 0
+  with_empty_disk(() => {
+    expect busy_forum.convert(rows).exit_code == 0
     expect rows_of("members.csv") == ["Ann,{numbers},members/ann.txt"]
   })
 }
 
 // Returns the report of a member with a Gray Jay in Oregon, and a Canada Jay from after its split.
-fn report_on_jays(history: History, gray_jay_date: Str) -> Text {
-  write_file("days.csv", "revision,date\n1,2018-08-15\n2,2023-11-01")
+fn report_on_jays(setup: Setup, gray_jay_date: Str) -> Text {
   rows = "1,Ann,Gray Jay,,{gray_jay_date},US-OR,1,no,\n2,Ann,Canada Jay,,2024,CA,1,no,"
-  expect history.convert(rows, "--adopted days.csv").exit_code == 0
+  expect Setup { ..setup, adopted: "2018,2018-08-15\n2023,2023-11-01" }.convert(rows).exit_code == 0
   saved("members/ann.txt")
 }
 
 test "a later split of a new name doesn't put it back on the list before" with scenarios {
-  with_example(() => {
+  with_empty_disk(() => {
     expect report_on_jays(jays, "2015") == """
       Life list of Ann
       1 species before the revisions, 2 after.
@@ -1224,38 +1260,29 @@ test "a later split of a new name doesn't put it back on the list before" with s
 
 test "a record with a vague date has to take a new name from all of its lists" with scenarios {
   // From August 2018 on, Gray Jay is another bird's name.
-  reused = History { ..jays, first: "{jays.first}\nSiberian Jay,Gray Jay" }
+  reused = Setup {
+    ..jays,
+    revisions: [(2018, "{jay_renaming}\nSiberian Jay,Gray Jay"), (2023, jay_split)],
+  }
+
   (date, before) = each(("2017", 1), ("2018", 2))
-  with_example(() => {
+  with_empty_disk(() => {
     expect report_on_jays(reused, date).contains("\n{before} species before the revisions")
   })
 }
 
-const patchy_ranges = """
-  species,region,months
-  Pacific Wren,US-CA,all
-  Pacific Wren,CA-BC,all
-  Winter Wren,CA-BC,5-8
-  Winter Wren,US-NY,all
-  Winter Wren,US-FL,Nov-Mar
-  American Goshawk,US,all
-  Eurasian Goshawk,GB,all
-  """
-
-// Converts wrens and goshawks by ranges that fall short. `options` may name an earlier revision.
-fn convert_patchy(rows: Str, options: Str) -> CommandResult {
-  write_file(
-    "2010.csv",
-    """
-      from,to,subspecies
-      Winter Wren,Winter Wren,hiemalis
-      Winter Wren,Pacific Wren,pacificus
-      """,
-  )
-
-  write_file("r.csv", patchy_ranges)
-  write_file("s.csv", "id,member,species,subspecies,date,region,count,hidden\n{rows}")
-  run_command("--sightings s.csv --ranges r.csv --out out {options} 2010.csv 2023.csv")
+const patchy_ranges = Setup {
+  revisions: [(2010, wren_split), (2023, goshawk_split)],
+  ranges: """
+    Pacific Wren,US-CA,all
+    Pacific Wren,CA-BC,all
+    Winter Wren,CA-BC,5-8
+    Winter Wren,US-NY,all
+    Winter Wren,US-FL,Nov-Mar
+    American Goshawk,US,all
+    Eurasian Goshawk,GB,all
+    """,
+  extra_columns: [],
 }
 
 test "--gaps lists where sightings are outside every range, after the totals" with scenarios {
@@ -1288,8 +1315,8 @@ test "--gaps lists where sightings are outside every range, after the totals" wi
     """
 
   (options, stdout) = each(("--gaps", totals + list), ("", Text(totals)))
-  with_example(() => {
-    expect convert_patchy(rows, options) == CommandResult { stdout }
+  with_empty_disk(() => {
+    expect patchy_ranges.convert(rows, options) == CommandResult { stdout }
   })
 }
 
@@ -1324,8 +1351,8 @@ test "gaps that tie go by their species, and then their region" with scenarios {
 
     """
 
-  with_example(() => {
-    expect convert_patchy(rows, "--gaps") == CommandResult { stdout }
+  with_empty_disk(() => {
+    expect patchy_ranges.convert(rows, "--gaps") == CommandResult { stdout }
   })
 }
 
@@ -1353,8 +1380,8 @@ test "with no sighting outside every range, --gaps prints only the totals" with 
 
     """
 
-  with_example(() => {
-    expect convert_patchy(rows, "--gaps") == CommandResult { stdout }
+  with_empty_disk(() => {
+    expect patchy_ranges.convert(rows, "--gaps") == CommandResult { stdout }
   })
 }
 
@@ -1384,9 +1411,9 @@ test "a sighting whose list is unknown is no gap" with scenarios {
 
     """
 
-  with_example(() => {
-    write_file("adopted.csv", "revision,date\n2010,2010-08-01\n2023,2023-11-01")
-    expect convert_patchy(rows, "--adopted adopted.csv --gaps") == CommandResult { stdout }
+  with_empty_disk(() => {
+    setup = Setup { ..patchy_ranges, adopted: "2010,2010-08-01\n2023,2023-11-01" }
+    expect setup.convert(rows, "--gaps") == CommandResult { stdout }
   })
 }
 
@@ -1421,9 +1448,10 @@ test "sightings share a gap whatever their recorded name, and 10 comes before 2"
 
     """
 
-  with_example(() => {
-    write_file("1982.csv", "from,to\nGoshawk,Northern Goshawk")
-    expect convert_patchy(rows, "--gaps 1982.csv") == CommandResult { stdout }
+  with_empty_disk(() => {
+    var setup = patchy_ranges
+    setup.revisions.insert(0, (1982, "from,to\nGoshawk,Northern Goshawk"))
+    expect setup.convert(rows, "--gaps") == CommandResult { stdout }
   })
 }
 
@@ -1437,9 +1465,8 @@ test "hidden sightings are counted among the gaps, but not by their region" with
     4,Bo,Northern Goshawk,,2008,MX-{secret},1,no
     """
 
-  with_example(() => {
-    write_file("sensitive.csv", "species\nNorthern Goshawk")
-    result = convert_patchy(rows, "--gaps --sensitive sensitive.csv")
+  with_empty_disk(() => {
+    result = Setup { ..patchy_ranges, sensitive: "Northern Goshawk" }.convert(rows, "--gaps")
     expect result.exit_code == 0 and result.stderr == "" and result.stdout == """
       Members                2
       Sightings              4
@@ -1459,11 +1486,12 @@ test "hidden sightings are counted among the gaps, but not by their region" with
 }
 
 test "a species can't break its line among the gaps, as in a report" with scenarios {
-  history = History { ..jays, second: "from,to\nCanada Jay,Canada Jay\nCanada Jay,\"Oregon\nJay\"" }
+  split = "from,to\nCanada Jay,Canada Jay\nCanada Jay,\"Oregon\nJay\""
+  setup = Setup { ..jays, revisions: [(2018, jay_renaming), (2023, split)] }
 
-  with_example(() => {
+  with_empty_disk(() => {
     species = "Canada Jay or Oregon\u{fffd}Jay"
-    result = history.convert("1,Ann,Gray Jay,,2009,MX,1,no,", "--gaps")
+    result = setup.convert("1,Ann,Gray Jay,,2009,MX,1,no,", "--gaps")
     expect result.stdout.ends_with("\n  {species} in a hidden location: 1 sighting\n")
     expect saved("members/ann.txt").ends_with("\n  {species} (outside every range): sighting 1\n")
   })
@@ -1479,16 +1507,14 @@ test "--gaps takes no value, and is refused if it's given twice" with scenarios 
   })
 }
 
-const wrens_and_jays = History {
-  first: "from,to,subspecies\nWinter Wren,Winter Wren,hiemalis\nWinter Wren,Pacific Wren,pacificus",
-  second: "from,to\nGray Jay,Canada Jay",
-  ranges: "Pacific Wren,US-CA,all\nWinter Wren,US-NY,all",
-  sensitive: "",
+const wrens_and_jays = Setup {
+  revisions: [(2010, wren_split), (2018, jay_renaming)],
+  ranges: wren_ranges,
 }
 
 test "a sensitive name hides a sighting, even with something added" with scenarios {
-  with_example(() => {
-    result = History { ..wrens_and_jays, sensitive: "Gray Jay\nRuff\nBittern" }.convert("""
+  with_empty_disk(() => {
+    result = Setup { ..wrens_and_jays, sensitive: "Gray Jay\nRuff\nBittern" }.convert("""
       1,Ann,Gray Jay?,,2008-05-01,US-OR,1,no,
       2,Ann,gray-jay (Pacific),,2008-05-01,US-OR,1,no,
       3,Ann,Blue Jay/Gray Jay,,2008-05-01,US-OR,1,no,
@@ -1519,21 +1545,19 @@ test "a sensitive name hides a sighting, even with something added" with scenari
   })
 }
 
-// Converts the sightings of a forum that has adopted both revisions.
-fn History.convert_adopted(self, sightings: Str) -> CommandResult {
-  write_file("a.csv", "revision,date\n1,2010-08-01\n2,2018-08-15")
-  @convert(sightings, "--adopted a.csv")
-}
-
 test "a later line that keeps a name doesn't cancel an old habit" with scenarios {
-  history = History {
-    ..wrens_and_jays,
-    second: "{wrens_and_jays.second}\nWinter Wren,Winter Wren\nIsland Wren,Winter Wren",
+  setup = Setup {
+    revisions: [
+      (2010, wren_split),
+      (2018, "{jay_renaming}\nWinter Wren,Winter Wren\nIsland Wren,Winter Wren"),
+    ],
+    ranges: wren_ranges,
     sensitive: "Pacific Wren",
+    adopted: busy_forum.adopted,
   }
 
-  with_example(() => {
-    result = history.convert_adopted("""
+  with_empty_disk(() => {
+    result = setup.convert("""
       1,Ann,Winter Wren,pacificus,2021-05-05,US-CA,1,no,
       2,Ann,Winter Wren,hiemalis,2021-05-06,US-CA,1,no,
       3,Ann,Winter Wren,,2021-05-07,US-CA,1,no,
@@ -1557,19 +1581,24 @@ test "a later line that keeps a name doesn't cancel an old habit" with scenarios
 
 test "an old habit ends if its split is undone, and starts at the earlier of two revisions"
     with scenarios {
-  history = History {
-    first: """
-      {wrens_and_jays.first}
-      Herring Gull,Herring Gull,smithsonianus
-      Herring Gull,Thayer's Gull,thayeri
-      """,
-    second: "from,to\nPacific Wren,Winter Wren\nHerring Gull,American Herring Gull",
+  splits = """
+    {wren_split}
+    Herring Gull,Herring Gull,smithsonianus
+    Herring Gull,Thayer's Gull,thayeri
+    """
+
+  setup = Setup {
+    revisions: [
+      (2010, splits),
+      (2018, "from,to\nPacific Wren,Winter Wren\nHerring Gull,American Herring Gull"),
+    ],
     ranges: "Winter Wren,US,all\nThayer's Gull,US-CA,all\nAmerican Herring Gull,US-NY,all",
     sensitive: "Pacific Wren\nThayer's Gull",
+    adopted: busy_forum.adopted,
   }
 
-  with_example(() => {
-    result = history.convert_adopted("""
+  with_empty_disk(() => {
+    result = setup.convert("""
       1,Ann,Winter Wren,pacificus,2021-05-05,US-CA,1,no,
       2,Ann,Herring Gull,thayeri,2021-01-06,US-CA,1,no,
       3,Ann,Herring Gull,,2021-01-07,US-CA,1,no,
@@ -1594,11 +1623,14 @@ test "an old habit ends if its split is undone, and starts at the earlier of two
 }
 
 test "a revision about other birds doesn't change which ranges count" with scenarios {
-  history = History {
-    ..wrens_and_jays,
-    second: each(Text(no_revision), wrens_and_jays.second),
+  var setup = Setup {
+    revisions: [(2010, wren_split)],
     range_headings: "species,region,months,revision",
-    ranges: "Pacific Wren,CA-BC,all,1\nWinter Wren,US-NY,all,1\nWinter Wren,CA-BC,May-Aug,",
+    ranges: "Pacific Wren,CA-BC,all,2010\nWinter Wren,US-NY,all,2010\nWinter Wren,CA-BC,May-Aug,",
+  }
+
+  if each(false, true) {
+    setup.revisions.push((2018, each(Text("from,to"), jay_renaming)))
   }
 
   rows = """
@@ -1623,29 +1655,32 @@ test "a revision about other birds doesn't change which ranges count" with scena
 
     """
 
-  with_example(() => {
-    expect history.convert(rows, "--gaps") == CommandResult { stdout }
+  with_empty_disk(() => {
+    expect setup.convert(rows, "--gaps") == CommandResult { stdout }
   })
 }
 
 test "a range counts past a line that keeps its species, but not past a lump into it"
     with scenarios {
-  history = History {
-    first: """
-      {wrens_and_jays.first}
-      Northern Goshawk,American Goshawk,
-      Northern Goshawk,Eurasian Goshawk,
-      """,
-    second: "from,to\nPacific Wren,Pacific Wren\nIsland Goshawk,Eurasian Goshawk",
+  splits = """
+    {wren_split}
+    Northern Goshawk,American Goshawk,
+    Northern Goshawk,Eurasian Goshawk,
+    """
+
+  setup = Setup {
+    revisions: [
+      (2010, splits),
+      (2018, "from,to\nPacific Wren,Pacific Wren\nIsland Goshawk,Eurasian Goshawk"),
+    ],
     range_headings: "species,region,months,revision",
     ranges: """
-      Pacific Wren,US-CA,all,1
+      Pacific Wren,US-CA,all,2010
       Winter Wren,US-NY,all,
       American Goshawk,US,all,
-      Eurasian Goshawk,GB,all,1
+      Eurasian Goshawk,GB,all,2010
       Eurasian Goshawk,US-AK,all,
       """,
-    sensitive: "",
   }
 
   rows = """
@@ -1665,35 +1700,36 @@ test "a range counts past a line that keeps its species, but not past a lump int
 
     """
 
-  with_example(() => {
-    expect history.convert(rows) == CommandResult { stdout }
+  with_empty_disk(() => {
+    expect setup.convert(rows) == CommandResult { stdout }
     expect column_of("sightings.csv", "species")
       == ["Pacific Wren", "Winter Wren", "American Goshawk"]
   })
 }
 
 test "months that a spreadsheet made into a date are refused" with scenarios {
-  history = History { ..wrens_and_jays, ranges: "{wrens_and_jays.ranges}\nWinter Wren,US-CA,3-Nov" }
+  setup = Setup { ..wrens_and_jays, ranges: "{wren_ranges}\nWinter Wren,US-CA,3-Nov" }
 
-  with_example(() => {
-    expect history.convert("1,Ann,Winter Wren,,2008-01-12,US-CA,1,no,") == failure(
+  with_empty_disk(() => {
+    expect setup.convert("1,Ann,Winter Wren,,2008-01-12,US-CA,1,no,") == failure(
       1,
-      "r.csv:4: months has a span with a number and a name. A spreadsheet may have made it a date. "
+      "ranges.csv:4: months has a span with a number and a name. A spreadsheet may have made it a date. "
         + "Use two names, such as Nov-Mar",
     )
   })
 }
 
 test "a range doesn't choose between either-or names that may be the same species" with scenarios {
-  history = History {
-    first: "{wrens_and_jays.first}\nHerring Gull,Herring Gull,\nHerring Gull,Iceland Gull,thayeri",
-    second: no_revision,
-    ranges: "{wrens_and_jays.ranges}\nHerring Gull,US,all\nIceland Gull,GL,11-3 May",
+  setup = Setup {
+    revisions: [
+      (2010, "{wren_split}\nHerring Gull,Herring Gull,\nHerring Gull,Iceland Gull,thayeri"),
+    ],
+    ranges: "{wren_ranges}\nHerring Gull,US,all\nIceland Gull,GL,11-3 May",
     sensitive: "Pacific Wren",
   }
 
-  with_example(() => {
-    result = history.convert("""
+  with_empty_disk(() => {
+    result = setup.convert("""
       1,Ann,Herring Gull | Iceland Gull,,2008-01-12,GL,1,no,
       2,Ann,Herring Gull | Iceland Gull,thayeri,2008-01-13,GL,1,no,
       3,Ann,Herring Gull,,2008-01-14,GL,1,no,
@@ -1725,17 +1761,20 @@ test "a range doesn't choose between either-or names that may be the same specie
 }
 
 test "a range doesn't settle either-or names that were lumped and split again" with scenarios {
-  history = History {
-    first: """
-      from,to
-      Baltimore Oriole,Northern Oriole
-      Bullock's Oriole,Northern Oriole
-      Myrtle Warbler,Yellow-rumped Warbler
-      Audubon's Warbler,Yellow-rumped Warbler
-      """,
-    second: "from,to\nNorthern Oriole,Baltimore Oriole\nNorthern Oriole,Bullock's Oriole",
+  lumps = """
+    from,to
+    Baltimore Oriole,Northern Oriole
+    Bullock's Oriole,Northern Oriole
+    Myrtle Warbler,Yellow-rumped Warbler
+    Audubon's Warbler,Yellow-rumped Warbler
+    """
+
+  setup = Setup {
+    revisions: [
+      (1973, lumps),
+      (1995, "from,to\nNorthern Oriole,Baltimore Oriole\nNorthern Oriole,Bullock's Oriole"),
+    ],
     ranges: "Baltimore Oriole,US-NY,all\nBullock's Oriole,US-CA,all",
-    sensitive: "",
   }
 
   rows = """
@@ -1757,5 +1796,5 @@ test "a range doesn't settle either-or names that were lumped and split again" w
 
     """
 
-  with_example(() => { expect history.convert(rows) == CommandResult { stdout } })
+  with_empty_disk(() => { expect setup.convert(rows) == CommandResult { stdout } })
 }
