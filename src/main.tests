@@ -217,10 +217,15 @@ fn follow_report(before: [Text], report: Str) -> List<Text> {
   (before.filter(name => not removed.has(name)) + added).sorted()
 }
 
+// Writes a generated forum's files, and converts them into `out`.
+fn Forum.convert(self, out: Str = "out", options: Str = "") -> CommandResult {
+  for (name, text) in @files() { write_file(name, text) }
+  run_command("{options} {@arguments(out)}")
+}
+
 fn check_against_model(forum: Forum) {
   with_empty_disk(() => {
-    for (name, text) in forum.files() { write_file(name, text) }
-    result = run_command(forum.arguments())
+    result = forum.convert()
     expect result.exit_code == 0
     expect rows_of("sightings.csv") == forum.converted()
     expect saved("hidden-locations.csv") == forum.hidden_locations()
@@ -259,17 +264,16 @@ test "--gaps adds a plain model's list, which adds up, and changes nothing else"
   if each(false, true) { forum.draw_lists(edit rng) }
   if each(false, true) { forum.shrink_ranges() }
   with_empty_disk(() => {
-    for (name, text) in forum.files() { write_file(name, text) }
-    plain = run_command(forum.arguments())
-    listed = run_command("--gaps {forum.arguments("listed")}")
-    expect listed == CommandResult { ..plain, stdout: plain.stdout + forum.gaps() }
+    plain = forum.convert()
+    with_gaps = forum.convert("with_gaps", "--gaps")
+    expect with_gaps == CommandResult { ..plain, stdout: plain.stdout + forum.gaps() }
 
     tables: List<Text> = ["sightings.csv", "hidden-locations.csv", "members.csv"]
     for name in tables + forum.members().map(member => "members/{member}.txt") {
-      expect read_file("listed/{name}") == saved(name)
+      expect read_file("with_gaps/{name}") == saved(name)
     }
 
-    expect sum_after(": ", listed.stdout) == sum_after("outside every range", plain.stdout)
+    expect sum_after(": ", with_gaps.stdout) == sum_after("outside every range", plain.stdout)
   })
 }
 
@@ -288,8 +292,7 @@ test "no choice of hyphens or spaces changes a species or what's hidden" (seed: 
   var varied = copy plain
   varied.vary_hyphens(edit rng)
   with_empty_disk(() => {
-    for (name, text) in varied.files() { write_file(name, text) }
-    expect run_command(varied.arguments()).exit_code == 0
+    expect varied.convert().exit_code == 0
     expect saved("hidden-locations.csv") == plain.hidden_locations()
     expect rows_of("members.csv") == plain.members().map(member => plain.life_list(member).row())
 
@@ -312,8 +315,7 @@ fn check_stays_hidden(seed: u64, sensitive_name: Str) {
   with_empty_disk(() => {
     var hidden_ids = Set<Text>()
     for at, so_far in forum.history() {
-      for (name, text) in so_far.files() { write_file(name, text) }
-      expect run_command(so_far.arguments("out{at}")).exit_code == 0
+      expect so_far.convert("out{at}").exit_code == 0
       public = read_file("out{at}/sightings.csv") else panic("it was saved")
       for line in public.lines()[1..] {
         cells = line.split(',').list()
@@ -329,18 +331,21 @@ test "no later revision publishes a place that was hidden" (seed: u64) with scen
   check_stays_hidden(seed, each(model.species))
 }
 
-test "nor does one whose ranges count on an earlier list" with scenarios {
+// In this forum, the first revision splits E into A and the sensitive D. By that revision's own
+// ranges, sighting 0 is certainly a D. But a range for A under the second revision counts after the
+// first too, so the bird was never certain, and it ends as a public A.
+test "no place that was hidden is published when a later range counts on an earlier list"
+    with scenarios {
   check_stays_hidden(318, "D")
 }
 
-// This doesn't ask the model either. It leaves out subspecies, which may show an old habit.
+// This doesn't ask the model. It leaves out subspecies, which may show an old habit.
 test "results that say they use the last revision aren't converted again" (seed: u64)
     with scenarios {
   var forum = Forum.new(seed, sensitive: ""), rng = random.new(~seed)
   forum.draw_lists(edit rng)
   with_empty_disk(() => {
-    for (name, text) in forum.files() { write_file(name, text) }
-    expect run_command(forum.arguments()).exit_code == 0
+    expect forum.convert().exit_code == 0
 
     species = column_of("sightings.csv", "species")
     last = forum.arguments().cut_last(' ').1 else panic("there's a revision")
@@ -358,8 +363,7 @@ test "results that say they use the last revision aren't converted again" (seed:
 
 // Runs the program, and returns each sighting's species, its reason and whether it's hidden.
 fn outcomes_of(forum: Forum, out: Str) -> List<(Text, Text, Text)> {
-  for (name, text) in forum.files() { write_file(name, text) }
-  expect run_command(forum.arguments(out)).exit_code == 0
+  expect forum.convert(out).exit_code == 0
   public = csv.rows(read_file("{out}/sightings.csv") else panic("it was saved"), ',')
   public[1..].map(row => (row[2], row[8], row[9]))
 }
