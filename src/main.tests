@@ -1,15 +1,25 @@
-// These tests run the real main on a simulated machine, which has the files in example/.
+// These tests run the real main on a simulated machine. Those here try the command as a whole, and
+// those in end_to_end/ each try one subject.
 import csv
 import random
 import server/scenarios {
   CommandResult, check_all_or_nothing, check_concurrent, read_file, run_command, write_file,
 }
 import ./model { Forum }
+import ./end_to_end/harness {
+  Setup, column_of, convert_generated, failure, public_names_warning, rows_of, saved,
+}
+import ./end_to_end/birds {
+  busy_forum, goshawk_split, jay_renaming, jay_split, jays, plain_wren_split, scrub_jay_split,
+  wren_ranges, wren_split, wrens_and_jays,
+}
 
 const example = embed "../example/"
-const command = "--sightings sightings.csv --ranges ranges.csv --out out 2010.csv 2018.csv 2023.csv"
 
-const example_totals = """
+pub const command =
+  "--sightings sightings.csv --ranges ranges.csv --out out 2010.csv 2018.csv 2023.csv"
+
+pub const example_totals = """
   Members               3
   Sightings            10
   Birds counted        27
@@ -24,13 +34,10 @@ const example_totals = """
 
   """
 
-fn with_example(scene: fn()) { scenarios.run(main, autostart: false, files: example, scene) }
+// Runs the scene on a machine that has the files in example/.
+pub fn with_example(scene: fn()) { scenarios.run(main, autostart: false, files: example, scene) }
 
-fn with_empty_disk(scene: fn()) { scenarios.run(main, autostart: false, scene) }
-
-fn failure(exit_code: Int, message: Str) -> CommandResult {
-  CommandResult { exit_code, stderr: "resight: {message}\n" }
-}
+pub fn with_empty_disk(scene: fn()) { scenarios.run(main, autostart: false, scene) }
 
 test "the example's sightings are converted" with scenarios {
   with_example(() => {
@@ -192,8 +199,6 @@ test "two runs into one folder act as if one ran after the other" with scenarios
   with_example(() => check_concurrent(command, command.replace(" 2023.csv", ""), busy: ["busy"]))
 }
 
-fn saved(name: Str) -> Text { read_file("out/{name}") else panic("{name} wasn't saved") }
-
 // Returns the list that a member has after doing what their report says.
 fn follow_report(before: [Text], report: Str) -> List<Text> {
   var removed = List<Text>(), added = List<Text>()
@@ -217,15 +222,9 @@ fn follow_report(before: [Text], report: Str) -> List<Text> {
   (before.filter(name => not removed.has(name)) + added).sorted()
 }
 
-// Writes a generated forum's files, and converts them into `out`.
-fn Forum.convert(self, out: Str = "out", options: Str = "") -> CommandResult {
-  for (name, text) in @files() { write_file(name, text) }
-  run_command("{options} {@arguments(out)}")
-}
-
 fn check_against_model(forum: Forum) {
   with_empty_disk(() => {
-    result = forum.convert()
+    result = convert_generated(forum)
     expect result.exit_code == 0
     expect rows_of("sightings.csv") == forum.converted()
     expect saved("hidden-locations.csv") == forum.hidden_locations()
@@ -264,8 +263,8 @@ test "--gaps adds a plain model's list, which adds up, and changes nothing else"
   if each(false, true) { forum.draw_lists(edit rng) }
   if each(false, true) { forum.shrink_ranges() }
   with_empty_disk(() => {
-    plain = forum.convert()
-    with_gaps = forum.convert("with_gaps", "--gaps")
+    plain = convert_generated(forum)
+    with_gaps = convert_generated(forum, "with_gaps", "--gaps")
     expect with_gaps == CommandResult { ..plain, stdout: plain.stdout + forum.gaps() }
 
     tables: List<Text> = ["sightings.csv", "hidden-locations.csv", "members.csv"]
@@ -292,7 +291,7 @@ test "no choice of hyphens or spaces changes a species or what's hidden" (seed: 
   var varied = copy plain
   varied.vary_hyphens(edit rng)
   with_empty_disk(() => {
-    expect varied.convert().exit_code == 0
+    expect convert_generated(varied).exit_code == 0
     expect saved("hidden-locations.csv") == plain.hidden_locations()
     expect rows_of("members.csv") == plain.members().map(member => plain.life_list(member).row())
 
@@ -315,7 +314,7 @@ fn check_stays_hidden(seed: u64, sensitive_name: Str) {
   with_empty_disk(() => {
     var hidden_ids = Set<Text>()
     for at, so_far in forum.history() {
-      expect so_far.convert("out{at}").exit_code == 0
+      expect convert_generated(so_far, "out{at}").exit_code == 0
       public = read_file("out{at}/sightings.csv") else panic("it was saved")
       for line in public.lines()[1..] {
         cells = line.split(',').list()
@@ -345,7 +344,7 @@ test "results that say they use the last revision aren't converted again" (seed:
   var forum = Forum.new(seed, sensitive: ""), rng = random.new(~seed)
   forum.draw_lists(edit rng)
   with_empty_disk(() => {
-    expect forum.convert().exit_code == 0
+    expect convert_generated(forum).exit_code == 0
 
     species = column_of("sightings.csv", "species")
     last = forum.arguments().cut_last(' ').1 else panic("there's a revision")
@@ -363,7 +362,7 @@ test "results that say they use the last revision aren't converted again" (seed:
 
 // Runs the program, and returns each sighting's species, its reason and whether it's hidden.
 fn outcomes_of(forum: Forum, out: Str) -> List<(Text, Text, Text)> {
-  expect forum.convert(out).exit_code == 0
+  expect convert_generated(forum, out).exit_code == 0
   public = csv.rows(read_file("{out}/sightings.csv") else panic("it was saved"), ',')
   public[1..].map(row => (row[2], row[8], row[9]))
 }
@@ -502,77 +501,6 @@ test "a damaged input is converted or refused, and never crashes the program" (
       expect result.exit_code == 0
     }
   })
-}
-
-// All of a run's files but its sightings. A revision's file is named by its year, as in 2010.csv.
-// The other files are given without their headings, and one that's none is left out of the run.
-data Setup {
-  revisions: List<(Int, Text)>,
-  ranges: Text = "",
-  range_headings: Text = "species,region,months",
-  sensitive: Text? = none,
-  adopted: Text? = none,
-  extra_columns: List<Text> = ["site"],
-}
-
-// Writes the files, with these rows of sightings, and converts them into out/.
-fn Setup.convert(self, sightings: Str, options: Str = "") -> CommandResult {
-  var arguments = "--sightings sightings.csv --ranges ranges.csv --out out {options}"
-  var headings = "id,member,species,subspecies,date,region,count,hidden"
-  for column in @extra_columns { headings.add(",{column}") }
-  write_file("sightings.csv", "{headings}\n{sightings}")
-  write_file("ranges.csv", "{@range_headings}\n{@ranges}")
-  if @sensitive is some(rows) {
-    write_file("sensitive.csv", "species\n{rows}")
-    arguments.add(" --sensitive sensitive.csv")
-  }
-
-  if @adopted is some(rows) {
-    write_file("adopted.csv", "revision,date\n{rows}")
-    arguments.add(" --adopted adopted.csv")
-  }
-
-  for (year, text) in @revisions {
-    write_file("{year}.csv", text)
-    arguments.add(" {year}.csv")
-  }
-
-  run_command(arguments)
-}
-
-fn rows_of(name: Str) -> List<Text> { saved(name).lines()[1..].map(line => Text(line)) }
-
-fn column_of(name: Str, heading: Str) -> List<Text> {
-  rows = csv.rows(saved(name), ',')
-  at = rows[0].find(heading) else panic("{name} has no column called {heading}")
-  rows[1..].map(row => row[at])
-}
-
-const wren_split = """
-  from,to,subspecies
-  Winter Wren,Winter Wren,hiemalis
-  Winter Wren,Pacific Wren,pacificus
-  """
-
-const wren_ranges = "Pacific Wren,US-CA,all\nWinter Wren,US-NY,all"
-
-const plain_wren_split = "from,to\nWinter Wren,Winter Wren\nWinter Wren,Pacific Wren"
-
-const goshawk_split = """
-  from,to
-  Northern Goshawk,American Goshawk
-  Northern Goshawk,Eurasian Goshawk
-  """
-
-const jay_renaming = "from,to\nGray Jay,Canada Jay"
-
-const jay_split = "from,to\nCanada Jay,Canada Jay\nCanada Jay,Oregon Jay"
-
-// The sensitive name is neither the first that a Gray Jay has, nor always the last.
-const jays = Setup {
-  revisions: [(2018, jay_renaming), (2023, jay_split)],
-  ranges: "Canada Jay,CA,all\nOregon Jay,US-OR,all",
-  sensitive: "Canada Jay",
 }
 
 const jays_by_subspecies = """
@@ -754,12 +682,6 @@ test "a location stays public when a sensitive species is lumped into its own" w
   })
 }
 
-const scrub_jay_split = """
-  from,to
-  Western Scrub-Jay,California Scrub-Jay
-  Western Scrub-Jay,Woodhouse's Scrub-Jay
-  """
-
 const scrub_jays = Setup {
   revisions: [(2016, scrub_jay_split)],
   ranges: "California Scrub-Jay,US-CA,all\nWoodhouse's Scrub-Jay,US-NV,all",
@@ -867,11 +789,6 @@ test "a species of only hyphens is refused as empty" with scenarios {
   })
 }
 
-fn public_names_warning(subjects: Str) -> Text {
-  "resight: warning: these names follow from a sensitive one, but sightings recorded under them "
-    + "are public: {subjects}\n"
-}
-
 test "a record under a sensitive bird's new name is public, with a warning" with scenarios {
   renamed = Setup { revisions: [(2018, jay_renaming)], sensitive: "Gray Jay" }
   (setup, row, new_name) = each(
@@ -936,27 +853,6 @@ test "the warning about ranges gives the first 20 names, and counts the rest" wi
     expect Setup { ..misspelled_wrens, ranges: rows.join("\n") }.convert("").stderr
       == unused_ranges_warning(birds[..20].join(", ") + rest)
   })
-}
-
-// Its members kept posting while it changed its names, and it never adopted the last revision.
-const busy_forum = Setup {
-  revisions: [
-    (2010, wren_split),
-    (2018, "{scrub_jay_split}\nThayer's Gull,Iceland Gull\nGray Jay,Canada Jay"),
-    (2023, goshawk_split),
-  ],
-  ranges: """
-    Pacific Wren,US-CA,all
-    Pacific Wren,CA-BC,all
-    Winter Wren,CA-BC,5-8
-    Winter Wren,US-NY,all
-    California Scrub-Jay,US-CA,all
-    Woodhouse's Scrub-Jay,US-NV,all
-    American Goshawk,US,all
-    Eurasian Goshawk,GB,all
-    """,
-  adopted: "2010,2010-08-01\n2018,2018-08-15",
-  extra_columns: [],
 }
 
 const with_sensitive_wren = Setup { ..busy_forum, sensitive: "Pacific Wren" }
@@ -1180,7 +1076,12 @@ test "a bird that was recorded under its old name and its new one is one species
       6,Cy,Winter Wren,,2010,CA-BC,1,no,2010
       """
 
-    setup = Setup { ..with_recorded_under, adopted: "2018.csv,2018-08-15\n2010,2010-08-01" }
+    setup = Setup {
+      ..busy_forum,
+      adopted: "2018.csv,2018-08-15\n2010,2010-08-01",
+      extra_columns: ["recorded_under"],
+    }
+
     result = setup.convert(rows)
     expect result.exit_code == 0 and result.stdout == """
       Members              3
@@ -1509,11 +1410,6 @@ test "--gaps takes no value, and is refused if it's given twice" with scenarios 
       == failure(2, "--gaps was given twice (see --help)")
     expect read_file("out/sightings.csv") is none
   })
-}
-
-const wrens_and_jays = Setup {
-  revisions: [(2010, wren_split), (2018, jay_renaming)],
-  ranges: wren_ranges,
 }
 
 test "a sensitive name hides a sighting, even with something added" with scenarios {
