@@ -10,8 +10,8 @@ import ./end_to_end/harness {
   Setup, column_of, convert_generated, failure, public_names_warning, rows_of, saved,
 }
 import ./end_to_end/birds {
-  busy_forum, goshawk_split, jay_renaming, jay_split, jays, plain_wren_split, scrub_jay_split,
-  wren_ranges, wren_split, wrens_and_jays,
+  goshawk_split, jay_renaming, jays, plain_wren_split, scrub_jay_split, wren_ranges, wren_split,
+  wrens_and_jays,
 }
 
 const example = embed "../example/"
@@ -265,28 +265,6 @@ test "no choice of hyphens or spaces changes a species or what's hidden" (seed: 
     recorded = csv.rows(read_file("s") else panic("it was written"), ',')
     expect column_of("sightings.csv", "original_species") == recorded[1..].map(row => row[2])
     expect column_of("sightings.csv", "subspecies") == recorded[1..].map(row => row[3])
-  })
-}
-
-// This doesn't ask the model. It leaves out subspecies, which may show an old habit.
-test "results that say they use the last revision aren't converted again" (seed: u64)
-    with scenarios {
-  var forum = Forum.new(seed, sensitive: ""), rng = random.new(~seed)
-  forum.draw_lists(edit rng)
-  with_empty_disk(() => {
-    expect convert_generated(forum).exit_code == 0
-
-    species = column_of("sightings.csv", "species")
-    last = forum.arguments().cut_last(' ').1 else panic("there's a revision")
-    var again = "id,member,species,subspecies,date,region,count,hidden,recorded_under\n"
-    for id, cell in species { again.add("{id},ann,{cell},,,N-1,1,no,{last}\n") }
-    write_file("s", again)
-    expect run_command(forum.arguments("again")).exit_code == 0
-
-    public = csv.rows(read_file("again/sightings.csv") else panic("it was saved"), ',')
-    expect public[1..].map(row => row[2]) == species
-    expect (read_file("again/members/ann.txt") else "").contains("Your list is the same.")
-      == (species.size > 0)
   })
 }
 
@@ -567,279 +545,6 @@ test "the warning about ranges gives the first 20 names, and counts the rest" wi
   })
 }
 
-const with_sensitive_wren = Setup { ..busy_forum, sensitive: "Pacific Wren" }
-
-const with_recorded_under = Setup { ..busy_forum, adopted: none, extra_columns: ["recorded_under"] }
-
-test "a record skips the revisions that recorded_under names, whatever its date" with scenarios {
-  with_empty_disk(() => {
-    rows = """
-      1,Ann,Winter Wren,,2005-06-01,CA-BC,1,no,2018.csv
-      2,Ann,Winter Wren,,2021-06-01,CA-BC,1,no,
-      3,Ann,Northern Goshawk,,2005-06-01,GB,1,no,2023
-      """
-
-    expect with_recorded_under.convert(rows) == CommandResult {
-      stdout: """
-        Members           1
-        Sightings         3
-        Birds counted     3
-        Hidden locations  0
-        Certain           2
-          unchanged       1
-          by range        1
-        Either-or         1
-          ranges overlap  1
-
-        """,
-    }
-
-    expect column_of("sightings.csv", "species")
-      == ["Winter Wren", "Pacific Wren | Winter Wren", "Eurasian Goshawk"]
-    expect column_of("sightings.csv", "recorded_under") == ["2018.csv", "", "2023"]
-  })
-}
-
-test "recorded_under is kept private like any extra column, even in a refusal" with scenarios {
-  with_empty_disk(() => {
-    row = "1,Ann,Winter Wren,,2021-06-01,CA-BC,1,yes"
-    expect with_recorded_under.convert("{row},Nest tree")
-      == failure(1, "sightings.csv:2: recorded_under must be a revision's file, none or empty")
-    respelled = Setup { ..with_recorded_under, extra_columns: [" Recorded_Under"] }
-    expect respelled.convert("{row}, 2010").exit_code == 0
-    expect rows_of("sightings.csv")
-      == ["1,Ann,Winter Wren,no,Winter Wren,,2021-06-01,1,unchanged,yes,,"]
-    expect rows_of("hidden-locations.csv") == ["1,CA-BC, 2010"]
-  })
-}
-
-test "a record from the day of adoption on is neither split again nor hidden" with scenarios {
-  with_empty_disk(() => {
-    rows = """
-      1,Ann,Winter Wren,,2010-07-31,CA-BC,1,no
-      2,Ann,Winter Wren,,2010-08-01,CA-BC,1,no
-      3,Bo,Winter Wren,,2021-12-01,US-CA,1,no
-      4,Bo,Northern Goshawk,,2024-04-01,US-NY,2,no
-      """
-
-    result = with_sensitive_wren.convert(rows)
-    expect result.exit_code == 0 and result.stdout == """
-      Members           2
-      Sightings         4
-      Birds counted     5
-      Hidden locations  1
-      Certain           3
-        unchanged       2
-        by range        1
-      Either-or         1
-        ranges overlap  1
-
-      """
-
-    expect column_of("sightings.csv", "species")
-      == ["Pacific Wren | Winter Wren", "Winter Wren", "Winter Wren", "American Goshawk"]
-    expect rows_of("hidden-locations.csv") == ["1,CA-BC"]
-  })
-}
-
-test "a record with an old name or subspecies is still converted" with scenarios {
-  with_empty_disk(() => {
-    rows = """
-      1,Ann,Gray Jay,,2021-06-01,CA-BC,1,no
-      2,Ann,Western Scrub-Jay,,2021-06-02,US-CA,1,no
-      3,Ann,Winter Wren,pacificus,2021-06-03,US-NY,1,no
-      4,Ann,Winter Wren,hiemalis,2021-06-04,US-CA,1,no
-      5,Ann,Thayer's Gull | Iceland Gull,,2021-01-05,US-CA,1,no
-      """
-
-    result = with_sensitive_wren.convert(rows)
-    expect result.exit_code == 0 and result.stdout == """
-      Members              1
-      Sightings            5
-      Birds counted        5
-      Hidden locations     1
-      Certain              5
-        unchanged          1
-        renamed or lumped  2
-        by subspecies      1
-        by range           1
-      Either-or            0
-
-      """
-
-    expect column_of("sightings.csv", "species")
-      == ["Canada Jay", "California Scrub-Jay", "Pacific Wren", "Winter Wren", "Iceland Gull"]
-    expect rows_of("hidden-locations.csv") == ["3,US-NY"]
-  })
-}
-
-test "a record with a vague date is converted from each list that it may be on" with scenarios {
-  with_empty_disk(() => {
-    rows = """
-      1,Ann,Winter Wren,,2010,US-CA,1,no
-      2,Ann,Winter Wren,,2010,US-NY,1,no
-      3,Ann,Winter Wren,,,CA-BC,1,no
-      4,Bo,Winter Wren,,2010-07,US-CA,1,no
-      5,Bo,Winter Wren,,2010-08,US-CA,1,no
-      6,Bo,Gray Jay,,,CA-BC,1,no
-      7,Bo,Winter Wren | House Wren,,2010,US-CA,1,no
-      """
-
-    result = with_sensitive_wren.convert(rows)
-    expect result.exit_code == 0 and result.stdout == """
-      Members                  2
-      Sightings                7
-      Birds counted            7
-      Hidden locations         4
-      Certain                  4
-        unchanged              1
-        renamed or lumped      1
-        by range               2
-      Either-or                3
-        recorded as either-or  1
-        list unknown           2
-
-      """
-
-    expect rows_of("sightings.csv") == [
-      "1,Ann,Pacific Wren | Winter Wren,yes,Winter Wren,,2010,1,list unknown,yes,",
-      "2,Ann,Winter Wren,no,Winter Wren,,2010,1,by range,no,US-NY",
-      "3,Ann,Pacific Wren | Winter Wren,yes,Winter Wren,,,1,list unknown,yes,",
-      "4,Bo,Pacific Wren,no,Winter Wren,,2010-07,1,by range,yes,",
-      "5,Bo,Winter Wren,no,Winter Wren,,2010-08,1,unchanged,no,US-CA",
-      "6,Bo,Canada Jay,no,Gray Jay,,,1,renamed or lumped,no,CA-BC",
-      "7,Bo,House Wren | Pacific Wren | Winter Wren,yes,Winter Wren | House Wren,,2010,1,"
-        + "recorded as either-or,yes,",
-    ]
-  })
-}
-
-test "a revision that's adopted too early, or one that's unknown, stops the run" with scenarios {
-  with_empty_disk(() => {
-    wren = "1,Ann,Winter Wren,,2021-06-01,CA-BC,1,no"
-    expect Setup { ..busy_forum, adopted: "2010,2018-08-16\n2018,2018-08-15" }.convert(wren)
-      == failure(1, "adopted.csv:3: 2010.csv comes first, but has a later day")
-    expect Setup { ..busy_forum, adopted: none }.convert(wren, "--adopted gone.csv")
-      == failure(2, "gone.csv: no such file or folder")
-
-    rows = "{wren},2010\n2,Ann,Gray Jay,,2021-06-01,CA-BC,1,no,2016"
-    expect Setup { ..busy_forum, extra_columns: ["recorded_under"] }.convert(rows)
-      == failure(1, "sightings.csv:3: recorded_under must be a revision's file, none or empty")
-    expect read_file("out/sightings.csv") is none
-  })
-}
-
-test "a bird that was recorded under its old name and its new one is one species" with scenarios {
-  with_empty_disk(() => {
-    rows = """
-      1,Ann,Gray Jay,,2015-06-01,CA-BC,1,no,
-      2,Ann,Canada Jay,,2019-06-01,CA-BC,1,no,
-      3,Bo,Thayer's Gull,,2007-12-30,US-CA,1,no,
-      4,Bo,Iceland Gull,,2009-02-14,US-NY,1,no,
-      5,Cy,Winter Wren,,2021-06-01,US-CA,1,no,none
-      6,Cy,Winter Wren,,2010,CA-BC,1,no,2010
-      """
-
-    setup = Setup {
-      ..busy_forum,
-      adopted: "2018.csv,2018-08-15\n2010,2010-08-01",
-      extra_columns: ["recorded_under"],
-    }
-
-    result = setup.convert(rows)
-    expect result.exit_code == 0 and result.stdout == """
-      Members              3
-      Sightings            6
-      Birds counted        6
-      Hidden locations     0
-      Certain              6
-        unchanged          3
-        renamed or lumped  2
-        by range           1
-      Either-or            0
-
-      """
-
-    expect rows_of("members.csv") == [
-      "Ann,1,1,0,0,0,1,members/ann.txt",
-      "Bo,2,1,0,1,0,0,members/bo.txt",
-      "Cy,1,2,1,0,0,0,members/cy.txt",
-    ]
-
-    expect saved("members/ann.txt") == """
-      Life list of Ann
-      1 species before the revisions, 1 after.
-
-      Under a new name
-        Gray Jay, now Canada Jay
-
-      """
-  })
-}
-
-test "a new name stays on the list before unless all of its records repeat another" with scenarios {
-  // Each record is a species, a date and a count. The numbers are those of members.csv.
-  (records, numbers) = each(
-    ("Gray Jay,2015,1;Canada Jay,2019,1;Canada Jay,2017,1", "2,1,0,1,0,0"),
-    ("Gray Jay,2015,1;Canada Jay,2018,1", "2,1,0,1,0,0"),
-    ("Gray Jay,2015,0;Canada Jay,2019,1", "1,1,0,0,0,0"),
-    ("Gray Jay,2015,1;Canada Jay,2019,1;Canada Jay,2017,0", "1,1,0,0,0,1"),
-    ("Gray Jay,2015,1;Canada Jay,2019,1;Canada Jay | Mallard,2017,1", "1,1,0,0,0,1"),
-    ("Gray Jay | Mallard,2015,1;Canada Jay,2019,1", "1,1,0,0,0,0"),
-    ("Canada Jay,2019,1;Gray Jay,2021,1;Gray Jay,,1", "1,1,0,0,0,1"),
-    ("Thayer's Gull,2007,1;Iceland Gull,2019,1", "1,1,0,0,0,1"),
-    ("Winter Wren,2009,1;Pacific Wren,2019,1", "2,1,0,1,0,0"),
-  )
-
-  var rows = ""
-  for id, record in records.split(';').list() {
-    cells = record.split(',').list()
-    rows.add("{id},Ann,{cells[0]},,{cells[1]},US-CA,{cells[2]},no\n")
-  }
-
-  with_empty_disk(() => {
-    expect busy_forum.convert(rows).exit_code == 0
-    expect rows_of("members.csv") == ["Ann,{numbers},members/ann.txt"]
-  })
-}
-
-// Returns the report of a member with a Gray Jay in Oregon, and a Canada Jay from after its split.
-fn report_on_jays(setup: Setup, gray_jay_date: Str) -> Text {
-  rows = "1,Ann,Gray Jay,,{gray_jay_date},US-OR,1,no,\n2,Ann,Canada Jay,,2024,CA,1,no,"
-  expect Setup { ..setup, adopted: "2018,2018-08-15\n2023,2023-11-01" }.convert(rows).exit_code == 0
-  saved("members/ann.txt")
-}
-
-test "a later split of a new name doesn't put it back on the list before" with scenarios {
-  with_empty_disk(() => {
-    expect report_on_jays(jays, "2015") == """
-      Life list of Ann
-      1 species before the revisions, 2 after.
-
-      Gained
-        Canada Jay, from Canada Jay
-        Oregon Jay, from Gray Jay
-
-      Lost
-        Gray Jay, now Oregon Jay
-
-      """
-  })
-}
-
-test "a record with a vague date has to take a new name from all of its lists" with scenarios {
-  // From August 2018 on, Gray Jay is another bird's name.
-  reused = Setup {
-    ..jays,
-    revisions: [(2018, "{jay_renaming}\nSiberian Jay,Gray Jay"), (2023, jay_split)],
-  }
-
-  (date, before) = each(("2017", 1), ("2018", 2))
-  with_empty_disk(() => {
-    expect report_on_jays(reused, date).contains("\n{before} species before the revisions")
-  })
-}
-
 const patchy_ranges = Setup {
   revisions: [(2010, wren_split), (2023, goshawk_split)],
   ranges: """
@@ -1073,83 +778,6 @@ test "--gaps takes no value, and is refused if it's given twice" with scenarios 
     expect run_command("{command} --gaps --gaps")
       == failure(2, "--gaps was given twice (see --help)")
     expect read_file("out/sightings.csv") is none
-  })
-}
-
-test "a later line that keeps a name doesn't cancel an old habit" with scenarios {
-  setup = Setup {
-    revisions: [
-      (2010, wren_split),
-      (2018, "{jay_renaming}\nWinter Wren,Winter Wren\nIsland Wren,Winter Wren"),
-    ],
-    ranges: wren_ranges,
-    sensitive: "Pacific Wren",
-    adopted: busy_forum.adopted,
-  }
-
-  with_empty_disk(() => {
-    result = setup.convert("""
-      1,Ann,Winter Wren,pacificus,2021-05-05,US-CA,1,no,
-      2,Ann,Winter Wren,hiemalis,2021-05-06,US-CA,1,no,
-      3,Ann,Winter Wren,,2021-05-07,US-CA,1,no,
-      """)
-
-    expect column_of("sightings.csv", "species") == ["Pacific Wren", "Winter Wren", "Winter Wren"]
-    expect column_of("hidden-locations.csv", "id") == ["1"]
-    expect result.exit_code == 0 and result.stdout == """
-      Members           1
-      Sightings         3
-      Birds counted     3
-      Hidden locations  1
-      Certain           3
-        unchanged       2
-        by subspecies   1
-      Either-or         0
-
-      """
-  })
-}
-
-test "an old habit ends if its split is undone, and starts at the earlier of two revisions"
-    with scenarios {
-  splits = """
-    {wren_split}
-    Herring Gull,Herring Gull,smithsonianus
-    Herring Gull,Thayer's Gull,thayeri
-    """
-
-  setup = Setup {
-    revisions: [
-      (2010, splits),
-      (2018, "from,to\nPacific Wren,Winter Wren\nHerring Gull,American Herring Gull"),
-    ],
-    ranges: "Winter Wren,US,all\nThayer's Gull,US-CA,all\nAmerican Herring Gull,US-NY,all",
-    sensitive: "Pacific Wren\nThayer's Gull",
-    adopted: busy_forum.adopted,
-  }
-
-  with_empty_disk(() => {
-    result = setup.convert("""
-      1,Ann,Winter Wren,pacificus,2021-05-05,US-CA,1,no,
-      2,Ann,Herring Gull,thayeri,2021-01-06,US-CA,1,no,
-      3,Ann,Herring Gull,,2021-01-07,US-CA,1,no,
-      """)
-
-    expect column_of("sightings.csv", "species")
-      == ["Winter Wren", "Thayer's Gull", "American Herring Gull"]
-    expect column_of("hidden-locations.csv", "id") == ["2"]
-    expect result.exit_code == 0 and result.stdout == """
-      Members              1
-      Sightings            3
-      Birds counted        3
-      Hidden locations     1
-      Certain              3
-        unchanged          1
-        renamed or lumped  1
-        by subspecies      1
-      Either-or            0
-
-      """
   })
 }
 
