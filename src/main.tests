@@ -5,7 +5,8 @@ import random
 import server/scenarios {
   CommandResult, check_all_or_nothing, check_concurrent, read_file, run_command, write_file,
 }
-import ./end_to_end/harness { failure, saved }
+import ./end_to_end/birds { jay_renaming }
+import ./end_to_end/harness { Setup, failure, saved }
 
 const example = embed "../example/"
 
@@ -108,6 +109,20 @@ test "a mistake in an input is reported by its line, and nothing is written" wit
   })
 }
 
+test "revisions in the wrong order are refused, and nothing is written" with scenarios {
+  setup = Setup {
+    revisions: [(2018, jay_renaming), (2010, "from,to\nGray Jay,Gray Jay\nGray Jay,Oregon Jay")],
+    ranges: "Oregon Jay,US-OR,all",
+  }
+
+  message = "an earlier revision took Gray Jay off the list. Are they in order?"
+  with_empty_disk(() => {
+    expect setup.convert("1,Ann,Gray Jay,,2008-05-01,US-OR,1,no,")
+      == failure(1, "2010.csv:2: {message}\nresight: 2010.csv:3: {message}")
+    expect read_file("out/sightings.csv") is none
+  })
+}
+
 test "a wrong command line is refused, and nothing is written" with scenarios {
   with_example(() => {
     wrong = each("{command} --sensitiv sensitive.csv", Text(command.cut_text(" 2010.csv").0))
@@ -128,10 +143,11 @@ test "an option that's given twice is refused, so that no file is left out" with
 }
 
 test "a folder that has something in it is left alone" with scenarios {
+  name = each("sightings.csv", "notes.txt")
   with_example(() => {
-    write_file("out/sightings.csv", "precious")
+    write_file("out/{name}", "precious")
     expect run_command(command) == failure(3, "out already exists. Name a new or empty folder")
-    expect read_file("out/sightings.csv") == "precious"
+    expect saved(name) == "precious" and read_file("out/members.csv") is none
   })
 }
 

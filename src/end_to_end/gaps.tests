@@ -193,10 +193,11 @@ test "a sighting whose list is unknown is no gap" with scenarios {
 test "hidden sightings are counted among the gaps, but not by their region" with scenarios {
   // The wrens are hidden by their marks, and the goshawk by its old name.
   secret = each("US-TX", "US-TX-201", "AR", "ZW")
+  other_secret = each("JP", "ZW")
   rows = """
     1,Ann,Winter Wren,,2008,{secret},1,yes
     2,Ann,Winter Wren,,2008,US-TX,1,no
-    3,Bo,Winter Wren,,2008,ZW,1,yes
+    3,Bo,Winter Wren,,2008,{other_secret},1,yes
     4,Bo,Northern Goshawk,,2008,MX-{secret},1,no
     """
 

@@ -215,6 +215,74 @@ test "a location stays public when a range rules out the sensitive name" with sc
   })
 }
 
+test "a subspecies that only a later split names leads to its sensitive name" with scenarios {
+  later = "from,to,subspecies\nPacific Wren,Pacific Wren,\nPacific Wren,Aleutian Wren,meligerus"
+  setup = Setup {
+    ..twice_split_wrens,
+    revisions: [(2010, plain_wren_split), (2025, later)],
+    sensitive: "Aleutian Wren",
+  }
+
+  rows = """
+    1,Ann,Winter Wren,meligerus,2008-06-01,US-NY,1,no,Cliff
+    2,Ann,Winter Wren,,2008-06-02,US-NY,1,no,Park
+    """
+
+  stdout = """
+    Members           1
+    Sightings         2
+    Birds counted     2
+    Hidden locations  1
+    Certain           2
+      by subspecies   1
+      by range        1
+    Either-or         0
+
+    """
+
+  with_empty_disk(() => {
+    expect setup.convert(rows) == CommandResult { stdout }
+    expect rows_of("hidden-locations.csv") == ["1,US-NY,Cliff"]
+  })
+}
+
+test "no range rules out a sensitive name for either-or names that may meet" with scenarios {
+  moved = """
+    from,to,subspecies
+    Herring Gull,Herring Gull,smithsonianus
+    Herring Gull,Iceland Gull,thayeri
+    """
+
+  split = "from,to\nHerring Gull,American Herring Gull\nHerring Gull,European Herring Gull"
+  setup = Setup {
+    revisions: [(2010, moved), (2024, split)],
+    ranges: "American Herring Gull,US,all\nEuropean Herring Gull,GB,all\nIceland Gull,GL,all",
+    sensitive: "European Herring Gull",
+  }
+
+  // The first one's subspecies keeps its names apart.
+  rows = """
+    1,Ann,Herring Gull | Iceland Gull,smithsonianus,2008-01-12,US-NY,1,no,Pier
+    2,Ann,Herring Gull | Iceland Gull,,2008-01-13,US-NY,1,no,Beach
+    """
+
+  stdout = """
+    Members                  1
+    Sightings                2
+    Birds counted            2
+    Hidden locations         1
+    Certain                  0
+    Either-or                2
+      recorded as either-or  2
+
+    """
+
+  with_empty_disk(() => {
+    expect setup.convert(rows) == CommandResult { stdout }
+    expect rows_of("hidden-locations.csv") == ["2,US-NY,Beach"]
+  })
+}
+
 const gulls = Setup {
   revisions: [
     (2017, "from,to\nThayer's Gull,Iceland Gull"),

@@ -225,6 +225,38 @@ test "a later line that keeps a name doesn't cancel an old habit" with scenarios
   })
 }
 
+test "a later line that keeps a name and gives the subspecies does end its habit" with scenarios {
+  kept = "from,to,subspecies\nWinter Wren,Winter Wren,\nWinter Wren,Winter Wren,pacificus"
+  setup = Setup {
+    revisions: [(2010, wren_split), (2018, kept)],
+    ranges: wren_ranges,
+    sensitive: "Pacific Wren",
+    adopted: busy_forum.adopted,
+  }
+
+  rows = """
+    1,Ann,Winter Wren,pacificus,2015-05-05,US-CA,1,no,
+    2,Ann,Winter Wren,pacificus,2021-05-05,US-CA,1,no,
+    """
+
+  stdout = """
+    Members           1
+    Sightings         2
+    Birds counted     2
+    Hidden locations  1
+    Certain           2
+      unchanged       1
+      by subspecies   1
+    Either-or         0
+
+    """
+
+  with_empty_disk(() => {
+    expect setup.convert(rows) == CommandResult { stdout }
+    expect column_of("sightings.csv", "species") == ["Pacific Wren", "Winter Wren"]
+  })
+}
+
 test "an old habit ends if its split is undone, and starts at the earlier of two revisions"
     with scenarios {
   splits = """

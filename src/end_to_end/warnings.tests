@@ -2,7 +2,7 @@
 import server/scenarios { CommandResult, run_command, write_file }
 import ../main { command, example_totals, with_empty_disk, with_example }
 import ./harness { Setup, column_of, public_names_warning, rows_of }
-import ./birds { jay_renaming, jays, plain_wren_split }
+import ./birds { goshawk_split, jay_renaming, jays, plain_wren_split }
 
 test "a sensitive name that hides nothing gets a warning" with scenarios {
   with_example(() => {
@@ -11,6 +11,64 @@ test "a sensitive name that hides nothing gets a warning" with scenarios {
       stdout: example_totals,
       stderr: "resight: warning: no sighting has these sensitive names, so they hide nothing: "
         + "Grey Jay\n",
+    }
+  })
+}
+
+test "a successor with no range gets a warning" with scenarios {
+  setup = Setup { revisions: [(2023, goshawk_split)], ranges: "American Goshawk,US,all" }
+  rows = """
+    1,Ann,Northern Goshawk,,2009-04-18,US-NY,2,no,
+    2,Ann,Northern Goshawk,,2009-04-19,,1,no,
+    """
+
+  with_empty_disk(() => {
+    expect setup.convert(rows) == CommandResult {
+      stdout: """
+        Members               1
+        Sightings             2
+        Birds counted         3
+        Hidden locations      0
+        Certain               0
+        Either-or             2
+          range not supplied  1
+          no region recorded  1
+
+        """,
+      stderr: "resight: warning: no range was supplied for these successors: Eurasian Goshawk\n",
+    }
+  })
+}
+
+test "a subspecies that no revision names decides nothing, and gets a warning" with scenarios {
+  split = "from,to,subspecies\nIceland Gull,Iceland Gull,\nIceland Gull,Kumlien's Gull,kumlieni"
+  setup = Setup {
+    revisions: [(2025, split)],
+    ranges: "Iceland Gull,GB,all\nKumlien's Gull,US,all",
+    sensitive: "Kumlien's Gull",
+  }
+
+  rows = """
+    1,Ann,Iceland Gull,glaucoides,2009-01-10,US-NY,1,no,
+    2,Ann,Iceland Gull,kumlieni,2009-01-20,GB,1,no,
+    3,Ann,Iceland Gull,,2009-01-21,GB,1,no,
+    """
+
+  with_empty_disk(() => {
+    expect setup.convert(rows) == CommandResult {
+      stdout: """
+        Members           1
+        Sightings         3
+        Birds counted     3
+        Hidden locations  2
+        Certain           3
+          by subspecies   1
+          by range        2
+        Either-or         0
+
+        """,
+      stderr: "resight: warning: no revision names these subspecies, so they decided no split: "
+        + "glaucoides\n",
     }
   })
 }
