@@ -1,6 +1,6 @@
 // Gives each sighting its new species, and decides whether its location is hidden.
-import ./chain { Candidates, Chain, Verdict }
-import ./names { Name }
+import ./chain { Chain, Verdict }
+import ./names { Candidates, Name }
 import ./sensitive { Sensitive }
 import ./sightings { Sighting }
 

@@ -1,9 +1,8 @@
 // Where the ranges fall short. The list is for posting on the forum, so it has no hidden location.
 import printf
 import unicode
-import ./chain { Candidates }
 import ./conversion { Converted }
-import ./names { Spellings }
+import ./names { Candidates, Spellings }
 import ./places { Region }
 
 // As much as anyone may be told of where a bird was.

@@ -1,6 +1,5 @@
 // How one member's life list changes. A species is on it if some record is certainly that species.
-import ./chain { Candidates }
-import ./names { Name }
+import ./names { Candidates, Name }
 import ./renamings { Renaming }
 
 // One sighting, under its own list and the new. It certainly skips the first `skipped` revisions.

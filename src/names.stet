@@ -4,6 +4,9 @@ import unicode
 // A name in the form that's compared. Make one with `key`.
 pub type Name = Text
 
+// The species that a bird may be. If there are several, it's an either-or record.
+pub type Candidates = List<Name> where it.size > 0
+
 // Checklists disagree on the hyphens in birds' names, so there a hyphen counts as a space.
 pub fn key(written: Str) -> Name { simplify(written, hyphen: ' ') }
 

@@ -35,32 +35,6 @@ pub fn Revision.rules_for(self, species: Name) -> Rules {
   @by_old_name.get(species) else [Rule { to: species }]
 }
 
-// Returns the rules for the first of the bird's subspecies that any rule names.
-pub fn for_subspecies(rules: Rules, subspecies: [Name]) -> Rules? {
-  claim (result is none) == every name in subspecies {
-    every rule in rules { rule.subspecies != name }
-  }
-
-  claim if result is some(named) {
-    every rule in named { rules.has(rule) }
-  }
-
-  claim if result is some(named) {
-    any name in subspecies { named == rules.filter(rule => rule.subspecies == name) }
-  }
-
-  claim if subspecies.size > 0 and rules.any(rule => rule.subspecies == subspecies[0]) {
-    result == rules.filter(rule => rule.subspecies == subspecies[0])
-  }
-
-  for name in subspecies {
-    named = rules.filter(rule => rule.subspecies == name)
-    if not named.is_empty() { return named }
-  }
-
-  none
-}
-
 // Returns the species that the rules lead to, each once.
 pub fn successors(rules: [Rule]) -> List<Name> {
   claim every name: Name { result.has(name) == rules.any(rule => rule.to == name) }

@@ -1,30 +1,6 @@
-const scrub_jays = """
-  from,subspecies,to
-  Western Scrub-Jay,californica,California Scrub-Jay
-  Western Scrub-Jay,obscura,California Scrub-Jay
-  Western Scrub-Jay,woodhouseii,Woodhouse's Scrub-Jay
-  Gray Jay,,Canada Jay
-  """
-
-fn read(text: Str, retired: [Name] = []) -> Revision {
+pub fn read(text: Str, retired: [Name] = []) -> Revision {
   var spellings = Spellings.new()
   parse(text, Set.of(retired), edit spellings)
-}
-
-fn becomes(species: Str, subspecies: [Name]) -> List<Name> {
-  rules = read(scrub_jays).rules_for(species)
-  successors(for_subspecies(rules, subspecies) else rules)
-}
-
-expect becomes("mallard", []) == ["mallard"]
-expect becomes("gray jay", ["obscura"]) == ["canada jay"]
-
-test "a subspecies that the split names picks its successor, and any other leaves them all" {
-  both: List<Name> = ["california scrub jay", "woodhouse's scrub jay"]
-  expect becomes("western scrub jay", ["obscura"]) == ["california scrub jay"]
-  expect becomes("western scrub jay", ["texana", "woodhouseii", "obscura"]) == [both[1]]
-  expect becomes("western scrub jay", ["texana"]) == both
-  expect becomes("western scrub jay", []) == both
 }
 
 test "a name is retired unless it's a successor too, and can come back" {

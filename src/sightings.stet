@@ -1,7 +1,6 @@
 // The forum's records, as they come in.
-import ./chain { Candidates }
 import ./lists { Adoption, Lists }
-import ./names { Name, Spellings }
+import ./names { Candidates, Name, Spellings }
 import ./places { Place }
 import ./sheet { BadRow, Row }
 
