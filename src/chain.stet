@@ -1,329 +1,16 @@
 // Follows one bird through the revisions, by subspecies first and by place second.
+import ./bird { Form, species_of }
+import ./journey { Journey, Route, follow, may_end_as, ranges_only_narrow }
 import ./lists { Lists }
 import ./names { Candidates, Name }
 import ./places { Place }
 import ./ranges { Ranges }
-import ./revisions { Revision, Rule, successors }
-import ./subspecies { allows, choose_rules, heeds }
+import ./revisions { Revision, successors }
 
 // A revision, and the ranges of the species as it leaves them.
 pub data Step { revision: Revision, ranges: Ranges }
 
 pub type Chain = List<Step> where it.size > 0
-
-// One thing that a bird may be. `subspecies` has the recorded one first, and then any that lumps
-// gave it on its way to this species.
-data Form { species: Name, subspecies: List<Name> }
-
-spec fn Form.is_recorded_as(self, species: Name, subspecies: Name?) -> Bool {
-  @species == species and @subspecies.size <= 1 and @subspecies.first() == subspecies
-}
-
-spec fn Form.follows(self, before: Form, rule: Rule) -> Bool {
-  @species == rule.to
-    and if rule.new_subspecies is some(given) and not before.subspecies.has(given) {
-      @subspecies == before.subspecies + [given]
-    } else {
-      @subspecies == before.subspecies
-    }
-}
-
-fn Form.along(self, rule: Rule) -> Form {
-  claim result.follows(self, rule)
-
-  var subspecies = copy @subspecies
-  if rule.new_subspecies is some(given) { subspecies.push_unique(given) }
-  Form { species: rule.to, subspecies }
-}
-
-// Returns each species once.
-fn species_of(forms: [Form]) -> List<Name> {
-  claim every name: Name {
-    result.has(name) == any form in forms { form.species == name }
-  }
-
-  var found = List<Name>()
-  for form in forms { found.push_unique(form.species) }
-  found
-}
-
-type Forms = List<Form> where it.size > 0
-
-// What's known of a bird between two revisions. `taken_names` are those that revisions have taken
-// from it, even on a way that's ruled out later.
-data Bird {
-  forms: Forms,
-  taken_names: List<Name> = [],
-  used_subspecies: Bool = false,
-  used_range: Bool = false,
-}
-
-// `found` has what the form becomes by every line that none of its subspecies rules out.
-spec fn Step.all_successors_in(self, found: [Form], form: Form, later: [Step]) -> Bool {
-  spec rules = @revision.rules_for(form.species)
-  every rule in rules {
-    if every one in form.subspecies { allows(one, rule, rules, later) } {
-      any next in found { next.follows(form, rule) }
-    }
-  }
-}
-
-// Returns what one form may become, wherever the bird was seen.
-fn Step.next_forms(self, form: Form, later: [Step]) -> List<Form> {
-  // It only follows lines that heed its subspecies.
-  spec rules = @revision.rules_for(form.species)
-  claim every next in result {
-    any rule in rules {
-      next.follows(form, rule)
-        and heeds(form.subspecies, rule.to, rules, later)
-        and (form.subspecies.is_empty() or allows(form.subspecies[0], rule, rules, later))
-    }
-  }
-
-  claim @all_successors_in(result, form, later)
-
-  choose_rules(@revision.rules_for(form.species), form.subspecies, later)
-    .map(rule => form.along(rule))
-}
-
-fn Step.possible_forms(self, bird: Bird, later: [Step]) -> List<Form> {
-  claim every next: Form {
-    result.has(next) == any form in bird.forms { @next_forms(form, later).has(next) }
-  }
-
-  claim every form in bird.forms { @all_successors_in(result, form, later) }
-
-  var possible = List<Form>()
-  for form in bird.forms {
-    own = @next_forms(form, later)
-    for next in own { possible.push_unique(next) }
-    prove every next in own { possible.has(next) }
-  }
-
-  possible
-}
-
-fn Step.apply(self, bird: Bird, place: Place, later: [Step]) -> Bird {
-  // A bird only becomes what its subspecies leave, wherever it was seen.
-  claim every form in result.forms { @possible_forms(bird, later).has(form) }
-
-  // It keeps every successor that's neither out of range nor ruled out by a subspecies.
-  claim every form in bird.forms {
-    spec rules = @revision.rules_for(form.species)
-    every rule in rules {
-      if every one in form.subspecies { allows(one, rule, rules, later) } {
-        @ranges.fit(rule.to, place) is :outside
-          or any next in result.forms { next.follows(form, rule) }
-      }
-    }
-  }
-
-  // One that's out of range goes just if another is in range.
-  claim every form in @possible_forms(bird, later) {
-    result.forms.has(form)
-      == (@ranges.fit(form.species, place) is not :outside
-        or every other in @possible_forms(bird, later) {
-          @ranges.fit(other.species, place) is not :inside
-        })
-  }
-
-  every_successor = successors(bird.forms.flat_map(form => @revision.rules_for(form.species)))
-  forms = @possible_forms(bird, later)
-  possible = species_of(forms)
-  species = @ranges.narrow(possible, place)
-  kept = forms.filter(form => species.has(form.species))
-  prove every form in forms { possible.has(form.species) }
-
-  var taken_names = copy bird.taken_names
-  for form in bird.forms {
-    if not every_successor.has(form.species) { taken_names.push_unique(form.species) }
-  }
-
-  Bird {
-    forms: kept,
-    taken_names,
-    used_subspecies: bird.used_subspecies or possible.size < every_successor.size,
-    used_range: bird.used_range or species.size < possible.size,
-  }
-}
-
-// The first `count` revisions lead from `start` to this form, by lines that the recorded subspecies
-// allows and that heed each one from a lump on the way. No place or range comes into it.
-spec fn may_become(chain: [Step], count: Int, start: Name, subspecies: Name?, form: Form) -> Bool {
-  if not 0 < count <= chain.size { return form.is_recorded_as(start, subspecies) }
-  any before: Form {
-    spec rules = chain[count - 1].revision.rules_for(before.species)
-    may_become(chain, count - 1, start, subspecies, before) and any rule in rules {
-      form.follows(before, rule)
-        and heeds(before.subspecies, rule.to, rules, chain[count..])
-        and if subspecies is some(one) { allows(one, rule, rules, chain[count..]) }
-    }
-  }
-}
-
-spec fn may_end_as(chain: [Step], start: Name, subspecies: Name?, name: Name) -> Bool {
-  any form: Form {
-    form.species == name and may_become(chain, chain.size, start, subspecies, form)
-  }
-}
-
-// A recorded name, and a line of each revision that the bird may have followed from it.
-spec data Route { start: Name, lines: List<Rule> }
-
-spec fn Route.name_after(self, count: Int) -> Name {
-  if 0 < count <= @lines.size { @lines[count - 1].to } else { @start }
-}
-
-spec fn Route.gives(self, count: Int, subspecies: Name) -> Bool {
-  any at, line in @lines { at < count and line.new_subspecies == subspecies }
-}
-
-// The form has the route's name after `count` revisions, and no subspecies from any other way.
-spec fn Route.reaches(self, count: Int, subspecies: Name?, form: Form) -> Bool {
-  form.species == @name_after(count)
-    and every one in form.subspecies { subspecies == one or @gives(count, one) }
-}
-
-// Nothing speaks against it: no range, nor the recorded subspecies, nor one from a lump on the way.
-spec fn Route.fits(self, chain: [Step], subspecies: Name?, place: Place) -> Bool {
-  @lines.size == chain.size and every at, line in @lines {
-    spec rules = chain[at].revision.rules_for(@name_after(at))
-    rules.has(line) and chain[at].ranges.fit(line.to, place) is not :outside and every one: Name {
-      if subspecies == one or @gives(at, one) { allows(one, line, rules, chain[at + 1..]) }
-    }
-  }
-}
-
-// `before` has what was known of the bird as it came to each revision.
-data Journey { before: List<Bird>, end: Bird }
-
-fn follow(chain: [Step], species: Name, subspecies: Name?, place: Place) -> Journey {
-  // It starts as what was recorded, and leaves out no revision.
-  spec first = result.before.first() else result.end
-  claim result.before.size == chain.size and first.forms.size == 1
-  claim first.forms[0].is_recorded_as(species, subspecies)
-  claim every at, step in chain {
-    step.apply(result.before[at], place, chain[at + 1..]) returns _
-  }
-
-  claim every at, step in chain {
-    step.apply(result.before[at], place, chain[at + 1..])
-      == if at + 1 < chain.size { result.before[at + 1] } else { result.end }
-  }
-
-  claim every form in result.end.forms { may_become(chain, chain.size, species, subspecies, form) }
-
-  claim every route: Route {
-    if route.start == species and route.fits(chain, subspecies, place) {
-      any form in result.end.forms { form.species == route.name_after(chain.size) }
-    }
-  }
-
-  var start = Form { species, subspecies: [] }
-  if subspecies is some(recorded) { start.subspecies.push(recorded) }
-  var bird = Bird { forms: [start] }, before = List<Bird>()
-  before.reserve(chain.size)
-  for at, step in chain {
-    invariant every done in 0..at {
-      chain[done].apply(before[done], place, chain[done + 1..]) returns _
-    }
-
-    invariant every done in 0..at {
-      chain[done].apply(before[done], place, chain[done + 1..])
-        == if done + 1 < at { before[done + 1] } else { bird }
-    }
-
-    invariant every form in bird.forms {
-      if subspecies is some(one) { form.subspecies.size > 0 and form.subspecies[0] == one }
-    }
-
-    invariant every form in bird.forms { may_become(chain, at, species, subspecies, form) }
-    invariant every route: Route {
-      if route.start == species and route.fits(chain, subspecies, place) {
-        any form in bird.forms { route.reaches(at, subspecies, form) }
-      }
-    }
-
-    next = step.apply(bird, place, chain[at + 1..])
-    prove every route: Route {
-      if route.start == species and route.fits(chain, subspecies, place) {
-        any form in next.forms { route.reaches(at + 1, subspecies, form) }
-      }
-    } by {
-      prove every form in bird.forms {
-        if route.reaches(at, subspecies, form) {
-          any after in next.forms { after.follows(form, route.lines[at]) }
-        }
-      }
-
-      prove every form in bird.forms {
-        every after in next.forms {
-          if route.reaches(at, subspecies, form) and after.follows(form, route.lines[at]) {
-            route.reaches(at + 1, subspecies, after)
-          }
-        }
-      }
-    }
-
-    before.push(replace(edit bird, next))
-  }
-
-  Journey { before, end: bird }
-}
-
-// A way has a form for each version of the list. Each is one that the bird may still have been
-// there, and follows from the one before by a line that its subspecies allow.
-spec fn Journey.has_way(self, chain: [Step], way: [Form]) -> Bool {
-  @before.size == chain.size
-    and way.size == chain.size + 1
-    and @end.forms.has(way[chain.size])
-    and every at, bird in @before {
-      bird.forms.has(way[at]) and chain[at].next_forms(way[at], chain[at + 1..]).has(way[at + 1])
-    }
-}
-
-// Returns those of the bird's forms that this revision may turn into one of `ends`.
-fn Step.leading_to(self, ends: [Form], bird: Bird, later: [Step]) -> List<Form> {
-  claim every form in bird.forms {
-    every next in @next_forms(form, later) {
-      if ends.has(next) { result.has(form) }
-    }
-  }
-
-  if bird.forms.size == 1 { return bird.forms }  // Every way goes through it.
-  bird.forms.filter(form => @next_forms(form, later).any(next => ends.has(next)))
-}
-
-// Returns the names that were taken from the bird, and the others on every way to a species that it
-// ends as. This works backward, since a later revision may rule out a way that one leaves open.
-fn Journey.former_names(self, chain: [Step]) -> List<Name> {
-  claim every way: [Form] {
-    if @has_way(chain, way) {
-      every form in way {
-        result.has(form.species) or species_of(@end.forms).has(form.species)
-      }
-    }
-  }
-
-  final = species_of(@end.forms)
-  var found = copy @end.taken_names, open: List<Form> = copy @end.forms
-  for at, bird in reverse @before {
-    invariant every way: [Form] {
-      if @has_way(chain, way) {
-        open.has(way[at]) and every later in at..way.size {
-          found.has(way[later].species) or final.has(way[later].species)
-        }
-      }
-    }
-
-    open = chain[at].leading_to(open, bird, chain[at + 1..])
-    for form in open {
-      if not final.has(form.species) { found.push_unique(form.species) }
-    }
-  }
-
-  found
-}
 
 // How a sighting came to be one species, or why it's still several.
 pub table Reason | label: Str {
@@ -694,45 +381,6 @@ pub fn resolve(
   }
 
   resolve_from(chain, firsts, recorded, subspecies, place)
-}
-
-spec fn Journey.after(self, count: Int) -> Bird {
-  if 0 <= count < @before.size { @before[count] } else { @end }
-}
-
-spec fn Bird.is_within(self, other: Bird) -> Bool {
-  every form in @forms { other.forms.has(form) }
-}
-
-proof fn step_only_narrows(step: Step, bird: Bird, wider: Bird, place: Place, later: [Step]) {
-  require bird.is_within(wider)
-  claim if step.apply(bird, place, later) returns here {
-    if step.apply(wider, places.unknown, later) returns anywhere { here.is_within(anywhere) }
-  }
-}
-
-// Whatever a bird may be after `count` revisions, it may also be without the ranges.
-proof fn ranges_only_narrow(
-  chain: [Step],
-  count: Int,
-  start: Name,
-  subspecies: Name?,
-  place: Place,
-) {
-  require 0 <= count <= chain.size
-  claim if follow(chain, start, subspecies, place) returns here {
-    if follow(chain, start, subspecies, places.unknown) returns anywhere {
-      here.after(count).is_within(anywhere.after(count))
-    }
-  }
-
-  if count > 0
-      and follow(chain, start, subspecies, place) returns here
-      and follow(chain, start, subspecies, places.unknown) returns anywhere {
-    at = count - 1
-    ranges_only_narrow(chain, at, start, subspecies, place)
-    step_only_narrows(chain[at], here.before[at], anywhere.before[at], place, chain[at + 1..])
-  }
 }
 
 // If all of the recorded names end as one species, each can end as that without the ranges too.
