@@ -1,11 +1,13 @@
 // Follows one bird through the revisions, by subspecies first and by place second.
 import ./bird { Form, species_of }
+import ./habits { shows_old_habit }
 import ./journey { Journey, Route, follow, may_end_as, ranges_only_narrow }
 import ./lists { Lists }
 import ./names { Candidates, Name }
 import ./places { Place }
 import ./ranges { Ranges }
-import ./revisions { Revision, successors }
+import ./revisions { Revision }
+import ./starts { are_alike, distinct_lists, first_step, first_steps, starts_alike }
 
 // A revision, and the ranges of the species as it leaves them.
 pub data Step { revision: Revision, ranges: Ranges }
@@ -68,161 +70,6 @@ fn final_species(journeys: [Journey]) -> List<Name> {
   species.sort()
   species.dedup()
   species
-}
-
-// Of the first `used` revisions, the one at `at` is the last with this name, and takes it away.
-spec fn shows_old_name(chain: [Step], used: Int, at: Int, name: Name) -> Bool {
-  0 <= at < used <= chain.size
-    and chain[at].revision.removes(name)
-    and every later in at + 1..used { not chain[later].revision.mentions(name) }
-}
-
-// The revision at `at` has a line for this subspecies of `name`, from whose successor any lines
-// lead to `end` on the list that has had `count` revisions.
-spec fn sends(chain: [Step], at: Int, count: Int, name: Name, subspecies: Name, end: Name) -> Bool {
-  decreases max(count, 0)
-
-  0 <= at < count <= chain.size
-    and if count == at + 1 {
-      any rule in chain[at].revision.rules_for(name) {
-        rule.subspecies == subspecies and rule.to == end
-      }
-    } else {
-      any before: Name {
-        sends(chain, at, count - 1, name, subspecies, before)
-          and any rule in chain[count - 1].revision.rules_for(before) { rule.to == end }
-      }
-    }
-}
-
-// Of the first `used` revisions, the one at `at` is the last to give this name's subspecies, which
-// hasn't had the name on any list since.
-spec fn shows_old_subspecies(
-  chain: [Step],
-  used: Int,
-  at: Int,
-  name: Name,
-  subspecies: Name,
-) -> Bool {
-  0 <= at < used <= chain.size
-    and chain[at].revision.gives(name, subspecies)
-    and (every later in at + 1..used { not chain[later].revision.gives(name, subspecies) })
-    and every count in at + 1..=used { not sends(chain, at, count, name, subspecies, name) }
-}
-
-spec fn shows_old_habit(chain: [Step], used: Int, at: Int, name: Name, subspecies: Name?) -> Bool {
-  shows_old_name(chain, used, at, name)
-    or (subspecies is some(one) and shows_old_subspecies(chain, used, at, name, one))
-}
-
-fn find_old_name(chain: Chain, used: Size, name: Name) -> Size? {
-  require used <= chain.size
-  claim every at: Size { (result == at) == shows_old_name(chain, used, at, name) }
-
-  last = try chain[..used].find_last_where(step => step.revision.has(name))
-  if chain[last].revision.removes(name) { last } else { none }
-}
-
-fn find_old_subspecies(chain: Chain, used: Size, name: Name, subspecies: Name) -> Size? {
-  require used <= chain.size
-  claim every at: Size {
-    (result == at) == shows_old_subspecies(chain, used, at, name, subspecies)
-  }
-
-  last = try chain[..used].find_last_where(step => step.revision.gives(name, subspecies))
-  lines = chain[last].revision.rules_for(name).filter(rule => rule.subspecies == subspecies)
-  var current = Set.of(successors(lines))
-  for at in last + 1..used {
-    invariant every end: Name {
-      current.has(end) == sends(chain, last, at, name, subspecies, end)
-    }
-
-    invariant every count in last + 1..at { not sends(chain, last, count, name, subspecies, name) }
-
-    if current.has(name) { return none }
-    current = chain[at].revision.successors_of(current)
-  }
-
-  if current.has(name) { none } else { last }
-}
-
-// Returns how many revisions one recorded name skips, if its record uses the first `used`.
-pub fn skipped(chain: Chain, used: Size, name: Name, subspecies: Name?) -> Size {
-  require used <= chain.size
-
-  // It goes through none that it uses, unless it shows an old habit. Then it starts at the
-  // earliest.
-  claim result == used or shows_old_habit(chain, used, result, name, subspecies)
-  claim every at in 0..used {
-    if shows_old_habit(chain, used, at, name, subspecies) { result <= at }
-  }
-
-  by_name = find_old_name(chain, used, name) else used
-  one = subspecies else return by_name
-  min(by_name, find_old_subspecies(chain, used, name, one) else used)
-}
-
-pub proof fn skips_no_fewer(
-  chain: Chain,
-  earlier: Size,
-  later: Size,
-  name: Name,
-  subspecies: Name?,
-) {
-  require earlier <= later <= chain.size
-  claim skipped(chain, earlier, name, subspecies) <= skipped(chain, later, name, subspecies)
-
-  prove every at in 0..earlier {
-    if shows_old_habit(chain, later, at, name, subspecies) {
-      shows_old_habit(chain, earlier, at, name, subspecies)
-    }
-  }
-}
-
-// Returns the first revision that a recorded name is followed through. Those that don't have the
-// name would leave it as it is.
-pub fn first_step(chain: Chain, used: Size, name: Name, subspecies: Name?) -> Size {
-  require used <= chain.size
-  spec unskipped = skipped(chain, used, name, subspecies)
-  claim unskipped <= result <= chain.size
-  claim every at in unskipped..result { not chain[at].revision.mentions(name) }
-  claim result == chain.size or chain[result].revision.mentions(name)
-
-  start = skipped(chain, used, name, subspecies)
-  start + (chain[start..].find_where(step => step.revision.has(name)) else chain.size - start)
-}
-
-// No revision between the two lists has any of these names.
-pub spec fn are_alike(chain: [Step], earlier: Int, later: Int, recorded: [Name]) -> Bool {
-  0 <= earlier <= later <= chain.size and every at in earlier..later {
-    every name in recorded { not chain[at].revision.mentions(name) }
-  }
-}
-
-// Leaves out each list that's the same for these names as the one before it. Converting an undated
-// record from every list would take quadratic time.
-pub fn distinct_lists(chain: Chain, possible: Lists, recorded: [Name]) -> Lists {
-  require possible.all(used => used <= chain.size)
-  claim result[0] == possible[0]
-  claim every kept in result { possible.has(kept) }
-  claim every used in possible {
-    any kept in result { are_alike(chain, kept, used, recorded) }
-  }
-
-  var found: Lists = [possible[0]]
-  for at in 1..possible.size {
-    invariant are_alike(chain, found[found.size - 1], possible[at - 1], recorded)
-    invariant every used in possible[..at] {
-      any kept in found { are_alike(chain, kept, used, recorded) }
-    }
-
-    between = chain[possible[at - 1]..possible[at]]
-    if between.any(step => recorded.any(name => step.revision.has(name))) {
-      found.push(possible[at])
-    }
-  }
-
-  found
 }
 
 // Each recorded name is followed separately, from its own first revision, so that a range never
@@ -298,13 +145,6 @@ fn resolve_from(
   }
 
   Verdict { species, reason, former_names }
-}
-
-fn first_steps(chain: Chain, used: Size, recorded: [Name], subspecies: Name?) -> List<Size> {
-  claim result.size == recorded.size
-  claim every at, name in recorded { result[at] == first_step(chain, used, name, subspecies) }
-
-  recorded.map(name => first_step(chain, used, name, subspecies))
 }
 
 fn any_overlap(groups: [List<Name>]) -> Bool {
@@ -431,46 +271,6 @@ pub proof fn no_range_settles_either_or(
 
   if first_steps(chain, used, recorded, subspecies) returns firsts {
     certain_names_meet(chain, firsts, recorded, subspecies, place)
-  }
-}
-
-proof fn stays_away(
-  chain: [Step],
-  at: Int,
-  earlier: Int,
-  later: Int,
-  name: Name,
-  subspecies: Name,
-) {
-  require at < earlier and are_alike(chain, earlier, later, [name])
-  require not sends(chain, at, earlier, name, subspecies, name)
-  claim every count in earlier..=later { not sends(chain, at, count, name, subspecies, name) }
-  decreases later
-
-  if earlier < later { stays_away(chain, at, earlier, later - 1, name, subspecies) }
-}
-
-pub proof fn starts_alike(chain: Chain, earlier: Size, later: Size, name: Name, subspecies: Name?) {
-  require are_alike(chain, earlier, later, [name])
-  claim first_step(chain, earlier, name, subspecies) == first_step(chain, later, name, subspecies)
-
-  // Only a revision that has the name can give its subspecies, or lead back to it.
-  if subspecies is some(one) {
-    prove every at in earlier..later { not chain[at].revision.gives(name, one) }
-    prove every at in 0..earlier {
-      if shows_old_subspecies(chain, earlier, at, name, one) {
-        shows_old_subspecies(chain, later, at, name, one)
-      }
-    } by {
-      if shows_old_subspecies(chain, earlier, at, name, one) {
-        stays_away(chain, at, earlier, later, name, one)
-      }
-    }
-  }
-
-  prove every at: Int {
-    shows_old_habit(chain, earlier, at, name, subspecies)
-      == shows_old_habit(chain, later, at, name, subspecies)
   }
 }
 

@@ -3,6 +3,7 @@ import unicode
 import ./chain { Chain }
 import ./conversion { Converted }
 import ./csv_file { CsvFile }
+import ./habits
 import ./life_list { Record }
 import ./names { Spellings }
 import ./renamings
@@ -38,10 +39,10 @@ fn record_for(converted: Converted, steps: Chain) -> Record {
   claim if sighting.species is [only] {
     result.renamings == renamings.certain(steps, sighting.lists, only, sighting.subspecies)
       and (any used in sighting.lists {
-        result.skipped == chain.skipped(steps, used, only, sighting.subspecies)
+        result.skipped == habits.skipped(steps, used, only, sighting.subspecies)
       })
       and every used in sighting.lists {
-        if chain.skipped(steps, used, only, sighting.subspecies) returns count {
+        if habits.skipped(steps, used, only, sighting.subspecies) returns count {
           result.skipped <= count
         }
       }
@@ -51,12 +52,14 @@ fn record_for(converted: Converted, steps: Chain) -> Record {
   var record = Record { before: seen.species, after: converted.verdict.species }
   if seen.species is [name] {
     // A record skips the fewest revisions from the earliest of its lists.
-    record.skipped = chain.skipped(steps, seen.lists[0], name, seen.subspecies)
+    record.skipped = habits.skipped(steps, seen.lists[0], name, seen.subspecies)
     record.renamings = renamings.certain(steps, seen.lists, name, seen.subspecies)
     prove every used in seen.lists {
-      if chain.skipped(steps, used, name, seen.subspecies) returns count { record.skipped <= count }
+      if habits.skipped(steps, used, name, seen.subspecies) returns count {
+        record.skipped <= count
+      }
     } by {
-      chain.skips_no_fewer(steps, seen.lists[0], used, name, seen.subspecies)
+      habits.skips_no_fewer(steps, seen.lists[0], used, name, seen.subspecies)
     }
   }
 

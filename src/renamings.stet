@@ -2,6 +2,7 @@
 import ./chain { Chain, Step }
 import ./lists { Lists }
 import ./names { Name }
+import ./starts
 
 // The record has taken this name by the end of the first `count` revisions.
 pub data Renaming { name: Name, count: Size }
@@ -45,7 +46,7 @@ pub fn certain(steps: Chain, possible: Lists, recorded: Name, subspecies: Name?)
   // No name is taken for certain that some list wouldn't give by then, or would reach by a split.
   claim every renaming in result {
     every used in possible {
-      if chain.first_step(steps, used, recorded, subspecies) returns first {
+      if starts.first_step(steps, used, recorded, subspecies) returns first {
         any count in first + 1..=renaming.count {
           becomes(steps, first, count, recorded, renaming.name)
         }
@@ -53,22 +54,22 @@ pub fn certain(steps: Chain, possible: Lists, recorded: Name, subspecies: Name?)
     }
   }
 
-  distinct = chain.distinct_lists(steps, possible, [recorded])
+  distinct = starts.distinct_lists(steps, possible, [recorded])
   by_list = distinct.map(used => {
-    until_split(steps, chain.first_step(steps, used, recorded, subspecies), recorded)
+    until_split(steps, starts.first_step(steps, used, recorded, subspecies), recorded)
   })
 
   prove every used in possible {
     every kept in distinct {
-      if chain.are_alike(steps, kept, used, [recorded]) {
-        if chain.first_step(steps, used, recorded, subspecies) returns first {
-          chain.first_step(steps, kept, recorded, subspecies) == first
+      if starts.are_alike(steps, kept, used, [recorded]) {
+        if starts.first_step(steps, used, recorded, subspecies) returns first {
+          starts.first_step(steps, kept, recorded, subspecies) == first
         }
       }
     }
   } by {
-    if chain.are_alike(steps, kept, used, [recorded]) {
-      chain.starts_alike(steps, kept, used, recorded, subspecies)
+    if starts.are_alike(steps, kept, used, [recorded]) {
+      starts.starts_alike(steps, kept, used, recorded, subspecies)
     }
   }
 

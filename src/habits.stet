@@ -1,0 +1,127 @@
+// Which revisions a recorded name skips. It skips those that its record uses, unless the name or
+// its subspecies shows that the member kept to an older list.
+import ./chain { Chain, Step }
+import ./names { Name }
+import ./revisions { successors }
+
+// Of the first `used` revisions, the one at `at` is the last with this name, and takes it away.
+spec fn shows_old_name(chain: [Step], used: Int, at: Int, name: Name) -> Bool {
+  0 <= at < used <= chain.size
+    and chain[at].revision.removes(name)
+    and every later in at + 1..used { not chain[later].revision.mentions(name) }
+}
+
+fn find_old_name(chain: Chain, used: Size, name: Name) -> Size? {
+  require used <= chain.size
+  claim every at: Size { (result == at) == shows_old_name(chain, used, at, name) }
+
+  last = try chain[..used].find_last_where(step => step.revision.has(name))
+  if chain[last].revision.removes(name) { last } else { none }
+}
+
+// The revision at `at` has a line for this subspecies of `name`, from whose successor any lines
+// lead to `end` on the list that has had `count` revisions.
+pub spec fn sends(
+  chain: [Step],
+  at: Int,
+  count: Int,
+  name: Name,
+  subspecies: Name,
+  end: Name,
+) -> Bool {
+  decreases max(count, 0)
+
+  0 <= at < count <= chain.size
+    and if count == at + 1 {
+      any rule in chain[at].revision.rules_for(name) {
+        rule.subspecies == subspecies and rule.to == end
+      }
+    } else {
+      any before: Name {
+        sends(chain, at, count - 1, name, subspecies, before)
+          and any rule in chain[count - 1].revision.rules_for(before) { rule.to == end }
+      }
+    }
+}
+
+// Of the first `used` revisions, the one at `at` is the last to give this name's subspecies, which
+// hasn't had the name on any list since.
+pub spec fn shows_old_subspecies(
+  chain: [Step],
+  used: Int,
+  at: Int,
+  name: Name,
+  subspecies: Name,
+) -> Bool {
+  0 <= at < used <= chain.size
+    and chain[at].revision.gives(name, subspecies)
+    and (every later in at + 1..used { not chain[later].revision.gives(name, subspecies) })
+    and every count in at + 1..=used { not sends(chain, at, count, name, subspecies, name) }
+}
+
+fn find_old_subspecies(chain: Chain, used: Size, name: Name, subspecies: Name) -> Size? {
+  require used <= chain.size
+  claim every at: Size {
+    (result == at) == shows_old_subspecies(chain, used, at, name, subspecies)
+  }
+
+  last = try chain[..used].find_last_where(step => step.revision.gives(name, subspecies))
+  lines = chain[last].revision.rules_for(name).filter(rule => rule.subspecies == subspecies)
+  var current = Set.of(successors(lines))
+  for at in last + 1..used {
+    invariant every end: Name {
+      current.has(end) == sends(chain, last, at, name, subspecies, end)
+    }
+
+    invariant every count in last + 1..at { not sends(chain, last, count, name, subspecies, name) }
+
+    if current.has(name) { return none }
+    current = chain[at].revision.successors_of(current)
+  }
+
+  if current.has(name) { none } else { last }
+}
+
+pub spec fn shows_old_habit(
+  chain: [Step],
+  used: Int,
+  at: Int,
+  name: Name,
+  subspecies: Name?,
+) -> Bool {
+  shows_old_name(chain, used, at, name)
+    or (subspecies is some(one) and shows_old_subspecies(chain, used, at, name, one))
+}
+
+// Returns how many revisions one recorded name skips, if its record uses the first `used`.
+pub fn skipped(chain: Chain, used: Size, name: Name, subspecies: Name?) -> Size {
+  require used <= chain.size
+
+  // It goes through none that it uses, unless it shows an old habit. Then it starts at the
+  // earliest.
+  claim result == used or shows_old_habit(chain, used, result, name, subspecies)
+  claim every at in 0..used {
+    if shows_old_habit(chain, used, at, name, subspecies) { result <= at }
+  }
+
+  by_name = find_old_name(chain, used, name) else used
+  one = subspecies else return by_name
+  min(by_name, find_old_subspecies(chain, used, name, one) else used)
+}
+
+pub proof fn skips_no_fewer(
+  chain: Chain,
+  earlier: Size,
+  later: Size,
+  name: Name,
+  subspecies: Name?,
+) {
+  require earlier <= later <= chain.size
+  claim skipped(chain, earlier, name, subspecies) <= skipped(chain, later, name, subspecies)
+
+  prove every at in 0..earlier {
+    if shows_old_habit(chain, later, at, name, subspecies) {
+      shows_old_habit(chain, earlier, at, name, subspecies)
+    }
+  }
+}
