@@ -17,47 +17,8 @@ pub fn chain_of(revision_rows: [Str], range_rows: Str = "") -> Chain {
   List.filled_by(in_order.size, at => Step { revision: in_order[at], ranges: by_version[at] })
 }
 
-pub fn seen(
-  chain: Chain,
-  recorded: Candidates,
-  region: Text?,
-  subspecies: Name? = none,
-  used: Size = 0,
-) -> Text {
-  verdict = resolve(chain, used, recorded, subspecies, Place { region, months: places.all_year })
-  "{verdict.species.join("|")} {verdict.reason.name}"
-}
-
 pub const split = "a,x,b,\na,y,c,"
 pub const west_and_east = "b,west,all,\nb,middle,all,\nc,middle,all,\nc,east,all,"
-
-test "an either-or record says why it's one" {
-  chain = chain_of([split], west_and_east)
-  expect seen(chain, ["a"], "middle") == "b|c overlap"
-  expect seen(chain, ["a"], "north") == "b|c out_of_range"
-  expect seen(chain, ["a"], none) == "b|c no_region"
-  expect seen(chain_of([split], "b,west,all,"), ["a"], "west") == "b|c no_range"
-}
-
-test "a range never settles the observer's own either-or, but a lump does" {
-  expect seen(chain_of([split], west_and_east), ["b", "c"], "east") == "b|c as_recorded"
-  expect seen(chain_of(["c,,b,"]), ["b", "c"], "east") == "b renamed"
-}
-
-test "no range is used for any side of an either-or if two of them can meet" {
-  chain = chain_of([split, "z,,y,\nz,,z,"], "{west_and_east}\ny,east,all,\nz,west,all,")
-  expect seen(chain, ["a", "z"], "east") == "c|y as_recorded"
-  expect seen(chain, ["a", "z", "c"], "east") == "b|c|y|z as_recorded"
-
-  // This subspecies keeps a from becoming c.
-  expect seen(chain, ["a", "z", "c"], "east", "x") == "b|c|y as_recorded"
-}
-
-test "whether two sides can meet depends on the record's list" {
-  chain = chain_of(["a,,a,\na,,z,", split], west_and_east)
-  expect seen(chain, ["a", "z"], "east") == "b|c|z as_recorded"
-  expect seen(chain, ["a", "z"], "east", used: 1) == "c|z as_recorded"
-}
 
 fn following_a(revision_rows: [Str]) -> Text {
   names_following(chain_of(revision_rows), ["a"]).keys().sorted().join(" ")

@@ -1,8 +1,9 @@
 // Gives each sighting its new species, and decides whether its location is hidden.
-import ./chain { Chain, Verdict }
+import ./chain { Chain }
 import ./names { Candidates, Name }
 import ./sensitive { Sensitive }
 import ./sightings { Sighting }
+import ./verdicts { Verdict, resolve, resolve_from_each }
 
 pub data Converted { sighting: Sighting, verdict: Verdict, is_hidden: Bool }
 
@@ -58,7 +59,7 @@ fn combine(take verdicts: List<Verdict>, recorded: Candidates) -> Verdict {
 }
 
 pub fn verdicts_by_list(seen: Sighting, steps: Chain) -> List<Verdict> {
-  chain.resolve_from_each(steps, seen.lists, seen.species, seen.subspecies, seen.place)
+  resolve_from_each(steps, seen.lists, seen.species, seen.subspecies, seen.place)
 }
 
 fn convert(take sighting: Sighting, steps: Chain, listed: Sensitive) -> Converted {
@@ -68,7 +69,7 @@ fn convert(take sighting: Sighting, steps: Chain, listed: Sensitive) -> Converte
   // It keeps every species that any of its lists gives, and is hidden if any of them hides it.
   spec seen = result.sighting
   claim every used in seen.lists {
-    if chain.resolve(steps, used, seen.species, seen.subspecies, seen.place) returns own {
+    if resolve(steps, used, seen.species, seen.subspecies, seen.place) returns own {
       (every name in own.species { result.verdict.species.has(name) })
         and (result.is_hidden or not must_be_hidden(seen, own, listed))
     }
@@ -88,7 +89,7 @@ pub fn convert_all(take all: List<Sighting>, steps: Chain, listed: Sensitive) ->
   claim every converted in result {
     spec seen = converted.sighting
     converted.verdict == combine(
-      chain.resolve_from_each(steps, seen.lists, seen.species, seen.subspecies, seen.place),
+      resolve_from_each(steps, seen.lists, seen.species, seen.subspecies, seen.place),
       seen.species,
     )
   }

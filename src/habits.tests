@@ -1,4 +1,5 @@
-import ./chain { chain_of, seen }
+import ./chain { chain_of }
+import ./verdicts { seen }
 
 test "a record skips the revisions that it uses, and their ranges" {
   chain = chain_of(["a,,a,\na,,b,", "a,,a,\na,,c,"], "a,east,all,1\nb,west,all,1\nc,west,all,")

@@ -1,4 +1,5 @@
-import ./chain { chain_of, seen, split, west_and_east }
+import ./chain { chain_of, split, west_and_east }
+import ./verdicts { seen }
 
 test "a name is followed through every revision, and swapped names don't run together" {
   chain = chain_of(["a,,b,\nb,,a,", "b,,c,"])

@@ -1,8 +1,8 @@
 // The report for one member. It's made from names and ids alone, so it can't give away a place.
 import printf
-import ./chain { Reason }
 import ./life_list { Changes, Record }
 import ./names { Candidates, Name, Spellings }
+import ./reasons { Reason }
 
 pub data Entry { id: Text, record: Record, reason: Reason }
 

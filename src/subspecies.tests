@@ -1,4 +1,5 @@
-import ./chain { chain_of, seen, split, west_and_east }
+import ./chain { chain_of, split, west_and_east }
+import ./verdicts { seen }
 
 const scrub_jays = """
   from,subspecies,to

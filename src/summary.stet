@@ -1,9 +1,11 @@
 // What the person who runs the conversion is told.
 import unicode
-import ./chain { Chain, Reason, Verdict }
+import ./chain { Chain }
 import ./conversion { Converted }
 import ./names { Name, Spellings }
+import ./reasons { Reason }
 import ./sensitive { Sensitive }
+import ./verdicts { Verdict }
 
 pub fn totals(all: [Converted], member_count: Int) -> Text {
   // Each count fits in an Int, but their sum may not.

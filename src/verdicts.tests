@@ -1,0 +1,11 @@
+// Returns a record's species and the reason, as in "b|c overlap".
+pub fn seen(
+  chain: Chain,
+  recorded: Candidates,
+  region: Text?,
+  subspecies: Name? = none,
+  used: Size = 0,
+) -> Text {
+  verdict = resolve(chain, used, recorded, subspecies, Place { region, months: places.all_year })
+  "{verdict.species.join("|")} {verdict.reason.name}"
+}
