@@ -3,7 +3,7 @@ import ./chain { Chain }
 import ./names { Candidates, Name }
 import ./sensitive { Sensitive }
 import ./sightings { Sighting }
-import ./verdicts { Verdict, resolve, resolve_from_each }
+import ./verdicts { Verdict, resolve, resolve_on_each_list }
 
 pub data Converted { sighting: Sighting, verdict: Verdict, is_hidden: Bool }
 
@@ -59,7 +59,7 @@ fn combine(take verdicts: List<Verdict>, recorded: Candidates) -> Verdict {
 }
 
 pub fn verdicts_by_list(seen: Sighting, steps: Chain) -> List<Verdict> {
-  resolve_from_each(steps, seen.lists, seen.species, seen.subspecies, seen.place)
+  resolve_on_each_list(steps, seen.lists, seen.species, seen.subspecies, seen.place)
 }
 
 fn convert(take sighting: Sighting, steps: Chain, listed: Sensitive) -> Converted {
@@ -89,7 +89,7 @@ pub fn convert_all(take all: List<Sighting>, steps: Chain, listed: Sensitive) ->
   claim every converted in result {
     spec seen = converted.sighting
     converted.verdict == combine(
-      resolve_from_each(steps, seen.lists, seen.species, seen.subspecies, seen.place),
+      resolve_on_each_list(steps, seen.lists, seen.species, seen.subspecies, seen.place),
       seen.species,
     )
   }

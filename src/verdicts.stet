@@ -26,9 +26,9 @@ fn final_species(journeys: [Journey]) -> List<Name> {
   species
 }
 
-// Each recorded name is followed separately, from its own first revision, so that a range never
-// rules one of them out.
-fn resolve_from(
+// Follows each recorded name separately, from its own revision in `firsts`. A range may narrow each
+// of them, even to a species that they share, so `resolve` asks `may_meet` before it gives a place.
+fn follow_each_name(
   chain: Chain,
   firsts: [Size],
   recorded: Candidates,
@@ -109,12 +109,13 @@ pub fn resolve(
   subspecies: Name?,
   place: Place,
 ) -> Verdict {
-  // All that's claimed of `resolve_from` holds, of the revisions that each name doesn't skip.
-  spec starts = first_steps(chain, used, recorded, subspecies)
-  claim if may_meet(chain, starts, recorded, subspecies) {
-    result == resolve_from(chain, starts, recorded, subspecies, places.unknown)
-  } else {
-    result == resolve_from(chain, starts, recorded, subspecies, place)
+  // All that's claimed of `follow_each_name` holds, of the revisions that each name doesn't skip.
+  claim if first_steps(chain, used, recorded, subspecies) returns firsts {
+    if may_meet(chain, firsts, recorded, subspecies) {
+      result == follow_each_name(chain, firsts, recorded, subspecies, places.unknown)
+    } else {
+      result == follow_each_name(chain, firsts, recorded, subspecies, place)
+    }
   }
 
   // A name that shows no old habit, and that no later revision has, stays as it is.
@@ -128,10 +129,10 @@ pub fn resolve(
   firsts = first_steps(chain, used, recorded, subspecies)
   if may_meet(chain, firsts, recorded, subspecies) {
     // A range could narrow the names to a species that they share.
-    return resolve_from(chain, firsts, recorded, subspecies, places.unknown)
+    return follow_each_name(chain, firsts, recorded, subspecies, places.unknown)
   }
 
-  resolve_from(chain, firsts, recorded, subspecies, place)
+  follow_each_name(chain, firsts, recorded, subspecies, place)
 }
 
 // If all of the recorded names end as one species, each can end as that without the ranges too.
@@ -143,13 +144,13 @@ proof fn certain_names_meet(
   place: Place,
 ) {
   require firsts.size == recorded.size > 1 and firsts.all(first => first <= chain.size)
-  claim if resolve_from(chain, firsts, recorded, subspecies, place) returns verdict {
+  claim if follow_each_name(chain, firsts, recorded, subspecies, place) returns verdict {
     if may_meet(chain, firsts, recorded, subspecies) returns meet {
       meet or verdict.species.size > 1
     }
   }
 
-  if resolve_from(chain, firsts, recorded, subspecies, place) returns verdict
+  if follow_each_name(chain, firsts, recorded, subspecies, place) returns verdict
       and verdict.species.size == 1 {
     prove every at, start in recorded {
       if ends_without_ranges(chain[firsts[at]..], start, subspecies) returns ends {
@@ -211,7 +212,7 @@ proof fn resolves_alike(
 }
 
 // Returns what a record becomes from the lists that it may be on, with the earliest list's first.
-pub fn resolve_from_each(
+pub fn resolve_on_each_list(
   chain: Chain,
   possible: Lists,
   recorded: Candidates,
