@@ -8,13 +8,13 @@ pub fn chain_of(revision_rows: [Str], range_rows: Str = "") -> Chain {
     revisions.parse("from,subspecies,to,new_subspecies\n{rows}", Set(), edit spellings)
   })
 
-  versions = List.filled_by(in_order.size, at => {
-    ranges.Version { revision_file: "{at + 1}", retired: Set(), changed: in_order[at].changed() }
+  summaries = List.filled_by(in_order.size, at => {
+    ranges.RevisionSummary { file: "{at + 1}", retired: Set(), changed: in_order[at].changed() }
   })
 
-  by_version =
-    ranges.parse("species,region,months,revision\n{range_rows}", versions, edit spellings)
-  List.filled_by(in_order.size, at => Step { revision: in_order[at], ranges: by_version[at] })
+  by_revision =
+    ranges.parse("species,region,months,revision\n{range_rows}", summaries, edit spellings)
+  List.filled_by(in_order.size, at => Step { revision: in_order[at], ranges: by_revision[at] })
 }
 
 pub const split = "a,x,b,\na,y,c,"

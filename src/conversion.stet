@@ -3,7 +3,7 @@ import ./chain { Chain }
 import ./names { Candidates, Name }
 import ./sensitive { Sensitive }
 import ./sightings { Sighting }
-import ./verdicts { Verdict, resolve, resolve_on_each_list }
+import ./verdicts { Verdict, resolve, resolve_on_each_version }
 
 pub data Converted { sighting: Sighting, verdict: Verdict, is_hidden: Bool }
 
@@ -29,7 +29,7 @@ spec fn must_be_hidden(sighting: Sighting, verdict: Verdict, listed: Sensitive) 
   sighting.is_hidden or any name: Name { listed.has(name) and goes_by(sighting, verdict, name) }
 }
 
-// Keeps all that any of a record's lists gives. The earliest list's verdict comes first.
+// Keeps all that any of a record's versions gives. The earliest one's verdict comes first.
 fn combine(take verdicts: List<Verdict>, recorded: Candidates) -> Verdict {
   require verdicts.size > 0
   spec given = old verdicts
@@ -58,24 +58,24 @@ fn combine(take verdicts: List<Verdict>, recorded: Candidates) -> Verdict {
   Verdict { species, reason, former_names: verdicts.flat_map(verdict => verdict.former_names) }
 }
 
-pub fn verdicts_by_list(seen: Sighting, steps: Chain) -> List<Verdict> {
-  resolve_on_each_list(steps, seen.lists, seen.species, seen.subspecies, seen.place)
+pub fn verdicts_by_version(seen: Sighting, steps: Chain) -> List<Verdict> {
+  resolve_on_each_version(steps, seen.versions, seen.species, seen.subspecies, seen.place)
 }
 
 fn convert(take sighting: Sighting, steps: Chain, listed: Sensitive) -> Converted {
   claim result.sighting == old sighting
   claim result.is_hidden == must_be_hidden(result.sighting, result.verdict, listed)
 
-  // It keeps every species that any of its lists gives, and is hidden if any of them hides it.
+  // It keeps every species that any of its versions gives, and is hidden if any of them hides it.
   spec seen = result.sighting
-  claim every used in seen.lists {
-    if resolve(steps, used, seen.species, seen.subspecies, seen.place) returns own {
+  claim every version in seen.versions {
+    if resolve(steps, version, seen.species, seen.subspecies, seen.place) returns own {
       (every name in own.species { result.verdict.species.has(name) })
         and (result.is_hidden or not must_be_hidden(seen, own, listed))
     }
   }
 
-  verdict = combine(verdicts_by_list(sighting, steps), sighting.species)
+  verdict = combine(verdicts_by_version(sighting, steps), sighting.species)
   is_hidden = sighting.is_hidden or not sensitive_names(sighting, verdict, listed).is_empty()
   Converted { sighting, verdict, is_hidden }
 }
@@ -89,7 +89,7 @@ pub fn convert_all(take all: List<Sighting>, steps: Chain, listed: Sensitive) ->
   claim every converted in result {
     spec seen = converted.sighting
     converted.verdict == combine(
-      resolve_on_each_list(steps, seen.lists, seen.species, seen.subspecies, seen.place),
+      resolve_on_each_version(steps, seen.versions, seen.species, seen.subspecies, seen.place),
       seen.species,
     )
   }

@@ -18,5 +18,5 @@ test "no range is used for any side of an either-or if two of them can meet" {
 test "whether two sides can meet depends on the record's list" {
   chain = chain_of(["a,,a,\na,,z,", split], west_and_east)
   expect seen(chain, ["a", "z"], "east") == "b|c|z as_recorded"
-  expect seen(chain, ["a", "z"], "east", used: 1) == "c|z as_recorded"
+  expect seen(chain, ["a", "z"], "east", version: 1) == "c|z as_recorded"
 }

@@ -1,26 +1,28 @@
 // Which revisions a recorded name skips. It skips those that its record uses, unless the name or
-// its subspecies shows that the member kept to an older list.
+// its subspecies shows that the member kept to an older version.
 import ./chain { Chain, Step }
 import ./names { Name }
 import ./revisions { successors }
+import ./versions { Version }
 
-// Of the first `used` revisions, the one at `at` is the last with this name, and takes it away.
-spec fn shows_old_name(chain: [Step], used: Int, at: Int, name: Name) -> Bool {
-  0 <= at < used <= chain.size
+// Of the revisions that `version` has had, the one at `at` is the last with this name, and takes it
+// away.
+spec fn shows_old_name(chain: [Step], version: Int, at: Int, name: Name) -> Bool {
+  0 <= at < version <= chain.size
     and chain[at].revision.removes(name)
-    and every later in at + 1..used { not chain[later].revision.mentions(name) }
+    and every later in at + 1..version { not chain[later].revision.mentions(name) }
 }
 
-fn find_old_name(chain: Chain, used: Size, name: Name) -> Size? {
-  require used <= chain.size
-  claim every at: Size { (result == at) == shows_old_name(chain, used, at, name) }
+fn find_old_name(chain: Chain, version: Version, name: Name) -> Size? {
+  require version <= chain.size
+  claim every at: Size { (result == at) == shows_old_name(chain, version, at, name) }
 
-  last = try chain[..used].find_last_where(step => step.revision.has(name))
+  last = try chain[..version].find_last_where(step => step.revision.has(name))
   if chain[last].revision.removes(name) { last } else { none }
 }
 
 // The revision at `at` has a line for this subspecies of `name`, from whose successor any lines
-// lead to `end` on the list that has had `count` revisions.
+// lead to `end` on the version that has had `count` revisions.
 pub spec fn sends(
   chain: [Step],
   at: Int,
@@ -44,31 +46,31 @@ pub spec fn sends(
     }
 }
 
-// Of the first `used` revisions, the one at `at` is the last to give this name's subspecies, which
-// hasn't had the name on any list since.
+// Of the revisions that `version` has had, the one at `at` is the last to give this name's
+// subspecies, which hasn't had the name on any version since.
 pub spec fn shows_old_subspecies(
   chain: [Step],
-  used: Int,
+  version: Int,
   at: Int,
   name: Name,
   subspecies: Name,
 ) -> Bool {
-  0 <= at < used <= chain.size
+  0 <= at < version <= chain.size
     and chain[at].revision.gives(name, subspecies)
-    and (every later in at + 1..used { not chain[later].revision.gives(name, subspecies) })
-    and every count in at + 1..=used { not sends(chain, at, count, name, subspecies, name) }
+    and (every later in at + 1..version { not chain[later].revision.gives(name, subspecies) })
+    and every count in at + 1..=version { not sends(chain, at, count, name, subspecies, name) }
 }
 
-fn find_old_subspecies(chain: Chain, used: Size, name: Name, subspecies: Name) -> Size? {
-  require used <= chain.size
+fn find_old_subspecies(chain: Chain, version: Version, name: Name, subspecies: Name) -> Size? {
+  require version <= chain.size
   claim every at: Size {
-    (result == at) == shows_old_subspecies(chain, used, at, name, subspecies)
+    (result == at) == shows_old_subspecies(chain, version, at, name, subspecies)
   }
 
-  last = try chain[..used].find_last_where(step => step.revision.gives(name, subspecies))
+  last = try chain[..version].find_last_where(step => step.revision.gives(name, subspecies))
   lines = chain[last].revision.rules_for(name).filter(rule => rule.subspecies == subspecies)
   var current = Set.of(successors(lines))
-  for at in last + 1..used {
+  for at in last + 1..version {
     invariant every end: Name {
       current.has(end) == sends(chain, last, at, name, subspecies, end)
     }
@@ -84,35 +86,35 @@ fn find_old_subspecies(chain: Chain, used: Size, name: Name, subspecies: Name) -
 
 pub spec fn shows_old_habit(
   chain: [Step],
-  used: Int,
+  version: Int,
   at: Int,
   name: Name,
   subspecies: Name?,
 ) -> Bool {
-  shows_old_name(chain, used, at, name)
-    or (subspecies is some(one) and shows_old_subspecies(chain, used, at, name, one))
+  shows_old_name(chain, version, at, name)
+    or (subspecies is some(one) and shows_old_subspecies(chain, version, at, name, one))
 }
 
-// Returns how many revisions one recorded name skips, if its record uses the first `used`.
-pub fn skipped(chain: Chain, used: Size, name: Name, subspecies: Name?) -> Size {
-  require used <= chain.size
+// Returns how many revisions one recorded name skips, if its record is on this version.
+pub fn skipped(chain: Chain, version: Version, name: Name, subspecies: Name?) -> Size {
+  require version <= chain.size
 
   // It goes through none that it uses, unless it shows an old habit. Then it starts at the
   // earliest.
-  claim result == used or shows_old_habit(chain, used, result, name, subspecies)
-  claim every at in 0..used {
-    if shows_old_habit(chain, used, at, name, subspecies) { result <= at }
+  claim result == version or shows_old_habit(chain, version, result, name, subspecies)
+  claim every at in 0..version {
+    if shows_old_habit(chain, version, at, name, subspecies) { result <= at }
   }
 
-  by_name = find_old_name(chain, used, name) else used
+  by_name = find_old_name(chain, version, name) else version
   one = subspecies else return by_name
-  min(by_name, find_old_subspecies(chain, used, name, one) else used)
+  min(by_name, find_old_subspecies(chain, version, name, one) else version)
 }
 
 pub proof fn skips_no_fewer(
   chain: Chain,
-  earlier: Size,
-  later: Size,
+  earlier: Version,
+  later: Version,
   name: Name,
   subspecies: Name?,
 ) {

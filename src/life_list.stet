@@ -2,7 +2,8 @@
 import ./names { Candidates, Name }
 import ./renamings { Renaming }
 
-// One sighting, under its own list and the new. It certainly skips the first `skipped` revisions.
+// One sighting, as it was recorded and as it ends. It certainly skips the first `skipped`
+// revisions.
 pub data Record {
   before: Candidates,
   after: Candidates,

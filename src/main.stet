@@ -8,15 +8,15 @@ import ./chain { Chain, Step }
 import ./conversion
 import ./export
 import ./gaps
-import ./lists { Adoption }
 import ./members
 import ./names { Name, Spellings }
-import ./ranges { Version }
+import ./ranges { RevisionSummary }
 import ./revisions { Revision }
 import ./sensitive { Sensitive }
 import ./sheet { BadSheet, Problem }
 import ./sightings
 import ./summary
+import ./versions { Adoption }
 
 // The results' folder is the only thing that's ever written.
 claim never uses files except [
@@ -51,22 +51,22 @@ fn read<T: Owned>(file: cli.File, parse: fn(Str) -> T fails BadSheet) -> T {
 
 // The ranges' names are kept apart, since they have no say in how the results spell a species.
 fn read_chain(options: Options, edit spellings: Spellings, edit in_ranges: Spellings) -> Chain {
-  var in_order = List<Revision>(), versions = List<Version>(), retired = Set<Name>()
+  var in_order = List<Revision>(), summaries = List<RevisionSummary>(), retired = Set<Name>()
   for file in options.revisions {
     revision = read(file, text => revisions.parse(text, retired, edit spellings))
     revision.update_retired(edit retired)
-    versions.push(Version { revision_file: file.text(), retired, changed: revision.changed() })
+    summaries.push(RevisionSummary { file: file.text(), retired, changed: revision.changed() })
     in_order.push(revision)
   }
 
-  by_version = read(options.ranges, text => ranges.parse(text, versions, edit in_ranges))
-  List.filled_by(in_order.size, at => Step { revision: in_order[at], ranges: by_version[at] })
+  by_revision = read(options.ranges, text => ranges.parse(text, summaries, edit in_ranges))
+  List.filled_by(in_order.size, at => Step { revision: in_order[at], ranges: by_revision[at] })
 }
 
 fn read_adoption(options: Options) -> Adoption {
   files = options.revisions.map(file => Text(file.text()))
   adopted = options.adopted else return Adoption { files }
-  read(adopted, text => lists.parse(text, files))
+  read(adopted, text => versions.parse(text, files))
 }
 
 // The folder appears whole or not at all, and only its owner can read it.

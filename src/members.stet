@@ -37,12 +37,12 @@ fn record_for(converted: Converted, steps: Chain) -> Record {
   spec sighting = converted.sighting
   claim result.before == sighting.species and result.after == converted.verdict.species
   claim if sighting.species is [only] {
-    result.renamings == renamings.certain(steps, sighting.lists, only, sighting.subspecies)
-      and (any used in sighting.lists {
-        result.skipped == habits.skipped(steps, used, only, sighting.subspecies)
+    result.renamings == renamings.certain(steps, sighting.versions, only, sighting.subspecies)
+      and (any version in sighting.versions {
+        result.skipped == habits.skipped(steps, version, only, sighting.subspecies)
       })
-      and every used in sighting.lists {
-        if habits.skipped(steps, used, only, sighting.subspecies) returns count {
+      and every version in sighting.versions {
+        if habits.skipped(steps, version, only, sighting.subspecies) returns count {
           result.skipped <= count
         }
       }
@@ -51,15 +51,15 @@ fn record_for(converted: Converted, steps: Chain) -> Record {
   seen = converted.sighting
   var record = Record { before: seen.species, after: converted.verdict.species }
   if seen.species is [name] {
-    // A record skips the fewest revisions from the earliest of its lists.
-    record.skipped = habits.skipped(steps, seen.lists[0], name, seen.subspecies)
-    record.renamings = renamings.certain(steps, seen.lists, name, seen.subspecies)
-    prove every used in seen.lists {
-      if habits.skipped(steps, used, name, seen.subspecies) returns count {
+    // A record skips the fewest revisions from the earliest of its versions.
+    record.skipped = habits.skipped(steps, seen.versions[0], name, seen.subspecies)
+    record.renamings = renamings.certain(steps, seen.versions, name, seen.subspecies)
+    prove every version in seen.versions {
+      if habits.skipped(steps, version, name, seen.subspecies) returns count {
         record.skipped <= count
       }
     } by {
-      habits.skips_no_fewer(steps, seen.lists[0], used, name, seen.subspecies)
+      habits.skips_no_fewer(steps, seen.versions[0], version, name, seen.subspecies)
     }
   }
 

@@ -3,28 +3,29 @@ import ./names { Name, Spellings }
 import ./places { Months, Place, Region }
 import ./revisions
 import ./sheet { BadRow }
+import ./versions { Version }
 
-// The species list as one revision leaves it. `changed` has the species that this revision changes.
-pub data Version { revision_file: Text, retired: Set<Name>, changed: Set<Name> }
+// What the ranges need to know of a revision. `retired` has the names that are off the list after
+// it, and `changed` has the species that it changes.
+pub data RevisionSummary { file: Text, retired: Set<Name>, changed: Set<Name> }
 
-// A run of versions, by their positions.
-data Span { first: Size, last: Size }
+data Span { first: Version, last: Version }
 
-fn Span.has(self, version: Int) -> Bool { @first <= version <= @last }
+fn Span.has(self, version: Version) -> Bool { @first <= version <= @last }
 
-// Returns the versions on which a row counts, if it describes the one at `own`.
-fn unchanged_span(versions: [Version], own: Size, species: Name) -> Span {
-  require own < versions.size
-  claim every other in 0..versions.size {
-    result.has(other) == every between in min(own, other) + 1..=max(own, other) {
-      not versions[between].changed.has(species)
+// Returns the versions on which a row counts, if it describes `own`.
+fn unchanged_span(summaries: [RevisionSummary], own: Version, species: Name) -> Span {
+  require own <= summaries.size
+  claim every other in 0..=summaries.size {
+    result.has(other) == every between in min(own, other)..max(own, other) {
+      not summaries[between].changed.has(species)
     }
   }
 
-  previous = versions[..own + 1].find_last_where(version => version.changed.has(species))
-  later = versions[own + 1..]
-  unchanged = later.find_where(version => version.changed.has(species)) else later.size
-  Span { first: previous else 0, last: own + unchanged }
+  previous = summaries[..own].find_last_where(revision => revision.changed.has(species))
+  later = summaries[own..]
+  unchanged = later.find_where(revision => revision.changed.has(species)) else later.size
+  Span { first: if previous is some(at) { at + 1 } else { 0 }, last: own + unchanged }
 }
 
 // `throughout` has the regions that were listed. `somewhere` also has the regions that those are
@@ -48,7 +49,7 @@ fn Range.months_in(self, region: Str) -> Months {
 
 // The ranges of the species on one version of the list. All versions share `by_species`, since most
 // rows count on most of them.
-pub type Ranges { by_species: Frozen<Map<Name, List<Range>>>, version: Size }
+pub type Ranges { by_species: Frozen<Map<Name, List<Range>>>, version: Version }
 
 fn Ranges.of(self, species: Name) -> read Range? {
   (try @by_species.get(species)).first_where(range => range.versions.has(@version))
@@ -79,12 +80,12 @@ pub fn Ranges.narrow(self, candidates: [Name], place: Place) -> List<Name> {
   candidates.filter(name => @fit(name, place) is not :outside)
 }
 
-// Returns the ranges for each version. A row that names no revision describes the last.
-pub fn parse(text: Str, versions: [Version], edit spellings: Spellings) -> List<Ranges> {
-  require versions.size > 0
+// Returns the ranges as each revision leaves them. A row that names none describes the last.
+pub fn parse(text: Str, summaries: [RevisionSummary], edit spellings: Spellings) -> List<Ranges> {
+  require summaries.size > 0
 
   sheet.refuse_other_columns(text, ["species", "region", "months", "revision"])
-  files = versions.map(version => version.revision_file)
+  files = summaries.map(revision => revision.file)
   var by_species = Map<Name, List<Range>>()
   sheet.each_row(text, ["species", "region", "months"], row => {
     written = revisions.one_species(row, "species")
@@ -92,23 +93,23 @@ pub fn parse(text: Str, versions: [Version], edit spellings: Spellings) -> List<
     region = places.parse_region(row.filled("region"))
     months = places.parse_season(row.filled("months"))
     label = row.get("revision")
-    at = if label.is_empty() { versions.size - 1 } else { revisions.find(files, label) }
-    if versions[at].retired.has(species) {
-      file = versions[at].revision_file
+    version = if label.is_empty() { summaries.size } else { versions.left_by(files, label) }
+    if summaries[version - 1].retired.has(species) {
+      file = files[version - 1]
       fail BadRow {
         message: "{written} is off the list by {file}. Under revision, name one that has it",
       }
     }
 
     edit own = by_species.get_or_insert(species, [])
-    if edit own.first_where(range => range.versions.has(at)) is some(known) {
+    if edit own.first_where(range => range.versions.has(version)) is some(known) {
       known.add(region, months)
     } else {
-      own.push(Range { versions: unchanged_span(versions, at, species) })
+      own.push(Range { versions: unchanged_span(summaries, version, species) })
       own[own.size - 1].add(region, months)
     }
   })
 
   all = Frozen.of(by_species)
-  List.filled_by(versions.size, version => Ranges { by_species: all, version })
+  List.filled_by(summaries.size, at => Ranges { by_species: all, version: at + 1 })
 }

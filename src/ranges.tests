@@ -1,10 +1,10 @@
 const header = "species,region,months,revision"
 
-const three_versions: List<Version> = [
-  Version { revision_file: "a/2010.csv", retired: Set(), changed: Set.of(["gone"]) },
-  Version { revision_file: "b/2010.csv", retired: Set(), changed: Set.of(["gone"]) },
-  Version {
-    revision_file: "b/2016.csv",
+const three_revisions: List<RevisionSummary> = [
+  RevisionSummary { file: "a/2010.csv", retired: Set(), changed: Set.of(["gone"]) },
+  RevisionSummary { file: "b/2010.csv", retired: Set(), changed: Set.of(["gone"]) },
+  RevisionSummary {
+    file: "b/2016.csv",
     retired: Set.of(["gone"]),
     changed: Set.of(["gone", "a", "b", "c"]),
   },
@@ -12,7 +12,7 @@ const three_versions: List<Version> = [
 
 fn read(rows: Str) -> List<Ranges> {
   var spellings = Spellings.new()
-  parse("{header}\n{rows}", three_versions, edit spellings)
+  parse("{header}\n{rows}", three_revisions, edit spellings)
 }
 
 const wrens = """
@@ -53,7 +53,7 @@ test "a species with no range is never ruled out, and never wins by default" {
   expect left("us-ca", "2020", ["winter", "other"]) == "winter other"
 }
 
-// Returns, for each version, those of the species that are in the region.
+// Returns, after each revision, those of the species that are in the region.
 fn found_in(region: Str, rows: Str, species: [Name]) -> List<Text> {
   place = Place { region, months: places.all_year }
   read(rows).map(ranges => species.filter(name => ranges.fit(name, place) is :inside).join(" "))
@@ -84,6 +84,6 @@ test "a row that can't be used is refused" {
 
 test "a name is spelled as its first row has it, whichever revision that describes" {
   var spellings = Spellings.new()
-  _ = parse("{header}\nA-b,US,all,\na B,US,all,a/2010.csv", three_versions, edit spellings)
+  _ = parse("{header}\nA-b,US,all,\na B,US,all,a/2010.csv", three_revisions, edit spellings)
   expect spellings.join(spellings.names(), ", ") == "A-b"
 }

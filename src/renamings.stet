@@ -1,8 +1,8 @@
 // The names that a record takes with no split, which its member may have recorded it under later.
 import ./chain { Chain, Step }
-import ./lists { Lists }
 import ./names { Name }
 import ./starts
+import ./versions { Versions }
 
 // The record has taken this name by the end of the first `count` revisions.
 pub data Renaming { name: Name, count: Size }
@@ -41,12 +41,18 @@ fn until_split(steps: Chain, first: Size, recorded: Name) -> List<Renaming> {
   found
 }
 
-// Returns those that a record goes through whichever of these lists it's on.
-pub fn certain(steps: Chain, possible: Lists, recorded: Name, subspecies: Name?) -> List<Renaming> {
-  // No name is taken for certain that some list wouldn't give by then, or would reach by a split.
+// Returns those that a record goes through whichever of these versions it's on.
+pub fn certain(
+  steps: Chain,
+  possible: Versions,
+  recorded: Name,
+  subspecies: Name?,
+) -> List<Renaming> {
+  // No name is taken for certain that some version wouldn't give by then, or would reach by a
+  // split.
   claim every renaming in result {
-    every used in possible {
-      if starts.first_step(steps, used, recorded, subspecies) returns first {
+    every version in possible {
+      if starts.first_step(steps, version, recorded, subspecies) returns first {
         any count in first + 1..=renaming.count {
           becomes(steps, first, count, recorded, renaming.name)
         }
@@ -54,26 +60,26 @@ pub fn certain(steps: Chain, possible: Lists, recorded: Name, subspecies: Name?)
     }
   }
 
-  distinct = starts.distinct_lists(steps, possible, [recorded])
-  by_list = distinct.map(used => {
-    until_split(steps, starts.first_step(steps, used, recorded, subspecies), recorded)
+  distinct = starts.distinct_versions(steps, possible, [recorded])
+  by_version = distinct.map(version => {
+    until_split(steps, starts.first_step(steps, version, recorded, subspecies), recorded)
   })
 
-  prove every used in possible {
+  prove every version in possible {
     every kept in distinct {
-      if starts.are_alike(steps, kept, used, [recorded]) {
-        if starts.first_step(steps, used, recorded, subspecies) returns first {
+      if starts.are_alike(steps, kept, version, [recorded]) {
+        if starts.first_step(steps, version, recorded, subspecies) returns first {
           starts.first_step(steps, kept, recorded, subspecies) == first
         }
       }
     }
   } by {
-    if starts.are_alike(steps, kept, used, [recorded]) {
-      starts.starts_alike(steps, kept, used, recorded, subspecies)
+    if starts.are_alike(steps, kept, version, [recorded]) {
+      starts.starts_alike(steps, kept, version, recorded, subspecies)
     }
   }
 
-  by_list.flat_map(own => own).filter(renaming => {
-    by_list.all(own => own.any(its => its.name == renaming.name and its.count <= renaming.count))
+  by_version.flat_map(own => own).filter(renaming => {
+    by_version.all(own => own.any(its => its.name == renaming.name and its.count <= renaming.count))
   })
 }

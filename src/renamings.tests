@@ -1,6 +1,6 @@
 import ./chain { chain_of }
 
-fn of_a(revision_rows: [Str], possible: Lists = [0]) -> Text {
+fn of_a(revision_rows: [Str], possible: Versions = [0]) -> Text {
   found = certain(chain_of(revision_rows), possible, "a", "x")
   Set.of(found.map(renaming => "{renaming.name}{renaming.count}")).keys().join(" ")
 }

@@ -156,23 +156,6 @@ fn unfinished_split(species: Str, rules: Rules) -> Problem? {
   }
 }
 
-// Other files call a revision by its file, with or without the folder and the extension.
-pub fn is_called(file: Str, label: Str) -> Bool {
-  file_name = file.split('/').last() else file
-  label == file or label == file_name or label == file_name.cut_last('.').0
-}
-
-// Returns the position of the one revision that a cell names.
-pub fn find(files: [Text], label: Str) -> Size {
-  at = files.find_where(file => is_called(file, label))
-    else fail BadRow { message: "no revision's file is called {label}" }
-  if files.count(file => is_called(file, label)) > 1 {
-    fail BadRow { message: "several revisions are called {label}. Give the folder too" }
-  }
-
-  at
-}
-
 // Reads a cell that names a single species.
 pub fn one_species(row: Row, column: Str) -> Text {
   written = row.filled(column)

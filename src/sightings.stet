@@ -1,8 +1,8 @@
 // The forum's records, as they come in.
-import ./lists { Adoption, Lists }
 import ./names { Candidates, Name, Spellings }
 import ./places { Place }
 import ./sheet { BadRow, Row }
+import ./versions { Adoption, Versions }
 
 // The cells that say nothing about where a bird was, exactly as they were written.
 pub data Written {
@@ -23,7 +23,7 @@ pub data Sighting {
   species: Candidates,
   subspecies: Name?,
   place: Place,
-  lists: Lists,
+  versions: Versions,
   birds: Int?,  // This is none if they weren't counted.
 }
 
@@ -84,15 +84,15 @@ fn parse_row(
       region: if region.is_empty() { none } else { places.parse_region(region) },
       months: places.months_of_date(row.get("date")),
     },
-    lists: parse_lists(row, adoption),
+    versions: parse_versions(row, adoption),
     birds: parse_count(row.get("count")),
   }
 }
 
-fn parse_lists(row: Row, adoption: Adoption) -> Lists {
+fn parse_versions(row: Row, adoption: Adoption) -> Versions {
   recorded_under = row.get("recorded_under")
-  if not recorded_under.is_empty() { return [adoption.list_called(recorded_under)] }
-  adoption.lists_during(places.days_of_date(row.get("date")))
+  if not recorded_under.is_empty() { return [adoption.version_called(recorded_under)] }
+  adoption.versions_during(places.days_of_date(row.get("date")))
 }
 
 fn parse_hidden(cell: Str) -> Bool {

@@ -1,30 +1,35 @@
-// The revision that a recorded name starts at, and which of a record's lists start it alike.
+// The revision that a recorded name starts at, and which of a record's versions start it alike.
 import ./chain { Chain, Step }
 import ./habits { sends, shows_old_habit, shows_old_subspecies, skipped }
-import ./lists { Lists }
 import ./names { Name }
+import ./versions { Version, Versions }
 
 // Returns the first revision that a recorded name is followed through. Those that don't have the
 // name would leave it as it is.
-pub fn first_step(chain: Chain, used: Size, name: Name, subspecies: Name?) -> Size {
-  require used <= chain.size
-  spec unskipped = skipped(chain, used, name, subspecies)
+pub fn first_step(chain: Chain, version: Version, name: Name, subspecies: Name?) -> Size {
+  require version <= chain.size
+  spec unskipped = skipped(chain, version, name, subspecies)
   claim unskipped <= result <= chain.size
   claim every at in unskipped..result { not chain[at].revision.mentions(name) }
   claim result == chain.size or chain[result].revision.mentions(name)
 
-  start = skipped(chain, used, name, subspecies)
+  start = skipped(chain, version, name, subspecies)
   start + (chain[start..].find_where(step => step.revision.has(name)) else chain.size - start)
 }
 
-pub fn first_steps(chain: Chain, used: Size, recorded: [Name], subspecies: Name?) -> List<Size> {
+pub fn first_steps(
+  chain: Chain,
+  version: Version,
+  recorded: [Name],
+  subspecies: Name?,
+) -> List<Size> {
   claim result.size == recorded.size
-  claim every at, name in recorded { result[at] == first_step(chain, used, name, subspecies) }
+  claim every at, name in recorded { result[at] == first_step(chain, version, name, subspecies) }
 
-  recorded.map(name => first_step(chain, used, name, subspecies))
+  recorded.map(name => first_step(chain, version, name, subspecies))
 }
 
-// No revision between the two lists has any of these names.
+// No revision between the two versions has any of these names.
 pub spec fn are_alike(chain: [Step], earlier: Int, later: Int, recorded: [Name]) -> Bool {
   0 <= earlier <= later <= chain.size and every at in earlier..later {
     every name in recorded { not chain[at].revision.mentions(name) }
@@ -48,7 +53,13 @@ proof fn stays_away(
   if earlier < later { stays_away(chain, at, earlier, later - 1, name, subspecies) }
 }
 
-pub proof fn starts_alike(chain: Chain, earlier: Size, later: Size, name: Name, subspecies: Name?) {
+pub proof fn starts_alike(
+  chain: Chain,
+  earlier: Version,
+  later: Version,
+  name: Name,
+  subspecies: Name?,
+) {
   require are_alike(chain, earlier, later, [name])
   claim first_step(chain, earlier, name, subspecies) == first_step(chain, later, name, subspecies)
 
@@ -72,21 +83,21 @@ pub proof fn starts_alike(chain: Chain, earlier: Size, later: Size, name: Name, 
   }
 }
 
-// Leaves out each list that's the same for these names as the one before it. Converting an undated
-// record from every list would take quadratic time.
-pub fn distinct_lists(chain: Chain, possible: Lists, recorded: [Name]) -> Lists {
-  require possible.all(used => used <= chain.size)
+// Leaves out each version that's the same for these names as the one before it. Converting an
+// undated record from every version would take quadratic time.
+pub fn distinct_versions(chain: Chain, possible: Versions, recorded: [Name]) -> Versions {
+  require possible.all(version => version <= chain.size)
   claim result[0] == possible[0]
   claim every kept in result { possible.has(kept) }
-  claim every used in possible {
-    any kept in result { are_alike(chain, kept, used, recorded) }
+  claim every version in possible {
+    any kept in result { are_alike(chain, kept, version, recorded) }
   }
 
-  var found: Lists = [possible[0]]
+  var found: Versions = [possible[0]]
   for at in 1..possible.size {
     invariant are_alike(chain, found[found.size - 1], possible[at - 1], recorded)
-    invariant every used in possible[..at] {
-      any kept in found { are_alike(chain, kept, used, recorded) }
+    invariant every version in possible[..at] {
+      any kept in found { are_alike(chain, kept, version, recorded) }
     }
 
     between = chain[possible[at - 1]..possible[at]]

@@ -87,10 +87,10 @@ fn unused(listed: Sensitive, all: [Converted]) -> List<Text> {
   listed.spellings.filter_map((name, written) => if used.has(name) { none } else { written })
 }
 
-// A sighting whose list is unknown gets the warnings that any of its lists would give it.
+// A sighting whose version is unknown gets the warnings that any of its versions would give it.
 fn verdicts_of(converted: Converted, steps: Chain) -> List<Verdict> {
   if converted.verdict.reason is not :list_unknown { return [converted.verdict] }
-  conversion.verdicts_by_list(converted.sighting, steps)
+  conversion.verdicts_by_version(converted.sighting, steps)
 }
 
 fn without_range(all: [Converted], steps: Chain, spellings: Spellings) -> List<Text> {

@@ -38,7 +38,7 @@ test "an unnamed subspecies is listed once, with the hyphens that it first had" 
 test "a sighting whose list is unknown gets the warnings that any of its lists would give it" {
   revisions = chain_of(["a,,a,\na,,b,\nc,,d,\ne,,c,"], "a,west,all,")
   var records = read_rows("1,Ann,a,split,,west,,,\n2,Ann,c,renamed,,west,,,").sightings
-  for edit sighting in records { sighting.lists = [0, 1] }
+  for edit sighting in records { sighting.versions = [0, 1] }
   all = conversion.convert_all(records, revisions, Sensitive())
   expect all.all(converted => converted.verdict.reason is :list_unknown)
 

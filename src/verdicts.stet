@@ -4,11 +4,11 @@ import ./chain { Chain }
 import ./either_or { ends_without_ranges, may_meet }
 import ./habits { shows_old_habit }
 import ./journey { Journey, Route, follow, may_end_as, ranges_only_narrow }
-import ./lists { Lists }
 import ./names { Candidates, Name }
 import ./places { Place }
 import ./reasons { Reason, reason_for }
-import ./starts { are_alike, distinct_lists, first_step, first_steps, starts_alike }
+import ./starts { are_alike, distinct_versions, first_step, first_steps, starts_alike }
+import ./versions { Version, Versions }
 
 // `former_names` are those that the sighting had on the way, and any that were taken from it.
 pub data Verdict { species: Candidates, reason: Reason, former_names: List<Name> }
@@ -101,16 +101,16 @@ fn follow_each_name(
   Verdict { species, reason, former_names }
 }
 
-// Converts a record that already uses the first `used` revisions.
+// Converts a record that's on this version of the list.
 pub fn resolve(
   chain: Chain,
-  used: Size,
+  version: Version,
   recorded: Candidates,
   subspecies: Name?,
   place: Place,
 ) -> Verdict {
   // All that's claimed of `follow_each_name` holds, of the revisions that each name doesn't skip.
-  claim if first_steps(chain, used, recorded, subspecies) returns firsts {
+  claim if first_steps(chain, version, recorded, subspecies) returns firsts {
     if may_meet(chain, firsts, recorded, subspecies) {
       result == follow_each_name(chain, firsts, recorded, subspecies, places.unknown)
     } else {
@@ -120,13 +120,13 @@ pub fn resolve(
 
   // A name that shows no old habit, and that no later revision has, stays as it is.
   claim every start in recorded {
-    if are_alike(chain, used, chain.size, [start])
-        and every at in 0..used { not shows_old_habit(chain, used, at, start, subspecies) } {
+    if are_alike(chain, version, chain.size, [start])
+        and every at in 0..version { not shows_old_habit(chain, version, at, start, subspecies) } {
       result.species.has(start) and (recorded.size > 1 or result.species.size == 1)
     }
   }
 
-  firsts = first_steps(chain, used, recorded, subspecies)
+  firsts = first_steps(chain, version, recorded, subspecies)
   if may_meet(chain, firsts, recorded, subspecies) {
     // A range could narrow the names to a species that they share.
     return follow_each_name(chain, firsts, recorded, subspecies, places.unknown)
@@ -168,28 +168,28 @@ proof fn certain_names_meet(
 // A range never makes an either-or recording certain. If one is, it would be the same anywhere.
 pub proof fn no_range_settles_either_or(
   chain: Chain,
-  used: Size,
+  version: Version,
   recorded: Candidates,
   subspecies: Name?,
   place: Place,
   elsewhere: Place,
 ) {
   require recorded.size > 1
-  claim if resolve(chain, used, recorded, subspecies, place) returns here {
-    if resolve(chain, used, recorded, subspecies, elsewhere) returns there {
+  claim if resolve(chain, version, recorded, subspecies, place) returns here {
+    if resolve(chain, version, recorded, subspecies, elsewhere) returns there {
       here.species.size > 1 or here == there
     }
   }
 
-  if first_steps(chain, used, recorded, subspecies) returns firsts {
+  if first_steps(chain, version, recorded, subspecies) returns firsts {
     certain_names_meet(chain, firsts, recorded, subspecies, place)
   }
 }
 
 proof fn resolves_alike(
   chain: Chain,
-  earlier: Size,
-  later: Size,
+  earlier: Version,
+  later: Version,
   recorded: Candidates,
   subspecies: Name?,
   place: Place,
@@ -199,7 +199,7 @@ proof fn resolves_alike(
     if resolve(chain, later, recorded, subspecies, place) returns other { one == other }
   }
 
-  // The list only matters for the revision that each name starts at.
+  // The version only matters for the revision that each name starts at.
   prove every start in recorded {
     first_step(chain, earlier, start, subspecies) == first_step(chain, later, start, subspecies)
   } by {
@@ -211,37 +211,39 @@ proof fn resolves_alike(
   }
 }
 
-// Returns what a record becomes from the lists that it may be on, with the earliest list's first.
-pub fn resolve_on_each_list(
+// Returns what a record becomes from the versions that it may be on, with the earliest one's first.
+pub fn resolve_on_each_version(
   chain: Chain,
-  possible: Lists,
+  possible: Versions,
   recorded: Candidates,
   subspecies: Name?,
   place: Place,
 ) -> List<Verdict> {
   claim result.size > 0 and result[0] == resolve(chain, possible[0], recorded, subspecies, place)
   claim every verdict in result {
-    any used in possible { verdict == resolve(chain, used, recorded, subspecies, place) }
+    any version in possible {
+      verdict == resolve(chain, version, recorded, subspecies, place)
+    }
   }
 
-  // Leaving out a list that's like another loses nothing.
-  claim every used in possible {
-    if resolve(chain, used, recorded, subspecies, place) returns verdict { result.has(verdict) }
+  // Leaving out a version that's like another loses nothing.
+  claim every version in possible {
+    if resolve(chain, version, recorded, subspecies, place) returns verdict { result.has(verdict) }
   }
 
-  distinct = distinct_lists(chain, possible, recorded)
-  verdicts = distinct.map(used => resolve(chain, used, recorded, subspecies, place))
-  prove every used in possible {
+  distinct = distinct_versions(chain, possible, recorded)
+  verdicts = distinct.map(version => resolve(chain, version, recorded, subspecies, place))
+  prove every version in possible {
     every at, kept in distinct {
-      if are_alike(chain, kept, used, recorded) {
-        if resolve(chain, used, recorded, subspecies, place) returns verdict {
+      if are_alike(chain, kept, version, recorded) {
+        if resolve(chain, version, recorded, subspecies, place) returns verdict {
           verdicts[at] == verdict
         }
       }
     }
   } by {
-    if are_alike(chain, kept, used, recorded) {
-      resolves_alike(chain, kept, used, recorded, subspecies, place)
+    if are_alike(chain, kept, version, recorded) {
+      resolves_alike(chain, kept, version, recorded, subspecies, place)
     }
   }
 

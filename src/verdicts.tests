@@ -4,8 +4,8 @@ pub fn seen(
   recorded: Candidates,
   region: Text?,
   subspecies: Name? = none,
-  used: Size = 0,
+  version: Version = 0,
 ) -> Text {
-  verdict = resolve(chain, used, recorded, subspecies, Place { region, months: places.all_year })
+  verdict = resolve(chain, version, recorded, subspecies, Place { region, months: places.all_year })
   "{verdict.species.join("|")} {verdict.reason.name}"
 }

@@ -1,14 +1,14 @@
 const alike = Adoption { files: ["a/2010.csv", "b/2010.csv", "b/none.csv"] }
 
 test "recorded_under names a revision as the ranges do, or says none" {
-  expect alike.list_called("none") == 0
-  expect alike.list_called("b/2010.csv") == 2
-  expect alike.list_called("none.csv") == 3
-  expect alike.list_called("2010") fails BadRow {
+  expect alike.version_called("none") == 0
+  expect alike.version_called("b/2010.csv") == 2
+  expect alike.version_called("none.csv") == 3
+  expect alike.version_called("2010") fails BadRow {
     message: "several revisions are called 2010. Give the folder too",
   }
 
-  expect alike.list_called(each("2016", "None", "b/2010", "1")) fails BadRow {
+  expect alike.version_called(each("2016", "None", "b/2010", "1")) fails BadRow {
     message: "recorded_under must be a revision's file, none or empty",
   }
 }
@@ -17,26 +17,26 @@ fn read(rows: Str) -> Adoption {
   parse("revision,date\n{rows}", ["a.csv", "b.csv", "c.csv", "d.csv"])
 }
 
-fn lists_on(rows: Str, date: Str) -> List<Size> {
-  read(rows).lists_during(places.days_of_date(date))
+fn versions_on(rows: Str, date: Str) -> List<Version> {
+  read(rows).versions_during(places.days_of_date(date))
 }
 
 test "a date allows each list that was in use on any of its days" {
   rows = "c.csv,2018-12-31\na,2010-08-01\nb, 2010-08-31"
-  expect lists_on(rows, each("0000", "2010-07", "2010-07-31")) == [0]
-  expect lists_on(rows, each("2010-08-01", "2010-08-30")) == [1]
-  expect lists_on(rows, "2010-08") == [1, 2]
-  expect lists_on(rows, "2010") == [0, 1, 2]
-  expect lists_on(rows, "2018") == [2, 3]
-  expect lists_on(rows, each("2019", "9999-12-31")) == [3]
-  expect lists_on(rows, "") == [0, 1, 2, 3]
-  expect lists_on("", each("", "2010")) == [0]
+  expect versions_on(rows, each("0000", "2010-07", "2010-07-31")) == [0]
+  expect versions_on(rows, each("2010-08-01", "2010-08-30")) == [1]
+  expect versions_on(rows, "2010-08") == [1, 2]
+  expect versions_on(rows, "2010") == [0, 1, 2]
+  expect versions_on(rows, "2018") == [2, 3]
+  expect versions_on(rows, each("2019", "9999-12-31")) == [3]
+  expect versions_on(rows, "") == [0, 1, 2, 3]
+  expect versions_on("", each("", "2010")) == [0]
 }
 
 test "no list was in use between two revisions that share a day" {
   rows = "a,2010-01-01\nb,2010-01-01\nc,2010-06-01\nd,2010-06-01"
-  expect lists_on(rows, "") == [0, 2, 4]
-  expect lists_on(rows, "2010") == [2, 4]
+  expect versions_on(rows, "") == [0, 2, 4]
+  expect versions_on(rows, "2010") == [2, 4]
 }
 
 test "a mistake in the adopted days is reported by its line" {
