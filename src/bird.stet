@@ -2,8 +2,8 @@
 import ./chain { Step }
 import ./names { Name }
 import ./places { Place }
-import ./revisions { Rule, successors }
-import ./subspecies { allows, choose_rules, heeds }
+import ./revisions { Line, successors }
+import ./subspecies { allows, choose_lines, heeds }
 
 // One thing that a bird may be. `subspecies` has the recorded one first, and then any that lumps
 // gave it on its way to this species.
@@ -13,21 +13,21 @@ pub spec fn Form.is_recorded_as(self, species: Name, subspecies: Name?) -> Bool 
   @species == species and @subspecies.size <= 1 and @subspecies.first() == subspecies
 }
 
-pub spec fn Form.follows(self, before: Form, rule: Rule) -> Bool {
-  @species == rule.to
-    and if rule.new_subspecies is some(given) and not before.subspecies.has(given) {
+pub spec fn Form.follows(self, before: Form, line: Line) -> Bool {
+  @species == line.to
+    and if line.new_subspecies is some(given) and not before.subspecies.has(given) {
       @subspecies == before.subspecies + [given]
     } else {
       @subspecies == before.subspecies
     }
 }
 
-fn Form.along(self, rule: Rule) -> Form {
-  claim result.follows(self, rule)
+fn Form.along(self, line: Line) -> Form {
+  claim result.follows(self, line)
 
   var subspecies = copy @subspecies
-  if rule.new_subspecies is some(given) { subspecies.push_unique(given) }
-  Form { species: rule.to, subspecies }
+  if line.new_subspecies is some(given) { subspecies.push_unique(given) }
+  Form { species: line.to, subspecies }
 }
 
 // Returns each species once.
@@ -54,10 +54,10 @@ pub data Bird {
 
 // `found` has what the form becomes by every line that none of its subspecies rules out.
 spec fn has_all_successors(step: Step, found: [Form], form: Form, later: [Step]) -> Bool {
-  spec rules = step.revision.rules_for(form.species)
-  every rule in rules {
-    if every one in form.subspecies { allows(one, rule, rules, later) } {
-      any next in found { next.follows(form, rule) }
+  spec lines = step.revision.lines_from(form.species)
+  every line in lines {
+    if every one in form.subspecies { allows(one, line, lines, later) } {
+      any next in found { next.follows(form, line) }
     }
   }
 }
@@ -65,19 +65,19 @@ spec fn has_all_successors(step: Step, found: [Form], form: Form, later: [Step])
 // Returns what one form may become, wherever the bird was seen.
 pub fn next_forms(step: Step, form: Form, later: [Step]) -> List<Form> {
   // It only follows lines that heed its subspecies.
-  spec rules = step.revision.rules_for(form.species)
+  spec lines = step.revision.lines_from(form.species)
   claim every next in result {
-    any rule in rules {
-      next.follows(form, rule)
-        and heeds(form.subspecies, rule.to, rules, later)
-        and (form.subspecies.is_empty() or allows(form.subspecies[0], rule, rules, later))
+    any line in lines {
+      next.follows(form, line)
+        and heeds(form.subspecies, line.to, lines, later)
+        and (form.subspecies.is_empty() or allows(form.subspecies[0], line, lines, later))
     }
   }
 
   claim has_all_successors(step, result, form, later)
 
-  choose_rules(step.revision.rules_for(form.species), form.subspecies, later)
-    .map(rule => form.along(rule))
+  choose_lines(step.revision.lines_from(form.species), form.subspecies, later)
+    .map(line => form.along(line))
 }
 
 fn possible_forms(step: Step, bird: Bird, later: [Step]) -> List<Form> {
@@ -103,11 +103,11 @@ pub fn advance(step: Step, bird: Bird, place: Place, later: [Step]) -> Bird {
 
   // It keeps every successor that's neither out of range nor ruled out by a subspecies.
   claim every form in bird.forms {
-    spec rules = step.revision.rules_for(form.species)
-    every rule in rules {
-      if every one in form.subspecies { allows(one, rule, rules, later) } {
-        step.ranges.fit(rule.to, place) is :outside
-          or any next in result.forms { next.follows(form, rule) }
+    spec lines = step.revision.lines_from(form.species)
+    every line in lines {
+      if every one in form.subspecies { allows(one, line, lines, later) } {
+        step.ranges.fit(line.to, place) is :outside
+          or any next in result.forms { next.follows(form, line) }
       }
     }
   }
@@ -121,7 +121,7 @@ pub fn advance(step: Step, bird: Bird, place: Place, later: [Step]) -> Bird {
         })
   }
 
-  every_successor = successors(bird.forms.flat_map(form => step.revision.rules_for(form.species)))
+  every_successor = successors(bird.forms.flat_map(form => step.revision.lines_from(form.species)))
   forms = possible_forms(step, bird, later)
   possible = species_of(forms)
   species = step.ranges.narrow(possible, place)

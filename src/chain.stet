@@ -13,7 +13,7 @@ pub type Chain = List<Step> where it.size > 0
 spec fn leads_to(chain: [Step], count: Int, starts: [Name], name: Name) -> Bool {
   0 < count <= chain.size and any before: Name {
     (starts.has(before) or leads_to(chain, count - 1, starts, before))
-      and any rule in chain[count - 1].revision.rules_for(before) { rule.to == name }
+      and any line in chain[count - 1].revision.lines_from(before) { line.to == name }
   }
 }
 

@@ -11,8 +11,8 @@ type Whereabouts = public(Region) | hidden
 // Sightings share a line if they have the same gap.
 data Gap { species: Candidates, whereabouts: Whereabouts }
 
-// The texts are as they're printed.
-data Line { species: Text, region: Text, sightings: Int }
+// One line of the list. Its texts are as they're printed.
+data PrintedGap { species: Text, region: Text, sightings: Int }
 
 fn gap_of(converted: Converted) -> Gap? {
   if converted.verdict.reason is not :out_of_range { return none }
@@ -48,8 +48,8 @@ fn tally(all: [Converted]) -> Map<Gap, Int> {
   counts
 }
 
-fn Gap.line(self, sightings: Int, spellings: Spellings) -> Line {
-  Line {
+fn Gap.printed(self, sightings: Int, spellings: Spellings) -> PrintedGap {
+  PrintedGap {
     species: printf.replace_control_chars(spellings.join(@species, " or ")),
     region: match @whereabouts {
       :public(region) => printf.replace_control_chars(unicode.upper(region))
@@ -59,7 +59,7 @@ fn Gap.line(self, sightings: Int, spellings: Spellings) -> Line {
   }
 }
 
-fn lines_of(all: [Converted], spellings: Spellings) -> List<Line> {
+fn lines_of(all: [Converted], spellings: Spellings) -> List<PrintedGap> {
   claim result.sum(line => line.sightings)
     == all.count(converted => converted.verdict.reason is :out_of_range)
   claim every at in 1..result.size { result[at - 1].sightings >= result[at].sightings }
@@ -74,7 +74,7 @@ fn lines_of(all: [Converted], spellings: Spellings) -> List<Line> {
   }
 
   tally(all)
-    .map((gap, sightings) => gap.line(sightings, spellings))
+    .map((gap, sightings) => gap.printed(sightings, spellings))
     .sorted_by(line => (-line.sightings, line.species[..], line.region[..]))
 }
 

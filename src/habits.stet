@@ -35,13 +35,13 @@ pub spec fn sends(
 
   0 <= at < count <= chain.size
     and if count == at + 1 {
-      any rule in chain[at].revision.rules_for(name) {
-        rule.subspecies == subspecies and rule.to == end
+      any line in chain[at].revision.lines_from(name) {
+        line.subspecies == subspecies and line.to == end
       }
     } else {
       any before: Name {
         sends(chain, at, count - 1, name, subspecies, before)
-          and any rule in chain[count - 1].revision.rules_for(before) { rule.to == end }
+          and any line in chain[count - 1].revision.lines_from(before) { line.to == end }
       }
     }
 }
@@ -68,7 +68,7 @@ fn find_old_subspecies(chain: Chain, version: Version, name: Name, subspecies: N
   }
 
   last = try chain[..version].find_last_where(step => step.revision.gives(name, subspecies))
-  lines = chain[last].revision.rules_for(name).filter(rule => rule.subspecies == subspecies)
+  lines = chain[last].revision.lines_from(name).filter(line => line.subspecies == subspecies)
   var current = Set.of(successors(lines))
   for at in last + 1..version {
     invariant every end: Name {

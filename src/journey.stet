@@ -3,7 +3,7 @@ import ./bird { Bird, Form, advance, next_forms, species_of, step_only_narrows }
 import ./chain { Step }
 import ./names { Name }
 import ./places { Place }
-import ./revisions { Rule }
+import ./revisions { Line }
 import ./subspecies { allows, heeds }
 
 // The first `count` revisions lead from `start` to this form, by lines that the recorded subspecies
@@ -11,11 +11,11 @@ import ./subspecies { allows, heeds }
 spec fn may_become(chain: [Step], count: Int, start: Name, subspecies: Name?, form: Form) -> Bool {
   if not 0 < count <= chain.size { return form.is_recorded_as(start, subspecies) }
   any before: Form {
-    spec rules = chain[count - 1].revision.rules_for(before.species)
-    may_become(chain, count - 1, start, subspecies, before) and any rule in rules {
-      form.follows(before, rule)
-        and heeds(before.subspecies, rule.to, rules, chain[count..])
-        and if subspecies is some(one) { allows(one, rule, rules, chain[count..]) }
+    spec lines = chain[count - 1].revision.lines_from(before.species)
+    may_become(chain, count - 1, start, subspecies, before) and any line in lines {
+      form.follows(before, line)
+        and heeds(before.subspecies, line.to, lines, chain[count..])
+        and if subspecies is some(one) { allows(one, line, lines, chain[count..]) }
     }
   }
 }
@@ -27,7 +27,7 @@ pub spec fn may_end_as(chain: [Step], start: Name, subspecies: Name?, name: Name
 }
 
 // A recorded name, and a line of each revision that the bird may have followed from it.
-pub spec data Route { start: Name, lines: List<Rule> }
+pub spec data Route { start: Name, lines: List<Line> }
 
 pub spec fn Route.name_after(self, count: Int) -> Name {
   if 0 < count <= @lines.size { @lines[count - 1].to } else { @start }
@@ -46,9 +46,9 @@ spec fn Route.reaches(self, count: Int, subspecies: Name?, form: Form) -> Bool {
 // Nothing speaks against it: no range, nor the recorded subspecies, nor one from a lump on the way.
 pub spec fn Route.fits(self, chain: [Step], subspecies: Name?, place: Place) -> Bool {
   @lines.size == chain.size and every at, line in @lines {
-    spec rules = chain[at].revision.rules_for(@name_after(at))
-    rules.has(line) and chain[at].ranges.fit(line.to, place) is not :outside and every one: Name {
-      if subspecies == one or @gives(at, one) { allows(one, line, rules, chain[at + 1..]) }
+    spec lines = chain[at].revision.lines_from(@name_after(at))
+    lines.has(line) and chain[at].ranges.fit(line.to, place) is not :outside and every one: Name {
+      if subspecies == one or @gives(at, one) { allows(one, line, lines, chain[at + 1..]) }
     }
   }
 }

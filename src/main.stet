@@ -135,7 +135,7 @@ fn Failure.report(self) -> u8 {
   match self {
     :invalid(file, problems) => {
       for problem in problems.first_items(problems_shown) {
-        tell("{file}:{problem.line}: {problem.message}")
+        tell("{file}:{problem.line_number}: {problem.message}")
       }
 
       if problems.size > problems_shown {

@@ -14,8 +14,8 @@ spec fn becomes(steps: [Step], first: Int, count: Int, recorded: Name, name: Nam
   if not 0 <= first < count <= steps.size { return name == recorded }
   any before: Name {
     becomes(steps, first, count - 1, recorded, before)
-      and if steps[count - 1].revision.by_old_name.get(before) is some(rules) {
-        every rule in rules { rule.to == name }
+      and if steps[count - 1].revision.by_old_name.get(before) is some(lines) {
+        every line in lines { line.to == name }
       } else {
         name == before
       }
@@ -32,9 +32,9 @@ fn until_split(steps: Chain, first: Size, recorded: Name) -> List<Renaming> {
   for at in first..steps.size {
     invariant becomes(steps, first, at, recorded, name)
 
-    rules = steps[at].revision.by_old_name.get(name) else continue
-    if rules.any(rule => rule.to != rules[0].to) { break }
-    name = rules[0].to
+    lines = steps[at].revision.by_old_name.get(name) else continue
+    if lines.any(line => line.to != lines[0].to) { break }
+    name = lines[0].to
     found.push(Renaming { name, count: at + 1 })
   }
 

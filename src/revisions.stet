@@ -4,44 +4,45 @@ import ./sheet { BadRow, BadSheet, Problem, Row }
 
 // One line of a revision. Birds of the old species, or just of one `subspecies`, may become `to`.
 // In a lump, `new_subspecies` says what they are within `to`, so that a later split can undo it.
-pub data Rule { to: Name, subspecies: Name? = none, new_subspecies: Name? = none, line: Int = 0 }
+// `number` says where it is in its file.
+pub data Line { to: Name, subspecies: Name? = none, new_subspecies: Name? = none, number: Int = 0 }
 
-pub type Rules = List<Rule> where it.size > 0
+pub type Lines = List<Line> where it.size > 0
 
 // `new_names` are those under `to`, so that looking for one takes no longer in a long revision.
-pub type Revision { pub readonly by_old_name: Map<Name, Rules>, new_names: Set<Name> }
+pub type Revision { pub readonly by_old_name: Map<Name, Lines>, new_names: Set<Name> }
   claim every name: Name { @new_names.has(name) == is_under_to(@by_old_name, name) }
 
-spec fn is_under_to(by_old_name: Map<Name, Rules>, name: Name) -> Bool {
-  any _, rules in by_old_name {
-    any rule in rules { rule.to == name }
+spec fn is_under_to(by_old_name: Map<Name, Lines>, name: Name) -> Bool {
+  any _, lines in by_old_name {
+    any line in lines { line.to == name }
   }
 }
 
-fn Revision.new(take by_old_name: Map<Name, Rules>) -> Revision {
+fn Revision.new(take by_old_name: Map<Name, Lines>) -> Revision {
   var new_names = Set<Name>()
-  for _, rules in by_old_name { new_names.extend(successors(rules)) }
+  for _, lines in by_old_name { new_names.extend(successors(lines)) }
   Revision { by_old_name, new_names }
 }
 
 // A species that the revision doesn't mention stays as it is.
-pub fn Revision.rules_for(self, species: Name) -> Rules {
-  claim if @by_old_name.get(species) is some(listed) {
-    result == listed
+pub fn Revision.lines_from(self, species: Name) -> Lines {
+  claim if @by_old_name.get(species) is some(own) {
+    result == own
   } else {
-    result == [Rule { to: species }]
+    result == [Line { to: species }]
   }
 
-  @by_old_name.get(species) else [Rule { to: species }]
+  @by_old_name.get(species) else [Line { to: species }]
 }
 
-// Returns the species that the rules lead to, each once.
-pub fn successors(rules: [Rule]) -> List<Name> {
-  claim every name: Name { result.has(name) == rules.any(rule => rule.to == name) }
+// Returns the species that the lines lead to, each once.
+pub fn successors(lines: [Line]) -> List<Name> {
+  claim every name: Name { result.has(name) == lines.any(line => line.to == name) }
   claim every name in result { result.count(other => other == name) == 1 }
 
   var found = List<Name>()
-  for rule in rules { found.push_unique(rule.to) }
+  for line in lines { found.push_unique(line.to) }
   found
 }
 
@@ -49,18 +50,18 @@ pub fn successors(rules: [Rule]) -> List<Name> {
 pub fn Revision.successors_of(self, species: Set<Name>) -> Set<Name> {
   claim every name: Name {
     result.has(name) == any before in species {
-      any rule in @rules_for(before) { rule.to == name }
+      any line in @lines_from(before) { line.to == name }
     }
   }
 
   var found = Set<Name>()
-  for before in species { found.extend(successors(@rules_for(before))) }
+  for before in species { found.extend(successors(@lines_from(before))) }
   found
 }
 
 pub spec fn Revision.mentions(self, name: Name) -> Bool {
-  any from, rules in @by_old_name {
-    from == name or any rule in rules { rule.to == name }
+  any from, lines in @by_old_name {
+    from == name or any line in lines { line.to == name }
   }
 }
 
@@ -78,9 +79,9 @@ pub fn Revision.removes(self, name: Name) -> Bool {
 
 // Whether a line from this name gives the subspecies.
 pub fn Revision.gives(self, name: Name, subspecies: Name) -> Bool {
-  claim result == any rule in @rules_for(name) { rule.subspecies == subspecies }
+  claim result == any line in @lines_from(name) { line.subspecies == subspecies }
 
-  @by_old_name.get(name) is some(rules) and rules.any(rule => rule.subspecies == subspecies)
+  @by_old_name.get(name) is some(lines) and lines.any(line => line.subspecies == subspecies)
 }
 
 // Returns the species on either side.
@@ -88,9 +89,9 @@ pub fn Revision.species(self) -> Set<Name> {
   claim every name: Name { result.has(name) == @mentions(name) }
 
   var found = Set<Name>()
-  for from, rules in @by_old_name {
+  for from, lines in @by_old_name {
     _ = found.add(from)
-    found.extend(successors(rules))
+    found.extend(successors(lines))
   }
 
   found
@@ -99,9 +100,9 @@ pub fn Revision.species(self) -> Set<Name> {
 // Returns the species that a line leads from to another name, or to from another.
 pub fn Revision.changed(self) -> Set<Name> {
   var found = Set<Name>()
-  for from, rules in @by_old_name {
-    for rule in rules {
-      if rule.to != from { found.extend([from, rule.to]) }
+  for from, lines in @by_old_name {
+    for line in lines {
+      if line.to != from { found.extend([from, line.to]) }
     }
   }
 
@@ -111,15 +112,15 @@ pub fn Revision.changed(self) -> Set<Name> {
 // Updates the set of names that have gone from the list. A later revision can bring one back.
 pub fn Revision.update_retired(self, edit retired: Set<Name>) {
   for name, _ in @by_old_name { _ = retired.add(name) }
-  for _, rules in @by_old_name {
-    for rule in rules { _ = retired.swap_remove(rule.to) }
+  for _, lines in @by_old_name {
+    for line in lines { _ = retired.swap_remove(line.to) }
   }
 }
 
 // `retired` has the names that earlier revisions took off the list.
 pub fn parse(text: Str, retired: Set<Name>, edit spellings: Spellings) -> Revision {
   sheet.refuse_other_columns(text, ["from", "to", "subspecies", "new_subspecies"])
-  var by_old_name = Map<Name, Rules>()
+  var by_old_name = Map<Name, Lines>()
   sheet.each_row(text, ["from", "to"], row => {
     from = spellings.learn(one_species(row, "from"))
     if retired.has(from) {
@@ -128,30 +129,30 @@ pub fn parse(text: Str, retired: Set<Name>, edit spellings: Spellings) -> Revisi
       }
     }
 
-    rule = Rule {
+    line = Line {
       to: spellings.prefer(one_species(row, "to")),
       subspecies: names.optional_key(row.get("subspecies")),
       new_subspecies: names.optional_key(row.get("new_subspecies")),
-      line: row.line,
+      number: row.line_number,
     }
 
-    if edit by_old_name.get(from) is some(rules) {
-      rules.push(rule)
+    if edit by_old_name.get(from) is some(lines) {
+      lines.push(line)
     } else {
-      by_old_name[from] = [rule]
+      by_old_name[from] = [line]
     }
   })
 
-  problems = by_old_name.filter_map((from, rules) => unfinished_split(spellings.of(from), rules))
+  problems = by_old_name.filter_map((from, lines) => unfinished_split(spellings.of(from), lines))
   if not problems.is_empty() { fail BadSheet { problems } }
   Revision(by_old_name)
 }
 
 // A lone line that moves one subspecies would otherwise take the whole species with it.
-fn unfinished_split(species: Str, rules: Rules) -> Problem? {
-  if successors(rules).size > 1 or rules.any(rule => rule.subspecies is none) { return none }
+fn unfinished_split(species: Str, lines: Lines) -> Problem? {
+  if successors(lines).size > 1 or lines.any(line => line.subspecies is none) { return none }
   Problem {
-    line: rules[0].line,
+    line_number: lines[0].number,
     message: "add a line with no subspecies, to say what the rest of {species} becomes",
   }
 }

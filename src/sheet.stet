@@ -5,16 +5,16 @@ import unicode
 // What's wrong with one row.
 pub data BadRow { message: Text }
 
-pub data Problem { line: Int, message: Text }
+pub data Problem { line_number: Int, message: Text }
 
 // What's wrong with a file.
 pub data BadSheet { problems: List<Problem> }
 
-pub fn problem(line: Int, message: Str) -> BadSheet {
-  BadSheet { problems: [Problem { line, message }] }
+pub fn problem(line_number: Int, message: Str) -> BadSheet {
+  BadSheet { problems: [Problem { line_number, message }] }
 }
 
-pub data Row { line: Int, columns: [Text], cells: [Text] }
+pub data Row { line_number: Int, columns: [Text], cells: [Text] }
 
 // Returns the cell as it was written, or "" if the file doesn't have that optional column.
 pub fn Row.exact(self, column: Str) -> Str {
@@ -62,12 +62,12 @@ pub fn each_row(text: Str, required: [Str], handle: fn(Row) fails BadRow) {
 
     while reader.next() {
       if reader.row.all(cell => cell.is_blank()) { continue }
-      handle(Row { line: reader.line, columns: reader.names, cells: reader.row }) catch e {
-        problems.push(Problem { line: reader.line, message: e.message })
+      handle(Row { line_number: reader.line, columns: reader.names, cells: reader.row }) catch e {
+        problems.push(Problem { line_number: reader.line, message: e.message })
       }
     }
   } catch csv.ParseError(e) {
-    problems.push(Problem { line: e.line, message: "{e.kind.message()}" })
+    problems.push(Problem { line_number: e.line, message: "{e.kind.message()}" })
   }
 
   if not problems.is_empty() { fail BadSheet { problems } }

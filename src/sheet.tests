@@ -16,7 +16,7 @@ test "a wrong header is refused" {
 
 test "every bad row is reported, as far as the CSV can be read" {
   _ = birds("bird,call\n,a\nWren,b\n,c\nJay\n,d\n") catch e {
-    expect e.problems.map(each => each.line) == [2, 4, 5]
+    expect e.problems.map(each => each.line_number) == [2, 4, 5]
     expect e.problems[0].message == "bird is empty"
     return
   }

@@ -48,11 +48,14 @@ pub fn parse(text: Str, adoption: Adoption, edit spellings: Spellings) -> Record
     if name == "region" or not columns.has(name) { location_columns.push(at) }
   }
 
-  var sightings = List<Sighting>(), line_of_id = Map<Text, Int>()
+  var sightings = List<Sighting>(), line_number_by_id = Map<Text, Int>()
   sheet.each_row(text, columns, row => {
     id = row.filled("id")
-    if line_of_id.get(id) is some(line) { fail BadRow { message: "line {line} has the same id" } }
-    line_of_id[id] = row.line
+    if line_number_by_id.get(id) is some(other) {
+      fail BadRow { message: "line {other} has the same id" }
+    }
+
+    line_number_by_id[id] = row.line_number
     sightings.push(parse_row(row, location_columns, adoption, edit spellings))
   })
 

@@ -10,8 +10,8 @@ const scrub_jays = """
   """
 
 fn becomes(species: Str, subspecies: [Name]) -> List<Name> {
-  rules = revisions.read(scrub_jays).rules_for(species)
-  successors(for_subspecies(rules, subspecies) else rules)
+  lines = revisions.read(scrub_jays).lines_from(species)
+  successors(for_subspecies(lines, subspecies) else lines)
 }
 
 expect becomes("mallard", []) == ["mallard"]

@@ -110,8 +110,8 @@ fn without_range(all: [Converted], steps: Chain, spellings: Spellings) -> List<T
 fn unnamed(all: [Converted], steps: Chain) -> List<Text> {
   var named = Set<Name>()
   for step in steps {
-    for _, rules in step.revision.by_old_name {
-      named.extend(rules.filter_map(rule => rule.subspecies))
+    for _, lines in step.revision.by_old_name {
+      named.extend(lines.filter_map(line => line.subspecies))
     }
   }
 

@@ -46,7 +46,7 @@ pub fn parse(text: Str, files: [Text]) -> Adoption {
 
     date = time.Date.parse(row.get("date"))
       else fail BadRow { message: "date must be a full, real day such as 2018-08-15" }
-    adopted[version] = AdoptedDay { line_number: row.line, day: date.day_number() }
+    adopted[version] = AdoptedDay { line_number: row.line_number, day: date.day_number() }
   })
 
   problems = adopted.filter_map((version, own) => {
@@ -63,10 +63,13 @@ pub fn parse(text: Str, files: [Text]) -> Adoption {
 }
 
 fn AdoptedDay.problem_after(self, predecessor: AdoptedDay?, its_file: Str) -> Problem? {
-  before = predecessor
-    else return Problem { line: @line_number, message: "{its_file} comes first, but has no line" }
+  before = predecessor else return Problem {
+    line_number: @line_number,
+    message: "{its_file} comes first, but has no line",
+  }
+
   if before.day <= @day { return none }
-  Problem { line: @line_number, message: "{its_file} comes first, but has a later day" }
+  Problem { line_number: @line_number, message: "{its_file} comes first, but has a later day" }
 }
 
 // On this day the forum had adopted this version, and not the next.
