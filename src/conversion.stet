@@ -16,17 +16,18 @@ spec fn goes_by(sighting: Sighting, verdict: Verdict, name: Name) -> Bool {
     or any recorded in sighting.species { names.has_words(recorded, name) }
 }
 
-pub fn sensitive_names(sighting: Sighting, verdict: Verdict, listed: Sensitive) -> List<Name> {
+// Returns the sensitive names that hide a sighting.
+pub fn hiding_names(sighting: Sighting, verdict: Verdict, sensitive: Sensitive) -> List<Name> {
   claim every name: Name {
-    result.has(name) == (listed.has(name) and goes_by(sighting, verdict, name))
+    result.has(name) == (sensitive.has(name) and goes_by(sighting, verdict, name))
   }
 
-  (sighting.species + verdict.former_names + verdict.species).filter(name => listed.has(name))
-    + sighting.species.flat_map(name => listed.found_in(name))
+  (sighting.species + verdict.former_names + verdict.species).filter(name => sensitive.has(name))
+    + sighting.species.flat_map(name => sensitive.found_in(name))
 }
 
-spec fn must_be_hidden(sighting: Sighting, verdict: Verdict, listed: Sensitive) -> Bool {
-  sighting.is_hidden or any name: Name { listed.has(name) and goes_by(sighting, verdict, name) }
+spec fn must_be_hidden(sighting: Sighting, verdict: Verdict, sensitive: Sensitive) -> Bool {
+  sighting.is_hidden or any name: Name { sensitive.has(name) and goes_by(sighting, verdict, name) }
 }
 
 // Keeps all that any of a record's versions gives. The earliest one's verdict comes first.
@@ -58,48 +59,56 @@ fn combine(take verdicts: List<Verdict>, recorded: Candidates) -> Verdict {
   Verdict { species, reason, former_names: verdicts.flat_map(verdict => verdict.former_names) }
 }
 
-pub fn verdicts_by_version(seen: Sighting, steps: Chain) -> List<Verdict> {
-  resolve_on_each_version(steps, seen.versions, seen.species, seen.subspecies, seen.place)
+pub fn verdicts_by_version(sighting: Sighting, chain: Chain) -> List<Verdict> {
+  resolve_on_each_version(
+    chain, sighting.versions, sighting.species, sighting.subspecies, sighting.place,
+  )
 }
 
-fn convert(take sighting: Sighting, steps: Chain, listed: Sensitive) -> Converted {
+fn convert(take sighting: Sighting, chain: Chain, sensitive: Sensitive) -> Converted {
   claim result.sighting == old sighting
-  claim result.is_hidden == must_be_hidden(result.sighting, result.verdict, listed)
+  claim result.is_hidden == must_be_hidden(result.sighting, result.verdict, sensitive)
 
   // It keeps every species that any of its versions gives, and is hidden if any of them hides it.
-  spec seen = result.sighting
-  claim every version in seen.versions {
-    if resolve(steps, version, seen.species, seen.subspecies, seen.place) returns own {
+  spec kept = result.sighting
+  claim every version in kept.versions {
+    if resolve(chain, version, kept.species, kept.subspecies, kept.place) returns own {
       (every name in own.species { result.verdict.species.has(name) })
-        and (result.is_hidden or not must_be_hidden(seen, own, listed))
+        and (result.is_hidden or not must_be_hidden(kept, own, sensitive))
     }
   }
 
-  verdict = combine(verdicts_by_version(sighting, steps), sighting.species)
-  is_hidden = sighting.is_hidden or not sensitive_names(sighting, verdict, listed).is_empty()
+  verdict = combine(verdicts_by_version(sighting, chain), sighting.species)
+  is_hidden = sighting.is_hidden or not hiding_names(sighting, verdict, sensitive).is_empty()
   Converted { sighting, verdict, is_hidden }
 }
 
-pub fn convert_all(take all: List<Sighting>, steps: Chain, listed: Sensitive) -> List<Converted> {
+pub fn convert_all(
+  take all: List<Sighting>,
+  chain: Chain,
+  sensitive: Sensitive,
+) -> List<Converted> {
   // No sighting is lost, doubled, moved or altered.
   claim result.size == (old all).size
   claim every at, converted in result { converted.sighting == (old all)[at] }
 
   // What a sighting becomes doesn't depend on its mark or on the sensitive names.
   claim every converted in result {
-    spec seen = converted.sighting
+    spec sighting = converted.sighting
     converted.verdict == combine(
-      resolve_on_each_version(steps, seen.versions, seen.species, seen.subspecies, seen.place),
-      seen.species,
+      resolve_on_each_version(
+        chain, sighting.versions, sighting.species, sighting.subspecies, sighting.place,
+      ),
+      sighting.species,
     )
   }
 
   // What was hidden stays hidden, and nothing else is hidden without cause.
   claim every converted in result {
-    converted.is_hidden == must_be_hidden(converted.sighting, converted.verdict, listed)
+    converted.is_hidden == must_be_hidden(converted.sighting, converted.verdict, sensitive)
   }
 
   var done = List<Converted>()
-  for sighting in take all { done.push(convert(sighting, steps, listed)) }
+  for sighting in take all { done.push(convert(sighting, chain, sensitive)) }
   done
 }

@@ -63,6 +63,11 @@ fn read_chain(options: Options, edit spellings: Spellings, edit in_ranges: Spell
   List.filled_by(in_order.size, at => Step { revision: in_order[at], ranges: by_revision[at] })
 }
 
+fn read_sensitive(options: Options) -> Sensitive {
+  file = options.sensitive else return Sensitive()
+  read(file, sensitive.parse)
+}
+
 fn read_adoption(options: Options) -> Adoption {
   files = options.revisions.map(file => Text(file.text()))
   adopted = options.adopted else return Adoption { files }
@@ -95,14 +100,14 @@ fn run(options: Options) {
   claim before Console.print(_) { file_trees.save_tree_with returned _ }
 
   var spellings = Spellings.new(), in_ranges = Spellings.new()
-  steps = read_chain(options, edit spellings, edit in_ranges)
-  listed = if options.sensitive is some(file) { read(file, sensitive.parse) } else { Sensitive() }
+  chain = read_chain(options, edit spellings, edit in_ranges)
+  sensitive = read_sensitive(options)
   adoption = read_adoption(options)
-  records = read(options.sightings, text => sightings.parse(text, adoption, edit spellings))
-  all = conversion.convert_all(take records.sightings, steps, listed)
-  reported = members.report_to_each(all, steps, spellings)
+  input = read(options.sightings, text => sightings.parse(text, adoption, edit spellings))
+  all = conversion.convert_all(take input.sightings, chain, sensitive)
+  reported = members.report_to_each(all, chain, spellings)
 
-  headings = records.location_headings
+  headings = input.location_headings
   var files: List<ResultFile> = [
     ResultFile { name: "sightings.csv", text: export.sightings_file(all, headings, spellings) },
     ResultFile { name: "hidden-locations.csv", text: export.hidden_locations_file(all, headings) },
@@ -115,7 +120,7 @@ fn run(options: Options) {
 
   save(options.out, files)
 
-  for warning in summary.warnings(all, steps, listed, spellings, in_ranges) {
+  for warning in summary.warnings(all, chain, sensitive, spellings, in_ranges) {
     tell("warning: {warning}")
   }
 

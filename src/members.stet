@@ -5,9 +5,10 @@ import ./conversion { Converted }
 import ./csv_file { CsvFile }
 import ./habits
 import ./life_list { Record }
-import ./names { Spellings }
+import ./names { Candidates, Spellings }
 import ./renamings
 import ./report { Entry, Report }
+import ./sightings { Sighting }
 
 pub data Member { name: Text, file: Text, report: Report }
 
@@ -25,41 +26,39 @@ fn file_stem(member: Str) -> Text {
   if stem.is_empty() { "member" } else { stem }
 }
 
-fn entry_for(converted: Converted, steps: Chain) -> Entry {
+fn entry_for(converted: Converted, chain: Chain) -> Entry {
   Entry {
     id: unicode.trim(converted.sighting.written.id),
-    record: record_for(converted, steps),
+    record: record_for(converted.sighting, converted.verdict.species, chain),
     reason: converted.verdict.reason,
   }
 }
 
-fn record_for(converted: Converted, steps: Chain) -> Record {
-  spec sighting = converted.sighting
-  claim result.before == sighting.species and result.after == converted.verdict.species
+fn record_for(sighting: Sighting, after: Candidates, chain: Chain) -> Record {
+  claim result.before == sighting.species and result.after == after
   claim if sighting.species is [only] {
-    result.renamings == renamings.certain(steps, sighting.versions, only, sighting.subspecies)
+    result.renamings == renamings.certain(chain, sighting.versions, only, sighting.subspecies)
       and (any version in sighting.versions {
-        result.skipped == habits.skipped(steps, version, only, sighting.subspecies)
+        result.skipped == habits.skipped(chain, version, only, sighting.subspecies)
       })
       and every version in sighting.versions {
-        if habits.skipped(steps, version, only, sighting.subspecies) returns count {
+        if habits.skipped(chain, version, only, sighting.subspecies) returns count {
           result.skipped <= count
         }
       }
   }
 
-  seen = converted.sighting
-  var record = Record { before: seen.species, after: converted.verdict.species }
-  if seen.species is [name] {
+  var record = Record { before: sighting.species, after }
+  if sighting.species is [name] {
     // A record skips the fewest revisions from the earliest of its versions.
-    record.skipped = habits.skipped(steps, seen.versions[0], name, seen.subspecies)
-    record.renamings = renamings.certain(steps, seen.versions, name, seen.subspecies)
-    prove every version in seen.versions {
-      if habits.skipped(steps, version, name, seen.subspecies) returns count {
+    record.skipped = habits.skipped(chain, sighting.versions[0], name, sighting.subspecies)
+    record.renamings = renamings.certain(chain, sighting.versions, name, sighting.subspecies)
+    prove every version in sighting.versions {
+      if habits.skipped(chain, version, name, sighting.subspecies) returns count {
         record.skipped <= count
       }
     } by {
-      habits.skips_no_fewer(steps, seen.versions[0], version, name, seen.subspecies)
+      habits.skips_no_fewer(chain, sighting.versions[0], version, name, sighting.subspecies)
     }
   }
 
@@ -94,19 +93,20 @@ fn positions_by_member(all: [Converted]) -> Map<Text, List<Int>> {
   positions
 }
 
-spec fn records_of(all: [Converted], steps: Chain, member: Text) -> List<Record> {
-  counted_for(all, member).map(converted => record_for(converted, steps))
+spec fn records_of(all: [Converted], chain: Chain, member: Text) -> List<Record> {
+  counted_for(all, member)
+    .map(converted => record_for(converted.sighting, converted.verdict.species, chain))
 }
 
 // Returns the members in the order of their first sightings.
-pub fn report_to_each(all: [Converted], steps: Chain, spellings: Spellings) -> List<Member> {
+pub fn report_to_each(all: [Converted], chain: Chain, spellings: Spellings) -> List<Member> {
   // Every member has a report, whose changes are those of all their own sightings and no others.
   claim every converted in all {
     any member in result { member.name == converted.sighting.member }
   }
 
   claim every member in result {
-    member.report.changes.are_true_of(records_of(all, steps, member.name))
+    member.report.changes.are_true_of(records_of(all, chain, member.name))
   }
 
   positions = positions_by_member(all)
@@ -115,8 +115,8 @@ pub fn report_to_each(all: [Converted], steps: Chain, spellings: Spellings) -> L
     stem = file_stem(name)
     stems.increment(stem)
     file = if stems[stem] == 1 { "members/{stem}.txt" } else { "members/{stem}_{stems[stem]}.txt" }
-    entries = own.map(at => entry_for(all[at], steps))
-    prove entries.map(entry => entry.record) == records_of(all, steps, name)
+    entries = own.map(at => entry_for(all[at], chain))
+    prove entries.map(entry => entry.record) == records_of(all, chain, name)
     members.push(Member { name, file, report: report.write(name, entries, spellings) })
   }
 

@@ -5,10 +5,10 @@ import ./sightings { read_rows }
 fn members_of(rows: Str) -> List<Member> {
   var spellings = Spellings.new()
   for name in ["A", "B"] { _ = spellings.prefer(name) }
-  steps = chain_of(["a,,b,"])
+  chain = chain_of(["a,,b,"])
   report_to_each(
-    conversion.convert_all(read_rows(rows).sightings, steps, Sensitive()),
-    steps,
+    conversion.convert_all(read_rows(rows).sightings, chain, Sensitive()),
+    chain,
     spellings,
   )
 }

@@ -31,9 +31,9 @@ pub fn Sensitive.found_in(self, recorded: Name) -> List<Name> {
 
 pub fn parse(text: Str) -> Sensitive {
   sheet.refuse_other_columns(text, ["species"])
-  var listed = Sensitive()
-  sheet.each_row(text, ["species"], row => listed.add(revisions.one_species(row, "species")))
-  listed
+  var found = Sensitive()
+  sheet.each_row(text, ["species"], row => found.add(revisions.one_species(row, "species")))
+  found
 }
 
 expect parse("species,note\nBell’s VIREO,nests").keys() == ["bell's vireo"]

@@ -27,7 +27,7 @@ pub data Sighting {
   birds: Int?,  // This is none if they weren't counted.
 }
 
-pub data Records { location_headings: List<Text>, sightings: List<Sighting> }
+pub data SightingsSheet { location_headings: List<Text>, sightings: List<Sighting> }
 
 // All of these are required, so that a misspelled heading can't pass for a column of empty cells.
 const columns: [Str] = [
@@ -36,7 +36,7 @@ const columns: [Str] = [
 
 const added_columns: [Str] = ["original_species", "either_or", "conversion"]
 
-pub fn parse(text: Str, adoption: Adoption, edit spellings: Spellings) -> Records {
+pub fn parse(text: Str, adoption: Adoption, edit spellings: Spellings) -> SightingsSheet {
   headings = sheet.headings(text)
   var location_columns = List<Int>()
   for at, heading in headings {
@@ -59,7 +59,7 @@ pub fn parse(text: Str, adoption: Adoption, edit spellings: Spellings) -> Record
     sightings.push(parse_row(row, location_columns, adoption, edit spellings))
   })
 
-  Records { location_headings: location_columns.map(at => headings[at]), sightings }
+  SightingsSheet { location_headings: location_columns.map(at => headings[at]), sightings }
 }
 
 fn parse_row(

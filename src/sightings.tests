@@ -2,15 +2,15 @@ pub const header = "id,member,species,subspecies,date,region,count,hidden,site"
 
 const no_revisions = Adoption { files: [] }
 
-pub fn read_rows(rows: Str) -> Records {
+pub fn read_rows(rows: Str) -> SightingsSheet {
   var spellings = Spellings.new()
   parse("{header}\n{rows}", no_revisions, edit spellings)
 }
 
 test "a sighting has its cells as written, and what they mean" {
-  records = read_rows("7, Ann ,Greater Scaup | LESSER Scaup,,2020-03,US-ca,012,Yes,The pond")
-  expect records.location_headings == ["region", "site"]
-  [sighting] = records.sightings else panic("there's one row")
+  input = read_rows("7, Ann ,Greater Scaup | LESSER Scaup,,2020-03,US-ca,012,Yes,The pond")
+  expect input.location_headings == ["region", "site"]
+  [sighting] = input.sightings else panic("there's one row")
   expect sighting.written.species == "Greater Scaup | LESSER Scaup"
   expect sighting.written.count == "012" and sighting.birds == 12
   expect sighting.member == "Ann" and sighting.is_hidden

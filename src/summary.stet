@@ -1,6 +1,6 @@
 // What the person who runs the conversion is told.
 import unicode
-import ./chain { Chain }
+import ./chain { Chain, follows_from, names_following }
 import ./conversion { Converted }
 import ./names { Name, Spellings }
 import ./reasons { Reason }
@@ -50,21 +50,21 @@ const range_names_shown = 20
 // Each of these may be meant, or may be a name that's misspelled or left out.
 pub fn warnings(
   all: [Converted],
-  steps: Chain,
-  listed: Sensitive,
+  chain: Chain,
+  sensitive: Sensitive,
   spellings: Spellings,
   in_ranges: Spellings,
 ) -> List<Text> {
-  warning("no sighting has these sensitive names, so they hide nothing", unused(listed, all))
-    + warning("no range was supplied for these successors", without_range(all, steps, spellings))
-    + warning("no revision names these subspecies, so they decided no split", unnamed(all, steps))
+  warning("no sighting has these sensitive names, so they hide nothing", unused(sensitive, all))
+    + warning("no range was supplied for these successors", without_range(all, chain, spellings))
+    + warning("no revision names these subspecies, so they decided no split", unnamed(all, chain))
     + warning(
       "these names follow from a sensitive one, but sightings recorded under them are public",
-      exposed(all, steps, listed).map(name => Text(spellings.of(name))),
+      exposed(all, chain, sensitive).map(name => Text(spellings.of(name))),
     )
     + warning(
       "no revision or sighting has these names, so their ranges decide nothing",
-      unmatched(in_ranges.names(), all, steps).map(name => Text(in_ranges.of(name))),
+      unmatched(in_ranges.names(), all, chain).map(name => Text(in_ranges.of(name))),
       limit: range_names_shown,
     )
 }
@@ -76,29 +76,29 @@ fn warning(message: Str, subjects: [Text], limit: Size = Size.largest()) -> List
   [line]
 }
 
-fn unused(listed: Sensitive, all: [Converted]) -> List<Text> {
+fn unused(sensitive: Sensitive, all: [Converted]) -> List<Text> {
   var used = Set<Name>()
   for converted in all {
     if converted.is_hidden {
-      used.extend(conversion.sensitive_names(converted.sighting, converted.verdict, listed))
+      used.extend(conversion.hiding_names(converted.sighting, converted.verdict, sensitive))
     }
   }
 
-  listed.spellings.filter_map((name, written) => if used.has(name) { none } else { written })
+  sensitive.spellings.filter_map((name, written) => if used.has(name) { none } else { written })
 }
 
 // A sighting whose version is unknown gets the warnings that any of its versions would give it.
-fn verdicts_of(converted: Converted, steps: Chain) -> List<Verdict> {
+fn verdicts_of(converted: Converted, chain: Chain) -> List<Verdict> {
   if converted.verdict.reason is not :list_unknown { return [converted.verdict] }
-  conversion.verdicts_by_version(converted.sighting, steps)
+  conversion.verdicts_by_version(converted.sighting, chain)
 }
 
-fn without_range(all: [Converted], steps: Chain, spellings: Spellings) -> List<Text> {
-  final = steps[steps.size - 1].ranges
+fn without_range(all: [Converted], chain: Chain, spellings: Spellings) -> List<Text> {
+  final = chain[chain.size - 1].ranges
   var found = Set<Text>()
   for converted in all {
     if converted.verdict.reason is not :no_range | :list_unknown { continue }
-    unsettled = verdicts_of(converted, steps).filter(verdict => verdict.reason is :no_range)
+    unsettled = verdicts_of(converted, chain).filter(verdict => verdict.reason is :no_range)
     for name in unsettled.flat_map(verdict => verdict.species) {
       if final.fit(name, converted.sighting.place) is :unknown { _ = found.add(spellings.of(name)) }
     }
@@ -107,9 +107,9 @@ fn without_range(all: [Converted], steps: Chain, spellings: Spellings) -> List<T
   found.keys()
 }
 
-fn unnamed(all: [Converted], steps: Chain) -> List<Text> {
+fn unnamed(all: [Converted], chain: Chain) -> List<Text> {
   var named = Set<Name>()
-  for step in steps {
+  for step in chain {
     for _, lines in step.revision.by_old_name {
       named.extend(lines.filter_map(line => line.subspecies))
     }
@@ -120,7 +120,7 @@ fn unnamed(all: [Converted], steps: Chain) -> List<Text> {
   for converted in all {
     name = converted.sighting.subspecies else continue
     if named.has(name) or found.has(name) { continue }
-    was_split = verdicts_of(converted, steps)
+    was_split = verdicts_of(converted, chain)
       .any(verdict => verdict.reason is not :unchanged | :renamed | :as_recorded)
     if was_split {
       found[name] = names.key_with_hyphens(converted.sighting.written.subspecies)
@@ -131,17 +131,17 @@ fn unnamed(all: [Converted], steps: Chain) -> List<Text> {
 }
 
 // The files can't tell a sensitive bird's new name from a common species that it was lumped into.
-fn exposed(all: [Converted], steps: Chain, listed: Sensitive) -> Set<Name> {
+fn exposed(all: [Converted], chain: Chain, sensitive: Sensitive) -> Set<Name> {
   // No place is published unnoticed under a name that follows from a sensitive one.
   claim every converted in all {
     every name in converted.sighting.species {
-      if chain.follows_from(steps, listed.keys(), name) { converted.is_hidden or result.has(name) }
+      if follows_from(chain, sensitive.keys(), name) { converted.is_hidden or result.has(name) }
     }
   }
 
   // There are no false alarms.
   claim every name in result {
-    chain.follows_from(steps, listed.keys(), name) and any converted in all {
+    follows_from(chain, sensitive.keys(), name) and any converted in all {
       not converted.is_hidden and converted.sighting.species.has(name)
     }
   }
@@ -151,22 +151,22 @@ fn exposed(all: [Converted], steps: Chain, listed: Sensitive) -> Set<Name> {
     if not converted.is_hidden { public.extend(converted.sighting.species) }
   }
 
-  public.intersection(chain.names_following(steps, listed.keys()))
+  public.intersection(names_following(chain, sensitive.keys()))
 }
 
 // Returns those of the species that are in no revision, and that no sighting was recorded under.
-fn unmatched(species: [Name], all: [Converted], steps: Chain) -> List<Name> {
+fn unmatched(species: [Name], all: [Converted], chain: Chain) -> List<Name> {
   claim every name: Name {
     result.has(name)
       == (species.has(name)
-        and (every step in steps { not step.revision.mentions(name) })
+        and (every step in chain { not step.revision.mentions(name) })
         and every converted in all { not converted.sighting.species.has(name) })
   }
 
   var revised = Set<Name>(), recorded = Set<Name>()
-  for at, step in steps {
+  for at, step in chain {
     invariant every name: Name {
-      revised.has(name) == any done in steps[..at] { done.revision.mentions(name) }
+      revised.has(name) == any done in chain[..at] { done.revision.mentions(name) }
     }
 
     revised.add_all(step.revision.species())

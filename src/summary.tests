@@ -1,10 +1,10 @@
 import ./chain { chain_of }
 import ./sightings { read_rows }
 
-fn steps() -> Chain { chain_of(["a,x,b,\na,y,c,"], "b,west,all,") }
+fn split_chain() -> Chain { chain_of(["a,x,b,\na,y,c,"], "b,west,all,") }
 
-fn convert(rows: Str, listed: Sensitive = Sensitive()) -> List<Converted> {
-  conversion.convert_all(read_rows(rows).sightings, steps(), listed)
+fn convert(rows: Str, sensitive: Sensitive = Sensitive()) -> List<Converted> {
+  conversion.convert_all(read_rows(rows).sightings, split_chain(), sensitive)
 }
 
 test "the largest counts add up" {
@@ -16,12 +16,12 @@ test "names that may be misspelled are pointed out" {
   var spellings = Spellings.new(), in_ranges = Spellings.new()
   _ = spellings.prefer("C")
   _ = in_ranges.learn("Bee")
-  listed = sensitive.parse("species\nA\nZed")
+  a_and_zed = sensitive.parse("species\nA\nZed")
   all = convert(
     "1,Ann,a,xx,,west,,,\n2,Ann,a,x,,west,,,\n3,Ann,z,never split,,,,,\n4,Ann,c,,,,,,",
-    listed,
+    a_and_zed,
   )
-  expect warnings(all, steps(), listed, spellings, in_ranges) == [
+  expect warnings(all, split_chain(), a_and_zed, spellings, in_ranges) == [
     "no sighting has these sensitive names, so they hide nothing: Zed",
     "no range was supplied for these successors: C",
     "no revision names these subspecies, so they decided no split: xx",
@@ -32,14 +32,14 @@ test "names that may be misspelled are pointed out" {
 
 test "an unnamed subspecies is listed once, with the hyphens that it first had" {
   all = convert("1,Ann,a,Pink-sided,,,,,\n2,Ann,a,pink sided,,,,,\n3,Ann,a,-,,,,,")
-  expect unnamed(all, steps()) == ["pink-sided"]
+  expect unnamed(all, split_chain()) == ["pink-sided"]
 }
 
 test "a sighting whose list is unknown gets the warnings that any of its lists would give it" {
   revisions = chain_of(["a,,a,\na,,b,\nc,,d,\ne,,c,"], "a,west,all,")
-  var records = read_rows("1,Ann,a,split,,west,,,\n2,Ann,c,renamed,,west,,,").sightings
-  for edit sighting in records { sighting.versions = [0, 1] }
-  all = conversion.convert_all(records, revisions, Sensitive())
+  var undated = read_rows("1,Ann,a,split,,west,,,\n2,Ann,c,renamed,,west,,,").sightings
+  for edit sighting in undated { sighting.versions = [0, 1] }
+  all = conversion.convert_all(undated, revisions, Sensitive())
   expect all.all(converted => converted.verdict.reason is :list_unknown)
 
   var spellings = Spellings.new()
