@@ -46,13 +46,13 @@ const month_names: [Str] = [
 
 fn only(month: time.Month) -> Months { Months(1) << (month - 1) }
 
-fn parse_month(word: Str) -> time.Month? {
-  if word.parse_digits(10) is some(number) { time.Month.of(number) } else { month_called(word) }
-}
-
 fn month_called(word: Str) -> time.Month? {
   if word.size < 3 { return none }
   time.Month.of((try month_names.find_where(name => name.starts_with(word))) + 1)
+}
+
+const bad_months = BadRow {
+  message: "months must be all, or a list such as Nov-Mar, May or 11-3, 5",
 }
 
 // A spreadsheet saves 11-3, which is November to March, as 3-Nov.
@@ -61,18 +61,29 @@ const mixed_span = BadRow {
     + "Use two names, such as Nov-Mar",
 }
 
-fn is_mixed(span: Str) -> Bool {
-  (from, some(to)) = span.cut('-') else return false
-  ends = [from, to]
-  ends.any(end => end.parse_digits(10) is not none)
-    and ends.any(end => month_called(end) is not none)
+// One end of a span of months. A number may not be a month's, as in a spreadsheet's Nov-25.
+type SpanEnd = number(Int) | name(time.Month)
+
+fn parse_end(word: Str) -> SpanEnd {
+  if word.parse_digits(10) is some(number) { return :number(number) }
+  :name(month_called(word) else fail bad_months)
+}
+
+fn SpanEnd.month(self) -> time.Month {
+  match self {
+    :number(number) => time.Month.of(number) else fail bad_months
+    :name(month) => month
+  }
 }
 
 // Reads a month, or a span of them, which may run over the new year.
-fn parse_span(span: Str) -> Months? {
+fn parse_span(span: Str) -> Months {
   (from, to) = span.cut('-')
-  var month = try parse_month(from), months = only(month)
-  last = try parse_month(to else from)
+  (start, end) = (parse_end(from), parse_end(to else from))
+  if (start is :number(_)) != (end is :number(_)) { fail mixed_span }
+
+  var month = start.month(), months = only(month)
+  last = end.month()
   while month != last {
     month = month % 12 + 1
     months |= only(month)
@@ -88,14 +99,12 @@ pub fn parse_season(written: Str) -> Months {
   text = names.key_with_hyphens(written)
   if text == "all" { return all_year }
 
-  mistake = BadRow { message: "months must be all, or a list such as Nov-Mar, May or 11-3, 5" }
   var months: Months = 0
   for span in text.split_in(separators) {
-    if is_mixed(span) { fail mixed_span }
-    if not span.is_empty() { months |= parse_span(span) else fail mistake }
+    if not span.is_empty() { months |= parse_span(span) }
   }
 
-  if months == 0 { fail mistake }
+  if months == 0 { fail bad_months }
   months
 }
 
@@ -103,32 +112,30 @@ const bad_date = BadRow {
   message: "date must be a real date such as 2019-05-31, 2019-05 or 2019, or empty",
 }
 
-// An old record may give just a month, just a year or no date at all.
-pub fn months_of_date(date: Str) -> Months {
-  if time.Date.parse(date) is some(day) { return only(day.month) }
-  if time.YearMonth.parse(date) is some(whole) { return only(whole.month) }
-  if date.is_empty() or (date.size == 4 and date.parse_digits(10) is not none) { return all_year }
-  fail bad_date
-}
-
 // Every day from `first` to `last`, by their numbers.
 pub data Days { first: Int, last: Int } where first <= last
 
-// Returns the days that a date may mean, which are all of them if it's empty.
-pub fn days_of_date(date: Str) -> Days {
-  if date.is_empty() {
-    return Days { first: Int.min_value(), last: Int.max_value() }
-  }
+// The months and the days that a date may mean.
+pub data When { months: Months, days: Days }
 
-  if time.Date.parse(date) is some(day) { return days_between(day, day) }
-  if time.YearMonth.parse(date) is some(whole) {
-    return days_between(whole.first_day(), whole.last_day())
-  }
-
-  january = time.YearMonth.parse("{date}-01") else fail bad_date
-  days_between(january.first_day(), time.Date { year: january.year, month: 12, day: 31 })
+const any_time = When {
+  months: all_year,
+  days: Days { first: Int.min_value(), last: Int.max_value() },
 }
 
-fn days_between(first: time.Date, last: time.Date) -> Days {
-  Days { first: first.day_number(), last: last.day_number() }
+// An old record may give just a month, just a year or no date at all.
+pub fn parse_date(written: Str) -> When {
+  if written.is_empty() { return any_time }
+  if time.Date.parse(written) is some(day) { return during(only(day.month), day, day) }
+  if time.YearMonth.parse(written) is some(whole) {
+    return during(only(whole.month), whole.first_day(), whole.last_day())
+  }
+
+  if written.size != 4 { fail bad_date }
+  year = written.parse_digits(10) else fail bad_date
+  during(all_year, time.Date { year, month: 1, day: 1 }, time.Date { year, month: 12, day: 31 })
+}
+
+fn during(months: Months, first: time.Date, last: time.Date) -> When {
+  When { months, days: Days { first: first.day_number(), last: last.day_number() } }
 }

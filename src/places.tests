@@ -35,11 +35,12 @@ test "a span runs from its first month to its last, unless just one of them is a
 expect parse_season(each("Nov-25", "Nov–2003")) fails mixed_span
 expect parse_season("11-3 May") == 0b1100_0001_0111
 
-expect months_of_date(each("2020-02-29", "1987-02", "9999-02-01")) == 0b10
-expect months_of_date(each("", "1987")) == all_year
-expect months_of_date(each("2019-02-29", "2019-13", "03/04/2019", "87")) fails BadRow { .. }
+expect parse_date(each("2020-02-29", "1987-02", "9999-02-01")).months == 0b10
+expect parse_date(each("", "1987")).months == all_year
+expect parse_date("1970-01-02").days == Days { first: 1, last: 1 }
+expect parse_date("1972-02").days == Days { first: 761, last: 789 }
+expect parse_date("1970").days == Days { first: 0, last: 364 }
 
-expect days_of_date("1970-01-02") == Days { first: 1, last: 1 }
-expect days_of_date("1972-02") == Days { first: 761, last: 789 }
-expect days_of_date("1970") == Days { first: 0, last: 364 }
-expect days_of_date(each("2019-02-29", "2019-13", "03/04/2019", "87")) fails BadRow { .. }
+expect parse_date(each("2019-02-29", "2019-13", "03/04/2019", "87", "+987", "19870")) fails BadRow {
+  ..,
+}

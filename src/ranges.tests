@@ -24,7 +24,7 @@ const wrens = """
   """
 
 fn left(region: Region?, date: Str, candidates: [Name] = ["pacific", "winter"]) -> Text {
-  place = Place { region, months: places.months_of_date(date) }
+  place = Place { region, months: places.parse_date(date).months }
   read(wrens)[2].narrow(candidates, place).join(" ")
 }
 

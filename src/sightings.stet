@@ -1,6 +1,6 @@
 // The forum's records, as they come in.
 import ./names { Candidates, Name, Spellings }
-import ./places { Place }
+import ./places { Days, Place, Region }
 import ./sheet { BadRow, Row }
 import ./versions { Adoption, Versions }
 
@@ -68,7 +68,12 @@ fn parse_row(
   adoption: Adoption,
   edit spellings: Spellings,
 ) -> Sighting {
-  region = row.get("region")
+  // Only a row's first mistake is reported, so the order of these shows.
+  is_hidden = parse_hidden(row.get("hidden"))
+  member = row.filled("member")
+  species = parse_species(row.filled("species"), edit spellings)
+  region = parse_region(row.get("region"))
+  when = places.parse_date(row.get("date"))
   Sighting {
     written: Written {
       id: row.exact("id"),
@@ -79,23 +84,23 @@ fn parse_row(
       count: row.exact("count"),
     },
     location: location_columns.map(at => row.cells[at]),
-    is_hidden: parse_hidden(row.get("hidden")),
-    member: row.filled("member"),
-    species: parse_species(row.filled("species"), edit spellings),
+    is_hidden,
+    member,
+    species,
     subspecies: names.optional_key(row.get("subspecies")),
-    place: Place {
-      region: if region.is_empty() { none } else { places.parse_region(region) },
-      months: places.months_of_date(row.get("date")),
-    },
-    versions: parse_versions(row, adoption),
+    place: Place { region, months: when.months },
+    versions: parse_versions(row.get("recorded_under"), when.days, adoption),
     birds: parse_count(row.get("count")),
   }
 }
 
-fn parse_versions(row: Row, adoption: Adoption) -> Versions {
-  recorded_under = row.get("recorded_under")
-  if not recorded_under.is_empty() { return [adoption.version_called(recorded_under)] }
-  adoption.versions_during(places.days_of_date(row.get("date")))
+fn parse_region(cell: Str) -> Region? {
+  if cell.is_empty() { none } else { places.parse_region(cell) }
+}
+
+fn parse_versions(recorded_under: Str, days: Days, adoption: Adoption) -> Versions {
+  if recorded_under.is_empty() { return adoption.versions_during(days) }
+  [adoption.version_called(recorded_under)]
 }
 
 fn parse_hidden(cell: Str) -> Bool {

@@ -18,7 +18,7 @@ fn read(rows: Str) -> Adoption {
 }
 
 fn versions_on(rows: Str, date: Str) -> List<Version> {
-  read(rows).versions_during(places.days_of_date(date))
+  read(rows).versions_during(places.parse_date(date).days)
 }
 
 test "a date allows each list that was in use on any of its days" {
