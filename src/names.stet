@@ -1,5 +1,6 @@
 // Names of species and subspecies, which people spell in more than one way.
 import unicode
+import ./sheet { BadRow, Row }
 
 // A name in the form that's compared. Make one with `key`.
 pub type Name = Text
@@ -32,6 +33,17 @@ fn plain_form(char: Char, hyphen: Char) -> Char {
 pub fn optional_key(written: Str) -> Name? {
   name = key(written)
   if name.is_empty() { none } else { name }
+}
+
+// Reads a cell that names a single species.
+pub fn one_species(row: Row, column: Str) -> Text {
+  written = row.filled(column)
+  if key(written).is_empty() { fail BadRow { message: "{column} is empty" } }
+  if written.has('|') {
+    fail BadRow { message: "{column} has a |. Give each species its own line" }
+  }
+
+  written
 }
 
 fn can_start_at(name: Str, at: Int) -> Bool {

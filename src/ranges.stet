@@ -1,7 +1,6 @@
 // Where and when each species occurs, and which successors that rules out.
 import ./names { Name, Spellings }
 import ./places { Months, Place, Region }
-import ./revisions
 import ./sheet { BadRow }
 import ./versions { Version }
 
@@ -88,7 +87,7 @@ pub fn parse(text: Str, summaries: [RevisionSummary], edit spellings: Spellings)
   files = summaries.map(revision => revision.file)
   var by_species = Map<Name, List<Range>>()
   sheet.each_row(text, ["species", "region", "months"], row => {
-    written = revisions.one_species(row, "species")
+    written = names.one_species(row, "species")
     species = spellings.learn(written)
     region = places.parse_region(row.filled("region"))
     months = places.parse_season(row.filled("months"))

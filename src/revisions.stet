@@ -1,6 +1,6 @@
 // One revision of the species list: which names become which.
 import ./names { Name, Spellings }
-import ./sheet { BadRow, BadSheet, Problem, Row }
+import ./sheet { BadRow, BadSheet, Problem }
 
 // One line of a revision. Birds of the old species, or just of one `subspecies`, may become `to`.
 // In a lump, `new_subspecies` says what they are within `to`, so that a later split can undo it.
@@ -88,12 +88,8 @@ pub fn Revision.gives(self, name: Name, subspecies: Name) -> Bool {
 pub fn Revision.species(self) -> Set<Name> {
   claim every name: Name { result.has(name) == @mentions(name) }
 
-  var found = Set<Name>()
-  for from, lines in @by_old_name {
-    _ = found.add(from)
-    found.extend(successors(lines))
-  }
-
+  var found = @new_names
+  for from, _ in @by_old_name { _ = found.add(from) }
   found
 }
 
@@ -112,9 +108,7 @@ pub fn Revision.changed(self) -> Set<Name> {
 // Updates the set of names that have gone from the list. A later revision can bring one back.
 pub fn Revision.update_retired(self, edit retired: Set<Name>) {
   for name, _ in @by_old_name { _ = retired.add(name) }
-  for _, lines in @by_old_name {
-    for line in lines { _ = retired.swap_remove(line.to) }
-  }
+  for name in @new_names { _ = retired.swap_remove(name) }
 }
 
 // `retired` has the names that earlier revisions took off the list.
@@ -122,7 +116,7 @@ pub fn parse(text: Str, retired: Set<Name>, edit spellings: Spellings) -> Revisi
   sheet.refuse_other_columns(text, ["from", "to", "subspecies", "new_subspecies"])
   var by_old_name = Map<Name, Lines>()
   sheet.each_row(text, ["from", "to"], row => {
-    from = spellings.learn(one_species(row, "from"))
+    from = spellings.learn(names.one_species(row, "from"))
     if retired.has(from) {
       fail BadRow {
         message: "an earlier revision took {row.get("from")} off the list. Are they in order?",
@@ -130,7 +124,7 @@ pub fn parse(text: Str, retired: Set<Name>, edit spellings: Spellings) -> Revisi
     }
 
     line = Line {
-      to: spellings.prefer(one_species(row, "to")),
+      to: spellings.prefer(names.one_species(row, "to")),
       subspecies: names.optional_key(row.get("subspecies")),
       new_subspecies: names.optional_key(row.get("new_subspecies")),
       number: row.line_number,
@@ -155,15 +149,4 @@ fn unfinished_split(species: Str, lines: Lines) -> Problem? {
     line_number: lines[0].number,
     message: "add a line with no subspecies, to say what the rest of {species} becomes",
   }
-}
-
-// Reads a cell that names a single species.
-pub fn one_species(row: Row, column: Str) -> Text {
-  written = row.filled(column)
-  if names.key(written).is_empty() { fail BadRow { message: "{column} is empty" } }
-  if written.has('|') {
-    fail BadRow { message: "{column} has a |. Give each species its own line" }
-  }
-
-  written
 }

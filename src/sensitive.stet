@@ -1,6 +1,5 @@
 // The species whose locations the forum always hides.
 import ./names { Name }
-import ./revisions
 import ./sheet
 
 // `spellings` has each name, with the way that the file spells it. `longest` bounds the search of a
@@ -32,7 +31,7 @@ pub fn Sensitive.found_in(self, recorded: Name) -> List<Name> {
 pub fn parse(text: Str) -> Sensitive {
   sheet.refuse_other_columns(text, ["species"])
   var found = Sensitive()
-  sheet.each_row(text, ["species"], row => found.add(revisions.one_species(row, "species")))
+  sheet.each_row(text, ["species"], row => found.add(names.one_species(row, "species")))
   found
 }
 
