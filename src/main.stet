@@ -15,8 +15,9 @@ import ./revisions { Revision }
 import ./sensitive { Sensitive }
 import ./sheet { BadSheet, Problem }
 import ./sightings
-import ./summary
+import ./totals
 import ./versions { Adoption }
+import ./warnings
 
 // The results' folder is the only thing that's ever written.
 claim never uses files except [
@@ -120,11 +121,11 @@ fn run(options: Options) {
 
   save(options.out, files)
 
-  for warning in summary.warnings(all, chain, sensitive, spellings, in_ranges) {
+  for warning in warnings.find(all, chain, sensitive, spellings, in_ranges) {
     tell("warning: {warning}")
   }
 
-  for line in summary.totals(all, reported.size).lines() { Console.print(line) }
+  for line in totals.text(all, reported.size).lines() { Console.print(line) }
   if options.gaps {
     for line in gaps.list(all, spellings).lines() { Console.print(line) }
   }

@@ -1,15 +1,10 @@
-import ./chain { chain_of }
+import ./chain { chain_of, split }
 import ./sightings { read_rows }
 
-fn split_chain() -> Chain { chain_of(["a,x,b,\na,y,c,"], "b,west,all,") }
+fn split_chain() -> Chain { chain_of([split], "b,west,all,") }
 
 fn convert(rows: Str, sensitive: Sensitive = Sensitive()) -> List<Converted> {
   conversion.convert_all(read_rows(rows).sightings, split_chain(), sensitive)
-}
-
-test "the largest counts add up" {
-  all = convert("1,Ann,z,,,,{Int.max_value()},,\n2,Ann,z,,,,{Int.max_value()},,\n3,Ann,z,,,,X,,")
-  expect totals(all, 1).contains(" 18446744073709551614\n")
 }
 
 test "names that may be misspelled are pointed out" {
@@ -21,7 +16,7 @@ test "names that may be misspelled are pointed out" {
     "1,Ann,a,xx,,west,,,\n2,Ann,a,x,,west,,,\n3,Ann,z,never split,,,,,\n4,Ann,c,,,,,,",
     a_and_zed,
   )
-  expect warnings(all, split_chain(), a_and_zed, spellings, in_ranges) == [
+  expect find(all, split_chain(), a_and_zed, spellings, in_ranges) == [
     "no sighting has these sensitive names, so they hide nothing: Zed",
     "no range was supplied for these successors: C",
     "no revision names these subspecies, so they decided no split: xx",
@@ -46,4 +41,19 @@ test "a sighting whose list is unknown gets the warnings that any of its lists w
   _ = spellings.prefer("B")
   expect without_range(all, revisions, spellings) == ["B"]
   expect unnamed(all, revisions) == ["split"]
+}
+
+fn following_a(revision_rows: [Str]) -> Text {
+  names_following(chain_of(revision_rows), ["a"]).keys().sorted().join(" ")
+}
+
+test "names follow by any lines and over several steps, but only in the revisions' order" {
+  expect following_a([split, "y,,z,", "c,,d,\ne,,d,"]) == "a b c d"
+  expect following_a(["b,,c,\na,,b,"]) == "b"
+  expect following_a(["b,,c,", "a,,b,"]) == "a b"
+}
+
+test "a starting name is followed when it comes back, but not a successor that's reused" {
+  expect following_a(["a,,b,", "c,,a,", "a,,d,"]) == "a b d"
+  expect following_a(["a,,b,", "b,,c,\nd,,b,", "b,,e,"]) == "a b c"
 }

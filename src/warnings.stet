@@ -1,54 +1,15 @@
-// What the person who runs the conversion is told.
-import unicode
-import ./chain { Chain, follows_from, names_following }
+// Warns the person who runs the conversion of names that may be misspelled or left out.
+import ./chain { Chain, Step }
 import ./conversion { Converted }
 import ./names { Name, Spellings }
-import ./reasons { Reason }
 import ./sensitive { Sensitive }
 import ./verdicts { Verdict }
-
-pub fn totals(all: [Converted], member_count: Int) -> Text {
-  // Each count fits in an Int, but their sum may not.
-  var birds: i128 = 0
-  for converted in all {
-    if converted.sighting.birds is some(count) { birds += count }
-  }
-
-  var rows: List<List<Text>> = [
-    ["Members", "{member_count}"],
-    ["Sightings", "{all.size}"],
-    ["Birds counted", "{birds}"],
-    ["Hidden locations", "{all.count(converted => converted.is_hidden)}"],
-  ]
-
-  rows.append(tally("Certain", all, is_certain: true))
-  rows.append(tally("Either-or", all, is_certain: false))
-  unicode.format_table(rows, [:left, :right])
-}
-
-fn tally(title: Str, all: [Converted], is_certain: Bool) -> List<List<Text>> {
-  reasons = all.filter_map(converted => {
-    if (converted.verdict.species.size == 1) == is_certain {
-      converted.verdict.reason
-    } else {
-      none
-    }
-  })
-
-  var rows: List<List<Text>> = [[title, "{reasons.size}"]]
-  for reason in Reason.all {
-    count = reasons.count(each => each == reason)
-    if count > 0 { rows.push(["  {reason.label}", "{count}"]) }
-  }
-
-  rows
-}
 
 // The ranges may cover every species there is.
 const range_names_shown = 20
 
-// Each of these may be meant, or may be a name that's misspelled or left out.
-pub fn warnings(
+// None of these stops the run, since each may be meant.
+pub fn find(
   all: [Converted],
   chain: Chain,
   sensitive: Sensitive,
@@ -128,6 +89,39 @@ fn unnamed(all: [Converted], chain: Chain) -> List<Text> {
   }
 
   found.values()
+}
+
+// The first `count` revisions end at this name, by any lines, from one of `starts`. A way may begin
+// at any of them, since a name can come onto the list partway.
+spec fn leads_to(chain: [Step], count: Int, starts: [Name], name: Name) -> Bool {
+  0 < count <= chain.size and any before: Name {
+    (starts.has(before) or leads_to(chain, count - 1, starts, before))
+      and any line in chain[count - 1].revision.lines_from(before) { line.to == name }
+  }
+}
+
+spec fn follows_from(chain: [Step], starts: [Name], name: Name) -> Bool {
+  any count in 1..=chain.size { leads_to(chain, count, starts, name) }
+}
+
+// Returns each name that the revisions lead to from `starts`, whatever the subspecies or ranges,
+// even if a later one takes it away. That includes a start that some revision leaves as it is.
+fn names_following(chain: Chain, starts: [Name]) -> Set<Name> {
+  claim every name: Name { result.has(name) == follows_from(chain, starts, name) }
+
+  var found = Set<Name>(), current = Set<Name>()
+  for at, step in chain {
+    invariant every name: Name { current.has(name) == leads_to(chain, at, starts, name) }
+    invariant every name: Name {
+      found.has(name) == any count in 1..=at { leads_to(chain, count, starts, name) }
+    }
+
+    current.extend(starts)
+    current = step.revision.successors_of(current)
+    found.add_all(current)
+  }
+
+  found
 }
 
 // The files can't tell a sensitive bird's new name from a common species that it was lumped into.
