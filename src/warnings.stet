@@ -5,6 +5,9 @@ import ./names { Name, Spellings }
 import ./sensitive { Sensitive }
 import ./verdicts { Verdict }
 
+// The names that one warning is about, each with the spelling that it's shown in.
+type Subjects = Map<Name, Text>
+
 // The ranges may cover every species there is.
 const range_names_shown = 20
 
@@ -16,28 +19,51 @@ pub fn find(
   spellings: Spellings,
   in_ranges: Spellings,
 ) -> List<Text> {
-  warning("no sighting has these sensitive names, so they hide nothing", unused(sensitive, all))
-    + warning("no range was supplied for these successors", without_range(all, chain, spellings))
-    + warning("no revision names these subspecies, so they decided no split", unnamed(all, chain))
+  warning(
+    "no sighting has these sensitive names, so they hide nothing",
+    sensitive_names_hiding_nothing(all, sensitive),
+  )
+    + warning(
+      "no range was supplied for these successors",
+      successors_without_range(all, chain, spellings),
+    )
+    + warning(
+      "no revision names these subspecies, so they decided no split",
+      subspecies_in_no_revision(all, chain),
+    )
     + warning(
       "these names follow from a sensitive one, but sightings recorded under them are public",
-      exposed(all, chain, sensitive).map(name => Text(spellings.of(name))),
+      public_names_of_sensitive_birds(all, chain, sensitive, spellings),
     )
     + warning(
       "no revision or sighting has these names, so their ranges decide nothing",
-      unmatched(in_ranges.names(), all, chain).map(name => Text(in_ranges.of(name))),
+      names_only_in_ranges(all, chain, in_ranges),
       limit: range_names_shown,
     )
 }
 
-fn warning(message: Str, subjects: [Text], limit: Size = Size.largest()) -> List<Text> {
+fn warning(message: Str, subjects: Subjects, limit: Size = Size.largest()) -> List<Text> {
   if subjects.is_empty() { return [] }
-  var line = "{message}: {subjects.sorted().first_items(limit).join(", ")}"
-  if subjects.size > limit { line.add(", and {subjects.size - limit} more") }
-  [line]
+  var shown = subjects.values()
+  shown.sort()
+  var text = "{message}: {shown.first_items(limit).join(", ")}"
+  if shown.size > limit { text.add(", and {shown.size - limit} more") }
+  [text]
 }
 
-fn unused(sensitive: Sensitive, all: [Converted]) -> List<Text> {
+fn spell(take species: List<Name>, spellings: Spellings) -> Subjects {
+  claim every name: Name { result.has(name) == (old species).has(name) }
+
+  var subjects = Subjects()
+  for name in take species {
+    spelling = Text(spellings.of(name))
+    subjects[name] = spelling
+  }
+
+  subjects
+}
+
+fn sensitive_names_hiding_nothing(all: [Converted], sensitive: Sensitive) -> Subjects {
   var used = Set<Name>()
   for converted in all {
     if converted.is_hidden {
@@ -45,7 +71,9 @@ fn unused(sensitive: Sensitive, all: [Converted]) -> List<Text> {
     }
   }
 
-  sensitive.spellings.filter_map((name, written) => if used.has(name) { none } else { written })
+  var found = sensitive.spellings
+  found.retain((name, _) => not used.has(name))
+  found
 }
 
 // A sighting whose version is unknown gets the warnings that any of its versions would give it.
@@ -54,21 +82,22 @@ fn verdicts_of(converted: Converted, chain: Chain) -> List<Verdict> {
   conversion.verdicts_by_version(converted.sighting, chain)
 }
 
-fn without_range(all: [Converted], chain: Chain, spellings: Spellings) -> List<Text> {
+fn successors_without_range(all: [Converted], chain: Chain, spellings: Spellings) -> Subjects {
   final = chain[chain.size - 1].ranges
-  var found = Set<Text>()
+  var found = Set<Name>()
   for converted in all {
     if converted.verdict.reason is not :no_range | :list_unknown { continue }
     unsettled = verdicts_of(converted, chain).filter(verdict => verdict.reason is :no_range)
     for name in unsettled.flat_map(verdict => verdict.species) {
-      if final.fit(name, converted.sighting.place) is :unknown { _ = found.add(spellings.of(name)) }
+      if final.fit(name, converted.sighting.place) is :unknown { _ = found.add(name) }
     }
   }
 
-  found.keys()
+  spell(found.keys(), spellings)
 }
 
-fn unnamed(all: [Converted], chain: Chain) -> List<Text> {
+// Only those on a sighting that was split count.
+fn subspecies_in_no_revision(all: [Converted], chain: Chain) -> Subjects {
   var named = Set<Name>()
   for step in chain {
     for _, lines in step.revision.by_old_name {
@@ -77,7 +106,7 @@ fn unnamed(all: [Converted], chain: Chain) -> List<Text> {
   }
 
   // Each keeps its hyphens, so that a search of the sightings finds it.
-  var found = Map<Name, Text>()
+  var found = Subjects()
   for converted in all {
     name = converted.sighting.subspecies else continue
     if named.has(name) or found.has(name) { continue }
@@ -88,7 +117,7 @@ fn unnamed(all: [Converted], chain: Chain) -> List<Text> {
     }
   }
 
-  found.values()
+  found
 }
 
 // The first `count` revisions end at this name, by any lines, from one of `starts`. A way may begin
@@ -125,7 +154,12 @@ fn names_following(chain: Chain, starts: [Name]) -> Set<Name> {
 }
 
 // The files can't tell a sensitive bird's new name from a common species that it was lumped into.
-fn exposed(all: [Converted], chain: Chain, sensitive: Sensitive) -> Set<Name> {
+fn public_names_of_sensitive_birds(
+  all: [Converted],
+  chain: Chain,
+  sensitive: Sensitive,
+  spellings: Spellings,
+) -> Subjects {
   // No place is published unnoticed under a name that follows from a sensitive one.
   claim every converted in all {
     every name in converted.sighting.species {
@@ -134,25 +168,30 @@ fn exposed(all: [Converted], chain: Chain, sensitive: Sensitive) -> Set<Name> {
   }
 
   // There are no false alarms.
-  claim every name in result {
+  claim every name, _ in result {
     follows_from(chain, sensitive.keys(), name) and any converted in all {
       not converted.is_hidden and converted.sighting.species.has(name)
     }
   }
 
   var public = Set<Name>()
-  for converted in all {
+  for at, converted in all {
+    invariant every name: Name {
+      public.has(name)
+        == any done in all[..at] { not done.is_hidden and done.sighting.species.has(name) }
+    }
+
     if not converted.is_hidden { public.extend(converted.sighting.species) }
   }
 
-  public.intersection(names_following(chain, sensitive.keys()))
+  following = names_following(chain, sensitive.keys())
+  spell(public.keys().filter(name => following.has(name)), spellings)
 }
 
-// Returns those of the species that are in no revision, and that no sighting was recorded under.
-fn unmatched(species: [Name], all: [Converted], chain: Chain) -> List<Name> {
+fn names_only_in_ranges(all: [Converted], chain: Chain, in_ranges: Spellings) -> Subjects {
   claim every name: Name {
     result.has(name)
-      == (species.has(name)
+      == (in_ranges.names().has(name)
         and (every step in chain { not step.revision.mentions(name) })
         and every converted in all { not converted.sighting.species.has(name) })
   }
@@ -174,5 +213,8 @@ fn unmatched(species: [Name], all: [Converted], chain: Chain) -> List<Name> {
     recorded.extend(converted.sighting.species)
   }
 
-  species.filter(name => not revised.has(name) and not recorded.has(name))
+  spell(
+    in_ranges.names().filter(name => not revised.has(name) and not recorded.has(name)),
+    in_ranges,
+  )
 }

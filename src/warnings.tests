@@ -27,7 +27,7 @@ test "names that may be misspelled are pointed out" {
 
 test "an unnamed subspecies is listed once, with the hyphens that it first had" {
   all = convert("1,Ann,a,Pink-sided,,,,,\n2,Ann,a,pink sided,,,,,\n3,Ann,a,-,,,,,")
-  expect unnamed(all, split_chain()) == ["pink-sided"]
+  expect subspecies_in_no_revision(all, split_chain()).values() == ["pink-sided"]
 }
 
 test "a sighting whose list is unknown gets the warnings that any of its lists would give it" {
@@ -39,8 +39,8 @@ test "a sighting whose list is unknown gets the warnings that any of its lists w
 
   var spellings = Spellings.new()
   _ = spellings.prefer("B")
-  expect without_range(all, revisions, spellings) == ["B"]
-  expect unnamed(all, revisions) == ["split"]
+  expect successors_without_range(all, revisions, spellings).values() == ["B"]
+  expect subspecies_in_no_revision(all, revisions).values() == ["split"]
 }
 
 fn following_a(revision_rows: [Str]) -> Text {
