@@ -44,7 +44,8 @@ pub fn find(
 
 fn warning(message: Str, subjects: Subjects, limit: Size = Size.largest()) -> List<Text> {
   if subjects.is_empty() { return [] }
-  var shown = subjects.values()
+  var shown = List<Str>()
+  for _, spelling in subjects { shown.push(spelling) }
   shown.sort()
   var text = "{message}: {shown.first_items(limit).join(", ")}"
   if shown.size > limit { text.add(", and {shown.size - limit} more") }
@@ -55,6 +56,7 @@ fn spell(take species: List<Name>, spellings: Spellings) -> Subjects {
   claim every name: Name { result.has(name) == (old species).has(name) }
 
   var subjects = Subjects()
+  subjects.reserve(species.size)
   for name in take species {
     spelling = Text(spellings.of(name))
     subjects[name] = spelling
@@ -213,8 +215,7 @@ fn names_only_in_ranges(all: [Converted], chain: Chain, in_ranges: Spellings) ->
     recorded.extend(converted.sighting.species)
   }
 
-  spell(
-    in_ranges.names().filter(name => not revised.has(name) and not recorded.has(name)),
-    in_ranges,
-  )
+  var found = in_ranges.names()
+  found.retain(name => not revised.has(name) and not recorded.has(name))
+  spell(found, in_ranges)
 }
