@@ -5,8 +5,8 @@ import random
 import server/scenarios {
   CommandResult, check_all_or_nothing, check_concurrent, read_file, run_command, write_file,
 }
-import ./end_to_end/birds { jay_renaming }
 import ./end_to_end/harness { Setup, failure, saved }
+import ./end_to_end/samples { jay_renaming }
 
 const example = embed "../example/"
 

@@ -68,7 +68,7 @@ fn parse_row(
   adoption: Adoption,
   edit spellings: Spellings,
 ) -> Sighting {
-  // Only a row's first mistake is reported, so the order of these shows.
+  // The order of these matters, since only a row's first mistake is reported.
   is_hidden = parse_hidden(row.get("hidden"))
   member = row.filled("member")
   species = parse_species(row.filled("species"), edit spellings)

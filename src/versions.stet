@@ -3,8 +3,8 @@ import time
 import ./places { Days }
 import ./sheet { BadRow, BadSheet, Problem }
 
-// A version of the species list, which users are told of as just a "list". It's numbered by how
-// many revisions it has had, so 0 is the one before the first.
+// A version of the species list, or just a "list" in README.md. It's numbered by how many revisions
+// it has had, so 0 is the one before the first.
 pub type Version = Size
 
 // The versions that a record may be on, from the earliest.

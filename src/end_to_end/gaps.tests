@@ -3,8 +3,8 @@ import random
 import server/scenarios { CommandResult, read_file, run_command }
 import ../main { command, with_empty_disk, with_example }
 import ../model { Forum }
-import ./birds { goshawk_split, jay_renaming, jays, wren_split }
 import ./harness { Setup, convert_generated, failure, saved }
+import ./samples { goshawk_split, jay_renaming, jays, wren_split }
 
 const patchy_ranges = Setup {
   revisions: [(2010, wren_split), (2023, goshawk_split)],

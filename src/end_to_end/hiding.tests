@@ -2,10 +2,10 @@
 import server/scenarios { CommandResult, read_file, run_command, write_file }
 import ../main { command, with_empty_disk, with_example }
 import ../model { Forum }
-import ./birds { jay_renaming, jays, plain_wren_split, wren_ranges, wrens_and_jays }
 import ./harness {
   Setup, column_of, convert_generated, failure, public_names_warning, rows_of, saved,
 }
+import ./samples { jay_renaming, jays, plain_wren_split, wren_ranges, wrens_and_jays }
 
 test "a sensitive species' location stays hidden under its new name" with scenarios {
   with_example(() => {

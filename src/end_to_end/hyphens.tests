@@ -4,8 +4,8 @@ import random
 import server/scenarios { read_file }
 import ../main { with_empty_disk }
 import ../model { Forum }
-import ./birds { scrub_jay_split }
 import ./harness { Setup, column_of, convert_generated, failure, rows_of, saved }
+import ./samples { scrub_jay_split }
 
 const scrub_jays = Setup {
   revisions: [(2016, scrub_jay_split)],

@@ -1,8 +1,8 @@
 // What a member is told if they recorded one bird under its old name and its new one.
 import server/scenarios
 import ../main { with_empty_disk }
-import ./birds { busy_forum, jay_renaming, jay_split, jays }
 import ./harness { Setup, rows_of, saved }
+import ./samples { busy_forum, jay_renaming, jay_split, jays }
 
 test "a bird that was recorded under its old name and its new one is one species" with scenarios {
   with_empty_disk(() => {

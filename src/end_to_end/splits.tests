@@ -4,8 +4,8 @@ import random
 import server/scenarios { CommandResult, read_file }
 import ../main { with_empty_disk }
 import ../model { Forum }
-import ./birds { jay_renaming, wren_ranges, wren_split, wrens_and_jays }
 import ./harness { Setup, column_of, convert_generated, failure, saved }
+import ./samples { jay_renaming, wren_ranges, wren_split, wrens_and_jays }
 
 test "a revision about other birds doesn't change which ranges count" with scenarios {
   var setup = Setup {

@@ -4,8 +4,8 @@ import random
 import server/scenarios { CommandResult, read_file, run_command, write_file }
 import ../main { with_empty_disk }
 import ../model { Forum }
-import ./birds { busy_forum, jay_renaming, wren_ranges, wren_split }
 import ./harness { Setup, column_of, convert_generated, failure, rows_of, saved }
+import ./samples { busy_forum, jay_renaming, wren_ranges, wren_split }
 
 const with_recorded_under = Setup { ..busy_forum, adopted: none, extra_columns: ["recorded_under"] }
 

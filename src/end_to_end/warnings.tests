@@ -1,8 +1,8 @@
 // The warnings about names that may be misspelled or left out.
 import server/scenarios { CommandResult, run_command, write_file }
 import ../main { command, example_totals, with_empty_disk, with_example }
-import ./birds { goshawk_split, jay_renaming, jays, plain_wren_split }
 import ./harness { Setup, column_of, public_names_warning, rows_of }
+import ./samples { goshawk_split, jay_renaming, jays, plain_wren_split }
 
 test "a sensitive name that hides nothing gets a warning" with scenarios {
   with_example(() => {
