@@ -1,33 +1,77 @@
 # resight
 
-Moves a birding forum's sightings onto a revised species list. It follows each sighting through a
-chain of revisions, settles splits by subspecies first and by region and month second, and tells
-each member which species they gained, lost or can no longer claim with certainty.
+resight is a command for a birding forum that's moving its sightings onto a revised species list,
+where some species have been split, lumped or renamed. It follows each sighting through the
+revisions, and settles a split by the recorded subspecies first and by region and month second. A
+sighting that still fits several species stays an either-or record, and a hidden location stays
+hidden. Each member gets a report of the species that they gained, lost or can no longer be sure of.
+
+## An example
+example/ has ten sightings by three members, with three revisions. From the top of the project,
+build the command and run it on them:
 
     stet release -o out/resight
     cd example
     ../out/resight --sightings sightings.csv --ranges ranges.csv --sensitive sensitive.csv \
       --out ../out/results 2010.csv 2018.csv 2023.csv
-    cat ../out/results/members/ann.txt
 
+It prints these totals:
+
+    Members               3
+    Sightings            10
+    Birds counted        27
+    Hidden locations      2
+    Certain               8
+      unchanged           2
+      renamed or lumped   2
+      by subspecies       1
+      by range            3
+    Either-or             2
+      ranges overlap      2
+
+The converted sightings are now in out/results/sightings.csv, and the reports are beside it.
+`cat ../out/results/members/ann.txt` shows Ann's:
+
+    Life list of Ann
+    5 species before the revisions, 4 after.
+
+    Gained
+      Eurasian Wren, from Winter Wren
+      Pacific Wren, from Winter Wren
+
+    Lost
+      Thayer's Gull, now Iceland Gull
+      Winter Wren, now Eurasian Wren; Pacific Wren
+
+    No longer certain
+      Western Scrub-Jay, now California Scrub-Jay or Woodhouse's Scrub-Jay
+
+    Under a new name
+      Gray Jay, now Canada Jay
+
+    Either-or records, which don't count
+      California Scrub-Jay or Woodhouse's Scrub-Jay (ranges overlap): sighting 6
+
+## Running it on your own files
 Give the revisions oldest first. `--sensitive`, `--adopted` and `--gaps` are optional, and `--out`
-is a new or empty folder inside one that exists.
+is a new or empty folder inside one that exists. Read [Limits](#limits) before you publish the
+results, and see [what's proved and what's tested](#whats-proved-and-whats-tested) for how far to
+trust them.
 
 If members kept posting after the forum changed its names, give `--adopted`. Without that or a
-`recorded_under` column, every record is taken to use the list from before the first revision.
+`recorded_under` column, every record is taken to use the list from before the first revision,
+whatever its date.
 
 The exit code is 1 for a mistake in a file, which is reported by its line, 2 for a wrong option or
 an unreadable file, and 3 if the results couldn't be saved. If they were saved but the totals or gaps
-couldn't be printed, it's 101, or 141 for a closed pipe. With five revisions, two million sightings
-take about 16 seconds and 2 GB of memory.
+couldn't be printed, it's 101, or 141 for a closed pipe.
+
+With five revisions, two million sightings take about 11 seconds and 2 GB of memory. That was
+measured on the forum that test/large.sh makes, with `SIGHTINGS=2000000`.
 
 ## What goes in
 Every file is CSV in UTF-8, with a header row. example/ has one of each, apart from the adopted
 days.
-
-In a species' or subspecies' name, a hyphen of any kind counts as a space. So "Scrub Jay" is
-"Scrub-Jay", but "Scrubjay" is another name, and a name of only hyphens is empty. A revision that
-changes only hyphens or case sets the spelling, and its sightings are "unchanged".
 
 **Sightings** need all eight of these columns. Any others are carried along.
 
@@ -99,6 +143,10 @@ a sighting that was recorded as "Canada Jay" stays public, since the files can't
 lump into a common species. A warning lists each name that a public sighting was recorded under,
 even as one side of an either-or, and that the revisions lead to from a sensitive one. That may take
 several steps, by any lines, whatever the subspecies or ranges.
+
+**Hyphens.** In a species' or subspecies' name, a hyphen of any kind counts as a space. So "Scrub
+Jay" is "Scrub-Jay", but "Scrubjay" is another name, and a name of only hyphens is empty. A revision
+that changes only hyphens or case sets the spelling, and its sightings are "unchanged".
 
 ## Which revisions a record goes through
 A record skips the revisions that it already uses, and their ranges, and goes through the rest. If
@@ -201,10 +249,15 @@ These can settle a species wrongly:
 - **Only the `subspecies` column shows which way a recorded subspecies goes.** A later lump's
   `new_subspecies` doesn't. So a Herring Gull that's recorded as `thayeri` is settled by range if
   just the later lump of Thayer's Gull mentions `thayeri`.
+- **After a split, a subspecies settles a recorded either-or in one direction only.** With
+  `--adopted`, a `Winter Wren | Pacific Wren` of 2021 is a Pacific Wren if it's `pacificus`, but
+  stays either-or if it's `hiemalis`.
 
 These affect a member's report:
 - **A life list goes by names,** so a name that's reused for another bird counts as the same
   species. If A is renamed B and C is renamed A, a member with both has gained B and lost C.
+- **Recording one bird before and after its split shows as a loss.** With `--adopted`, a member with
+  a Winter Wren of 2005 and a Pacific Wren of 2021, both in US-CA, goes from 2 species to 1.
 - **A report can say that a member gained "Canada Jay, from Canada Jay".** Say that Gray Jay is
   renamed Canada Jay, which is later split, and a member has an old Gray Jay and a Canada Jay from
   after the split. Canada Jay is left off their list before, since that record skips the renaming.
@@ -214,7 +267,7 @@ These affect a member's report:
 These rules are proved for any input once it has been read, in a run that doesn't crash. **Looking
 up whether a bird is in range is only tested,** and the rules take its answer on trust.
 
-Sightings and hidden locations:
+This is proved of sightings and hidden locations:
 - No sighting is lost or doubled. Whatever is in the cells, sightings.csv has one row for each, in
   order, with its id, member, original name, subspecies, date and count as they were written.
 - A sighting is hidden if it was marked so, or if a sensitive name is its recorded one, its new one
@@ -224,7 +277,7 @@ Sightings and hidden locations:
   every one of those cells, by id, and no other sighting's.
 - Hiding a sighting doesn't change its species or its count.
 
-Which revisions a record goes through:
+This is proved of which revisions a record goes through:
 - A date allows just the lists that were in use on one of its days. Working out those days, and
   letting `recorded_under` outrank them, are only tested.
 - A record skips the revisions that it already uses, unless it shows an old habit. Then it starts at
@@ -232,7 +285,7 @@ Which revisions a record goes through:
 - A record that may be on several lists has just the species that any of them gives, and is hidden
   if any of them hides it.
 
-How a split is settled, from each list that a record may be on:
+This is proved of how a split is settled, from each list that a record may be on:
 - A sighting only ends as a species that the revisions lead to. Wherever it was seen, it never goes
   against its recorded subspecies (step 1 above).
 - Nor does it go against a subspecies that a lump gave it, unless no successor suits both that one
@@ -245,7 +298,7 @@ How a split is settled, from each list that a record may be on:
 - A range never makes an either-or recording certain. One that's certain would be the same species
   wherever it was seen.
 
-Life lists:
+This is proved of life lists:
 - Every member gets a report. Which species they gained, lost or can no longer be sure of is exactly
   right for their own converted sightings, apart from any name that's left off their list before.
 - A name is only left off under the rule in "Life lists" above. Finding every name that should be
@@ -254,7 +307,7 @@ Life lists:
 - A loss and a gain only count as a new name if the very same records were certainly the old species
   and are certainly the new one, not counting those left off for repeating them.
 
-`--gaps`, warnings and saving:
+This is proved of `--gaps`, warnings and saving:
 - `--gaps` counts each sighting whose `conversion` is "outside every range" once, under its new
   species, and counts no other. Its lines add up to that number, and go from most to fewest.
 - A region's count is of just the public sightings there, and a line only names a region where a
@@ -264,30 +317,44 @@ Life lists:
   just the names in that file that no revision or sighting has.
 - A run writes no files but by saving one folder, and doesn't print its totals unless that worked.
 
-Only tested, against a plain model on generated forums, which gives every row, report, total and
-warning, and by examples:
-- Looking up a range, including which rows of the ranges apply to each revision.
-- Writing out a sighting's new species, with each side of an either-or, and how each is spelled.
-- Which of the successors that the first subspecies allows are kept, if a bird's subspecies
-  contradict each other.
-- That a name on a ruled-out way hides a sighting just when a revision took it away first, and that
-  nothing else is hidden.
-- The reason in the `conversion` cell, and so which sightings count as outside every range.
-- The totals, spelling and printing those two warnings, and all of the other warnings.
-- That a mere new name is reported as one, unless a revision reuses the name (see Limits), and
-  turning a member's changes into their report's words and the numbers in members.csv.
-- That `--gaps` prints each count with its own species and region, puts ties in order, agrees with
-  the printed totals, and changes nothing else that a run saves or says.
-- That the command passes each step's results to the next, and saves each text under the right name.
+The following jobs are only tested. They're tried on examples, and on generated forums against a
+plain model, which gives every row, report, total and warning.
+- A range is looked up correctly, from the rows of the ranges that apply to each revision.
+- A sighting's new species is written out with each side of an either-or, and each is spelled right.
+- If a bird's subspecies contradict each other, the right successors are kept of those that the
+  first one allows.
+- A name on a ruled-out way hides a sighting just when a revision took it away first, and nothing
+  else is hidden.
+- The `conversion` cell gives the right reason, which decides whether a sighting counts as outside
+  every range.
+- The totals and the other three warnings are right, and the two warnings above are spelled and
+  printed correctly.
+- A mere new name is reported as one, unless a revision reuses the name (see Limits). A member's
+  changes become the right words in their report, and the right numbers in members.csv.
+- `--gaps` prints each count with its own species and region, puts ties in order, agrees with the
+  printed totals, and changes nothing else that a run saves or says.
+- The command passes each step's results to the next, and saves each text under the right name.
 
-Also only tested:
-- Reading the options and the files, including which cells count as a location. The sightings are
-  tried with generated text in their cells and their columns in any order.
-- That two ways of typing a name match, which hiding by a sensitive name depends on. Generated
-  forums give the same species and hide the same places with a hyphen or a space in any gap.
-- That adding a revision about other birds changes no sighting's species or reason, or whether it's
+These are also only tested, in other ways:
+- The options and the files are read correctly, including which cells count as a location. The
+  sightings are tried with generated text in their cells and their columns in any order.
+- Two ways of typing a name match, which hiding by a sensitive name depends on. Generated forums
+  give the same species and hide the same places with a hyphen or a space in any gap.
+- Adding a revision about other birds changes no sighting's species or reason, or whether it's
   hidden. One is put anywhere in the chains of generated forums.
-- That a hidden place is in no report or message. Two that settle a split alike give the same public
+- A hidden place is in no report or message. Two that settle a split alike give the same public
   files, list of gaps, messages and refusals.
-- That the results appear whole or not at all, with simulated kills, power cuts and disk failures,
-  that they overwrite nothing, and that other users can't read the hidden locations.
+- The results appear whole or not at all, even with simulated kills, power cuts and disk failures.
+  They overwrite nothing, and other users can't read the hidden locations.
+
+## Working on it
+`stet prove --thorough` proves the claims, and `stet test --thorough --scripts` runs the tests.
+NOTES.md has the rules that must always hold, and the small ones that aren't given here.
+
+Start reading at `run` in src/main.stet. A record is converted by `resolve` in src/verdicts.stet,
+which finds where each recorded name starts (starts.stet and habits.stet) and follows it through the
+revisions (journey.stet), one at a time (bird.stet and subspecies.stet). The code says `Version` for
+what this page calls a list.
+
+A module's tests are beside it. Those in src/main.tests and src/end_to_end/ run the whole command,
+and src/model.tests is the plain model, which must share no code with the program.
