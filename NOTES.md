@@ -29,57 +29,17 @@
 14. A run writes all of its results or none, and overwrites nothing.
 
 ## Other rules
-- A hidden location may decide a split, like any other.
-- A hidden sighting still says why it's either-or. Like its new names, that can narrow down its
-  place.
-- A location is hidden by its record's mark or by a sensitive name. Either is enough.
-- A sighting outside every successor's range may be a vagrant, so it stays an either-or record.
-- A record uses the revisions up to the one in its `recorded_under`, or else those that the forum
-  had adopted by its date. It skips them and their ranges, and they hide nothing.
-- A subspecies' old habit is over once revisions that the record uses have led back to its name,
-  even if a later one takes that name away again. The name that's gone is then the only habit.
-- A vague date allows each list that was in use on any of its days, and so none between two
-  revisions that share a day. If they give different species, the reason is "list unknown", unless
-  it was recorded as either-or. Otherwise it's the earliest list's.
-- In `recorded_under`, `none` is in lower case, and never means a revision's file. A mistake there
-  is reported without the cell, which could hold a place.
+These are the ones that neither SPEC.md nor README.md gives.
+
+### Reading the files
 - Names, regions and headings match whatever their case. Names and regions also ignore extra spaces,
   invisible characters and the kind of apostrophe or hyphen. Members' names and ids have to match
   exactly, apart from spaces around them.
 - A hyphen is any of Unicode's dash punctuation. A soft hyphen is an invisible character, and a
   minus sign (U+2212) is neither.
-- A species is spelled as the last revision that has it under `to` spells it, or else as it first
-  appears. There's no checklist, so a misspelled name or a "gull sp." passes through as a species.
-- A sighting with a vague region or date fits every range that it might be in. One with no region is
-  never settled by range.
 - A hyphen in a region always means "inside", so Guinea-Bissau would be in Guinea. Use codes.
-- Whether two names of an either-or can end as the same species heeds the subspecies. It's judged
-  for each of the record's lists separately, so ranges still apply from those where they can't.
-- Each way that a bird may have come keeps the `new_subspecies` of the lumps on it, even while the
-  sighting is either-or. The recorded subspecies is asked first, even if only a later revision names
-  it. Then each lump's, from the earliest, chooses among the successors that are left, and is passed
-  over if it suits none of them. Only the recorded subspecies is written out.
-- A line with no subspecies doesn't stand for all the others. A subspecies that no revision names
-  decides nothing, and gets its warning.
-- Only the `subspecies` column shows which way a recorded subspecies goes. A later lump's
-  `new_subspecies` doesn't.
-- A life list goes by names, so a name that's reused for another bird counts as the same species.
-- A sighting with a count of 0 is converted, but is on no life list and in no report.
-- A name is left off a member's list before if each of their records of it certainly skips revisions
-  that, with no split, turned their record of another name into it. Either-or recordings play no
-  part. A split counts even if a subspecies settles it or a later lump undoes it. A later split of
-  the new name doesn't put it back on the list. An old record with a vague date has to take the new
-  name from all of its lists.
-- A species that has left a life list is "no longer certain" if an either-or record may be it, or if
-  all of its records are either-or now. Otherwise it's "lost".
-- If one species takes another's place on a member's list with no split, it's "under a new name", and
-  counts as neither gained nor lost. If their records under any other name became it too, that's a
-  lump, and counts as a gain and a loss. A name that's left off because of that same species doesn't
-  make it one.
-- Lumping a sensitive species into a common one doesn't hide the common one's sightings.
-- A name follows from a sensitive one if an unbroken run of revisions leads there, beginning at any
-  of them. If a name on that way later passes to another bird, what that bird becomes doesn't
-  follow.
+- In `recorded_under`, `none` never means a revision's file. A mistake there is reported without the
+  cell, which could hold a place.
 - These are refused:
   - an option that's given twice
   - an `--out` that's `.` or a link, even if the folder is empty
@@ -90,6 +50,36 @@
   - a sightings column called `original_species`, `either_or` or `conversion`
 - The first file with mistakes stops the run, and up to 20 of them are shown. The order of the
   adopted revisions is checked once each row of that file can be read.
+
+### Converting a sighting
+- No list was in use between two revisions that share a day, so no date allows one.
+- A subspecies' old habit stays over even if a later revision takes the name away again. The name
+  that's gone is then the only habit.
+- A sighting with a vague date fits every range that it might be in. One with no region is never
+  settled by range, and one that's outside every successor's range stays an either-or record, since
+  it may be a vagrant.
+- Whether two names of an either-or can end as the same species heeds the subspecies. Ranges still
+  apply from those of the record's lists where they can't.
+- Each way that a bird may have come keeps the `new_subspecies` of the lumps on it, even while the
+  sighting is either-or. The recorded subspecies is asked first, even if only a later revision names
+  it. Then each lump's, from the earliest, chooses among the successors that are left, and is passed
+  over if it suits none of them. Only the recorded subspecies is written out.
+- A species is spelled as the last revision that has it under `to` spells it, or else as it first
+  appears.
+- Lumping a sensitive species into a common one doesn't hide the common one's sightings.
+
+### Life lists
+- A sighting with a count of 0 is converted, but is in no report.
+- In leaving a name off the list before, a split counts even if a subspecies settles it or a later
+  lump undoes it. An old record with a vague date has to take the new name from all of its lists.
+- A species that has left a life list is "no longer certain" if an either-or record may be it, or if
+  all of its records are either-or now. Otherwise it's "lost".
+- If one species takes another's place on a member's list with no split, it's "under a new name", and
+  counts as neither gained nor lost. If their records under any other name became it too, that's a
+  lump, and counts as a gain and a loss. A name that's left off because of that same species doesn't
+  make it one.
+
+### Warnings, gaps and saving
 - There's a warning for a sensitive name that hides nothing, a successor with no range, and a
   subspecies that no revision names on a sighting that was split. The last two leave out sightings
   that were recorded as either-or and still are. A "list unknown" sighting gets those that any of
@@ -97,6 +87,9 @@
 - After those three come the warnings about a sensitive bird's new names, and then about names that
   only the ranges have, which are spelled as the ranges first do. Each warning lists a name once,
   sorted by its spelling, is left out if it has none, and changes no result or exit code.
+- A name follows from a sensitive one if an unbroken run of revisions leads there, beginning at any
+  of them. If a name on that way later passes to another bird, what that bird becomes doesn't
+  follow.
 - `--gaps` shows a control character in a species or a region as U+FFFD, as a member's report does,
   and sorts it as that. Regions that don't match keep their own lines, even if they look the same in
   capitals, as with a Turkish `ı` and an `i`.
