@@ -74,10 +74,10 @@ These are the ones that neither SPEC.md nor README.md gives.
   lump undoes it. An old record with a vague date has to take the new name from all of its lists.
 - A species that has left a life list is "no longer certain" if an either-or record may be it, or if
   all of its records are either-or now. Otherwise it's "lost".
-- If one species takes another's place on a member's list with no split, it's "under a new name", and
-  counts as neither gained nor lost. If their records under any other name became it too, that's a
-  lump, and counts as a gain and a loss. A name that's left off because of that same species doesn't
-  make it one.
+- If one species takes another's place on a member's list with no split, it's "under a new name",
+  and counts as neither gained nor lost. If their records under any other name became it too, that's
+  a lump, and counts as a gain and a loss. A name that's left off because of that same species
+  doesn't make it one.
 
 ### Warnings, gaps and saving
 - There's a warning for a sensitive name that hides nothing, a successor with no range, and a
@@ -94,5 +94,5 @@ These are the ones that neither SPEC.md nor README.md gives.
   and sorts it as that. Regions that don't match keep their own lines, even if they look the same in
   capitals, as with a Turkish `ı` and an `i`.
 - Only the user who ran the command can read the results, until they change the permissions.
-- A run that's killed may leave a private folder, .partial-tree-of-NAME, beside `--out`. The next run
-  with that `--out` removes it.
+- A run that's killed may leave a private folder, .partial-tree-of-NAME, beside `--out`. The next
+  run with that `--out` removes it.

@@ -63,8 +63,8 @@ If members kept posting after the forum changed its names, give `--adopted`. Wit
 whatever its date.
 
 The exit code is 1 for a mistake in a file, which is reported by its line, 2 for a wrong option or
-an unreadable file, and 3 if the results couldn't be saved. If they were saved but the totals or gaps
-couldn't be printed, it's 101, or 141 for a closed pipe.
+an unreadable file, and 3 if the results couldn't be saved. If they were saved but the totals or
+gaps couldn't be printed, it's 101, or 141 for a closed pipe.
 
 With five revisions, two million sightings take about 11 seconds and 2 GB of memory. That was
 measured on the forum that test/large.sh makes, with `SIGHTINGS=2000000`.
